@@ -1,0 +1,89 @@
+// Copies a tree with its modes, times, symbolic links and hard links.
+import file_details
+import io
+import system
+import unix
+import ./folders
+import ./relocation { Relocation }
+
+pub type Copier {
+  relocation: Relocation?,
+  // The first copy of each file that has several names, by the original's device and inode.
+  first_copies: Map<(Int, Int), Text> = Map(),
+  // Sockets and devices can't be copied.
+  pub readonly left_out: List<Text> = [],
+}
+
+// With a relocation, links are adjusted to it. Otherwise they're copied as they are.
+pub fn Copier.new(take relocation: Relocation? = none) -> Copier { Copier { relocation } }
+
+// Copies `path`, and all that's below it, to the same place in `to`, which has to be free.
+pub fn Copier.copy_tree(edit self, from: io.Folder, to: io.Folder, path: Str) fails io.Error {
+  folders.check_canceled(from)
+  found = file_details.metadata_in(from, path) else fail from.error(path, :missing)
+  match found.kind {
+    :folder => {
+      if not path.is_empty() {
+        to.make_folders(path, mode: folders.owner_edits, durable: false)
+      }
+
+      for name in from.list_names(path) { @copy_tree(from, to, folders.join(path, name)) }
+    }
+    :file => @copy_file(from, to, path, found)
+    :link => @copy_link(from, to, path)
+    :pipe => to.with_parent(path, (parent, name) => {
+      made = FileControl.make_pipe_in(parent.handle, system.raw_name_bytes(name), 0o600)
+      if made is :failed(reason) { fail reason }
+    })
+    :socket | :char_device | :block_device | :unknown => return @left_out.push(path)
+  }
+
+  copy_metadata(found, to, path)
+}
+
+fn Copier.copy_file(edit self, from: io.Folder, to: io.Folder, path: Str, found: unix.Metadata) {
+  if found.links > 1 {
+    identity = (found.device, found.inode)
+    if @first_copies.get(identity) is some(first) {
+      return file_details.make_hard_link_in(to, first, path)
+    }
+
+    @first_copies[identity] = path
+  }
+
+  file = to.create_new(path, none, mode: 0o600)
+  from.open(path).read_with(chunk => file.add(chunk))
+  file.close()
+}
+
+fn Copier.copy_link(self, from: io.Folder, to: io.Folder, path: Str) {
+  var target = system.decode_file_name(file_details.link_target_in(from, path))
+  if @relocation is some(moved) {
+    (before, name) = path.cut_last('/')
+    target = moved.link_target(if name is none { "" } else { before }, target)
+  }
+
+  to.with_parent(path, (parent, name) => {
+    bytes = system.raw_name_bytes(target)
+    made = FileControl.any_link_in(bytes, parent.handle, system.raw_name_bytes(name))
+    if made is :failed(reason) { fail reason }
+  })
+}
+
+// Times are kept because build tools compare them. Owners aren't, so a set-ID bit would lend out
+// the rights of whoever runs the hunt, and is dropped from files.
+fn copy_metadata(found: unix.Metadata, to: io.Folder, path: Str) {
+  mode = match found.kind {
+    :link => none
+    :folder => some(found.mode)
+    else => some(found.mode & 0o1777)
+  }
+
+  file_details.set_metadata(
+    to,
+    path,
+    mode: mode,
+    modified: found.modified,
+    accessed: found.accessed,
+  )
+}

@@ -1,0 +1,64 @@
+import system { FakeDisk }
+
+with Fs, Disk, FileInfo, FileControl = FakeDisk.new()
+
+fn link(at: Str, target: Str) {
+  io.Folder.open_to_edit("/app").with_parent(at, (parent, name) => {
+    expect FileControl.any_link_in(target, parent.handle, name) is :done
+  })
+}
+
+fn project() -> io.Folder {
+  io.make_folders("/app/src")
+  io.save("/app/src/run", "one")
+  io.Folder.open_to_edit("/app")
+}
+
+fn copy_of(from: io.Folder) -> io.Folder {
+  to = io.Folder.open_or_create("/copy")
+  var copier = Copier(Relocation { project: "/app", scratch: "/copy" })
+  copier.copy_tree(from, to, "")
+  to
+}
+
+fn metadata(folder: io.Folder, path: Str) -> unix.Metadata {
+  file_details.metadata_in(folder, path) else panic("the file is missing")
+}
+
+test "a copy keeps contents, modes, times and hard links" {
+  from = project()
+  long_ago = system.FileTime.from_seconds(1000)
+  file_details.make_hard_link_in(from, "src/run", "alias")
+  file_details.set_metadata(from, "src/run", mode: 0o4751, modified: long_ago)
+  file_details.set_metadata(from, "src", mode: 0o555)
+
+  to = copy_of(from)
+  run = metadata(to, "src/run")
+  expect to.read_text("src/run") == "one"
+  expect run.mode == 0o751 and run.modified == long_ago and metadata(to, "src").mode == 0o555
+  expect run.is_same_file(metadata(to, "alias")) and not run.is_same_file(metadata(from, "alias"))
+
+  folders.empty(to)
+  expect to.list_names().is_empty()
+}
+
+test "no link in the copy leads back to the project" {
+  (target, expected) = each(
+    ("run", "run"),
+    ("../src/missing", "../src/missing"),
+    ("/app/src/run", "/copy/src/run"),
+    ("/app", "/copy"),
+    ("/app/not/yet", "/copy/not/yet"),
+    ("../../app/src", "/copy/src"),
+    ("/shortcut/run", "/copy/src/run"),
+    ("/shortcut", "/copy/src"),
+    ("/apple", "/apple"),
+    ("../../shared", "/shared"),
+  )
+
+  from = project()
+  io.make_folders("/shared")
+  file_details.make_symlink("/app/src", "/shortcut")
+  link("src/link", target)
+  expect file_details.link_target_in(copy_of(from), "src/link") == expected.bytes
+}

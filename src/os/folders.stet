@@ -1,0 +1,59 @@
+// Works in scratch folders whatever modes the tests have left there. Nothing here follows a link.
+import file_details
+import io
+import tasks
+
+pub const owner_reads = 0o400
+pub const owner_lists = 0o500
+pub const owner_writes = 0o200
+pub const owner_edits = 0o700
+
+pub fn join(folder: Str, name: Str) -> Text {
+  if folder.is_empty() { copy name } else { "{folder}/{name}" }
+}
+
+// Fails if the hunt has been interrupted. Long work on files calls this, as it never waits.
+pub fn check_canceled(folder: io.Folder) {
+  if not tasks.yield_now() { fail folder.error("", :canceled) }
+}
+
+// Calls `work` while the owner has `rights` to `path`, and then puts its mode back.
+pub fn with_rights<T: Owned, E>(
+  folder: io.Folder,
+  path: Str,
+  rights: Int,
+  work: fn() -> T fails E | io.Error,
+) -> T fails E | io.Error {
+  found = file_details.metadata_in(folder, path) else fail folder.error(path, :missing)
+  if (found.mode & rights) == rights { return work() }
+
+  set_mode(folder, path, found.mode | rights)
+  result = work()
+  set_mode(folder, path, found.mode)
+  result
+}
+
+pub fn set_mode(folder: io.Folder, path: Str, mode: Int) {
+  file_details.set_metadata(folder, path, mode: mode)
+}
+
+// Removes `name` and all that's below it, if it's there.
+pub fn remove(folder: io.Folder, name: Str) {
+  folder.remove_tree(name, durable: false) catch io.Error { reason: :denied, .. } {
+    open_up(folder, name)
+    folder.remove_tree(name, durable: false)
+  }
+}
+
+pub fn empty(folder: io.Folder) {
+  set_mode(folder, "", owner_edits)
+  for name in folder.list_names() { remove(folder, name) }
+}
+
+fn open_up(folder: io.Folder, name: Str) fails io.Error {
+  found = file_details.metadata_in(folder, name) else return
+  if found.kind is not :folder { return }
+  set_mode(folder, name, owner_edits)
+  inner = folder.subfolder(name)
+  for below in inner.list_names() { open_up(inner, below) }
+}
