@@ -1,0 +1,124 @@
+// Starts tests and kills what they leave running. No other module may start or signal a process.
+//
+// The hunter is a subreaper, so a process that loses its parent becomes the hunter's child however
+// it has detached. Only the hunter's own children are ever signaled, and a tree is killed from the
+// top down. The kernel can't reuse a child's ID until its parent has reaped it, so a signal can't
+// reach a stranger.
+import exec
+import tasks
+import /src/trials { Outcome, Trouble }
+
+const reap_interval = 10ms
+
+// A killed process is normally gone at once. One that has become another user never is.
+const kill_patience = 30s
+
+pub data TestRun {
+  words: List<Text>,  // the program and its arguments
+  folder: Path,
+  variables: List<exec.EnvVar>,
+  output: Path?,
+  timeout: Duration,
+}
+
+// Each test leads a session, whose ID is the test's process ID.
+pub data Ended { outcome: Outcome, session: Int }
+
+pub fn adopt_orphans() {
+  if Exec.adopt_orphans() is :failed(reason) {
+    fail Trouble { message: "can't track processes, which takes Linux's /proc: {reason}" }
+  }
+}
+
+pub fn run_test(test: TestRun) -> Ended {
+  // A session of its own keeps a test's `kill 0` away from the hunter. Output never goes to a pipe,
+  // which a leftover process could hold open.
+  options = exec.Start {
+    folder: test.folder,
+    settings: test.variables,
+    group: :new_session,
+    output: if test.output is some(path) { :file(path, :truncate) } else { :discard },
+    error: :same_as_output,
+  }
+
+  program = test.words[0]
+  child = match exec.start(exec.any_program(program, test.words[1..]), options) {
+    :started(started) => started
+    :not_runnable => fail Trouble { message: "can't run {program}: it isn't a program" }
+    :failed(reason) => fail Trouble { message: "can't run {program}: {reason}" }
+  }
+
+  session = Exec.pid(child)
+  Ended { outcome: wait_for_test(child, test.timeout), session }
+}
+
+fn wait_for_test(child: exec.Child, timeout: Duration) -> Outcome {
+  deadline = Clock.monotonic() + timeout
+  loop {
+    ended = tasks.limit_waits(reap_interval, () => exec.wait_for_end(child))
+
+    // A test that stops a daemon may wait for its ID to vanish, as it would under init.
+    _ = reap()
+    match ended {
+      :exited(0) => return :passed
+      :exited(code) => return :exited(code)
+      :killed(signal) => return :killed(signal)
+      :gone => panic("nothing else waits for a test")
+      :timed_out => {}
+    }
+
+    if tasks.is_canceled() or Clock.monotonic() >= deadline { break }
+  }
+
+  if exec.stop(child, :kill, 0s) is :timed_out {
+    fail Trouble { message: "a test can't be killed" }
+  }
+
+  if tasks.is_canceled() { fail Trouble { message: "interrupted" } }
+  :timed_out
+}
+
+// Returns whether any orphan had exited.
+pub fn reap() -> Bool {
+  var has_reaped = false
+  loop {
+    match Exec.reap() {
+      :exited(_, _) | :killed(_, _) => has_reaped = true
+      :none_exited | :busy => return has_reaped
+      :failed(reason) => fail Trouble { message: "can't reap a process: {reason}" }
+    }
+  }
+}
+
+// The running processes that the hunter has adopted.
+pub fn orphans() -> List<Int> {
+  match Exec.adopted() {
+    :ok(pids) => pids
+    :failed(reason) => fail Trouble { message: "can't list the leftover processes: {reason}" }
+  }
+}
+
+// Kills each orphan that isn't spared, and each that this leaves in turn, and returns once they're
+// gone. It sends SIGKILL, since a process that tidied up would remove other leftovers too.
+pub fn kill_orphans<E>(is_spared: fn(Int) -> Bool fails E | Trouble) {
+  deadline = Clock.monotonic() + kill_patience
+  loop {
+    var survivor: Int? = none
+    for pid in orphans() {
+      if is_spared(pid) { continue }
+      survivor = pid
+
+      // If this fails, the process has just exited, or else it's listed again until the deadline.
+      _ = Exec.signal_adopted(pid, :kill)
+    }
+
+    // One that exited during the listing may have left children that weren't listed.
+    has_reaped = reap()
+    if survivor is none and not has_reaped { return }
+    if survivor is some(pid) and Clock.monotonic() >= deadline {
+      fail Trouble { message: "process {pid}, which a test left running, can't be killed" }
+    }
+
+    _ = tasks.uncanceled(1s, () => tasks.sleep(1ms))
+  }
+}

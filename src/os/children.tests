@@ -1,0 +1,43 @@
+import exec { FakeExec, FakeStreams, Script, Scripts }
+
+with Exec, Scripts = FakeExec.new(), Net = FakeStreams.new()
+
+fn outcome_of(script: Script) -> Outcome {
+  Exec.register("check", script)
+  adopt_orphans()
+  run_test(TestRun {
+    words: ["check", "a"],
+    folder: ".",
+    variables: [],
+    output: none,
+    timeout: 1s,
+  }).outcome
+}
+
+test "a test's exit code is its outcome" {
+  (code, outcome) = each((0, Outcome.passed), (3, Outcome.exited(3)))
+  expect outcome_of(Script { code, steps: [:sleep(500ms)] }) == outcome
+}
+
+test "a test that hangs is killed" {
+  expect outcome_of(Script { steps: [:sleep(1h)], ignores_signals: true }) == :timed_out
+  expect Exec.signals.has(:kill)
+}
+
+test "a command that can't be run is trouble, and not a failing test" {
+  expect outcome_of(Script { runnable: false }) fails Trouble {
+    message: "can't run check: it isn't a program",
+  }
+}
+
+test "orphans are killed and reaped, unless they're spared" {
+  adopt_orphans()
+  Exec.orphans = [
+    exec.Orphan { pid: 10, is_running: true, ignores_signals: true },
+    exec.Orphan { pid: 11, is_running: true },
+    exec.Orphan { pid: 12 },
+  ]
+
+  kill_orphans(pid => pid == 11)
+  expect Exec.orphans.map(orphan => orphan.pid) == [11] and Exec.signals == [:kill]
+}
