@@ -2,6 +2,19 @@
 
 pub type Outcome = passed | exited(Int) | killed(Int) | timed_out
 
+// `tests` are positions in the order's earlier tests, ascending.
+pub data Plan { tests: List<Int> }
+
+// What a lab saw of one trial.
+pub data Replay {
+  outcome: Outcome,        // the victim's
+  output: Text,            // the end of what the victim printed
+  earlier: List<Outcome>,  // one for each test that ran before it
+}
+
+// Runs trials. The real one is in os/scratch_lab.stet.
+pub trait Lab { run(edit self, tests: [Int]) -> Replay fails Trouble }
+
 // Something kept a trial from being run or cleaned up, so the hunt can't go on.
 pub data Trouble { message: Text }
 
@@ -12,4 +25,8 @@ pub fn Outcome.describe(self) -> Text {
     :killed(signal) => "was killed by signal {signal}"
     :timed_out => "timed out"
   }
+}
+
+pub fn Plan.without_test(self, test: Int) -> Plan {
+  Plan { tests: @tests.filter(other => other != test) }
 }
