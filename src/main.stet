@@ -1,39 +1,71 @@
 import cli
 import io
 import system
+import ./bench { Repeats }
+import ./hunt { Verdict }
 import ./order
+import ./os/children
+import ./os/scratch_lab { Suite }
+import ./report
+import ./trials { Trouble }
 
 // Finds the earlier test, and the leftover file or process, that makes a later test fail.
 data Options {
   project: cli.File,  // the project's folder, which is only read
-  order: cli.File,    // a file that lists the tests in the failing order, one on each line
-  command: Words,     // runs one test, whose name replaces {} or else is added at the end
-  victim: Text?,      // the test that fails, if it isn't the last in ORDER
+  order: cli.File,  // a file that lists the tests in the failing order, one on each line
+  command: Words,  // after --, runs one test. Its name replaces {}, or else is added at the end
+  victim: Text?,  // the test that fails, if it isn't the last in ORDER
+  repeats: Repeats = 5,  // how often a result has to repeat before it's believed
+  timeout: Timeout = 2m,  // a test that takes longer is killed, and has failed
+  settle: Pause = 200ms,  // the pause after a test that leaves a process running
+  quiet: Bool,  // don't print each trial on standard error
 }
 
 type Words = List<Text> where it.size > 0
+type Timeout = Duration where it > 0s, "has to be more than 0s"
+type Pause = Duration where it >= 0s, "can't be negative"
 
 Options is cli.Cli {
-  project as "PROJECT", order as "ORDER", command as "COMMAND", victim as "--victim TEST"
+  project as "PROJECT",
+  order as "ORDER",
+  command as "COMMAND",
+  victim as "--victim TEST",
+  quiet as "-q --quiet"
 }
 
-fn report_trouble(message: Str) -> u8 {
-  io.report(2, "pollution-hunter: {system.unquoted_line(message)}")
+fn read_order(path: Path, victim: Text?) -> order.Order {
+  order.parse(io.read(path), victim) catch e {
+    match e {
+      order.OrderError(problem) => fail Trouble { message: problem.message }
+      io.Error(problem) => fail Trouble { message: "{problem}" }
+    }
+  }
 }
 
 fn run(options: Options) -> u8 {
-  tests = order.parse(io.read(options.order.path()), options.victim) catch e {
-    return match e {
-      order.OrderError(problem) => report_trouble(problem.message)
-      io.Error(problem) => report_trouble("{problem}")
-    }
+  tests = read_order(options.order.path(), options.victim)
+  suite = Suite {
+    order: tests,
+    command: options.command,
+    timeout: options.timeout,
+    settle: options.settle,
   }
 
-  Console.print("{tests.victim} runs after {tests.earlier.size.with_noun("test", "tests")}")
-  0
+  children.adopt_orphans()
+  verdict = scratch_lab.with_lab(options.project.path(), suite, options.quiet, lab => {
+    hunt.hunt(lab, tests.earlier.size, options.repeats)
+  })
+
+  io.write_stdout(report.write(verdict, tests, options.repeats)) catch e {
+    fail Trouble { message: "the report was lost: {e}" }
+  }
+
+  if verdict is :polluted(_) { 0 } else { 1 }
 }
 
 fn main() -> u8 {
   options = cli.read<Options>("pollution-hunter") catch e { return cli.report(e) }
-  run(options)
+  run(options) catch e {
+    io.report(2, "pollution-hunter: {system.unquoted_line(e.message)}")
+  }
 }

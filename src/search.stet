@@ -13,7 +13,7 @@ pub fn smallest<T: Copy + Owned, E>(items: [T], is_enough: fn([T]) -> Bool fails
       // A large answer is usually a run of neighbors, so try the next one before halving.
       is_in_run = needed.size >= 2 and enough == limit
       middle = if is_in_run { enough - 1 } else { too_few + (enough - too_few) / 2 }
-      if is_enough(items[..middle] + needed) { enough = middle } else { too_few = middle }
+      if is_enough(items[..middle] + needed[..]) { enough = middle } else { too_few = middle }
     }
 
     limit = enough - 1

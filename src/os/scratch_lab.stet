@@ -1,0 +1,182 @@
+// Runs trials for real. The project is copied once, to a master that no test is told about, so the
+// programmer can go on editing it. Each trial gets a new copy of the master, always at one path.
+import exec
+import io
+import system
+import tasks
+import /src/order { Order }
+import /src/trials { Lab, Outcome, Replay, Trouble }
+import ./children
+import ./copying { Copier }
+import ./folders
+import ./relocation { Relocation }
+
+// How much of the end of the victim's output is kept for the report.
+const output_bytes = 4096
+
+pub data Suite { order: Order, command: List<Text>, timeout: Duration, settle: Duration }
+
+pub type ScratchLab {
+  suite: Suite,
+  master: io.Folder,
+  stage: io.Folder,  // where trials run
+  stage_path: Text,
+  output: Path,
+  relocation: Relocation,
+  is_quiet: Bool,
+  trial_count: Int = 0,
+}
+
+// Lends `work` a lab, and removes its folders afterward.
+pub fn with_lab<T: Owned>(
+  project: Path,
+  suite: Suite,
+  is_quiet: Bool,
+  work: fn(take ScratchLab) -> T fails Trouble,
+) -> T fails Trouble {
+  {
+    if io.is_within(io.temp_folder(), project) {
+      fail Trouble { message: "the temporary folder is inside the project: set TMPDIR to another" }
+    }
+
+    with_scratch_folder(store => with_scratch_folder(stage => {
+      work(ScratchLab(project, store, stage, suite, is_quiet))
+    }))
+  } catch io.Error(e) {
+    fail Trouble { message: "{e}" }
+  }
+}
+
+// The library's own removal would be stopped by a read-only folder, or by an interrupt.
+fn with_scratch_folder<T: Owned>(work: fn(Path) -> T fails Trouble | io.Error) -> T {
+  io.with_temp_folder(path => {
+    folder = io.Folder.open_to_edit(path)
+    result = work(path) catch e {
+      folders.empty(folder) catch left { system.ignore_failure(left, "pollution-hunter: {left}") }
+      fail e
+    }
+
+    folders.empty(folder)
+    result
+  })
+}
+
+fn ScratchLab.new(
+  project: Path,
+  store: Path,
+  stage: Path,
+  suite: Suite,
+  is_quiet: Bool,
+) -> ScratchLab {
+  stage_path = io.real_path(stage)
+  relocation = Relocation { project: io.real_path(project), scratch: "{stage_path}/project" }
+  master = io.Folder.open_or_create("{store}/master")
+  for name in ["project", "home", "tmp", "run"] {
+    master.make_folders(name, mode: folders.owner_edits, durable: false)
+  }
+
+  var copier = Copier(relocation)
+  copier.copy_tree(io.Folder.open_to_read(project), master.subfolder("project"), "")
+  for path in copier.left_out {
+    Log.line("{path} is a socket or a device, so it isn't copied")
+  }
+
+  ScratchLab {
+    suite,
+    master,
+    stage: io.Folder.open_to_edit(stage),
+    stage_path,
+    output: "{store}/output",
+    relocation,
+    is_quiet,
+  }
+}
+
+pub ScratchLab is Lab {
+  fn run(edit self, tests: [Int]) -> Replay {
+    replay = @replay(tests) catch e {
+      @clean_up()
+      match e {
+        Trouble(trouble) => fail trouble
+        io.Error(error) => fail Trouble { message: "{error}" }
+      }
+    }
+
+    @clean_up()
+    @trial_count += 1
+    if not @is_quiet {
+      after = tests.size.with_noun("test", "tests")
+      line = "trial {@trial_count}: after {after}, it {replay.outcome.describe()}"
+      Log.line(system.unquoted_line(line))
+    }
+
+    replay
+  }
+}
+
+// Processes go first, or they could write to the folder as it's emptied.
+fn ScratchLab.clean_up(self) {
+  children.kill_orphans(_ => false)
+  folders.empty(@stage) catch e {
+    fail Trouble { message: "can't clean up after a trial: {e}" }
+  }
+}
+
+fn ScratchLab.replay(self, tests: [Int]) -> Replay {
+  var copier = Copier()
+  for name in @master.list_names() { copier.copy_tree(@master, @stage, name) }
+
+  earlier = tests.map(test => @run_earlier_test(test).outcome)
+  outcome = @run_test(@suite.order.victim, @output).outcome
+  Replay { outcome, output: @end_of_output(), earlier }
+}
+
+// A process that a test has only just started needs a moment to take its locks and write its files.
+fn ScratchLab.run_earlier_test(self, test: Int) -> children.Ended {
+  known = Set.of(children.orphans())
+  ended = @run_test(@suite.order.earlier[test], none)
+  if children.orphans().any(pid => not known.has(pid)) { _ = tasks.sleep(@suite.settle) }
+  _ = children.reap()
+  ended
+}
+
+fn ScratchLab.run_test(self, name: Str, output: Path?) -> children.Ended {
+  children.run_test(children.TestRun {
+    words: command_for(@suite.command, name).map(word => @relocation.word(word)),
+    folder: system.any_path(@relocation.scratch),
+    variables: private_variables(@stage_path),
+    output,
+    timeout: @suite.timeout,
+  })
+}
+
+fn command_for(command: [Text], name: Str) -> List<Text> {
+  has_slot = command.any(word => word.contains("\{}"))
+  if has_slot { command.map(word => word.replace("\{}", name)) } else { command + [copy name] }
+}
+
+expect command_for(["go", "-run=^\{}$", "\{}"], "a b") == ["go", "-run=^a b$", "a b"]
+expect command_for(["sh", "run"], "\{}") == ["sh", "run", "\{}"]
+
+// Without their XDG variables, programs keep their files below HOME.
+fn private_variables(stage: Str) -> List<exec.EnvVar> {
+  [
+    exec.any_env("HOME", "{stage}/home"),
+    exec.any_env("TMPDIR", "{stage}/tmp"),
+    exec.any_env("TMP", "{stage}/tmp"),
+    exec.any_env("TEMP", "{stage}/tmp"),
+    exec.any_env("XDG_RUNTIME_DIR", "{stage}/run"),
+    exec.unset("XDG_CONFIG_HOME"),
+    exec.unset("XDG_CACHE_HOME"),
+    exec.unset("XDG_DATA_HOME"),
+    exec.unset("XDG_STATE_HOME"),
+    exec.unset("OLDPWD"),
+  ]
+}
+
+fn ScratchLab.end_of_output(self) -> Text {
+  file = io.open(@output)
+  var end = List<u8>()
+  file.read_with(at: max(file.size() - output_bytes, 0), chunk => end.extend(chunk))
+  end.utf8_lossy()
+}

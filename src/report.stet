@@ -1,0 +1,97 @@
+// Words a verdict for the programmer.
+import printf
+import ./bench { Repeats, Tally }
+import ./hunt { Pollution, Randomness, Verdict }
+import ./order { Order }
+import ./trials { Replay }
+
+const output_lines = 8
+
+type Report { order: Order, repeats: Repeats, text: Text = "" }
+
+pub fn write(verdict: Verdict, order: Order, repeats: Repeats) -> Text {
+  var report = Report { order, repeats }
+  match verdict {
+    :fails_alone(replay) => report.add_fails_alone(replay)
+    :never_fails(replay) => report.add_never_fails(replay)
+    :random(randomness) => report.add_random(randomness)
+    :escaped => report.add_escaped()
+    :polluted(pollution) => report.add_pollution(pollution)
+  }
+
+  report.text
+}
+
+// Names and output come from the tests, and mustn't control the terminal.
+fn Report.line(edit self, line: Str = "") { @text.add("{printf.replace_control_chars(line)}\n") }
+
+fn Report.add_fails_alone(edit self, replay: Replay) {
+  @line("FAILS ALONE: {@order.victim} failed all {@repeats} runs with no test before it.")
+  @line("Check that the command works in a copy of the project, with an empty home folder.")
+  @add_failure(replay)
+}
+
+fn Report.add_never_fails(edit self, replay: Replay) {
+  @line("NOT REPRODUCED: {@order.victim} passed every run, alone and after the whole order.")
+  @line("The failure may be rare (try more --repeats), or need the tests to share one process.")
+  failed = replay.earlier.count(outcome => outcome is not :passed)
+  if failed > 0 {
+    @line("Of the earlier tests, {failed} didn't pass. Check their names.")
+  }
+}
+
+fn Report.add_random(edit self, randomness: Randomness) {
+  @line("RANDOM: {@order.victim} both passed and failed in identical trials, so nothing is blamed.")
+  @line("  Alone, it {failed_runs(randomness.alone)}.")
+  if randomness.tests.is_empty() { return }
+  @line("  It {failed_runs(randomness.after_tests)} after {@names_in_brief(randomness.tests)}.")
+}
+
+fn failed_runs(tally: Tally) -> Text { "failed {tally.failures} of {tally.runs} runs" }
+
+fn Report.add_escaped(edit self) {
+  @line("OUTSIDE STATE: {@order.victim} passed alone at first, and now fails alone every time.")
+  @line("A test has most likely changed something outside the scratch folders, such as a file that")
+  @line("it names in /tmp, or a database. No later trial could start clean, so nothing is blamed.")
+}
+
+fn Report.add_pollution(edit self, pollution: Pollution) {
+  count = pollution.culprits.size
+  if count == 1 {
+    @line("POLLUTED: {@order.victim} passes alone, and fails after this test:")
+  } else {
+    @line("POLLUTED: {@order.victim} passes alone, and fails after these {count} tests together:")
+  }
+
+  for at, culprit in pollution.culprits {
+    @line("  {@test_name(culprit.test)}")
+    @line("    {counts(culprit.failures.size, culprit.passes.size)}")
+    outcome = pollution.example.earlier[at]
+    if outcome is not :passed { @line("    this test itself {outcome.describe()}") }
+  }
+
+  @add_failure(pollution.example)
+  if pollution.fails_without_culprits {
+    @line()
+    @line("It also failed in a run of the order without the above. Hunt again once that's fixed.")
+  }
+}
+
+fn counts(failures: Int, passes: Int) -> Text {
+  "failed {failures} of {failures} runs with it, passed {passes} of {passes} without it"
+}
+
+fn Report.add_failure(edit self, replay: Replay) {
+  lines = replay.output.trim_end().lines()
+  ending = if lines.is_empty() { "." } else { ", and its output ended:" }
+  @line()
+  @line("When it failed, it {replay.outcome.describe()}{ending}")
+  for line in lines.last_items(output_lines) { @line("  | {line.replace("\t", "    ")}") }
+}
+
+fn Report.test_name(self, test: Int) -> Text { "{@order.earlier[test]} (#{test + 1})" }
+
+fn Report.names_in_brief(self, tests: [Int]) -> Text {
+  if tests.size <= 3 { return tests.map(test => @test_name(test)).join(", ") }
+  "{tests.size} tests, from {@test_name(tests[0])} to {@test_name(tests[tests.size - 1])}"
+}

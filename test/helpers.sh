@@ -1,0 +1,75 @@
+# Shared by the scripts in this folder, which each start in an empty folder with the built program
+# in $PROGRAM. A sample project is a folder of shell scripts, one for each test.
+
+here=$(pwd -P)
+mkdir scratch real-home
+export TMPDIR="$here/scratch" HOME="$here/real-home"
+
+die() {
+  echo "$case_name: $*"
+  tail -n 40 out err
+  exit 1
+}
+
+# Starts a case, with an empty project and an empty order.
+begin() {
+  case_name=$1
+  rm -rf app outside
+  mkdir app outside
+  : > order
+}
+
+# Adds a test to the project and to the order.
+add() {
+  printf 'set -e\n%s\n' "$2" > "app/$1"
+  echo "$1" >> order
+}
+
+# Adds that many tests which do nothing.
+add_harmless() {
+  for _ in $(seq "$1"); do add "harmless$(wc -l < order)" true; done
+}
+
+project_state() {
+  (cd app && ls -lAR --time-style=full-iso . && find . -type f -exec cksum {} +) | cksum
+}
+
+# Whatever the verdict, a hunt leaves nothing behind. Each test's processes have its HOME.
+expect_tidy() {
+  [ -z "$(ls -A scratch)" ] || die "scratch folders remain: $(ls -A scratch)"
+  [ -z "$(ls -A real-home)" ] || die "the real home was changed"
+  for variables in /proc/[0-9]*/environ; do
+    if grep -qsF "HOME=$here/scratch/" "$variables"; then die "a process remains: $variables"; fi
+  done
+}
+
+# Runs a command, which has to exit with the given code and leave the project as it was.
+expect_exit() {
+  expected_code=$1
+  shift
+  state=$(project_state)
+  code=0
+  "$@" > out 2> err || code=$?
+  [ "$code" = "$expected_code" ] || die "expected exit code $expected_code, but got $code"
+  [ "$state" = "$(project_state)" ] || die "the project was changed"
+  expect_tidy
+}
+
+# Hunts in the project. Takes the expected exit code, and then any options.
+hunt() {
+  expected_code=$1
+  shift
+  expect_exit "$expected_code" "$PROGRAM" --repeats 3 "$@" app order -- sh {}
+}
+
+says() {
+  grep -qF -- "$1" out || die "expected the report to say: $1"
+}
+
+never_says() {
+  if grep -qF -- "$1" out; then die "expected the report not to say: $1"; fi
+}
+
+complains() {
+  grep -qF -- "$1" err || die "expected the error: $1"
+}

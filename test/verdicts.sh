@@ -1,0 +1,73 @@
+#!/bin/sh
+# Each verdict, from real tests.
+set -eu
+. "$(dirname "$0")/helpers.sh"
+
+begin "one polluter"
+add_harmless 6
+add polluter 'touch "$HOME/marker"'
+add_harmless 6
+add victim 'echo "looking for the marker"; test ! -e "$HOME/marker"'
+add later 'exit 1'
+hunt 0 --victim victim
+says "POLLUTED: victim passes alone, and fails after this test:"
+says "  polluter (#7)"
+says "  | looking for the marker"
+never_says harmless
+
+begin "two tests together"
+add first 'touch "$TMPDIR/one"'
+add_harmless 5
+add second 'touch two; exit 3'
+add victim '! { test -e "$TMPDIR/one" && test -e two; }'
+hunt 0
+says "fails after these 2 tests together"
+says "  first (#1)"
+says "  second (#7)"
+says "this test itself exited with 3"
+
+begin "two polluters that are each enough"
+add first 'touch marker'
+add second 'touch marker'
+add victim 'test ! -e marker'
+hunt 0
+says "  first (#1)"
+says "It also failed in a run of the order without the above."
+
+begin "fails alone"
+add_harmless 2
+add victim 'kill -SEGV $$'
+hunt 1
+says "FAILS ALONE"
+says "was killed by signal 11"
+
+begin "never fails"
+add_harmless 2
+echo misspelled >> order
+add victim true
+hunt 1
+says "NOT REPRODUCED"
+says "Of the earlier tests, 1 didn't pass."
+
+begin "random"
+add_harmless 2
+add victim "echo >> '$here/outside/runs'; test \$((\$(wc -l < '$here/outside/runs') % 3)) != 0"
+hunt 1
+says "RANDOM"
+says "Alone, it failed 2 of 6 runs."
+
+begin "state outside the scratch folders"
+add_harmless 2
+add polluter "touch '$here/outside/marker'"
+add victim "test ! -e '$here/outside/marker'"
+hunt 1
+says "OUTSIDE STATE"
+
+begin "trouble"
+add victim true
+expect_exit 2 "$PROGRAM" app order -- ./no-such-runner
+complains "can't run ./no-such-runner: no such file or folder"
+expect_exit 2 "$PROGRAM" no-such-project order -- sh
+complains "no such file or folder"
+expect_exit 2 "$PROGRAM" . order -- sh
+complains "the temporary folder is inside the project"
