@@ -1,6 +1,12 @@
 // What tests have changed in the scratch folders.
 
-pub data FileContent { size: Int, hash: u64, names: Int }  // `names` counts its hard links.
+pub data FileContent {
+  size: Int,
+  hash: u64,
+  names: Int,           // its hard links, wherever they are
+  names_hash: u64 = 0,  // of those that are in the tree, if it has several
+}
+
 pub type Content = file(FileContent) | folder | link(Text) | pipe | socket | device
 
 // All that's compared about one path. Times and owners aren't.
@@ -24,6 +30,18 @@ pub fn Node.kind(self) -> Str {
 
 pub fn is_folder(node: Node?) -> Bool { node?.content == Content.folder }
 
+// From the top down.
+pub fn folders_above(path: Str) -> List<Text> {
+  var found = List<Text>()
+  for at, byte in path.bytes {
+    if byte == '/' { found.push(path[..at]) }
+  }
+
+  found
+}
+
+expect folders_above("a/b/c") == ["a", "a/b"] and folders_above("a").is_empty()
+
 pub fn changed_paths(before: Tree, after: Tree) -> List<Text> {
   var paths = List<Text>()
   for path, node in after {
@@ -41,7 +59,7 @@ pub fn changed_paths(before: Tree, after: Tree) -> List<Text> {
 // was in it, since nothing can be put back without it.
 pub fn between(before: Tree, after: Tree) -> List<Change> {
   changed_paths(before, after)
-    .filter(path => path.cut_last('/') is (_, none) or is_folder(after.get(path.cut_last('/').0)))
+    .filter(path => folders_above(path).all(folder => is_folder(after.get(folder))))
     .sorted()
     .reversed()
     .map(path => Change { path, before: before.get(path), after: after.get(path) })
@@ -71,6 +89,8 @@ fn differences(was: Node, now: Node) -> List<Text> {
     if not old_file.has_same_bytes(new_file) { found.push("contents changed") }
     if old_file.names != new_file.names {
       found.push("hard links changed from {old_file.names} to {new_file.names}")
+    } else if old_file.names_hash != new_file.names_hash {
+      found.push("hard links changed")
     }
   }
 

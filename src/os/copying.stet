@@ -72,7 +72,7 @@ fn Copier.copy_link(self, from: io.Folder, to: io.Folder, path: Str) {
 
 // Times are kept because build tools compare them. Owners aren't, so a set-ID bit would lend out
 // the rights of whoever runs the hunt, and is dropped from files.
-fn copy_metadata(found: unix.Metadata, to: io.Folder, path: Str) {
+pub fn copy_metadata(found: unix.Metadata, to: io.Folder, path: Str) {
   mode = match found.kind {
     :link => none
     :folder => some(found.mode)

@@ -5,7 +5,6 @@ import tasks
 
 pub const owner_reads = 0o400
 pub const owner_lists = 0o500
-pub const owner_writes = 0o200
 pub const owner_edits = 0o700
 
 pub fn join(folder: Str, name: Str) -> Text {

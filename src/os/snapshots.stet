@@ -15,8 +15,7 @@ data Stamp { inode: Int, size: Int, changed: system.FileTime }
 pub type Snapshot {
   pub readonly tree: Tree = Map(),
   stamps: Map<Text, Stamp> = Map(),
-  // The paths of the regular files, to tell which one a lock is on.
-  pub readonly paths_by_inode: Map<Int, Text> = Map(),
+  pub readonly paths_by_inode: Map<Int, List<Text>> = Map(),
   began: Moment,
 }
 
@@ -25,7 +24,19 @@ pub fn Snapshot.first(top: io.Folder) -> Snapshot { Snapshot { began: Clock.now(
 pub fn Snapshot.next(self, top: io.Folder) -> Snapshot {
   var snapshot = Snapshot { began: Clock.now() }
   snapshot.add_folder(top, "", self)
+  snapshot.hash_shared_names()
   snapshot
+}
+
+// A count alone would miss a name that has been moved from one pair of hard links to another.
+fn Snapshot.hash_shared_names(edit self) {
+  for _, paths in @paths_by_inode {
+    names_hash = xxh.xxh64(paths.join("\0"))
+    for path in paths {
+      edit node = @tree.get(path) else continue
+      if edit node.content is :file(file) and file.names > 1 { file.names_hash = names_hash }
+    }
+  }
 }
 
 fn Snapshot.add_folder(edit self, folder: io.Folder, path: Str, last: Snapshot) fails io.Error {
@@ -52,6 +63,7 @@ fn Snapshot.add(edit self, folder: io.Folder, name: Str, path: Str, last: Snapsh
   }
 
   @tree[path] = Node { content, mode: found.mode }
+  @paths_by_inode.get_or_insert(found.inode, []).push(path)
   if found.kind is :folder {
     folders.with_rights(folder, name, folders.owner_lists, () => {
       @add_folder(folder.subfolder(name), path, last)
@@ -67,7 +79,6 @@ fn Snapshot.read_file(
   found: unix.Metadata,
   last: Snapshot,
 ) -> FileContent {
-  @paths_by_inode[found.inode] = path
   stamp = Stamp { inode: found.inode, size: found.size, changed: found.changed }
   if is_settled(found.changed, @began) { @stamps[path] = stamp }
   if last.stamps.get(path) == stamp and last.tree.get(path)?.content is some(:file(known)) {

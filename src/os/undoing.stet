@@ -1,0 +1,70 @@
+// Puts one path in a trial back as it is in the master copy, and leaves the rest alone.
+import file_details
+import io
+import /src/changes { Change, Node }
+import ./copying { Copier }
+import ./folders
+
+pub fn undo_all(undone: [Change], master: io.Folder, stage: io.Folder) {
+  // With one copier, two names of a file that are both restored are linked again.
+  var copier = Copier()
+  for change in undone {
+    closed = open_folders_above(stage, change.path)
+    undo(change, master, stage, edit copier)
+    for (folder, mode) in reverse closed { folders.set_mode(stage, folder, mode) }
+  }
+}
+
+// Lets the owner edit each folder on the way to `path`, and returns the modes that it has changed.
+fn open_folders_above(stage: io.Folder, path: Str) -> List<(Text, Int)> {
+  var closed = List<(Text, Int)>()
+  for folder in changes.folders_above(path) {
+    found = file_details.metadata_in(stage, folder) else break
+    if (found.mode & folders.owner_edits) == folders.owner_edits { continue }
+    folders.set_mode(stage, folder, found.mode | folders.owner_edits)
+    closed.push((folder, found.mode))
+  }
+
+  closed
+}
+
+fn undo(change: Change, master: io.Folder, stage: io.Folder, edit copier: Copier) {
+  if change.before is some(was) and change.after is some(now) {
+    if restore_in_place(change.path, was, now, master, stage) { return }
+  }
+
+  folders.remove(stage, change.path)
+  if change.before is not none { copier.copy_tree(master, stage, change.path) }
+}
+
+// Replacing a file would also free a lock on it, and the file would take the lock's blame. Returns
+// false if it has to be replaced anyway.
+fn restore_in_place(path: Str, was: Node, now: Node, master: io.Folder, stage: io.Folder) -> Bool {
+  if was.content is :folder and now.content is :folder {
+    folders.set_mode(stage, path, was.mode)
+    return true
+  }
+
+  (:file(old_file), :file(new_file)) = (was.content, now.content) else return false
+
+  // Another name for the file could be anywhere, even in the real project.
+  found = file_details.metadata_in(stage, path) else return false
+  if found.kind is not :file or found.links > 1 or old_file.names > 1 { return false }
+
+  if not old_file.has_same_bytes(new_file) {
+    folders.set_mode(stage, path, folders.owner_edits)
+
+    // A program that's running can't be written.
+    file = stage.open_to_write(path, create: false) catch io.Error { reason: :busy, .. } {
+      return false
+    }
+
+    file.resize(0)
+    master.open(path).read_with(chunk => file.add(chunk))
+    file.close()
+  }
+
+  original = file_details.metadata_in(master, path) else fail master.error(path, :missing)
+  copying.copy_metadata(original, stage, path)
+  true
+}
