@@ -1,0 +1,126 @@
+// What tests leave behind, and how to recognize the same leftover in the next trial. Its path or
+// command may have a random name, a process ID or the time in it.
+import ./changes { Change }
+import ./processes { Family }
+
+pub type Thing = file(Change) | processes(Family)
+
+// `tests` are those that changed the file, or the one that started the processes.
+pub data Leftover { thing: Thing, tests: List<Int> }
+
+// Names a leftover in every trial. In `pattern`, a * stands for the part of a name that varies.
+// Leftovers that differ only there share a key, and are removed together.
+pub data Key { pattern: Text, origin: Origin? }
+
+// Tells apart leftovers that a path alone doesn't identify.
+pub data Origin { kind: Text, test: Int? }
+
+// The names, and the beginnings and ends of names, that have appeared in every trial so far.
+pub type Vocabulary { parts: Set<Part> }
+
+type Part = whole(Text) | beginning(Text) | end(Text)
+
+const separators = ascii_set("._-=: ")
+
+fn Leftover.label(self) -> Str {
+  match @thing {
+    :file(change) => change.path
+    :processes(family) => family.head.command
+  }
+}
+
+// The paths of the new folders that this can't outlast, if it's a file.
+fn Leftover.folders_above(self) -> List<Text> {
+  if @thing is :file(change) { changes.folders_above(change.path) } else { [] }
+}
+
+fn Leftover.new_folder(self) -> Text? {
+  if @thing is :file(change) and change.made_folder() { change.path } else { none }
+}
+
+// Whether removing this leftover removes the other with it.
+pub fn Leftover.contains(self, other: Leftover) -> Bool {
+  @new_folder() is some(folder) and other.folders_above().has(folder)
+}
+
+pub fn Vocabulary.of(leftovers: [Leftover]) -> Vocabulary {
+  var parts = Set<Part>()
+  for leftover in leftovers {
+    for name in leftover.label().split('/') {
+      if parts.has(:whole(name)) { continue }
+      parts.add(:whole(name))
+      for at, byte in name.bytes {
+        if not separators.has(byte) { continue }
+        parts.add(:beginning(name[..=at]))
+        parts.add(:end(name[at..]))
+      }
+    }
+  }
+
+  Vocabulary { parts }
+}
+
+// Forgets what this trial's leftovers don't have. Returns whether that's anything, in which case
+// keys may have changed. It can only shrink, so that doesn't go on forever.
+pub fn Vocabulary.narrow(edit self, leftovers: [Leftover]) -> Bool {
+  size_before = @parts.size
+  @parts = @parts.intersection(Vocabulary.of(leftovers).parts)
+  @parts.size < size_before
+}
+
+pub fn Vocabulary.key(self, leftover: Leftover) -> Key {
+  label = leftover.label()
+  pattern = label.split('/').map(name => @pattern(name)).join("/")
+  kind: Text = match leftover.thing {
+    :file(_) if pattern == label => return Key { pattern, origin: none }
+    :file(change) => if change.after is some(node) { node.kind() } else { "deletion" }
+    :processes(_) => "process"
+  }
+
+  Key { pattern, origin: Origin { kind, test: leftover.tests.first() } }
+}
+
+// Keeps the longest beginning and end that don't vary.
+fn Vocabulary.pattern(self, name: Str) -> Text {
+  if @parts.has(:whole(name)) { return copy name }
+  var start = 0, stop = name.size
+  for at, byte in name.bytes {
+    if separators.has(byte) and @parts.has(:beginning(name[..=at])) { start = at + 1 }
+  }
+
+  for at in reverse start..name.size {
+    if separators.has(name[at]) and @parts.has(:end(name[at..])) { stop = at }
+  }
+
+  "{name[..start]}*{name[stop..]}"
+}
+
+// The keys in the order that a search should prefer: processes, and then files, with each folder
+// after its contents.
+pub fn Vocabulary.keys(self, leftovers: [Leftover]) -> List<Key> {
+  processes = leftovers.filter(leftover => leftover.thing is :processes(_)).map(each => @key(each))
+  files = leftovers.filter(leftover => leftover.thing is :file(_)).map(each => @key(each))
+  Set.of(processes + files.sorted_by(key => key.pattern).reversed()).keys()
+}
+
+// What to remove before the victim runs.
+pub data Selection { vocabulary: Vocabulary, keys: Set<Key> }
+
+pub data Survey { kept: List<Leftover> = [], removed: List<Leftover> = [] }
+
+// What's in a folder is removed with it.
+pub fn Selection.apply(self, leftovers: [Leftover]) -> Survey {
+  is_chosen = leftovers.map(leftover => @keys.has(@vocabulary.key(leftover)))
+  var removed_folders = Set<Text>(), survey = Survey {}
+  for at, leftover in leftovers {
+    if is_chosen[at] and leftover.new_folder() is some(folder) { removed_folders.add(folder) }
+  }
+
+  for at, leftover in leftovers {
+    is_removed =
+      is_chosen[at] or leftover.folders_above().any(folder => removed_folders.has(folder))
+    if is_removed { survey.removed.push(leftover) } else { survey.kept.push(leftover) }
+  }
+
+  survey
+}
