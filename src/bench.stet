@@ -1,5 +1,6 @@
 // Runs trials in a lab and keeps count, so that a trial which ends both ways is always noticed.
 import ./evidence { Trial }
+import ./leftovers { Selection }
 import ./trials { Lab, Plan, Replay }
 
 pub type Repeats = Int where it >= 2, "has to be at least 2"
@@ -16,8 +17,8 @@ pub fn Bench.new(take lab: L, repeats: Repeats) -> Bench<L> { Bench { lab, repea
 pub fn Bench.tally(self, plan: Plan) -> Tally { @tallies.get(plan) else Tally {} }
 
 // Runs a trial and counts it, however earlier ones ended.
-pub fn Bench.sample(edit self, plan: Plan) -> Replay {
-  replay = @lab.run(plan.tests)
+pub fn Bench.sample(edit self, plan: Plan, selection: Selection? = none) -> Replay {
+  replay = @lab.run(plan.tests, selection)
   edit tally = @tallies.get_or_insert(plan, Tally {})
   tally.runs += 1
   if replay.outcome is not :passed { tally.failures += 1 }
@@ -25,8 +26,8 @@ pub fn Bench.sample(edit self, plan: Plan) -> Replay {
 }
 
 // Like `sample`, but fails if this plan has ever ended the other way.
-pub fn Bench.run(edit self, plan: Plan) -> Replay {
-  replay = @sample(plan)
+pub fn Bench.run(edit self, plan: Plan, selection: Selection? = none) -> Replay {
+  replay = @sample(plan, selection)
   tally = @tally(plan)
   if 0 < tally.failures < tally.runs { fail Unsteady { plan } }
   replay

@@ -1,6 +1,7 @@
 // The hunt: check that the failure comes from the order, and find the tests that it needs.
 import ./bench { Bench, Repeats, Tally, Unsteady }
 import ./evidence { Culprit, Trial }
+import ./leftovers { Selection, Vocabulary }
 import ./search
 import ./trials { Lab, Plan, Replay }
 
@@ -49,7 +50,8 @@ fn hunt_in_order<L: Lab>(edit bench: Bench<L>, all_tests: [Int]) -> Verdict {
 
   guilty = search.smallest(all_tests, tests => bench.is_failing(Plan { tests: copy tests }))
   culprits = convict(edit bench, Plan { tests: guilty })
-  example = bench.run(Plan { tests: guilty })
+  nothing = Selection { vocabulary: Vocabulary.of([]), keys: Set() }
+  example = bench.run(Plan { tests: guilty }, nothing)
   others = Plan { tests: all_tests.filter(test => not guilty.has(test)) }
   :polluted(Pollution { culprits, example, fails_without_culprits: bench.is_failing(others) })
 }

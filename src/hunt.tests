@@ -12,7 +12,7 @@ type FakeLab {
 }
 
 FakeLab is Lab {
-  fn run(edit self, tests: [Int]) -> Replay {
+  fn run(edit self, tests: [Int], _selection: Selection?) -> Replay {
     if tests.any(test => @escapee == test) { @has_escaped = true }
     is_polluted = @has_escaped or @guilty_sets.any(set => set.all(test => tests.has(test)))
     percent = if is_polluted { @percent_polluted } else { @percent_alone }

@@ -1,6 +1,7 @@
 import cli
 import io
 import system
+import ./areas
 import ./bench { Repeats }
 import ./hunt { Verdict }
 import ./order
@@ -52,13 +53,12 @@ fn run(options: Options) -> u8 {
   }
 
   children.adopt_orphans()
-  verdict = scratch_lab.with_lab(options.project.path(), suite, options.quiet, lab => {
-    hunt.hunt(lab, tests.earlier.size, options.repeats)
+  (stage, verdict) = scratch_lab.with_lab(options.project.path(), suite, options.quiet, lab => {
+    (copy lab.stage_path, hunt.hunt(lab, tests.earlier.size, options.repeats))
   })
 
-  io.write_stdout(report.write(verdict, tests, options.repeats)) catch e {
-    fail Trouble { message: "the report was lost: {e}" }
-  }
+  text = areas.abbreviate(report.write(verdict, tests, options.repeats), stage)
+  io.write_stdout(text) catch e { fail Trouble { message: "the report was lost: {e}" } }
 
   if verdict is :polluted(_) { 0 } else { 1 }
 }

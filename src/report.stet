@@ -1,11 +1,15 @@
 // Words a verdict for the programmer.
 import printf
+import ./areas { shown_path }
 import ./bench { Repeats, Tally }
 import ./hunt { Pollution, Randomness, Verdict }
+import ./leftovers { Leftover }
 import ./order { Order }
+import ./processes { Process }
 import ./trials { Replay }
 
 const output_lines = 8
+const listed_at_most = 10
 
 type Report { order: Order, repeats: Repeats, text: Text = "" }
 
@@ -70,12 +74,50 @@ fn Report.add_pollution(edit self, pollution: Pollution) {
     if outcome is not :passed { @line("    this test itself {outcome.describe()}") }
   }
 
+  @line()
+  @line("What they left:")
+  @add_leftovers(pollution.example.survey.kept)
   @add_failure(pollution.example)
   if pollution.fails_without_culprits {
     @line()
     @line("It also failed in a run of the order without the above. Hunt again once that's fixed.")
   }
 }
+
+fn Report.add_leftovers(edit self, leftovers: [Leftover]) {
+  for leftover in leftovers.first_items(listed_at_most) { @add_leftover(leftover) }
+  @add_rest("  ", leftovers.size)
+}
+
+fn Report.add_rest(edit self, indent: Str, count: Int) {
+  if count > listed_at_most { @line("{indent}and {count - listed_at_most} more") }
+}
+
+fn Report.add_leftover(edit self, leftover: Leftover) {
+  match leftover.thing {
+    :file(change) => @line("  {shown_path(change.path)}: {change.describe()}")
+    :processes(family) => {
+      @line("  process {describe_process(family.head)}")
+      for below in family.descendants.first_items(listed_at_most) {
+        @line("    and under it {describe_process(below)}")
+      }
+
+      @add_rest("    ", family.descendants.size)
+    }
+  }
+
+  @line("    left by {@names_in_brief(leftover.tests)}")
+}
+
+fn describe_process(process: Process) -> Text {
+  var text = "`{process.command}`"
+  if process.is_detached { text += ", detached" }
+  if process.locks.is_empty() { return text }
+  files = process.locks.map(lock => if lock is some(path) { shown_path(path) } else { other_file })
+  "{text}, holding a lock on {files.join(" and ")}"
+}
+
+const other_file = "a file that's deleted or outside the scratch folders"
 
 fn counts(failures: Int, passes: Int) -> Text {
   "failed {failures} of {failures} runs with it, passed {passes} of {passes} without it"

@@ -1,4 +1,5 @@
 // A trial runs some of the earlier tests and then the victim, from a clean start.
+import ./leftovers { Selection, Survey }
 
 pub type Outcome = passed | exited(Int) | killed(Int) | timed_out
 
@@ -7,13 +8,17 @@ pub data Plan { tests: List<Int> }
 
 // What a lab saw of one trial.
 pub data Replay {
-  outcome: Outcome,        // the victim's
-  output: Text,            // the end of what the victim printed
-  earlier: List<Outcome>,  // one for each test that ran before it
+  outcome: Outcome,            // the victim's
+  output: Text,                // the end of what the victim printed
+  earlier: List<Outcome>,      // one for each test that ran before it
+  survey: Survey = Survey {},  // what they left, if there was a selection
 }
 
 // Runs trials. The real one is in os/scratch_lab.stet.
-pub trait Lab { run(edit self, tests: [Int]) -> Replay fails Trouble }
+pub trait Lab {
+  // With a selection, it tracks what each test leaves, and removes those before the victim runs.
+  run(edit self, tests: [Int], selection: Selection?) -> Replay fails Trouble
+}
 
 // Something kept a trial from being run or cleaned up, so the hunt can't go on.
 pub data Trouble { message: Text }

@@ -4,12 +4,15 @@ import exec
 import io
 import system
 import tasks
+import /src/areas { Area }
+import /src/leftovers { Selection, Survey }
 import /src/order { Order }
 import /src/trials { Lab, Outcome, Replay, Trouble }
 import ./children
 import ./copying { Copier }
 import ./folders
 import ./relocation { Relocation }
+import ./tracking { Tracker }
 
 // How much of the end of the victim's output is kept for the report.
 const output_bytes = 4096
@@ -20,7 +23,7 @@ pub type ScratchLab {
   suite: Suite,
   master: io.Folder,
   stage: io.Folder,  // where trials run
-  stage_path: Text,
+  pub readonly stage_path: Text,
   output: Path,
   relocation: Relocation,
   is_quiet: Bool,
@@ -71,8 +74,8 @@ fn ScratchLab.new(
   stage_path = io.real_path(stage)
   relocation = Relocation { project: io.real_path(project), scratch: "{stage_path}/project" }
   master = io.Folder.open_or_create("{store}/master")
-  for name in ["project", "home", "tmp", "run"] {
-    master.make_folders(name, mode: folders.owner_edits, durable: false)
+  for area in Area.all {
+    master.make_folders(area.name, mode: folders.owner_edits, durable: false)
   }
 
   var copier = Copier(relocation)
@@ -93,8 +96,8 @@ fn ScratchLab.new(
 }
 
 pub ScratchLab is Lab {
-  fn run(edit self, tests: [Int]) -> Replay {
-    replay = @replay(tests) catch e {
+  fn run(edit self, tests: [Int], selection: Selection?) -> Replay {
+    replay = @replay(tests, selection) catch e {
       @clean_up()
       match e {
         Trouble(trouble) => fail trouble
@@ -104,14 +107,19 @@ pub ScratchLab is Lab {
 
     @clean_up()
     @trial_count += 1
-    if not @is_quiet {
-      after = tests.size.with_noun("test", "tests")
-      line = "trial {@trial_count}: after {after}, it {replay.outcome.describe()}"
-      Log.line(system.unquoted_line(line))
-    }
-
+    if not @is_quiet { log_trial(@trial_count, replay) }
     replay
   }
+}
+
+fn log_trial(number: Int, replay: Replay) {
+  var setup = "after {replay.earlier.size.with_noun("test", "tests")}"
+  removed = replay.survey.removed.size
+  if removed > 0 {
+    setup += ", less {removed.with_noun("leftover", "leftovers")}"
+  }
+
+  Log.line(system.unquoted_line("trial {number}: {setup}, it {replay.outcome.describe()}"))
 }
 
 // Processes go first, or they could write to the folder as it's emptied.
@@ -122,13 +130,25 @@ fn ScratchLab.clean_up(self) {
   }
 }
 
-fn ScratchLab.replay(self, tests: [Int]) -> Replay {
-  var copier = Copier()
-  for name in @master.list_names() { copier.copy_tree(@master, @stage, name) }
+fn ScratchLab.replay(self, tests: [Int], selection: Selection?) -> Replay {
+  var copier = Copier(), earlier = List<Outcome>(), survey = Survey {}
+  for area in Area.all { copier.copy_tree(@master, @stage, area.name) }
 
-  earlier = tests.map(test => @run_earlier_test(test).outcome)
+  if selection is some(chosen) {
+    var tracker = Tracker(@stage)
+    for test in tests {
+      ended = @run_earlier_test(test)
+      tracker.record(@stage, test, ended.session)
+      earlier.push(ended.outcome)
+    }
+
+    survey = tracker.remove(chosen, @master, @stage)
+  } else {
+    earlier = tests.map(test => @run_earlier_test(test).outcome)
+  }
+
   outcome = @run_test(@suite.order.victim, @output).outcome
-  Replay { outcome, output: @end_of_output(), earlier }
+  Replay { outcome, output: @end_of_output(), earlier, survey }
 }
 
 // A process that a test has only just started needs a moment to take its locks and write its files.

@@ -1,0 +1,93 @@
+// Follows one trial's files and processes from test to test, and removes chosen leftovers.
+import io
+import unix
+import /src/changes { Change, Tree }
+import /src/leftovers { Leftover, Selection, Survey }
+import /src/processes { Family, FileLock, Identity, Process, Status }
+import ./children
+import ./procfs
+import ./snapshots { Snapshot }
+import ./undoing
+
+pub type Tracker {
+  clean: Tree,
+  latest: Snapshot,
+  changed_by: Map<Text, List<Int>> = Map(),
+  trees: List<List<Status>> = [],
+  started_by: Map<Identity, Int> = Map(),
+  sessions: Set<Int> = Set(),
+}
+
+pub fn Tracker.new(stage: io.Folder) -> Tracker {
+  snapshot = Snapshot.first(stage)
+  Tracker { clean: copy snapshot.tree, latest: snapshot }
+}
+
+pub fn Tracker.record(edit self, stage: io.Folder, test: Int, session: Int) {
+  snapshot = @latest.next(stage)
+  for path in changes.changed_paths(@latest.tree, snapshot.tree) {
+    @changed_by.get_or_insert(path, []).push(test)
+  }
+
+  @latest = snapshot
+  @sessions.add(session)
+  @trees = procfs.trees()
+  for tree in @trees {
+    for status in tree { _ = @started_by.get_or_insert(status.identity, test) }
+  }
+}
+
+// Processes go first, or they could redo a change that has just been undone.
+pub fn Tracker.remove(self, selection: Selection, master: io.Folder, stage: io.Folder) -> Survey {
+  survey = selection.apply(@leftovers(stage))
+  if survey.removed.any(leftover => leftover.thing is :processes(_)) {
+    spared = Set.of(survey.kept.flat_map(leftover => identities(leftover)))
+    children.kill_orphans(pid => procfs.status(pid) is some(status) and spared.has(status.identity))
+  }
+
+  undone = survey.removed.filter_map(leftover => {
+    if leftover.thing is :file(change) { some(change) } else { none }
+  })
+
+  undoing.undo_all(undone, master, stage)
+  survey
+}
+
+fn identities(leftover: Leftover) -> List<Identity> {
+  :processes(family) = leftover.thing else return []
+  family.members().map(member => member.identity)
+}
+
+fn Tracker.leftovers(self, stage: io.Folder) -> List<Leftover> {
+  mount = if FileInfo.id_of(stage.handle) is :ok(id) { some(id.mount) } else { none }
+  var found = List<Leftover>()
+  for tree in @trees {
+    members = tree.map(status => @describe(status, mount))
+    test = @started_by.get(tree[0].identity) else panic("each process was recorded")
+    family = Family { head: members[0], descendants: copy members[1..] }
+    found.push(Leftover { thing: :processes(family), tests: [test] })
+  }
+
+  for change in changes.between(@clean, @latest.tree) {
+    tests = @changed_by.get(change.path) else panic("each change was recorded")
+    found.push(Leftover { thing: :file(change), tests })
+  }
+
+  found
+}
+
+fn Tracker.describe(self, status: Status, mount: Int?) -> Process {
+  Process {
+    identity: status.identity,
+    command: procfs.command(status),
+    is_detached: not @sessions.has(status.session),
+    locks: procfs.locks(status.identity).map(lock => @locked_path(lock, mount)),
+  }
+}
+
+// Linux before 5.8 doesn't say which mount the stage is on, and then the inode has to do.
+fn Tracker.locked_path(self, lock: FileLock, mount: Int?) -> Text? {
+  if mount is some(ours) and ours != lock.mount { return none }
+  paths = try @latest.paths_by_inode.get(lock.inode)
+  paths[0]
+}

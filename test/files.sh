@@ -1,0 +1,35 @@
+#!/bin/sh
+# Each kind of leftover file, from real tests.
+set -eu
+. "$(dirname "$0")/helpers.sh"
+
+# Takes what the polluter does, what the victim checks, and what the report has to say. The polluter
+# leaves other files too.
+expect_cause() {
+  begin "$1"
+  mkdir -p app/data/deep
+  echo one > app/data/deep/value
+  echo one > app/config
+  echo one > app/twin
+  chmod 644 app/config app/twin
+  ln -s config app/current
+  add_harmless 2
+  add polluter "mktemp; echo noise > \"\$HOME/noise\"; $1"
+  add victim "$2"
+  hunt 0
+  says "  $3"
+  says "left by polluter (#3)"
+}
+
+expect_cause 'mkdir -p ~/.config/app; touch ~/.config/app/rc' 'test ! -e ~/.config/app/rc' \
+  '$HOME/.config/app/rc: new file'
+expect_cause 'mkdir build; touch build/a build/b' 'mkdir build' './build: new folder'
+expect_cause 'echo two > config; touch -r twin config' 'grep one config' './config: contents changed'
+expect_cause 'chmod 755 config' 'test ! -x config' './config: mode changed from 644 to 755'
+expect_cause 'ln -sf data current' 'test -f current' './current: link changed from config to data'
+expect_cause 'ln -f config twin' 'echo two > config; grep one twin' './twin: hard links changed from 1 to 2'
+expect_cause 'rm -r data' 'cat data/deep/value' './data: deleted folder'
+expect_cause 'rm config; mkdir config' 'cat config' './config: file replaced by a folder'
+expect_cause 'mkfifo "$XDG_RUNTIME_DIR/p"' 'test ! -e "$XDG_RUNTIME_DIR/p"' '$XDG_RUNTIME_DIR/p: new named pipe'
+expect_cause 'touch ../beside' 'test ! -e ../beside' '../beside: new file'
+expect_cause 'touch "$(printf "a\033b\377")"' '! ls a?b?' './a�b�: new file'

@@ -1,0 +1,24 @@
+#!/bin/sh
+# Leftover processes, from real tests. Each ends by itself within a minute, in case the hunter fails.
+set -eu
+. "$(dirname "$0")/helpers.sh"
+
+# Shell code that waits until someone has locked a file.
+await_lock() { echo "while flock -n $1 true; do sleep 0.01; done"; }
+
+begin "a detached process that holds a lock"
+add_harmless 2
+add polluter "sleep 50 &
+setsid env -i HOME=\"\$HOME\" flock \"\$TMPDIR/db.lock\" sleep 51 &
+$(await_lock '"$TMPDIR/db.lock"')"
+add victim 'flock -n "$TMPDIR/db.lock" true'
+hunt 0
+says 'process `flock $TMPDIR/db.lock sleep 51`, detached, holding a lock on $TMPDIR/db.lock'
+says 'and under it `sleep 51`'
+says "left by polluter (#3)"
+
+begin "a lock outside the scratch folders"
+add polluter "exec 9> '$here/outside/lock'; flock 9; sleep 52 &"
+add victim "flock -n '$here/outside/lock' true"
+hunt 0
+says "process \`sleep 52\`, holding a lock on a file that's deleted or outside the scratch folders"
