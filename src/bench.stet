@@ -1,7 +1,7 @@
 // Runs trials in a lab and keeps count, so that a trial which ends both ways is always noticed.
 import ./evidence { Trial }
 import ./leftovers { Selection }
-import ./trials { Lab, Plan, Replay }
+import ./trials { Lab, Outcome, Plan, Replay }
 
 pub type Repeats = Int where it >= 2, "has to be at least 2"
 
@@ -16,20 +16,40 @@ pub fn Bench.new(take lab: L, repeats: Repeats) -> Bench<L> { Bench { lab, repea
 
 pub fn Bench.tally(self, plan: Plan) -> Tally { @tallies.get(plan) else Tally {} }
 
-// Runs a trial and counts it, however earlier ones ended.
-pub fn Bench.sample(edit self, plan: Plan, selection: Selection? = none) -> Replay {
-  replay = @lab.run(plan.tests, selection)
-  edit tally = @tallies.get_or_insert(plan, Tally {})
-  tally.runs += 1
-  if replay.outcome is not :passed { tally.failures += 1 }
-  replay
+// Runs a trial without counting it.
+pub fn Bench.replay(edit self, tests: [Int], selection: Selection?) -> Replay {
+  @lab.run(tests, selection)
 }
 
-// Like `sample`, but fails if this plan has ever ended the other way.
-pub fn Bench.run(edit self, plan: Plan, selection: Selection? = none) -> Replay {
-  replay = @sample(plan, selection)
+fn Bench.count(edit self, plan: Plan, outcome: Outcome) {
+  edit tally = @tallies.get_or_insert(plan, Tally {})
+  tally.runs += 1
+  if outcome is not :passed { tally.failures += 1 }
+}
+
+// Counts a trial, and fails if its plan has now ended both ways.
+pub fn Bench.record(edit self, plan: Plan, outcome: Outcome) {
+  @count(plan, outcome)
   tally = @tally(plan)
   if 0 < tally.failures < tally.runs { fail Unsteady { plan } }
+}
+
+// For when the keys of leftovers have changed their meaning.
+pub fn Bench.forget_removals(edit self) { @tallies.retain((plan, _) => plan.remove.is_empty()) }
+
+// Runs a trial and counts it, however earlier ones ended.
+pub fn Bench.sample(edit self, plan: Plan) {
+  require plan.remove.is_empty()
+
+  @count(plan, @replay(plan.tests, none).outcome)
+}
+
+// Runs a trial and records it. The selection is only for a survey, and removes nothing.
+pub fn Bench.run(edit self, plan: Plan, selection: Selection? = none) -> Replay {
+  require plan.remove.is_empty()
+
+  replay = @replay(plan.tests, selection)
+  @record(plan, replay.outcome)
   replay
 }
 

@@ -1,7 +1,13 @@
 // What it takes to blame something. A report can only name what this module has made.
+import ./leftovers { Key }
 import ./trials { Outcome, Plan }
 
-pub data Trial { plan: Plan, outcome: Outcome }
+pub data Trial {
+  plan: Plan,
+  outcome: Outcome,
+  kept: List<Key> = [],     // leftovers that were seen, and left for the victim
+  removed: List<Key> = [],  // leftovers that were seen, and removed
+}
 
 // An earlier test that the failure needs.
 pub type Culprit {
@@ -20,6 +26,7 @@ spec fn convicts_test(test: Int, failures: [Trial], passes: [Trial]) -> Bool {
     and every failure in failures {
       every pass in passes {
         pass.plan.tests == failure.plan.tests.filter(other => other != test)
+          and pass.plan.remove == failure.plan.remove
       }
     }
 }
@@ -39,6 +46,44 @@ pub fn Culprit.of(test: Int, failures: [Trial], passes: [Trial]) -> Culprit? {
   } else {
     none
   }
+}
+
+// A leftover that the failure needs.
+pub type Cause {
+  pub readonly key: Key,
+  pub readonly failures: List<Trial>,
+  pub readonly passes: List<Trial>,
+}
+  claim convicts_leftover(@key, @failures, @passes)
+
+// The victim failed repeatedly with the leftover there, and passed repeatedly when it was removed
+// and nothing else differed.
+spec fn convicts_leftover(key: Key, failures: [Trial], passes: [Trial]) -> Bool {
+  failures.size >= 2
+    and passes.size >= 2
+    and every trial in failures { trial.outcome is not :passed and trial.kept.has(key) }
+    and every trial in passes {
+      trial.outcome is :passed and trial.removed.has(key) and not trial.kept.has(key)
+    }
+    and every failure in failures {
+      every pass in passes {
+        failure.plan.tests == pass.plan.tests
+          and failure.plan.remove == pass.plan.remove.filter(other => other != key)
+      }
+    }
+}
+
+pub fn Cause.of(key: Key, failures: [Trial], passes: [Trial]) -> Cause? {
+  claim (result is not none) == convicts_leftover(key, failures, passes)
+  claim if result is some(cause) {
+    cause.key == key and cause.failures == failures and cause.passes == passes
+  }
+
+  is_convicted = is_contrast(failures, passes)
+    and failures.all(trial => trial.kept.has(key))
+    and passes.all(trial => trial.removed.has(key) and not trial.kept.has(key))
+    and failures.all(failure => passes.all(pass => failure.plan == pass.plan.keeping(key)))
+  if is_convicted { Cause { key, failures: copy failures, passes: copy passes } } else { none }
 }
 
 fn is_contrast(failures: [Trial], passes: [Trial]) -> Bool {

@@ -1,7 +1,8 @@
-// The hunt: check that the failure comes from the order, and find the tests that it needs.
+// The hunt: check that the failure comes from the order, find the tests that it needs, and then
+// their leftovers.
 import ./bench { Bench, Repeats, Tally, Unsteady }
+import ./causes { Diagnosis }
 import ./evidence { Culprit, Trial }
-import ./leftovers { Selection, Vocabulary }
 import ./search
 import ./trials { Lab, Plan, Replay }
 
@@ -17,6 +18,7 @@ pub data Randomness { alone: Tally, tests: List<Int>, after_tests: Tally }
 
 pub data Pollution {
   culprits: List<Culprit>,
+  diagnosis: Diagnosis,
   example: Replay,  // the culprits and then the victim
   fails_without_culprits: Bool,
 }
@@ -50,10 +52,11 @@ fn hunt_in_order<L: Lab>(edit bench: Bench<L>, all_tests: [Int]) -> Verdict {
 
   guilty = search.smallest(all_tests, tests => bench.is_failing(Plan { tests: copy tests }))
   culprits = convict(edit bench, Plan { tests: guilty })
-  nothing = Selection { vocabulary: Vocabulary.of([]), keys: Set() }
-  example = bench.run(Plan { tests: guilty }, nothing)
+  example = bench.run(Plan { tests: guilty })
+  diagnosis = causes.diagnose(edit bench, guilty)
   others = Plan { tests: all_tests.filter(test => not guilty.has(test)) }
-  :polluted(Pollution { culprits, example, fails_without_culprits: bench.is_failing(others) })
+  fails_without_culprits = bench.is_failing(others)
+  :polluted(Pollution { culprits, diagnosis, example, fails_without_culprits })
 }
 
 // The search may have been lucky, so its trials don't count as evidence. The new ones take turns,
@@ -77,12 +80,12 @@ fn convict<L: Lab>(edit bench: Bench<L>, guilty: Plan) -> List<Culprit> {
 // something that a clean start doesn't reset.
 fn explain_unsteadiness<L: Lab>(edit bench: Bench<L>, plan: Plan) -> Verdict {
   failures_before = bench.tally(alone).failures
-  for _ in 0..bench.repeats { _ = bench.sample(alone) }
+  for _ in 0..bench.repeats { bench.sample(alone) }
   if bench.tally(alone).failures - failures_before == bench.repeats { return :escaped }
   :random(measure_randomness(edit bench, plan))
 }
 
 fn measure_randomness<L: Lab>(edit bench: Bench<L>, plan: Plan) -> Randomness {
-  for _ in 0..bench.repeats { _ = bench.sample(plan) }
+  for _ in 0..bench.repeats { bench.sample(plan) }
   Randomness { alone: bench.tally(alone), tests: plan.tests, after_tests: bench.tally(plan) }
 }

@@ -1,5 +1,6 @@
 import random
 import ./trials { Outcome }
+import ./leftovers { Selection }
 
 // A suite that's described by which of its tests matter.
 type FakeLab {

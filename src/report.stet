@@ -76,7 +76,7 @@ fn Report.add_pollution(edit self, pollution: Pollution) {
 
   @line()
   @line("What they left:")
-  @add_leftovers(pollution.example.survey.kept)
+  @add_leftovers(pollution.diagnosis.leftovers)
   @add_failure(pollution.example)
   if pollution.fails_without_culprits {
     @line()

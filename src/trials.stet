@@ -1,10 +1,11 @@
 // A trial runs some of the earlier tests and then the victim, from a clean start.
-import ./leftovers { Selection, Survey }
+import ./leftovers { Key, Selection, Survey }
 
 pub type Outcome = passed | exited(Int) | killed(Int) | timed_out
 
-// `tests` are positions in the order's earlier tests, ascending.
-pub data Plan { tests: List<Int> }
+// `tests` are positions in the order's earlier tests, ascending. What they leave is kept for the
+// victim, apart from `remove`.
+pub data Plan { tests: List<Int>, remove: List<Key> = [] }
 
 // What a lab saw of one trial.
 pub data Replay {
@@ -33,5 +34,9 @@ pub fn Outcome.describe(self) -> Text {
 }
 
 pub fn Plan.without_test(self, test: Int) -> Plan {
-  Plan { tests: @tests.filter(other => other != test) }
+  Plan { tests: @tests.filter(other => other != test), remove: @remove }
+}
+
+pub fn Plan.keeping(self, key: Key) -> Plan {
+  Plan { tests: @tests, remove: @remove.filter(other => other != key) }
 }

@@ -1,0 +1,125 @@
+// Finds which of the guilty tests' leftovers matter, by removing them before the victim runs.
+import ./bench { Bench, Unsteady }
+import ./evidence { Cause, Trial }
+import ./leftovers { Key, Leftover, Selection, Survey, Vocabulary }
+import ./search
+import ./trials { Lab, Plan, Replay }
+
+// A cause, with the leftovers that had its key in one trial.
+pub data Finding { cause: Cause, examples: List<Leftover> }
+
+// The victim passes once all of these are removed. There are several if each is enough to fail it.
+pub data Cure { findings: List<Finding> }
+
+pub type Explanation =
+  | cures(List<Cure>)  // Any one will do, so the failure takes something from each.
+  | untracked          // It fails even with every leftover removed.
+  | unsteady           // The trials disagreed.
+
+pub data Diagnosis { explanation: Explanation, leftovers: List<Leftover> }
+
+type Study { tests: List<Int>, vocabulary: Vocabulary }
+
+// A name has turned out to vary, so the keys so far mean nothing.
+data KeysChanged {}
+
+// The victim is known to fail after `tests`.
+pub fn diagnose<L: Lab>(edit bench: Bench<L>, tests: [Int]) -> Diagnosis {
+  nothing = Selection { vocabulary: Vocabulary.of([]), keys: Set() }
+  first = bench.run(Plan { tests: copy tests }, nothing)
+  var study = Study { tests: copy tests, vocabulary: Vocabulary.of(first.survey.kept) }
+  loop {
+    return study.diagnose(edit bench) catch KeysChanged(_) { continue }
+  }
+}
+
+fn Study.diagnose<L: Lab>(edit self, edit bench: Bench<L>) -> Diagnosis {
+  leftovers = @run(edit bench, []).survey.kept
+  explanation = @explain(edit bench, leftovers) catch Unsteady(unsteady) {
+    // With nothing removed, it's the case against the tests themselves that has collapsed.
+    if unsteady.plan.remove.is_empty() { fail unsteady }
+    :unsteady
+  }
+
+  Diagnosis { explanation, leftovers }
+}
+
+// Taking a few leftovers away stays close to the failure that the programmer saw. Keeping only a
+// few could make a state that no test leaves, in which the victim fails for some other reason.
+fn Study.explain<L: Lab>(edit self, edit bench: Bench<L>, leftovers: [Leftover]) -> Explanation {
+  var suspects = @vocabulary.keys(leftovers), cures = List<Cure>()
+  while @is_cured_by(edit bench, suspects) {
+    keys = search.smallest(suspects, tried => @is_cured_by(edit bench, tried))
+    cure = @confirm(edit bench, keys, leftovers) else return :unsteady
+
+    // Removing the folder that a cause is in would cure it too, and tell us nothing.
+    named = cure.findings.flat_map(finding => finding.examples)
+    around = leftovers.filter(leftover => named.any(inner => leftover.contains(inner)))
+    cleared = Set.of(keys + @vocabulary.keys(around))
+    suspects.retain(key => not cleared.has(key))
+    cures.push(cure)
+  }
+
+  if cures.is_empty() { :untracked } else { :cures(cures) }
+}
+
+fn Study.is_cured_by<L: Lab>(edit self, edit bench: Bench<L>, keys: [Key]) -> Bool {
+  plan = @plan(keys)
+  if bench.tally(plan).runs == 0 { _ = @run(edit bench, keys) }
+  bench.tally(plan).failures == 0
+}
+
+// Runs fresh trials in turn, without the whole cure and then with each part of it put back.
+// Returns none if a leftover wasn't there each time.
+fn Study.confirm<L: Lab>(
+  edit self,
+  edit bench: Bench<L>,
+  keys: [Key],
+  leftovers: [Leftover],
+) -> Cure? {
+  cured = @plan(keys)
+  var passes = List<Trial>(), failures = List.filled(keys.size, List<Trial>())
+  for _ in 0..bench.repeats {
+    passes.push(@trial(edit bench, cured, keys))
+    for at, key in keys {
+      failures[at].push(@trial(edit bench, cured.keeping(key), [key]))
+    }
+  }
+
+  by_key = leftovers.group_by(leftover => @vocabulary.key(leftover))
+  var findings = List<Finding>()
+  for at, key in keys {
+    cause = try Cause.of(key, failures[at], passes)
+    examples = by_key.get(key) else panic("each suspect is the key of a leftover")
+    findings.push(Finding { cause, examples })
+  }
+
+  Cure { findings }
+}
+
+// Notes what became of the `watched` leftovers.
+fn Study.trial<L: Lab>(edit self, edit bench: Bench<L>, plan: Plan, watched: [Key]) -> Trial {
+  replay = @run(edit bench, plan.remove)
+  kept = Set.of(@vocabulary.keys(replay.survey.kept))
+  removed = Set.of(@vocabulary.keys(replay.survey.removed))
+  Trial {
+    plan,
+    outcome: replay.outcome,
+    kept: watched.filter(key => kept.has(key)),
+    removed: watched.filter(key => removed.has(key)),
+  }
+}
+
+fn Study.plan(self, keys: [Key]) -> Plan { Plan { tests: @tests, remove: copy keys } }
+
+fn Study.run<L: Lab>(edit self, edit bench: Bench<L>, keys: [Key]) -> Replay {
+  replay = bench.replay(@tests, Selection { vocabulary: @vocabulary, keys: Set.of(keys) })
+  if @vocabulary.narrow(replay.survey.kept + replay.survey.removed) {
+    bench.forget_removals()
+    if keys.is_empty() { bench.record(@plan([]), replay.outcome) }
+    fail KeysChanged {}
+  }
+
+  bench.record(@plan(keys), replay.outcome)
+  replay
+}
