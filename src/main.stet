@@ -60,7 +60,11 @@ fn run(options: Options) -> u8 {
   text = areas.abbreviate(report.write(verdict, tests, options.repeats), stage)
   io.write_stdout(text) catch e { fail Trouble { message: "the report was lost: {e}" } }
 
-  if verdict is :polluted(_) { 0 } else { 1 }
+  if verdict is :polluted(pollution) and pollution.diagnosis.explanation is :cures(_) {
+    0
+  } else {
+    1
+  }
 }
 
 fn main() -> u8 {

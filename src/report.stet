@@ -2,6 +2,7 @@
 import printf
 import ./areas { shown_path }
 import ./bench { Repeats, Tally }
+import ./causes { Cure, Diagnosis, Finding }
 import ./hunt { Pollution, Randomness, Verdict }
 import ./leftovers { Leftover }
 import ./order { Order }
@@ -74,14 +75,74 @@ fn Report.add_pollution(edit self, pollution: Pollution) {
     if outcome is not :passed { @line("    this test itself {outcome.describe()}") }
   }
 
-  @line()
-  @line("What they left:")
-  @add_leftovers(pollution.diagnosis.leftovers)
+  @add_diagnosis(pollution.diagnosis)
   @add_failure(pollution.example)
   if pollution.fails_without_culprits {
     @line()
     @line("It also failed in a run of the order without the above. Hunt again once that's fixed.")
   }
+}
+
+fn Report.add_diagnosis(edit self, diagnosis: Diagnosis) {
+  @line()
+  match diagnosis.explanation {
+    :cures(cures) => return @add_cures(cures, diagnosis.leftovers)
+    :untracked => {
+      @line("NO CAUSE FOUND: it still failed with every leftover removed. Look for something that")
+      @line("isn't tracked, such as a file's time, or state outside the scratch folders.")
+    }
+    :unsteady => @line("NO CAUSE FOUND: removing leftovers gave different results from run to run.")
+  }
+
+  if diagnosis.leftovers.is_empty() { return }
+  @line("What was left:")
+  @add_leftovers(diagnosis.leftovers)
+}
+
+fn Report.add_cures(edit self, cures: [Cure], leftovers: [Leftover]) {
+  named = cures.flat_map(cure => cure.findings.flat_map(finding => finding.examples))
+  locked = Set.of(named.flat_map(leftover => locked_paths(leftover)))
+  for at, cure in cures {
+    if at > 0 { @line() }
+    heading: Text = if cures.size == 1 { "CAUSE" } else { "CAUSE {at + 1} of {cures.size}" }
+    count = cure.findings.size
+    @line(if count == 1 { "{heading}:" } else { "{heading}: each of these {count} is enough:" })
+    for finding in cure.findings { @add_finding(finding, locked) }
+  }
+
+  if cures.size > 1 or leftovers.size > named.size { @line() }
+  if cures.size > 1 {
+    @line("The failure takes these causes together, so removing any one ends it.")
+  }
+
+  if leftovers.size > named.size {
+    others = (leftovers.size - named.size).with_noun("other leftover", "other leftovers")
+    @line("{others} needn't be removed for it to pass.")
+  }
+}
+
+fn Report.add_finding(edit self, finding: Finding, locked: Set<Text>) {
+  @add_leftovers(finding.examples)
+  count = finding.examples.size
+  if count > 1 {
+    @line("    these {count} can't be told apart between runs, so were tried as one")
+  }
+
+  for example in finding.examples.first_items(1) {
+    :file(change) = example.thing else continue
+    pattern = finding.cause.key.pattern
+    if pattern != change.path { @line("    its name varies, as {shown_path(pattern)}") }
+    if locked.has(change.path) {
+      @line("    it may matter only because a process above locks it")
+    }
+  }
+
+  @line("    {counts(finding.cause.failures.size, finding.cause.passes.size)}")
+}
+
+fn locked_paths(leftover: Leftover) -> List<Text> {
+  :processes(family) = leftover.thing else return []
+  family.members().flat_map(process => process.locks.filter_map(path => path))
 }
 
 fn Report.add_leftovers(edit self, leftovers: [Leftover]) {

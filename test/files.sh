@@ -19,6 +19,8 @@ expect_cause() {
   hunt 0
   says "  $3"
   says "left by polluter (#3)"
+  says "CAUSE"
+  never_says noise
 }
 
 expect_cause 'mkdir -p ~/.config/app; touch ~/.config/app/rc' 'test ! -e ~/.config/app/rc' \
@@ -33,3 +35,28 @@ expect_cause 'rm config; mkdir config' 'cat config' './config: file replaced by 
 expect_cause 'mkfifo "$XDG_RUNTIME_DIR/p"' 'test ! -e "$XDG_RUNTIME_DIR/p"' '$XDG_RUNTIME_DIR/p: new named pipe'
 expect_cause 'touch ../beside' 'test ! -e ../beside' '../beside: new file'
 expect_cause 'touch "$(printf "a\033b\377")"' '! ls a?b?' './a�b�: new file'
+
+begin "a name that's random"
+add polluter 'mktemp; mktemp -t cache-XXXXXX; d=$(mktemp -d); touch "$d/ok" "$d/job-$$.lock"'
+add victim '! ls "$TMPDIR"/*/*.lock'
+hunt 0
+says 'its name varies, as $TMPDIR/tmp.*/job-*.lock'
+says "CAUSE:"
+says "4 other leftovers"
+
+begin "files that are each enough"
+add polluter 'touch a.lock b.lock noise'
+add victim '! ls ./*.lock'
+hunt 0
+says "CAUSE: each of these 2 is enough:"
+never_says noise
+
+begin "one test passes on what another left"
+add first 'touch seed'
+add second 'if [ -e seed ]; then touch weed; fi'
+add victim 'test ! -e weed'
+hunt 0
+says "fails after these 2 tests together"
+says "./weed: new file"
+says "left by second (#2)"
+never_says ./seed

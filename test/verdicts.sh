@@ -25,6 +25,7 @@ says "fails after these 2 tests together"
 says "  first (#1)"
 says "  second (#7)"
 says "this test itself exited with 3"
+says "The failure takes these causes together"
 
 begin "two polluters that are each enough"
 add first 'touch marker'
@@ -33,6 +34,35 @@ add victim 'test ! -e marker'
 hunt 0
 says "  first (#1)"
 says "It also failed in a run of the order without the above."
+
+begin "the whole report"
+add polluter 'touch marker noise'
+add victim 'ls "$PWD/marker" || exit 0; exit 4'
+hunt 0
+diff - out <<'END'
+POLLUTED: victim passes alone, and fails after this test:
+  polluter (#1)
+    failed 3 of 3 runs with it, passed 3 of 3 without it
+
+CAUSE:
+  ./marker: new file
+    left by polluter (#1)
+    failed 3 of 3 runs with it, passed 3 of 3 without it
+
+1 other leftover needn't be removed for it to pass.
+
+When it failed, it exited with 4, and its output ended:
+  | ./marker
+END
+
+begin "a polluter whose leftovers don't explain it"
+add polluter 'touch victim noise'
+add victim 'test -n "$(find victim -mtime +1)"'
+touch -d 2001-01-01 app/victim
+hunt 1
+says "  polluter (#1)"
+says "NO CAUSE FOUND: it still failed with every leftover removed."
+says "  ./noise: new file"
 
 begin "fails alone"
 add_harmless 2
