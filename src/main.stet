@@ -1,6 +1,8 @@
 import cli
 import io
+import sockets
 import system
+import tasks
 import ./areas
 import ./bench { Repeats }
 import ./hunt { Verdict }
@@ -34,6 +36,9 @@ Options is cli.Cli {
   quiet as "-q --quiet"
 }
 
+// After an interrupt, removing the copies of a large project can take this long.
+const cleanup_time = 5m
+
 fn read_order(path: Path, victim: Text?) -> order.Order {
   order.parse(io.read(path), victim) catch e {
     match e {
@@ -44,6 +49,8 @@ fn read_order(path: Path, victim: Text?) -> order.Order {
 }
 
 fn run(options: Options) -> u8 {
+  if not children.take_charge() { return children.hand_over(cleanup_time) }
+
   tests = read_order(options.order.path(), options.victim)
   suite = Suite {
     order: tests,
@@ -52,7 +59,6 @@ fn run(options: Options) -> u8 {
     settle: options.settle,
   }
 
-  children.adopt_orphans()
   (stage, verdict) = scratch_lab.with_lab(options.project.path(), suite, options.quiet, lab => {
     (copy lab.stage_path, hunt.hunt(lab, tests.earlier.size, options.repeats))
   })
@@ -69,7 +75,13 @@ fn run(options: Options) -> u8 {
 
 fn main() -> u8 {
   options = cli.read<Options>("pollution-hunter") catch e { return cli.report(e) }
-  run(options) catch e {
-    io.report(2, "pollution-hunter: {system.unquoted_line(e.message)}")
-  }
+  (exit_code, received) = sockets.until_signal([:int, :term, :hup, :quit], cleanup_time, () => {
+    run(options) catch e {
+      message = if tasks.is_canceled() { "interrupted" } else { e.message[..] }
+      io.report(2, "pollution-hunter: {system.unquoted_line(message)}")
+    }
+  })
+
+  if received is some(signal) { Signals.exit_with_signal(signal) }
+  exit_code
 }

@@ -6,6 +6,7 @@
 // reach a stranger.
 import exec
 import tasks
+import unix
 import /src/trials { Outcome, Trouble }
 
 const reap_interval = 10ms
@@ -24,9 +25,44 @@ pub data TestRun {
 // Each test leads a session, whose ID is the test's process ID.
 pub data Ended { outcome: Outcome, session: Int }
 
-pub fn adopt_orphans() {
+// Starts adopting orphans, and returns whether each of them will come from a test. That isn't so if
+// this process was born with children, as after `server & exec pollution-hunter`, or if it's a
+// container's init, which adopts everybody's.
+pub fn take_charge() -> Bool {
   if Exec.adopt_orphans() is :failed(reason) {
     fail Trouble { message: "can't track processes, which takes Linux's /proc: {reason}" }
+  }
+
+  Process.pid() != 1 and orphans().is_empty() and not reap()
+}
+
+// Runs the whole hunt in a new copy of this program, which has no children, and returns its exit
+// code. If this task is canceled, the copy is interrupted, and has `grace` to clean up.
+pub fn hand_over(grace: Duration) -> u8 {
+  options = exec.Start {
+    input: :inherit,
+    output: :inherit,
+    error: :inherit,
+    passes_inherited_fds: true,  // The order may be a shell's <(command).
+    parent_death_signal: :hup,
+  }
+
+  arguments = Env.args().map(argument => "{argument}")
+  child = start("/proc/self/exe", arguments, options)
+  var ended = exec.wait_for_end(child)
+  if ended is :timed_out {
+    ended = tasks.uncanceled(forever, () => exec.stop(child, :term, grace))
+  }
+
+  :exited(code) = ended else fail Trouble { message: "the hunt was killed" }
+  u8(code)
+}
+
+fn start(program: Str, arguments: [Text], options: exec.Start) -> exec.Child {
+  match exec.start(exec.any_program(program, arguments), options) {
+    :started(child) => child
+    :not_runnable => fail Trouble { message: "can't run {program}: it isn't a program" }
+    :failed(reason) => fail Trouble { message: "can't run {program}: {reason}" }
   }
 }
 
@@ -41,13 +77,7 @@ pub fn run_test(test: TestRun) -> Ended {
     error: :same_as_output,
   }
 
-  program = test.words[0]
-  child = match exec.start(exec.any_program(program, test.words[1..]), options) {
-    :started(started) => started
-    :not_runnable => fail Trouble { message: "can't run {program}: it isn't a program" }
-    :failed(reason) => fail Trouble { message: "can't run {program}: {reason}" }
-  }
-
+  child = start(test.words[0], test.words[1..], options)
   session = Exec.pid(child)
   Ended { outcome: wait_for_test(child, test.timeout), session }
 }

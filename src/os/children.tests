@@ -1,10 +1,11 @@
 import exec { FakeExec, FakeStreams, Script, Scripts }
+import unix { FakeProcess }
 
-with Exec, Scripts = FakeExec.new(), Net = FakeStreams.new()
+with Exec, Scripts = FakeExec.new(), Net = FakeStreams.new(), Process = FakeProcess.new()
 
 fn outcome_of(script: Script) -> Outcome {
   Exec.register("check", script)
-  adopt_orphans()
+  expect take_charge()
   run_test(TestRun {
     words: ["check", "a"],
     folder: ".",
@@ -31,7 +32,7 @@ test "a command that can't be run is trouble, and not a failing test" {
 }
 
 test "orphans are killed and reaped, unless they're spared" {
-  adopt_orphans()
+  expect take_charge()
   Exec.orphans = [
     exec.Orphan { pid: 10, is_running: true, ignores_signals: true },
     exec.Orphan { pid: 11, is_running: true },
@@ -40,4 +41,14 @@ test "orphans are killed and reaped, unless they're spared" {
 
   kill_orphans(pid => pid == 11)
   expect Exec.orphans.map(orphan => orphan.pid) == [11] and Exec.signals == [:kill]
+}
+
+test "a hunter that was born with children doesn't take charge" {
+  Exec.orphans = [exec.Orphan { pid: 10, is_running: each(true, false) }]
+  expect not take_charge() and Exec.signals.is_empty()
+}
+
+test "nor does a container's init" {
+  Process.own_pid = 1
+  expect not take_charge()
 }

@@ -44,9 +44,12 @@ pub fn remove(folder: io.Folder, name: Str) {
   }
 }
 
+// This goes on after an interrupt.
 pub fn empty(folder: io.Folder) {
-  set_mode(folder, "", owner_edits)
-  for name in folder.list_names() { remove(folder, name) }
+  tasks.uncanceled(forever, () => {
+    set_mode(folder, "", owner_edits)
+    for name in folder.list_names() { remove(folder, name) }
+  })
 }
 
 fn open_up(folder: io.Folder, name: Str) fails io.Error {

@@ -1,0 +1,81 @@
+#!/bin/sh
+# The hunter leaves other people's processes alone, and cleans up after itself when it's interrupted.
+set -eu
+. "$(dirname "$0")/helpers.sh"
+
+trap 'kill $(cat strangers) 2> /dev/null || true' EXIT
+: > strangers
+
+await() {
+  for _ in $(seq 600); do
+    if eval "$1"; then return; fi
+    sleep 0.05
+  done
+  die "gave up waiting for: $1"
+}
+
+expect_strangers_alive() {
+  for pid in $(cat strangers); do
+    grep -q '^State:.*sleeping' "/proc/$pid/status" || die "stranger $pid was killed"
+  done
+}
+
+daemon_project() {
+  begin "$1"
+  add polluter 'exec 9> lock; flock 9; setsid sleep 57 &'
+  add victim 'flock -n lock true'
+}
+
+daemon_project "a stranger with the same command"
+sleep 57 &
+echo $! >> strangers
+hunt 0
+expect_strangers_alive
+
+# The second stranger is started, and loses its parent, only once trials are under way.
+daemon_project "strangers among the hunter's own children"
+echo "touch '$here/outside/begun'; until [ -e '$here/outside/orphaned' ]; do sleep 0.01; done" \
+  >> app/polluter
+expect_exit 0 timeout 100 sh -c '
+  sleep 58 & echo $! >> strangers
+  (
+    timeout 50 sh -c "until [ -e outside/begun ]; do sleep 0.01; done"
+    (sleep 59 & echo $! >> strangers)
+    touch outside/orphaned
+  ) &
+  exec "$PROGRAM" --repeats 2 app /dev/fd/7 -- sh 7< order'
+says 'process `sleep 57`'
+[ "$(wc -l < strangers)" = 3 ] || die "a stranger didn't start"
+expect_strangers_alive
+
+daemon_project "two hunts at once"
+"$PROGRAM" -q --repeats 2 app order -- sh > other &
+other=$!
+"$PROGRAM" -q --repeats 2 app order -- sh > out 2> err
+wait $other
+diff other out
+says 'process `sleep 57`'
+expect_tidy
+
+# Takes a signal, and shell code to run first in the process that becomes the hunter.
+interrupt() {
+  begin "interrupted by $1 after: $2"
+  add polluter "mkdir shut; touch shut/in; chmod 0 shut; setsid sleep 60 &
+trap '' TERM; touch '$here/outside/begun'; sleep 60"
+  add victim true
+  sh -c "$2; exec env --default-signal \"\$PROGRAM\" app order -- sh" > out 2> err &
+  hunter=$!
+  await '[ -e outside/begun ]'
+  kill -"$1" $hunter
+  code=0
+  wait $hunter || code=$?
+  [ $code = $((128 + $1)) ] || die "expected to end by the signal, but got $code"
+  if [ "$1" = 9 ]; then await '[ -z "$(ls -A scratch)" ]'; fi
+  [ ! -s out ] || die "an interrupted hunt gave a verdict"
+  expect_tidy
+}
+
+interrupt 2 :
+interrupt 15 :
+interrupt 15 'sleep 61 & echo $! >> strangers'
+interrupt 9 'sleep 62 & echo $! >> strangers'
