@@ -1,0 +1,69 @@
+#!/bin/sh
+# Every trial starts clean, and the real project and home are left alone, whatever the tests do.
+set -eu
+. "$(dirname "$0")/helpers.sh"
+
+begin "no file or process reaches the next trial"
+cat > app/runner <<END
+#!/bin/sh
+# The victim ends each trial, so the test that runs after it has to find a clean start.
+cd "\$(dirname "\$0")"
+if rm "$here/outside/ended" 2> /dev/null; then
+  [ -z "\$(ls -A "\$HOME")\$(ls -A "\$TMPDIR")" ] || touch "$here/outside/dirty"
+  [ -e data ] && [ ! -e mark ] || touch "$here/outside/dirty"
+  flock -n "$here/outside/lock" true || touch "$here/outside/dirty"
+  echo >> "$here/outside/trials"
+fi
+touch mark
+if [ "\$1" = victim ]; then touch "$here/outside/ended"; fi
+exec sh "\$1"
+END
+chmod +x app/runner
+touch app/data outside/ended
+add stubborn "exec 9> '$here/outside/lock'; flock 9; touch ~/a \"\$TMPDIR/b\"; rm data
+(trap '' TERM HUP INT; exec setsid sleep 50) &
+sleep 50 & kill -STOP \$!
+setsid timeout 50 sh -c 'while :; do sleep 1 & touch \"\$TMPDIR/beat\"; sleep 0.01; done' &
+kill 0"
+add polluter 'touch marker'
+add victim 'test ! -e marker'
+expect_exit 0 "$PROGRAM" --repeats 2 app order -- "$here/app/runner"
+[ ! -e outside/dirty ] || die "a trial started dirty"
+[ "$(wc -l < outside/trials)" = "$(grep -c '^trial' err)" ] || die "a trial wasn't checked"
+
+begin "links and variables don't lead to the real folders"
+mkdir app/data
+echo one > app/data/value
+ln -s "$here/app/data" app/absolute
+ln -s ../app/data/value app/out-and-back
+add polluter 'echo two > absolute/value; echo three > out-and-back
+mkdir -p "${XDG_CACHE_HOME:-$HOME/.cache}/x"'
+add victim 'grep one data/value'
+expect_exit 0 env XDG_CACHE_HOME="$HOME" "$PROGRAM" --repeats 2 app order -- sh
+says "./data/value: contents changed"
+
+begin "a test that swaps its folders for links to real ones"
+mkdir app/data
+echo one > app/data/value
+echo precious > outside/value
+add polluter "rm -r data ~; ln -s '$here/outside' data; ln -s '$here/outside' ~"
+add victim 'grep one data/value'
+hunt 0
+says "./data: folder replaced by a link to $here/outside"
+[ "$(cat outside/value)" = precious ] || die "a file outside was changed"
+
+# Root ignores modes, so it gives up the right to.
+as_owner=
+if [ "$(id -u)" = 0 ]; then as_owner="setpriv --bounding-set=-dac_override,-dac_read_search"; fi
+if $as_owner true 2> /dev/null; then
+  begin "files and folders that even their owner can't open"
+  mkdir app/shut
+  echo one > app/shut/value
+  add polluter 'echo two > shut/value; touch shut/new; mkdir -p ~/a/b; touch ~/a/b/c
+chmod 0 ~/a/b/c ~/a/b shut/new; chmod 400 ~/a shut/value; chmod 500 shut'
+  add victim 'grep one shut/value'
+  expect_exit 0 $as_owner "$PROGRAM" --repeats 2 app order -- sh
+  says "./shut/value: contents changed, mode changed from"
+  says "CAUSE:"
+  says "5 other leftovers"
+fi
