@@ -7,4 +7,5 @@ limits src/main.stet
   may edit $TMPDIR, /tmp
   // The programmer chooses the command.
   may run anything
-  only src/os/children may use exec.any_program
+  only src/os/children may use programs, exec.any_program
+  only src/os/ may use files except files.read

@@ -1,8 +1,10 @@
 import cli
+import exec
 import io
 import sockets
 import system
 import tasks
+import unix
 import ./areas
 import ./bench { Repeats }
 import ./hunt { Verdict }
@@ -35,6 +37,11 @@ Options is cli.Cli {
   victim as "--victim TEST",
   quiet as "-q --quiet"
 }
+
+// A leftover process is only signaled once it's certain that every orphan comes from a test, and
+// nothing signals a process by its ID alone.
+claim before Exec.signal_adopted(_, _) { children.take_charge returned true }
+claim never uses ProcessControl
 
 // After an interrupt, removing the copies of a large project can take this long.
 const cleanup_time = 5m

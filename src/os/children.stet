@@ -29,6 +29,10 @@ pub data Ended { outcome: Outcome, session: Int }
 // this process was born with children, as after `server & exec pollution-hunter`, or if it's a
 // container's init, which adopts everybody's.
 pub fn take_charge() -> Bool {
+  claim if succeeds and result {
+    Exec.adopt_orphans returned :done and last Exec.adopted returned :ok(pids) and pids.is_empty()
+  }
+
   if Exec.adopt_orphans() is :failed(reason) {
     fail Trouble { message: "can't track processes, which takes Linux's /proc: {reason}" }
   }
@@ -131,6 +135,11 @@ pub fn orphans() -> List<Int> {
 // Kills each orphan that isn't spared, and each that this leaves in turn, and returns once they're
 // gone. It sends SIGKILL, since a process that tidied up would remove other leftovers too.
 pub fn kill_orphans<E>(is_spared: fn(Int) -> Bool fails E | Trouble) {
+  // It only signals a process that the system has just listed as the hunter's own child.
+  claim before Exec.signal_adopted(pid, _) {
+    last Exec.adopted returned :ok(pids) and pids.has(pid)
+  } except [is_spared]
+
   deadline = Clock.monotonic() + kill_patience
   loop {
     var survivor: Int? = none
