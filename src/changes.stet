@@ -31,8 +31,8 @@ pub fn Node.kind(self) -> Str {
 pub fn is_folder(node: Node?) -> Bool { node?.content == Content.folder }
 
 // From the top down.
-pub fn folders_above(path: Str) -> List<Text> {
-  var found = List<Text>()
+pub fn folders_above(path: Str) -> List<Str> {
+  var found = List<Str>()
   for at, byte in path.bytes {
     if byte == '/' { found.push(path[..at]) }
   }
@@ -59,10 +59,15 @@ pub fn changed_paths(before: Tree, after: Tree) -> List<Text> {
 // was in it, since nothing can be put back without it.
 pub fn between(before: Tree, after: Tree) -> List<Change> {
   changed_paths(before, after)
-    .filter(path => folders_above(path).all(folder => is_folder(after.get(folder))))
+    .filter(path => has_its_folder(path, after))
     .sorted()
     .reversed()
     .map(path => Change { path, before: before.get(path), after: after.get(path) })
+}
+
+fn has_its_folder(path: Str, tree: Tree) -> Bool {
+  (folder, name) = path.cut_last('/')
+  name is none or is_folder(tree.get(folder))
 }
 
 // Whether undoing this change removes a folder, and with it all that's been put inside.

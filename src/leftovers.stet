@@ -29,18 +29,20 @@ fn Leftover.label(self) -> Str {
   }
 }
 
-// The paths of the new folders that this can't outlast, if it's a file.
-fn Leftover.folders_above(self) -> List<Text> {
-  if @thing is :file(change) { changes.folders_above(change.path) } else { [] }
-}
-
-fn Leftover.new_folder(self) -> Text? {
+fn Leftover.new_folder(self) -> Str? {
   if @thing is :file(change) and change.made_folder() { change.path } else { none }
 }
 
 // Whether removing this leftover removes the other with it.
 pub fn Leftover.contains(self, other: Leftover) -> Bool {
-  @new_folder() is some(folder) and other.folders_above().has(folder)
+  :file(change) = other.thing else return false
+  @new_folder() is some(folder)
+    and change.path.strip_prefix(folder) is some(rest)
+    and rest.starts_with("/")
+}
+
+fn Leftover.is_in_any(self, folders: Set<Text>) -> Bool {
+  @thing is :file(change) and changes.folders_above(change.path).any(folder => folders.has(folder))
 }
 
 pub fn Vocabulary.of(leftovers: [Leftover]) -> Vocabulary {
@@ -117,8 +119,7 @@ pub fn Selection.apply(self, leftovers: [Leftover]) -> Survey {
   }
 
   for at, leftover in leftovers {
-    is_removed =
-      is_chosen[at] or leftover.folders_above().any(folder => removed_folders.has(folder))
+    is_removed = is_chosen[at] or leftover.is_in_any(removed_folders)
     if is_removed { survey.removed.push(leftover) } else { survey.kept.push(leftover) }
   }
 

@@ -8,7 +8,11 @@ import ./folders
 pub fn undo_all(undone: [Change], master: io.Folder, stage: io.Folder) {
   // With one copier, two names of a file that are both restored are linked again.
   var copier = Copier()
+  new_folders = Set.of(undone.filter(change => change.made_folder()).map(change => change.path))
   for change in undone {
+    // Its folder will take it along, which is much quicker.
+    if changes.folders_above(change.path).any(folder => new_folders.has(folder)) { continue }
+
     closed = open_folders_above(stage, change.path)
     undo(change, master, stage, edit copier)
     for (folder, mode) in reverse closed { folders.set_mode(stage, folder, mode) }
