@@ -1,7 +1,7 @@
 // A trial runs some of the earlier tests and then the victim, from a clean start.
 import ./leftovers { Key, Selection, Survey }
 
-pub type Outcome = passed | exited(Int) | killed(Int) | timed_out
+pub type Outcome = passed | exited(Int) | killed(Int) | timed_out | not_started(Text)
 
 // `tests` are positions in the order's earlier tests, ascending. What they leave is kept for the
 // victim, apart from `remove`.
@@ -30,6 +30,7 @@ pub fn Outcome.describe(self) -> Text {
     :exited(code) => "exited with {code}"
     :killed(signal) => "was killed by signal {signal}"
     :timed_out => "timed out"
+    :not_started(reason) => "couldn't be started ({reason})"
   }
 }
 

@@ -60,3 +60,12 @@ says "fails after these 2 tests together"
 says "./weed: new file"
 says "left by second (#2)"
 never_says ./seed
+
+begin "a polluter that keeps the victim from starting"
+printf '#!/bin/sh\nchmod 644 victim\n' > app/polluter
+printf '#!/bin/sh\n' > app/victim
+chmod 755 app/polluter app/victim
+printf 'polluter\nvictim\n' > order
+expect_exit 0 "$PROGRAM" app order -- ./{}
+says "./victim: mode changed from 755 to 644"
+says "it couldn't be started (./victim: "

@@ -23,7 +23,7 @@ pub data TestRun {
 }
 
 // Each test leads a session, whose ID is the test's process ID.
-pub data Ended { outcome: Outcome, session: Int }
+pub data Ended { outcome: Outcome, session: Int? }
 
 // Starts adopting orphans, and returns whether each of them will come from a test. That isn't so if
 // this process was born with children, as after `server & exec pollution-hunter`, or if it's a
@@ -52,7 +52,8 @@ pub fn hand_over(grace: Duration) -> u8 {
   }
 
   arguments = Env.args().map(argument => "{argument}")
-  child = start("/proc/self/exe", arguments, options)
+  :started(child) = exec.start(exec.any_program("/proc/self/exe", arguments), options)
+    else fail Trouble { message: "can't start a second copy of this program" }
   var ended = exec.wait_for_end(child)
   if ended is :timed_out {
     ended = tasks.uncanceled(forever, () => exec.stop(child, :term, grace))
@@ -60,14 +61,6 @@ pub fn hand_over(grace: Duration) -> u8 {
 
   :exited(code) = ended else fail Trouble { message: "the hunt was killed" }
   u8(code)
-}
-
-fn start(program: Str, arguments: [Text], options: exec.Start) -> exec.Child {
-  match exec.start(exec.any_program(program, arguments), options) {
-    :started(child) => child
-    :not_runnable => fail Trouble { message: "can't run {program}: it isn't a program" }
-    :failed(reason) => fail Trouble { message: "can't run {program}: {reason}" }
-  }
 }
 
 pub fn run_test(test: TestRun) -> Ended {
@@ -81,10 +74,22 @@ pub fn run_test(test: TestRun) -> Ended {
     error: :same_as_output,
   }
 
-  child = start(test.words[0], test.words[1..], options)
+  // An earlier test may have removed the program or changed its mode, which is pollution too.
+  program = test.words[0]
+  child = match exec.start(exec.any_program(program, test.words[1..]), options) {
+    :started(started) => started
+    :not_runnable => return not_started("{program}: it isn't a program")
+    :failed(reason) if reason is :missing | :denied | :not_folder | :is_folder => {
+      return not_started("{program}: {reason}")
+    }
+    :failed(reason) => fail Trouble { message: "can't run {program}: {reason}" }
+  }
+
   session = Exec.pid(child)
   Ended { outcome: wait_for_test(child, test.timeout), session }
 }
+
+fn not_started(reason: Str) -> Ended { Ended { outcome: :not_started(reason), session: none } }
 
 fn wait_for_test(child: exec.Child, timeout: Duration) -> Outcome {
   deadline = Clock.monotonic() + timeout

@@ -25,10 +25,8 @@ test "a test that hangs is killed" {
   expect Exec.signals.has(:kill)
 }
 
-test "a command that can't be run is trouble, and not a failing test" {
-  expect outcome_of(Script { runnable: false }) fails Trouble {
-    message: "can't run check: it isn't a program",
-  }
+test "a test that can't be started has failed" {
+  expect outcome_of(Script { runnable: false }) == :not_started("check: it isn't a program")
 }
 
 test "orphans are killed and reaped, unless they're spared" {

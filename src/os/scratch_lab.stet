@@ -148,6 +148,10 @@ fn ScratchLab.replay(self, tests: [Int], selection: Selection?) -> Replay {
   }
 
   outcome = @run_test(@suite.order.victim, @output).outcome
+  if tests.is_empty() and outcome is :not_started(reason) {
+    fail Trouble { message: "can't run {reason}" }
+  }
+
   Replay { outcome, output: @end_of_output(), earlier, survey }
 }
 

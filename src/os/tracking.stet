@@ -23,14 +23,14 @@ pub fn Tracker.new(stage: io.Folder) -> Tracker {
   Tracker { clean: copy snapshot.tree, latest: snapshot }
 }
 
-pub fn Tracker.record(edit self, stage: io.Folder, test: Int, session: Int) {
+pub fn Tracker.record(edit self, stage: io.Folder, test: Int, session: Int?) {
   snapshot = @latest.next(stage)
   for path in changes.changed_paths(@latest.tree, snapshot.tree) {
     @changed_by.get_or_insert(path, []).push(test)
   }
 
   @latest = snapshot
-  @sessions.add(session)
+  if session is some(id) { @sessions.add(id) }
   @trees = procfs.trees()
   for tree in @trees {
     for status in tree { _ = @started_by.get_or_insert(status.identity, test) }
