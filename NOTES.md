@@ -14,4 +14,28 @@
 3. The hunter never signals a process that its own runs didn't start, even if an ID is reused.
 4. Every trial starts clean: no file or process from one trial is there in the next.
 5. The hunter never changes my project, my home folder or anything else outside its scratch folders.
-6. When the hunt ends, even by Ctrl-C, none of its processes or scratch folders remain.
+6. When the hunt ends, even by Ctrl-C or SIGTERM, none of its processes or scratch folders remain.
+
+## Other rules that a user would notice
+- Blank lines in the order are skipped. A name may be listed twice, and `--victim` means its last
+  line. A report numbers tests by their place in the order.
+- A test fails if it exits with anything but 0, is killed, times out or can't be started. An earlier
+  test's failure doesn't stop a trial. A victim that can't be started even alone is an error.
+- Tests get /dev/null as their input, and no terminal. The `XDG_*_HOME` variables are unset.
+- The project is copied once, when the hunt begins, so later edits don't count. It's refused if the
+  temporary folder is inside it.
+- The copy keeps modes, times, named pipes and both kinds of link. It drops owners, extended
+  attributes, files' set-ID bits, sockets and devices.
+- A link, or a whole word of the command, that leads into the project is pointed at the copy. A link
+  that leads elsewhere still does, and what's written through it isn't tracked.
+- Files and processes are compared after each test when the guilty tests are replayed. Trials that
+  only bisect the order skip that, as it couldn't change their result.
+- Times and owners aren't compared. All that has changed about one path is one leftover, and so is a
+  deleted folder, or a process with its descendants. Removing a new folder removes its contents.
+- Leftovers are removed just before the victim runs. A process is killed with SIGKILL.
+- One test's leftovers whose names differ only in a part that varies between runs are tried as one.
+- If several tests each pollute the victim by themselves, the earliest is named, and the report says
+  that there's more to find.
+- Pollution that only sometimes fails the victim is reported as random, with its counts.
+- A process that a test asks an existing service to start isn't the hunter's, so it's neither
+  tracked nor killed. One that's the hunter's but can't be killed within 30 s ends the hunt.
