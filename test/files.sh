@@ -69,3 +69,12 @@ printf 'polluter\nvictim\n' > order
 expect_exit 0 "$PROGRAM" app order -- ./{}
 says "./victim: mode changed from 755 to 644"
 says "it couldn't be started (./victim: "
+
+begin "a victim that never starts has no output"
+printf '#!/bin/sh\nrm victim\n' > app/polluter
+printf '#!/bin/sh\necho all is well\n' > app/victim
+chmod 755 app/polluter app/victim
+printf 'polluter\nvictim\n' > order
+expect_exit 0 "$PROGRAM" app order -- ./{}
+says "./victim: deleted file"
+never_says "all is well"

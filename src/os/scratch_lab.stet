@@ -152,7 +152,9 @@ fn ScratchLab.replay(self, tests: [Int], selection: Selection?) -> Replay {
     fail Trouble { message: "can't run {reason}" }
   }
 
-  Replay { outcome, output: @end_of_output(), earlier, survey }
+  // If the victim didn't start, the file still has the last trial's output.
+  output: Text = if outcome is :not_started(_) { "" } else { @end_of_output() }
+  Replay { outcome, output, earlier, survey }
 }
 
 // A process that a test has only just started needs a moment to take its locks and write its files.
