@@ -1,0 +1,133 @@
+// Hunts on a simulated clock, in suites whose leftover processes act late. Times are milliseconds.
+import ./hunt { Verdict }
+import ./leftovers { Leftover, Selection, Survey }
+import ./samples { daemon, new_file }
+import ./trials { Lab, Outcome, Replay }
+
+type Delay = Int where 0 <= it <= 5000  // README.md's limit
+type Length = Int where 0 <= it <= 3000
+
+// A process that makes a file after `delay`, and removes it again if it has a `lifetime`.
+data Worker { delay: Delay, lifetime: Length? = none, stays: Bool = true }
+
+type Test =
+  | idle(Length)    // only lets time pass
+  | writer(Length)  // makes a file as it ends
+  | worker(Worker)  // ends at once, and leaves its process
+
+type Tests = List<Test> where it.size <= 10
+
+// The victim fails if, as it ends, it finds the file of every test that makes one.
+type TimedLab { tests: List<Test>, settle: Int = 200, victim_length: Int = 0 }
+
+const never_ms = 1_000_000_000
+
+// When a test's file is there, and until when its process runs.
+data Span { test: Int, from: Int, to: Int = never_ms, exit: Int = 0 }
+
+// One trial. Like the real lab, it only knows when a file appeared, and not who made it.
+type Run { now: Int = 0, spans: List<Span> = [], seen_after: Map<Int, Int> = Map() }
+
+fn Run.start(edit self, test: Int, worker: Worker) {
+  from = @now + worker.delay
+  to = if worker.lifetime is some(length) { from + length } else { never_ms }
+  exit = if worker.stays { never_ms } else if worker.lifetime is none { from } else { to }
+  @spans.push(Span { test, from, to, exit })
+}
+
+fn Run.pass(edit self, length: Int, charged_to: Int) {
+  @now += length
+  for span in @spans {
+    if span.from <= @now { _ = @seen_after.get_or_insert(span.test, charged_to) }
+  }
+}
+
+fn Run.file(self, span: Span) -> Leftover? {
+  if @now >= span.to { return none }
+  new_file("file{span.test}", try @seen_after.get(span.test))
+}
+
+fn Run.process(self, span: Span) -> Leftover? {
+  if @now < span.exit { daemon("worker{span.test}", span.test) } else { none }
+}
+
+fn Run.leftovers(self) -> List<Leftover> {
+  @spans.filter_map(span => @process(span)) + @spans.filter_map(span => @file(span))
+}
+
+fn Run.has_file(self, span: Span, survey: Survey, later: Int) -> Bool {
+  if @file(span) is some(file) and survey.removed.has(file) { return false }
+  is_killed = @process(span) is some(process) and survey.removed.has(process)
+  span.from <= (if is_killed { @now } else { @now + later }) < span.to
+}
+
+TimedLab is Lab {
+  fn run(edit self, tests: [Int], selection: Selection?) -> Replay {
+    var run = Run {}
+    for test in tests {
+      length: Int = match @tests[test] {
+        :idle(length) => length
+        :writer(length) => {
+          run.spans.push(Span { test, from: run.now + length })
+          length
+        }
+        :worker(worker) => {
+          run.start(test, worker)
+          @settle
+        }
+      }
+
+      run.pass(length, test)
+    }
+
+    survey = if selection is some(chosen) { chosen.apply(run.leftovers()) } else { Survey {} }
+    found = run.spans.count(span => run.has_file(span, survey, @victim_length))
+    outcome: Outcome = if found == @makers().size { :exited(1) } else { :passed }
+    Replay { outcome, output: "", earlier: tests.map(_ => Outcome.passed), survey }
+  }
+}
+
+fn TimedLab.all(self) -> List<Int> { List.filled_by(@tests.size, at => at) }
+
+fn TimedLab.makers(self) -> List<Int> {
+  @all().filter(test => @tests[test] is :writer(_) | :worker(_))
+}
+
+fn TimedLab.fails_in_order(self) -> Bool {
+  var lab = copy self
+  lab.run(@all(), none).outcome is not :passed
+}
+
+fn TimedLab.verdict(self) -> Verdict { hunt.hunt(self, @tests.size, 2) }
+
+fn expect_right_report(lab: TimedLab) {
+  verdict = lab.verdict()
+  if not lab.fails_in_order() {
+    expect verdict is :never_fails(_)
+    return
+  }
+
+  :polluted(pollution) = verdict else panic("expected culprits")
+  expect pollution.culprits.map(culprit => culprit.test) == lab.makers()
+  expect pollution.diagnosis.explanation is :cures(_) and not pollution.fails_without_culprits
+  for leftover in pollution.diagnosis.leftovers {
+    expect leftover.tests.all(test => lab.makers().has(test))
+  }
+}
+
+test "whenever processes act, the tests that make the files are blamed, and no other" (
+  before: Tests,
+  worker: Worker,
+  after: Tests,
+  victim_length: Length,
+) {
+  tests = before.first_items(2) + [Test.worker(worker)] + after
+  expect_right_report(TimedLab { tests, settle: each(0, 200), victim_length })
+}
+
+test "that holds at each point in a file's life, up to the limit" {
+  delay = each(0, 200, 201, 700, 4999, 5000)
+  worker = Worker { delay, lifetime: each(none, some(500)), stays: each(true, false) }
+  idle = List.filled(each(0, 1, 3, 8, 24, 25, 60), Test.idle(200))
+  expect_right_report(TimedLab { tests: [Test.worker(worker)].list() + idle })
+}
