@@ -1,6 +1,7 @@
 // Runs trials in a lab and keeps count, so that a trial which ends both ways is always noticed.
 import ./evidence { Trial }
 import ./leftovers { Selection }
+import ./timeline { Timeline }
 import ./trials { Lab, Outcome, Plan, Replay }
 
 pub type Repeats = Int where it >= 2, "has to be at least 2"
@@ -10,15 +11,24 @@ pub data Tally { runs: Int = 0, failures: Int = 0 }
 // The same plan has both passed and failed.
 pub data Unsteady { plan: Plan }
 
-pub type Bench<L: Lab> { lab: L, pub readonly repeats: Repeats, tallies: Map<Plan, Tally> = Map() }
+pub type Bench<L: Lab> {
+  lab: L,
+  pub readonly repeats: Repeats,
+  timeline: Timeline,
+  tallies: Map<Plan, Tally> = Map(),
+}
 
-pub fn Bench.new(take lab: L, repeats: Repeats) -> Bench<L> { Bench { lab, repeats } }
+pub fn Bench.new(take lab: L, earlier_count: Size, repeats: Repeats) -> Bench<L> {
+  Bench { lab, repeats, timeline: Timeline(earlier_count) }
+}
 
 pub fn Bench.tally(self, plan: Plan) -> Tally { @tallies.get(plan) else Tally {} }
 
 // Runs a trial without counting it.
 pub fn Bench.replay(edit self, tests: [Int], selection: Selection?) -> Replay {
-  @lab.run(tests, selection)
+  replay = @lab.run(tests, @timeline.pauses(tests), selection)
+  @timeline.note(tests, replay)
+  replay
 }
 
 fn Bench.count(edit self, plan: Plan, outcome: Outcome) {

@@ -17,7 +17,7 @@ fn FakeLab.leftover(self, name: Str) -> Leftover {
 }
 
 FakeLab is Lab {
-  fn run(edit self, _tests: [Int], selection: Selection?) -> Replay {
+  fn run(edit self, _tests: [Int], _pauses: [Duration], selection: Selection?) -> Replay {
     @trial_count += 1
     chosen = selection else panic("every trial here has a selection")
     survey = chosen.apply(@left.map(name => @leftover(name)))
@@ -28,7 +28,7 @@ FakeLab is Lab {
 }
 
 fn explanation_in(lab: FakeLab) -> Explanation {
-  var bench = Bench.new(lab, 3)
+  var bench = Bench.new(lab, 1, 3)
   diagnose(edit bench, [0]).explanation
 }
 

@@ -26,7 +26,7 @@ pub data Pollution {
 const alone = Plan { tests: [] }
 
 pub fn hunt<L: Lab>(take lab: L, earlier_count: Size, repeats: Repeats) -> Verdict {
-  var bench = Bench.new(lab, repeats)
+  var bench = Bench.new(lab, earlier_count, repeats)
   first = repeat(edit bench, alone) catch Unsteady(_) {
     return :random(measure_randomness(edit bench, alone))
   }

@@ -1,5 +1,5 @@
 import random
-import ./trials { Outcome }
+import ./trials { Outcome, Ran }
 import ./leftovers { Selection }
 
 // A suite that's described by which of its tests matter.
@@ -13,12 +13,12 @@ type FakeLab {
 }
 
 FakeLab is Lab {
-  fn run(edit self, tests: [Int], _selection: Selection?) -> Replay {
+  fn run(edit self, tests: [Int], _pauses: [Duration], _selection: Selection?) -> Replay {
     if tests.any(test => @escapee == test) { @has_escaped = true }
     is_polluted = @has_escaped or @guilty_sets.any(set => set.all(test => tests.has(test)))
     percent = if is_polluted { @percent_polluted } else { @percent_alone }
     outcome: Outcome = if @rng.below(100) < percent { :exited(1) } else { :passed }
-    Replay { outcome, output: "", earlier: tests.map(_ => Outcome.passed) }
+    Replay { outcome, output: "", earlier: tests.map(_ => Ran { outcome: :passed }) }
   }
 }
 

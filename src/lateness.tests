@@ -2,7 +2,7 @@
 import ./hunt { Verdict }
 import ./leftovers { Leftover, Selection, Survey }
 import ./samples { daemon, new_file }
-import ./trials { Lab, Outcome, Replay }
+import ./trials { Lab, Outcome, Ran, Replay }
 
 type Delay = Int where 0 <= it <= 5000  // README.md's limit
 type Length = Int where 0 <= it <= 3000
@@ -42,6 +42,11 @@ fn Run.pass(edit self, length: Int, charged_to: Int) {
   }
 }
 
+fn Run.pause(edit self, length: Int, charged_to: Int) {
+  last_exit = @spans.map(span => span.exit).max() else return
+  if last_exit > @now { @pass(min(length, last_exit - @now), charged_to) }
+}
+
 fn Run.file(self, span: Span) -> Leftover? {
   if @now >= span.to { return none }
   new_file("file{span.test}", try @seen_after.get(span.test))
@@ -62,9 +67,9 @@ fn Run.has_file(self, span: Span, survey: Survey, later: Int) -> Bool {
 }
 
 TimedLab is Lab {
-  fn run(edit self, tests: [Int], selection: Selection?) -> Replay {
-    var run = Run {}
-    for test in tests {
+  fn run(edit self, tests: [Int], pauses: [Duration], selection: Selection?) -> Replay {
+    var run = Run {}, earlier = List<Ran>()
+    for at, test in tests {
       length: Int = match @tests[test] {
         :idle(length) => length
         :writer(length) => {
@@ -78,12 +83,14 @@ TimedLab is Lab {
       }
 
       run.pass(length, test)
+      earlier.push(Ran { outcome: :passed, length: Duration.from_ms(length) })
+      run.pause(pauses[at].ms(), test)
     }
 
     survey = if selection is some(chosen) { chosen.apply(run.leftovers()) } else { Survey {} }
     found = run.spans.count(span => run.has_file(span, survey, @victim_length))
     outcome: Outcome = if found == @makers().size { :exited(1) } else { :passed }
-    Replay { outcome, output: "", earlier: tests.map(_ => Outcome.passed), survey }
+    Replay { outcome, output: "", earlier, survey }
   }
 }
 
@@ -95,7 +102,7 @@ fn TimedLab.makers(self) -> List<Int> {
 
 fn TimedLab.fails_in_order(self) -> Bool {
   var lab = copy self
-  lab.run(@all(), none).outcome is not :passed
+  lab.run(@all(), @tests.map(_ => 0s), none).outcome is not :passed
 }
 
 fn TimedLab.verdict(self) -> Verdict { hunt.hunt(self, @tests.size, 2) }

@@ -39,7 +39,7 @@ fn Report.add_fails_alone(edit self, replay: Replay) {
 fn Report.add_never_fails(edit self, replay: Replay) {
   @line("NOT REPRODUCED: {@order.victim} passed every run, alone and after the whole order.")
   @line("The failure may be rare (try more --repeats), or need the tests to share one process.")
-  failed = replay.earlier.count(outcome => outcome is not :passed)
+  failed = replay.earlier.count(ran => ran.outcome is not :passed)
   if failed > 0 {
     @line("Of the earlier tests, {failed} didn't pass. Check their names.")
   }
@@ -71,7 +71,7 @@ fn Report.add_pollution(edit self, pollution: Pollution) {
   for at, culprit in pollution.culprits {
     @line("  {@test_name(culprit.test)}")
     @line("    {counts(culprit.failures.size, culprit.passes.size)}")
-    outcome = pollution.example.earlier[at]
+    outcome = pollution.example.earlier[at].outcome
     if outcome is not :passed { @line("    this test itself {outcome.describe()}") }
   }
 

@@ -7,18 +7,22 @@ pub type Outcome = passed | exited(Int) | killed(Int) | timed_out | not_started(
 // victim, apart from `remove`.
 pub data Plan { tests: List<Int>, remove: List<Key> = [] }
 
+// How one earlier test went. Its length includes the pause that --settle adds.
+pub data Ran { outcome: Outcome, length: Duration = 0s }
+
 // What a lab saw of one trial.
 pub data Replay {
   outcome: Outcome,            // the victim's
   output: Text,                // the end of what the victim printed
-  earlier: List<Outcome>,      // one for each test that ran before it
+  earlier: List<Ran>,          // one for each test that ran before it
   survey: Survey = Survey {},  // what they left, if there was a selection
 }
 
 // Runs trials. The real one is in os/scratch_lab.stet.
 pub trait Lab {
-  // With a selection, it tracks what each test leaves, and removes those before the victim runs.
-  run(edit self, tests: [Int], selection: Selection?) -> Replay fails Trouble
+  // Each test is followed by its pause, for as long as any leftover process is running. With a
+  // selection, it tracks what each test leaves, and removes those before the victim runs.
+  run(edit self, tests: [Int], pauses: [Duration], selection: Selection?) -> Replay fails Trouble
 }
 
 // Something kept a trial from being run or cleaned up, so the hunt can't go on.

@@ -137,6 +137,20 @@ pub fn orphans() -> List<Int> {
   }
 }
 
+// One that exited during the listing may have left children that weren't listed.
+pub fn may_have_orphans() -> Bool { not orphans().is_empty() or reap() }
+
+// Waits until the deadline, or until no orphan is left to do anything.
+pub fn wait_for_orphans(deadline: MonotonicTime) {
+  while Clock.monotonic() < deadline and may_have_orphans() {
+    if tasks.sleep(min(reap_interval, deadline - Clock.monotonic())) is not :woke {
+      fail Trouble { message: "interrupted" }
+    }
+
+    _ = reap()
+  }
+}
+
 // Kills each orphan that isn't spared, and each that this leaves in turn, and returns once they're
 // gone. It sends SIGKILL, since a process that tidied up would remove other leftovers too.
 pub fn kill_orphans<E>(is_spared: fn(Int) -> Bool fails E | Trouble) {

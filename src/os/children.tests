@@ -41,6 +41,15 @@ test "orphans are killed and reaped, unless they're spared" {
   expect Exec.orphans.map(orphan => orphan.pid) == [11] and Exec.signals == [:kill]
 }
 
+test "a pause lasts only while an orphan is running" {
+  expect take_charge()
+  (is_running, expected) = each((true, 305ms), (false, 0s))
+  if is_running { Exec.orphans = [exec.Orphan { pid: 10, is_running }] }
+  began = Clock.monotonic()
+  wait_for_orphans(began + 305ms)
+  expect Clock.monotonic() - began == expected
+}
+
 test "a hunter that was born with children doesn't take charge" {
   Exec.orphans = [exec.Orphan { pid: 10, is_running: each(true, false) }]
   expect not take_charge() and Exec.signals.is_empty()

@@ -7,7 +7,7 @@ import tasks
 import /src/areas { Area }
 import /src/leftovers { Selection, Survey }
 import /src/order { Order }
-import /src/trials { Lab, Outcome, Replay, Trouble }
+import /src/trials { Lab, Ran, Replay, Trouble }
 import ./children
 import ./copying { Copier }
 import ./folders
@@ -96,8 +96,8 @@ fn ScratchLab.new(
 }
 
 pub ScratchLab is Lab {
-  fn run(edit self, tests: [Int], selection: Selection?) -> Replay {
-    replay = @replay(tests, selection) catch e {
+  fn run(edit self, tests: [Int], pauses: [Duration], selection: Selection?) -> Replay {
+    replay = @replay(tests, pauses, selection) catch e {
       @clean_up()
       match e {
         Trouble(trouble) => fail trouble
@@ -130,21 +130,25 @@ fn ScratchLab.clean_up(self) {
   }
 }
 
-fn ScratchLab.replay(self, tests: [Int], selection: Selection?) -> Replay {
-  var copier = Copier(), earlier = List<Outcome>(), survey = Survey {}
+fn ScratchLab.replay(self, tests: [Int], pauses: [Duration], selection: Selection?) -> Replay {
+  var copier = Copier(), earlier = List<Ran>(), survey = Survey {}
   for area in Area.all { copier.copy_tree(@master, @stage, area.name) }
 
   if selection is some(chosen) {
     var tracker = Tracker(@stage)
-    for test in tests {
-      ended = @run_earlier_test(test)
-      tracker.record(@stage, test, ended.session)
-      earlier.push(ended.outcome)
+    for at, test in tests {
+      (ran, session) = @run_earlier_test(test)
+      children.wait_for_orphans(Clock.monotonic() + pauses[at])
+      tracker.record(@stage, test, session)
+      earlier.push(ran)
     }
 
     survey = tracker.remove(chosen, @master, @stage)
   } else {
-    earlier = tests.map(test => @run_earlier_test(test).outcome)
+    for at, test in tests {
+      earlier.push(@run_earlier_test(test).0)
+      children.wait_for_orphans(Clock.monotonic() + pauses[at])
+    }
   }
 
   outcome = @run_test(@suite.order.victim, @output).outcome
@@ -158,12 +162,14 @@ fn ScratchLab.replay(self, tests: [Int], selection: Selection?) -> Replay {
 }
 
 // A process that a test has only just started needs a moment to take its locks and write its files.
-fn ScratchLab.run_earlier_test(self, test: Int) -> children.Ended {
+// Returns the test's session too.
+fn ScratchLab.run_earlier_test(self, test: Int) -> (Ran, Int?) {
+  began = Clock.monotonic()
   known = Set.of(children.orphans())
   ended = @run_test(@suite.order.earlier[test], none)
   if children.orphans().any(pid => not known.has(pid)) { _ = tasks.sleep(@suite.settle) }
   _ = children.reap()
-  ended
+  (Ran { outcome: ended.outcome, length: Clock.monotonic() - began }, ended.session)
 }
 
 fn ScratchLab.run_test(self, name: Str, output: Path?) -> children.Ended {
