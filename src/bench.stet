@@ -1,6 +1,6 @@
 // Runs trials in a lab and keeps count, so that a trial which ends both ways is always noticed.
 import ./evidence { Trial }
-import ./leftovers { Selection }
+import ./leftovers { Leftover, Selection }
 import ./timeline { Timeline }
 import ./trials { Lab, Outcome, Plan, Replay }
 
@@ -14,7 +14,7 @@ pub data Unsteady { plan: Plan }
 pub type Bench<L: Lab> {
   lab: L,
   pub readonly repeats: Repeats,
-  timeline: Timeline,
+  pub readonly timeline: Timeline,
   tallies: Map<Plan, Tally> = Map(),
 }
 
@@ -22,17 +22,27 @@ pub fn Bench.new(take lab: L, earlier_count: Size, repeats: Repeats) -> Bench<L>
   Bench { lab, repeats, timeline: Timeline(earlier_count) }
 }
 
-pub fn Bench.tally(self, plan: Plan) -> Tally { @tallies.get(plan) else Tally {} }
+pub fn Bench.tally(self, plan: Plan) -> Tally { @tallies.get(counted_as(plan)) else Tally {} }
 
-// Runs a trial without counting it.
-pub fn Bench.replay(edit self, tests: [Int], selection: Selection?) -> Replay {
-  replay = @lab.run(tests, @timeline.pauses(tests), selection)
-  @timeline.note(tests, replay)
+// The victim alone is the same trial at any pace.
+fn counted_as(plan: Plan) -> Plan {
+  if plan.tests.is_empty() { Plan { ..plan, pace: :as_ordered } } else { plan }
+}
+
+// Runs a trial without counting it. It's the selection that says what to remove.
+pub fn Bench.replay(edit self, plan: Plan, selection: Selection?) -> Replay {
+  replay = @lab.run(plan.tests, @timeline.pauses(plan), selection)
+  @timeline.note(plan.tests, replay)
   replay
 }
 
+// What a plan's tests leave. This trial isn't counted either.
+pub fn Bench.survey(edit self, plan: Plan) -> List<Leftover> {
+  @replay(plan, Selection.nothing()).survey.kept
+}
+
 fn Bench.count(edit self, plan: Plan, outcome: Outcome) {
-  edit tally = @tallies.get_or_insert(plan, Tally {})
+  edit tally = @tallies.get_or_insert(counted_as(plan), Tally {})
   tally.runs += 1
   if outcome is not :passed { tally.failures += 1 }
 }
@@ -51,14 +61,14 @@ pub fn Bench.forget_removals(edit self) { @tallies.retain((plan, _) => plan.remo
 pub fn Bench.sample(edit self, plan: Plan) {
   require plan.remove.is_empty()
 
-  @count(plan, @replay(plan.tests, none).outcome)
+  @count(plan, @replay(plan, none).outcome)
 }
 
 // Runs a trial and records it. The selection is only for a survey, and removes nothing.
 pub fn Bench.run(edit self, plan: Plan, selection: Selection? = none) -> Replay {
   require plan.remove.is_empty()
 
-  replay = @replay(plan.tests, selection)
+  replay = @replay(plan, selection)
   @record(plan, replay.outcome)
   replay
 }
@@ -68,6 +78,6 @@ pub fn Bench.trial(edit self, plan: Plan) -> Trial { Trial { plan, outcome: @run
 
 // Whether the victim fails, for a search. It only runs a plan that hasn't been tried.
 pub fn Bench.is_failing(edit self, plan: Plan) -> Bool {
-  if not @tallies.has(plan) { _ = @run(plan) }
+  if @tally(plan).runs == 0 { _ = @run(plan) }
   @tally(plan).failures > 0
 }

@@ -18,16 +18,15 @@ pub type Explanation =
 
 pub data Diagnosis { explanation: Explanation, leftovers: List<Leftover> }
 
-type Study { tests: List<Int>, vocabulary: Vocabulary }
+type Study { guilty: Plan, vocabulary: Vocabulary }
 
 // A name has turned out to vary, so the keys so far mean nothing.
 data KeysChanged {}
 
-// The victim is known to fail after `tests`.
-pub fn diagnose<L: Lab>(edit bench: Bench<L>, tests: [Int]) -> Diagnosis {
-  nothing = Selection { vocabulary: Vocabulary.of([]), keys: Set() }
-  first = bench.run(Plan { tests: copy tests }, nothing)
-  var study = Study { tests: copy tests, vocabulary: Vocabulary.of(first.survey.kept) }
+// The victim is known to fail in the `guilty` plan, which removes nothing.
+pub fn diagnose<L: Lab>(edit bench: Bench<L>, guilty: Plan) -> Diagnosis {
+  first = bench.run(guilty, Selection.nothing())
+  var study = Study { guilty, vocabulary: Vocabulary.of(first.survey.kept) }
   loop {
     return study.diagnose(edit bench) catch KeysChanged(_) { continue }
   }
@@ -110,10 +109,10 @@ fn Study.trial<L: Lab>(edit self, edit bench: Bench<L>, plan: Plan, watched: [Ke
   }
 }
 
-fn Study.plan(self, keys: [Key]) -> Plan { Plan { tests: @tests, remove: copy keys } }
+fn Study.plan(self, keys: [Key]) -> Plan { Plan { ..@guilty, remove: copy keys } }
 
 fn Study.run<L: Lab>(edit self, edit bench: Bench<L>, keys: [Key]) -> Replay {
-  replay = bench.replay(@tests, Selection { vocabulary: @vocabulary, keys: Set.of(keys) })
+  replay = bench.replay(@guilty, Selection { vocabulary: @vocabulary, keys: Set.of(keys) })
   if @vocabulary.narrow(replay.survey.kept + replay.survey.removed) {
     bench.forget_removals()
     if keys.is_empty() { bench.record(@plan([]), replay.outcome) }

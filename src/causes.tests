@@ -29,7 +29,7 @@ FakeLab is Lab {
 
 fn explanation_in(lab: FakeLab) -> Explanation {
   var bench = Bench.new(lab, 1, 3)
-  diagnose(edit bench, [0]).explanation
+  diagnose(edit bench, Plan { tests: [0] }).explanation
 }
 
 // Each cure's patterns.

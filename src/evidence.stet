@@ -27,6 +27,7 @@ spec fn convicts_test(test: Int, failures: [Trial], passes: [Trial]) -> Bool {
       every pass in passes {
         pass.plan.tests == failure.plan.tests.filter(other => other != test)
           and pass.plan.remove == failure.plan.remove
+          and pass.plan.pace == failure.plan.pace
       }
     }
 }
@@ -68,6 +69,7 @@ spec fn convicts_leftover(key: Key, failures: [Trial], passes: [Trial]) -> Bool 
     and every failure in failures {
       every pass in passes {
         failure.plan.tests == pass.plan.tests
+          and failure.plan.pace == pass.plan.pace
           and failure.plan.remove == pass.plan.remove.filter(other => other != key)
       }
     }

@@ -4,7 +4,7 @@ import ./bench { Bench, Repeats, Tally, Unsteady }
 import ./causes { Diagnosis }
 import ./evidence { Culprit, Trial }
 import ./search
-import ./trials { Lab, Plan, Replay }
+import ./trials { Lab, Pace, Plan, Replay }
 
 pub type Verdict =
   | fails_alone(Replay)
@@ -24,6 +24,9 @@ pub data Pollution {
 }
 
 const alone = Plan { tests: [] }
+
+// Before the pace is changed, the whole order has to fail this many times --repeats in a row.
+const repeats_after_race = 4
 
 pub fn hunt<L: Lab>(take lab: L, earlier_count: Size, repeats: Repeats) -> Verdict {
   var bench = Bench.new(lab, earlier_count, repeats)
@@ -51,12 +54,77 @@ fn hunt_in_order<L: Lab>(edit bench: Bench<L>, all_tests: [Int]) -> Verdict {
   if not bench.is_failing(whole) { return :never_fails(repeat(edit bench, whole)) }
 
   guilty = search.smallest(all_tests, tests => bench.is_failing(Plan { tests: copy tests }))
-  culprits = convict(edit bench, Plan { tests: guilty })
-  example = bench.run(Plan { tests: guilty })
+  :polluted(
+    if bench.timeline.leaves_process(guilty) {
+      investigate_at_steady_pace(edit bench, whole, guilty)
+    } else {
+      investigate(edit bench, whole, Plan { tests: guilty })
+    }
+  )
+}
+
+// A pause is never quite as long as the tests that it replaces, so a trial can race with a process
+// even though the whole order doesn't, or the other way round. It's the whole order that says
+// whether the failure is random. While that keeps failing, a race only calls for another pace.
+fn investigate_at_steady_pace<L: Lab>(
+  edit bench: Bench<L>,
+  whole: Plan,
+  suspects: [Int],
+) -> Pollution {
+  for _ in 0..bench.repeats { _ = bench.run(whole) }
+
+  var guilty = without_waiting_tests(edit bench, suspects)
+  var race: Unsteady? = none, unexplained: Pollution? = none
+  for pace in Pace.all {
+    if not is_failing_at(edit bench, guilty, pace) { continue }
+    if pace is not :as_ordered {
+      while bench.tally(whole).runs <= repeats_after_race * bench.repeats { _ = bench.run(whole) }
+    }
+
+    plan = Plan {
+      tests: search.smallest(guilty, tests => is_failing_at(edit bench, tests, pace)),
+      pace,
+    }
+
+    pollution = investigate(edit bench, whole, plan) catch Unsteady(unsteady) {
+      if unsteady.plan.tests.is_empty() { fail unsteady }
+
+      // These have been enough for a failure, so no other test can be needed.
+      guilty = unsteady.plan.tests
+      if race is none { race = unsteady }
+      continue
+    }
+
+    if pollution.diagnosis.explanation is not :unsteady { return pollution }
+    unexplained = pollution
+  }
+
+  unexplained else fail (race else panic("the guilty tests failed at some pace"))
+}
+
+// A test that waits for a process always gives it enough time, which its own pause may not. So each
+// suspect has to be needed at the slow pace too. One that leaves nothing by itself is the likeliest
+// to be waiting, and is worth waiting out the whole limit for.
+fn without_waiting_tests<L: Lab>(edit bench: Bench<L>, suspects: [Int]) -> List<Int> {
+  tidy = suspects[1..].filter(test => bench.survey(Plan { tests: [test] }).is_empty())
+  search.smallest(suspects, tests => {
+    is_failing_at(edit bench, tests, :as_ordered)
+      or is_failing_at(edit bench, tests, :slow)
+      or (tidy.any(test => not tests.has(test)) and is_failing_at(edit bench, tests, :slowest))
+  })
+}
+
+fn is_failing_at<L: Lab>(edit bench: Bench<L>, tests: [Int], pace: Pace) -> Bool {
+  bench.is_failing(Plan { tests: copy tests, pace })
+}
+
+fn investigate<L: Lab>(edit bench: Bench<L>, whole: Plan, guilty: Plan) -> Pollution {
+  culprits = convict(edit bench, guilty)
+  example = bench.run(guilty)
   diagnosis = causes.diagnose(edit bench, guilty)
-  others = Plan { tests: all_tests.filter(test => not guilty.has(test)) }
+  others = Plan { tests: whole.tests.filter(test => not guilty.tests.has(test)) }
   fails_without_culprits = bench.is_failing(others)
-  :polluted(Pollution { culprits, diagnosis, example, fails_without_culprits })
+  Pollution { culprits, diagnosis, example, fails_without_culprits }
 }
 
 // The search may have been lucky, so its trials don't count as evidence. The new ones take turns,

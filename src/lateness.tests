@@ -12,13 +12,21 @@ data Worker { delay: Delay, lifetime: Length? = none, stays: Bool = true }
 
 type Test =
   | idle(Length)    // only lets time pass
+  | waiter          // lets time pass until each process has made its file
   | writer(Length)  // makes a file as it ends
   | worker(Worker)  // ends at once, and leaves its process
 
 type Tests = List<Test> where it.size <= 10
 
 // The victim fails if, as it ends, it finds the file of every test that makes one.
-type TimedLab { tests: List<Test>, settle: Int = 200, victim_length: Int = 0 }
+type TimedLab {
+  tests: List<Test>,
+  settle: Int = 200,
+  victim_length: Int = 0,
+  survey_length: Int = 0,         // Looking for leftovers holds up the victim.
+  extra_delays: List<Int> = [0],  // Processes take these in turn, and are that much later.
+  process_count: Int = 0,
+}
 
 const never_ms = 1_000_000_000
 
@@ -28,8 +36,8 @@ data Span { test: Int, from: Int, to: Int = never_ms, exit: Int = 0 }
 // One trial. Like the real lab, it only knows when a file appeared, and not who made it.
 type Run { now: Int = 0, spans: List<Span> = [], seen_after: Map<Int, Int> = Map() }
 
-fn Run.start(edit self, test: Int, worker: Worker) {
-  from = @now + worker.delay
+fn Run.start(edit self, test: Int, worker: Worker, extra_delay: Int) {
+  from = @now + worker.delay + extra_delay
   to = if worker.lifetime is some(length) { from + length } else { never_ms }
   exit = if worker.stays { never_ms } else if worker.lifetime is none { from } else { to }
   @spans.push(Span { test, from, to, exit })
@@ -72,25 +80,29 @@ TimedLab is Lab {
     for at, test in tests {
       length: Int = match @tests[test] {
         :idle(length) => length
+        :waiter => max(run.spans.map(span => span.from).max() else 0, run.now) - run.now
         :writer(length) => {
           run.spans.push(Span { test, from: run.now + length })
           length
         }
         :worker(worker) => {
-          run.start(test, worker)
+          run.start(test, worker, @extra_delays[@process_count % @extra_delays.size])
+          @process_count += 1
           @settle
         }
       }
 
       run.pass(length, test)
-      earlier.push(Ran { outcome: :passed, length: Duration.from_ms(length) })
+      left_process = @tests[test] is :worker(_)
+      earlier.push(Ran { outcome: :passed, length: Duration.from_ms(length), left_process })
       run.pause(pauses[at].ms(), test)
     }
 
+    if selection is not none and tests.last() is some(last) { run.pass(@survey_length, last) }
     survey = if selection is some(chosen) { chosen.apply(run.leftovers()) } else { Survey {} }
     found = run.spans.count(span => run.has_file(span, survey, @victim_length))
     outcome: Outcome = if found == @makers().size { :exited(1) } else { :passed }
-    Replay { outcome, output: "", earlier, survey }
+    Replay { outcome, output: "", earlier, survey, victim_length: Duration.from_ms(@victim_length) }
   }
 }
 
@@ -137,4 +149,37 @@ test "that holds at each point in a file's life, up to the limit" {
   worker = Worker { delay, lifetime: each(none, some(500)), stays: each(true, false) }
   idle = List.filled(each(0, 1, 3, 8, 24, 25, 60), Test.idle(200))
   expect_right_report(TimedLab { tests: [Test.worker(worker)].list() + idle })
+}
+
+test "a test that waits for a process isn't blamed, however its delay varies" (
+  first: Delay,
+  more: List<Delay>,
+) {
+  extra_delays: List<Int> = (more + [first]).map(delay => Int(delay))
+  tests: List<Test> = [:worker(Worker { delay: 0 }), :waiter]
+  expect_right_report(TimedLab { tests, extra_delays })
+}
+
+test "a steady failure isn't called random, though a process is now and then far later" {
+  var extra_delays = List.filled_by(each(5, 20), at => at % 2)
+  extra_delays[each(0..extra_delays.size)] = each(803, 4000)
+  tests: List<Test> = [:worker(Worker { delay: 1000 }), :waiter]
+  expect_right_report(TimedLab { tests, extra_delays })
+}
+
+test "a process that barely outlives the order is found, though looking for it takes time" {
+  tests: List<Test> = [:worker(Worker { delay: 0, lifetime: 410, stays: false }), :idle(200)]
+  expect_right_report(TimedLab { tests, survey_length: 50 })
+}
+
+test "a process that only sometimes acts in time is a random failure" {
+  var extra_delays = List.filled(each(2, 3, 4), 0)
+  extra_delays[each(0..extra_delays.size)] = each(150, 1000, 4000)
+  tests: List<Test> = [:worker(Worker { delay: 500 }), :idle(200), :idle(200)]
+  expect TimedLab { tests, extra_delays }.verdict() is :random(_)
+}
+
+test "a test that has only ever had to wait a moment isn't blamed" {
+  tests: List<Test> = [:worker(Worker { delay: 0 }), :waiter]
+  expect_right_report(TimedLab { tests, extra_delays: [0, 201, 0, 201, 203] })
 }

@@ -108,6 +108,8 @@ pub fn Vocabulary.keys(self, leftovers: [Leftover]) -> List<Key> {
 // What to remove before the victim runs.
 pub data Selection { vocabulary: Vocabulary, keys: Set<Key> }
 
+pub fn Selection.nothing() -> Selection { Selection { vocabulary: Vocabulary.of([]), keys: Set() } }
+
 pub data Survey { kept: List<Leftover> = [], removed: List<Leftover> = [] }
 
 // What's in a folder is removed with it.

@@ -1,33 +1,55 @@
 // Leaving a test out of a trial also takes away its time, which another test's process may need
 // before it does its harm. So a pause stands in for the tests that are left out.
-import ./trials { Replay }
+import ./trials { Plan, Pace, Replay }
 
 // README.md covers what a process does within 5 s. The rest keeps the limit itself from being a
 // race.
 const longest_pause = 5.5s
 
+// A test's first run is in the whole order.
+data Lengths { first: Duration, longest: Duration }
+
 pub type Timeline {
   earlier_count: Size,
-  lengths: Map<Int, Duration> = Map(),  // of each test, in the first run of the whole order
+  lengths: Map<Int, Lengths> = Map(),
+  victim_longest: Duration = 0s,
+  process_leavers: Set<Int> = Set(),
 }
 
 pub fn Timeline.new(earlier_count: Size) -> Timeline { Timeline { earlier_count } }
 
 pub fn Timeline.note(edit self, tests: [Int], replay: Replay) {
-  for at, ran in replay.earlier { _ = @lengths.get_or_insert(tests[at], ran.length) }
+  @victim_longest = max(@victim_longest, replay.victim_length)
+  for at, ran in replay.earlier {
+    if ran.left_process { @process_leavers.add(tests[at]) }
+    edit lengths = @lengths.get_or_insert(tests[at], Lengths { first: ran.length, longest: 0s })
+    lengths.longest = max(lengths.longest, ran.length)
+  }
 }
 
-// The pause after each of `tests`.
-pub fn Timeline.pauses(self, tests: [Int]) -> List<Duration> {
-  List.filled_by(tests.size, at => @pause(tests[at], tests.get(at + 1) else @earlier_count))
+// Whether any of these has been seen to leave a process. If not, pauses make no difference.
+pub fn Timeline.leaves_process(self, tests: [Int]) -> Bool {
+  tests.any(test => @process_leavers.has(test))
 }
 
-// Stands in for the tests between these two.
-fn Timeline.pause(self, after: Int, before: Int) -> Duration {
-  var total = 0s
-  for test in after + 1..before {
-    total += @lengths.get(test) else panic("the whole order is run before any part of it")
+// The pause after each of the plan's tests.
+pub fn Timeline.pauses(self, plan: Plan) -> List<Duration> {
+  List.filled_by(plan.tests.size, at => @pause(plan.tests[at], plan.tests.get(at + 1), plan.pace))
+}
+
+// Stands in for the tests between these two. With no `next`, it lasts until the victim.
+fn Timeline.pause(self, after: Int, next: Int?, pace: Pace) -> Duration {
+  var first = 0s, longest = if next is none { @victim_longest } else { 0s }
+  for test in after + 1..(next else @earlier_count) {
+    lengths = @lengths.get(test) else panic("the whole order is run before any part of it")
+    first += lengths.first
+    longest += lengths.longest
   }
 
-  min(total, longest_pause)
+  match pace {
+    :as_ordered => min(first, longest_pause)
+    :slow => min(longest * 2, longest_pause)
+    :hurried => 0s
+    :slowest => if next == after + 1 { 0s } else { longest_pause }
+  }
 }

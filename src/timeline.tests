@@ -2,7 +2,12 @@ import ./trials { Ran }
 
 fn Timeline.note_all(edit self, lengths: [Duration]) {
   earlier = lengths.map(length => Ran { outcome: :passed, length })
-  @note(List.filled_by(lengths.size, at => at), Replay { outcome: :passed, output: "", earlier })
+  @note(List.filled_by(lengths.size, at => at), Replay {
+    outcome: :passed,
+    output: "",
+    earlier,
+    victim_length: 50ms,
+  })
 }
 
 fn sample() -> Timeline {
@@ -12,12 +17,27 @@ fn sample() -> Timeline {
 }
 
 test "a pause takes as long as the tests that it stands in for" {
-  expect sample().pauses([0, 3]) == [320ms, 4ms]
-  expect sample().pauses([2, 3, 4]) == [0s, 0s, 0s]
+  expect sample().pauses(Plan { tests: [0, 3] }) == [320ms, 4ms]
+  expect sample().pauses(Plan { tests: [2, 3, 4] }) == [0s, 0s, 0s]
 }
 
 test "the whole order runs as it is, even before it has been timed" {
-  expect Timeline(3).pauses([0, 1, 2]) == [0s, 0s, 0s]
+  expect Timeline(3).pauses(Plan { tests: [0, 1, 2] }) == [0s, 0s, 0s]
 }
 
-test "a slow test isn't waited out beyond the limit" { expect sample().pauses([1]) == [5.5s] }
+test "a slow test isn't waited out beyond the limit" {
+  expect sample().pauses(Plan { tests: [1], pace: each(:as_ordered, :slow, :slowest) }) == [5.5s]
+}
+
+test "each pace has its own pauses" {
+  var timeline = sample()
+  timeline.note_all([1ms, 30ms, 100ms, 1h, 4ms])
+  (pace, expected) = each(
+    (Pace.as_ordered, [320ms, 0s, 0s]),
+    (Pace.slow, [660ms, 0s, 100ms]),
+    (Pace.hurried, [0s, 0s, 0s]),
+    (Pace.slowest, [5.5s, 0s, 5.5s]),
+  )
+
+  expect timeline.pauses(Plan { tests: [0, 3, 4], pace }) == expected
+}

@@ -5,10 +5,17 @@ pub type Outcome = passed | exited(Int) | killed(Int) | timed_out | not_started(
 
 // `tests` are positions in the order's earlier tests, ascending. What they leave is kept for the
 // victim, apart from `remove`.
-pub data Plan { tests: List<Int>, remove: List<Key> = [] }
+pub data Plan { tests: List<Int>, remove: List<Key> = [], pace: Pace = :as_ordered }
+
+// How long leftover processes are given in place of the tests that a plan leaves out.
+pub type Pace =
+  | as_ordered  // as long as those tests took in the whole order
+  | slow        // twice the longest that they've taken, counting the victim too
+  | hurried     // no time
+  | slowest     // all that the limit allows
 
 // How one earlier test went. Its length includes the pause that --settle adds.
-pub data Ran { outcome: Outcome, length: Duration = 0s }
+pub data Ran { outcome: Outcome, length: Duration = 0s, left_process: Bool = false }
 
 // What a lab saw of one trial.
 pub data Replay {
@@ -16,6 +23,7 @@ pub data Replay {
   output: Text,                // the end of what the victim printed
   earlier: List<Ran>,          // one for each test that ran before it
   survey: Survey = Survey {},  // what they left, if there was a selection
+  victim_length: Duration = 0s,
 }
 
 // Runs trials. The real one is in os/scratch_lab.stet.
@@ -39,9 +47,9 @@ pub fn Outcome.describe(self) -> Text {
 }
 
 pub fn Plan.without_test(self, test: Int) -> Plan {
-  Plan { tests: @tests.filter(other => other != test), remove: @remove }
+  Plan { ..self, tests: @tests.filter(other => other != test) }
 }
 
 pub fn Plan.keeping(self, key: Key) -> Plan {
-  Plan { tests: @tests, remove: @remove.filter(other => other != key) }
+  Plan { ..self, remove: @remove.filter(other => other != key) }
 }

@@ -151,14 +151,16 @@ fn ScratchLab.replay(self, tests: [Int], pauses: [Duration], selection: Selectio
     }
   }
 
+  began = Clock.monotonic()
   outcome = @run_test(@suite.order.victim, @output).outcome
+  victim_length = Clock.monotonic() - began
   if tests.is_empty() and outcome is :not_started(reason) {
     fail Trouble { message: "can't run {reason}" }
   }
 
   // If the victim didn't start, the file still has the last trial's output.
   output: Text = if outcome is :not_started(_) { "" } else { @end_of_output() }
-  Replay { outcome, output, earlier, survey }
+  Replay { outcome, output, earlier, survey, victim_length }
 }
 
 // A process that a test has only just started needs a moment to take its locks and write its files.
@@ -167,9 +169,10 @@ fn ScratchLab.run_earlier_test(self, test: Int) -> (Ran, Int?) {
   began = Clock.monotonic()
   known = Set.of(children.orphans())
   ended = @run_test(@suite.order.earlier[test], none)
-  if children.orphans().any(pid => not known.has(pid)) { _ = tasks.sleep(@suite.settle) }
+  left_process = children.orphans().any(pid => not known.has(pid))
+  if left_process { _ = tasks.sleep(@suite.settle) }
   _ = children.reap()
-  (Ran { outcome: ended.outcome, length: Clock.monotonic() - began }, ended.session)
+  (Ran { outcome: ended.outcome, length: Clock.monotonic() - began, left_process }, ended.session)
 }
 
 fn ScratchLab.run_test(self, name: Str, output: Path?) -> children.Ended {
