@@ -1,5 +1,5 @@
 // Hunts on a simulated clock, in suites whose leftover processes act late. Times are milliseconds.
-import ./hunt { Verdict }
+import ./hunt { Pollution, Verdict }
 import ./leftovers { Leftover, Selection, Survey }
 import ./samples { daemon, new_file }
 import ./trials { Lab, Outcome, Ran, Replay }
@@ -119,6 +119,11 @@ fn TimedLab.fails_in_order(self) -> Bool {
 
 fn TimedLab.verdict(self) -> Verdict { hunt.hunt(self, @tests.size, 2) }
 
+fn named(pollution: Pollution) -> List<Leftover> {
+  :cures(cures) = pollution.diagnosis.explanation else return []
+  cures.flat_map(cure => cure.findings.flat_map(finding => finding.examples))
+}
+
 fn expect_right_report(lab: TimedLab) {
   verdict = lab.verdict()
   if not lab.fails_in_order() {
@@ -129,8 +134,9 @@ fn expect_right_report(lab: TimedLab) {
   :polluted(pollution) = verdict else panic("expected culprits")
   expect pollution.culprits.map(culprit => culprit.test) == lab.makers()
   expect pollution.diagnosis.explanation is :cures(_) and not pollution.fails_without_culprits
-  for leftover in pollution.diagnosis.leftovers {
-    expect leftover.tests.all(test => lab.makers().has(test))
+  for leftover in pollution.diagnosis.leftovers + named(pollution) {
+    [test] = leftover.tests else panic("expected one maker")
+    expect leftover == new_file("file{test}", test) or leftover == daemon("worker{test}", test)
   }
 }
 
