@@ -36,9 +36,9 @@ pub fn Bench.replay(edit self, plan: Plan, selection: Selection?) -> Replay {
   replay
 }
 
-// What a plan's tests leave. This trial isn't counted either.
+// What a plan's tests leave, when none starts until earlier processes have had their time.
 pub fn Bench.survey(edit self, plan: Plan) -> List<Leftover> {
-  @replay(plan, Selection.nothing()).survey.kept
+  @lab.run(plan.tests, @timeline.pauses_apart(plan), Selection.nothing()).survey.kept
 }
 
 fn Bench.count(edit self, plan: Plan, outcome: Outcome) {

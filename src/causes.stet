@@ -2,6 +2,7 @@
 import ./bench { Bench, Unsteady }
 import ./evidence { Cause, Trial }
 import ./leftovers { Key, Leftover, Selection, Survey, Vocabulary }
+import ./makers
 import ./search
 import ./trials { Lab, Plan, Replay }
 
@@ -40,7 +41,17 @@ fn Study.diagnose<L: Lab>(edit self, edit bench: Bench<L>) -> Diagnosis {
     :unsteady
   }
 
-  Diagnosis { explanation, leftovers }
+  // This comes last, as a key may depend on the test that the lab names.
+  var diagnosis = Diagnosis { explanation, leftovers }
+  traced = makers.trace(edit bench, @guilty, @vocabulary)
+  traced.correct(edit diagnosis.leftovers)
+  if edit diagnosis.explanation is :cures(cures) {
+    for edit cure in cures {
+      for edit finding in cure.findings { traced.correct(edit finding.examples) }
+    }
+  }
+
+  diagnosis
 }
 
 // Taking a few leftovers away stays close to the failure that the programmer saw. Keeping only a

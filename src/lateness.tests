@@ -13,6 +13,7 @@ data Worker { delay: Delay, lifetime: Length? = none, stays: Bool = true }
 type Test =
   | idle(Length)    // only lets time pass
   | waiter          // lets time pass until each process has made its file
+  | client          // waits like that, and then makes a file
   | writer(Length)  // makes a file as it ends
   | worker(Worker)  // ends at once, and leaves its process
 
@@ -43,6 +44,9 @@ fn Run.start(edit self, test: Int, worker: Worker, extra_delay: Int) {
   @spans.push(Span { test, from, to, exit })
 }
 
+// When every file will have been made.
+fn Run.ready(self) -> Int { max(@spans.map(span => span.from).max() else 0, @now) }
+
 fn Run.pass(edit self, length: Int, charged_to: Int) {
   @now += length
   for span in @spans {
@@ -50,9 +54,10 @@ fn Run.pass(edit self, length: Int, charged_to: Int) {
   }
 }
 
-fn Run.pause(edit self, length: Int, charged_to: Int) {
+fn Run.pause(edit self, length: Int) {
   last_exit = @spans.map(span => span.exit).max() else return
-  if last_exit > @now { @pass(min(length, last_exit - @now), charged_to) }
+  latest = @spans.last_where(span => span.exit > 0) else return
+  if last_exit > @now { @pass(min(length, last_exit - @now), latest.test) }
 }
 
 fn Run.file(self, span: Span) -> Leftover? {
@@ -80,7 +85,11 @@ TimedLab is Lab {
     for at, test in tests {
       length: Int = match @tests[test] {
         :idle(length) => length
-        :waiter => max(run.spans.map(span => span.from).max() else 0, run.now) - run.now
+        :waiter => run.ready() - run.now
+        :client => {
+          run.spans.push(Span { test, from: run.ready() })
+          run.ready() - run.now
+        }
         :writer(length) => {
           run.spans.push(Span { test, from: run.now + length })
           length
@@ -95,7 +104,7 @@ TimedLab is Lab {
       run.pass(length, test)
       left_process = @tests[test] is :worker(_)
       earlier.push(Ran { outcome: :passed, length: Duration.from_ms(length), left_process })
-      run.pause(pauses[at].ms(), test)
+      run.pause(pauses[at].ms())
     }
 
     if selection is not none and tests.last() is some(last) { run.pass(@survey_length, last) }
@@ -109,7 +118,7 @@ TimedLab is Lab {
 fn TimedLab.all(self) -> List<Int> { List.filled_by(@tests.size, at => at) }
 
 fn TimedLab.makers(self) -> List<Int> {
-  @all().filter(test => @tests[test] is :writer(_) | :worker(_))
+  @all().filter(test => @tests[test] is :client | :writer(_) | :worker(_))
 }
 
 fn TimedLab.fails_in_order(self) -> Bool {
@@ -188,4 +197,11 @@ test "a process that only sometimes acts in time is a random failure" {
 test "a test that has only ever had to wait a moment isn't blamed" {
   tests: List<Test> = [:worker(Worker { delay: 0 }), :waiter]
   expect_right_report(TimedLab { tests, extra_delays: [0, 201, 0, 201, 203] })
+}
+
+test "a guilty test that waits for a process isn't said to have left its file" {
+  var extra_delays = List.filled(each(2..6), 0)
+  extra_delays[each(0..extra_delays.size)] = each(1, 200)
+  tests: List<Test> = [:worker(Worker { delay: 700 }), :client]
+  expect_right_report(TimedLab { tests, extra_delays })
 }

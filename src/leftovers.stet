@@ -15,6 +15,10 @@ pub data Key { pattern: Text, origin: Origin? }
 // Tells apart leftovers that a path alone doesn't identify.
 pub data Origin { kind: Text, test: Int? }
 
+pub fn Key.without_test(self) -> Key {
+  Key { pattern: @pattern, origin: @origin.map(origin => Origin { kind: origin.kind, test: none }) }
+}
+
 // The names, and the beginnings and ends of names, that have appeared in every trial so far.
 pub type Vocabulary { parts: Set<Part> }
 

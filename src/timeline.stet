@@ -37,6 +37,18 @@ pub fn Timeline.pauses(self, plan: Plan) -> List<Duration> {
   List.filled_by(plan.tests.size, at => @pause(plan.tests[at], plan.tests.get(at + 1), plan.pace))
 }
 
+// Keeps the tests apart: a process is given all its time until the victim, and more, before the
+// next test starts.
+pub fn Timeline.pauses_apart(self, plan: Plan) -> List<Duration> {
+  var pauses = @pauses(plan)
+  for at in 0..plan.tests.size - 1 {
+    test = plan.tests[at]
+    if @process_leavers.has(test) { pauses[at] = max(pauses[at], @pause(test, none, :slow)) }
+  }
+
+  pauses
+}
+
 // Stands in for the tests between these two. With no `next`, it lasts until the victim.
 fn Timeline.pause(self, after: Int, next: Int?, pace: Pace) -> Duration {
   var first = 0s, longest = if next is none { @victim_longest } else { 0s }

@@ -135,12 +135,20 @@ fn ScratchLab.replay(self, tests: [Int], pauses: [Duration], selection: Selectio
   for area in Area.all { copier.copy_tree(@master, @stage, area.name) }
 
   if selection is some(chosen) {
-    var tracker = Tracker(@stage)
+    var tracker = Tracker(@stage), process_leaver: Int? = none
     for at, test in tests {
       (ran, session) = @run_earlier_test(test)
-      children.wait_for_orphans(Clock.monotonic() + pauses[at])
-      tracker.record(@stage, test, session)
       earlier.push(ran)
+      if ran.left_process { process_leaver = test }
+
+      // This is asked first, since a process could act and exit while the tracker looks.
+      needs_pause = pauses[at] > 0s and children.may_have_orphans()
+      pause_end = Clock.monotonic() + pauses[at]
+      tracker.record(@stage, test, session)
+      if needs_pause {
+        children.wait_for_orphans(pause_end)
+        tracker.record(@stage, process_leaver else test, none)
+      }
     }
 
     survey = tracker.remove(chosen, @master, @stage)

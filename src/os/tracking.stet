@@ -26,7 +26,7 @@ pub fn Tracker.new(stage: io.Folder) -> Tracker {
 pub fn Tracker.record(edit self, stage: io.Folder, test: Int, session: Int?) {
   snapshot = @latest.next(stage)
   for path in changes.changed_paths(@latest.tree, snapshot.tree) {
-    @changed_by.get_or_insert(path, []).push(test)
+    @changed_by.get_or_insert(path, []).push_unique(test)
   }
 
   @latest = snapshot
