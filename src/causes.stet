@@ -19,6 +19,18 @@ pub type Explanation =
 
 pub data Diagnosis { explanation: Explanation, leftovers: List<Leftover> }
 
+// The leftovers that are named as causes.
+pub fn Diagnosis.named(self) -> List<Leftover> {
+  :cures(cures) = @explanation else return []
+  cures.flat_map(cure => cure.findings.flat_map(finding => finding.examples))
+}
+
+pub fn Diagnosis.names_process_without_lock(self) -> Bool {
+  @named().any(leftover => {
+    leftover.thing is :processes(family) and family.members().all(member => member.locks.is_empty())
+  })
+}
+
 type Study { guilty: Plan, vocabulary: Vocabulary }
 
 // A name has turned out to vary, so the keys so far mean nothing.

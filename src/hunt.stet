@@ -121,10 +121,22 @@ fn is_failing_at<L: Lab>(edit bench: Bench<L>, tests: [Int], pace: Pace) -> Bool
 fn investigate<L: Lab>(edit bench: Bench<L>, whole: Plan, guilty: Plan) -> Pollution {
   culprits = convict(edit bench, guilty)
   example = bench.run(guilty)
-  diagnosis = causes.diagnose(edit bench, guilty)
+  diagnosis = diagnose(edit bench, guilty)
   others = Plan { tests: whole.tests.filter(test => not guilty.tests.has(test)) }
   fails_without_culprits = bench.is_failing(others)
   Pollution { culprits, diagnosis, example, fails_without_culprits }
+}
+
+// A process may do its harm only while the victim runs, and then it's all that there is to remove.
+// At the slow pace it has acted by then, and the report can say what it did.
+fn diagnose<L: Lab>(edit bench: Bench<L>, guilty: Plan) -> Diagnosis {
+  first = causes.diagnose(edit bench, guilty)
+  if guilty.pace is not :as_ordered or not first.names_process_without_lock() { return first }
+
+  slow = Plan { ..guilty, pace: :slow }
+  if not bench.is_failing(slow) { return first }
+  second = causes.diagnose(edit bench, slow) catch Unsteady(_) { return first }
+  if second.explanation is :cures(_) { second } else { first }
 }
 
 // The search may have been lucky, so its trials don't count as evidence. The new ones take turns,

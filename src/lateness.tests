@@ -1,5 +1,5 @@
 // Hunts on a simulated clock, in suites whose leftover processes act late. Times are milliseconds.
-import ./hunt { Pollution, Verdict }
+import ./hunt { Verdict }
 import ./leftovers { Leftover, Selection, Survey }
 import ./samples { daemon, new_file }
 import ./trials { Lab, Outcome, Ran, Replay }
@@ -128,11 +128,6 @@ fn TimedLab.fails_in_order(self) -> Bool {
 
 fn TimedLab.verdict(self) -> Verdict { hunt.hunt(self, @tests.size, 2) }
 
-fn named(pollution: Pollution) -> List<Leftover> {
-  :cures(cures) = pollution.diagnosis.explanation else return []
-  cures.flat_map(cure => cure.findings.flat_map(finding => finding.examples))
-}
-
 fn expect_right_report(lab: TimedLab) {
   verdict = lab.verdict()
   if not lab.fails_in_order() {
@@ -143,9 +138,17 @@ fn expect_right_report(lab: TimedLab) {
   :polluted(pollution) = verdict else panic("expected culprits")
   expect pollution.culprits.map(culprit => culprit.test) == lab.makers()
   expect pollution.diagnosis.explanation is :cures(_) and not pollution.fails_without_culprits
-  for leftover in pollution.diagnosis.leftovers + named(pollution) {
+  for leftover in pollution.diagnosis.leftovers + pollution.diagnosis.named() {
     [test] = leftover.tests else panic("expected one maker")
     expect leftover == new_file("file{test}", test) or leftover == daemon("worker{test}", test)
+  }
+
+  // A file that stays is the cause, even if it's only made while the victim runs. If delays vary,
+  // they can happen to be long in just the trials that remove the process, and it's named instead.
+  is_brief = lab.tests.any(test => test is :worker(Worker { lifetime: some(_), .. }))
+  if not is_brief and lab.extra_delays.size == 1 {
+    files = lab.makers().map(test => new_file("file{test}", test))
+    expect Set.of(pollution.diagnosis.named()) == Set.of(files)
   }
 }
 

@@ -86,7 +86,7 @@ fn Report.add_pollution(edit self, pollution: Pollution) {
 fn Report.add_diagnosis(edit self, diagnosis: Diagnosis) {
   @line()
   match diagnosis.explanation {
-    :cures(cures) => return @add_cures(cures, diagnosis.leftovers)
+    :cures(cures) => return @add_cures(cures, diagnosis.named(), diagnosis.leftovers)
     :untracked => {
       @line("NO CAUSE FOUND: it still failed with every leftover removed. Look for something that")
       @line("isn't tracked, such as a file's time, or state outside the scratch folders.")
@@ -99,8 +99,7 @@ fn Report.add_diagnosis(edit self, diagnosis: Diagnosis) {
   @add_leftovers(diagnosis.leftovers)
 }
 
-fn Report.add_cures(edit self, cures: [Cure], leftovers: [Leftover]) {
-  named = cures.flat_map(cure => cure.findings.flat_map(finding => finding.examples))
+fn Report.add_cures(edit self, cures: [Cure], named: [Leftover], leftovers: [Leftover]) {
   locked = Set.of(named.flat_map(leftover => locked_paths(leftover)))
   for at, cure in cures {
     if at > 0 { @line() }

@@ -37,3 +37,10 @@ add victim 'flock -n db true'
 hunt 0 --settle 10ms
 says 'process `sleep 2`, holding a lock on ./db'
 never_says idle
+
+begin "a process that acts while the victim runs"
+add worker '(sleep 0.2; touch ~/ready) &'
+add victim 'sleep 0.5; test ! -e ~/ready'
+expect_exit 0 "$PROGRAM" --repeats 2 --settle 10ms app order -- sh
+says '$HOME/ready: new file'
+says "left by worker (#1)"
