@@ -36,9 +36,13 @@ pub fn Bench.replay(edit self, plan: Plan, selection: Selection?) -> Replay {
   replay
 }
 
-// What a plan's tests leave, when none starts until earlier processes have had their time.
-pub fn Bench.survey(edit self, plan: Plan) -> List<Leftover> {
-  @lab.run(plan.tests, @timeline.pauses_apart(plan), Selection.nothing()).survey.kept
+// What a plan's first tests leave, when none starts until earlier processes have had their time.
+pub fn Bench.survey(edit self, plan: Plan, count: Int) -> List<Leftover> {
+  @lab.run(
+    plan.tests[..count],
+    @timeline.pauses_apart(plan, count),
+    Selection.nothing(),
+  ).survey.kept
 }
 
 fn Bench.count(edit self, plan: Plan, outcome: Outcome) {

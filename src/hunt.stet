@@ -106,7 +106,7 @@ fn investigate_at_steady_pace<L: Lab>(
 // suspect has to be needed at the slow pace too. One that leaves nothing by itself is the likeliest
 // to be waiting, and is worth waiting out the whole limit for.
 fn without_waiting_tests<L: Lab>(edit bench: Bench<L>, suspects: [Int]) -> List<Int> {
-  tidy = suspects[1..].filter(test => bench.survey(Plan { tests: [test] }).is_empty())
+  tidy = suspects[1..].filter(test => bench.survey(Plan { tests: [test] }, 1).is_empty())
   search.smallest(suspects, tests => {
     is_failing_at(edit bench, tests, :as_ordered)
       or is_failing_at(edit bench, tests, :slow)

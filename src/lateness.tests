@@ -208,3 +208,11 @@ test "a guilty test that waits for a process isn't said to have left its file" {
   tests: List<Test> = [:worker(Worker { delay: 700 }), :client]
   expect_right_report(TimedLab { tests, extra_delays })
 }
+
+test "a brief file is traced to its maker at the slow pace too" {
+  (delay, lifetime, idle, victim_length) = each((2, 4, 0, 1), (7, 7, 3, 2))
+  brief = Worker { delay, lifetime, stays: false }
+  last = Worker { delay: 1, stays: false }
+  tests: List<Test> = [:worker(brief), :idle(idle), :client, :worker(last)]
+  expect_right_report(TimedLab { tests, settle: 0, victim_length })
+}

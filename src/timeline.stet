@@ -7,7 +7,7 @@ import ./trials { Plan, Pace, Replay }
 const longest_pause = 5.5s
 
 // A test's first run is in the whole order.
-data Lengths { first: Duration, longest: Duration }
+data Lengths { first: Duration, longest: Duration = 0s, latest: Duration = 0s }
 
 pub type Timeline {
   earlier_count: Size,
@@ -22,8 +22,9 @@ pub fn Timeline.note(edit self, tests: [Int], replay: Replay) {
   @victim_longest = max(@victim_longest, replay.victim_length)
   for at, ran in replay.earlier {
     if ran.left_process { @process_leavers.add(tests[at]) }
-    edit lengths = @lengths.get_or_insert(tests[at], Lengths { first: ran.length, longest: 0s })
+    edit lengths = @lengths.get_or_insert(tests[at], Lengths { first: ran.length })
     lengths.longest = max(lengths.longest, ran.length)
+    lengths.latest = ran.length
   }
 }
 
@@ -37,23 +38,30 @@ pub fn Timeline.pauses(self, plan: Plan) -> List<Duration> {
   List.filled_by(plan.tests.size, at => @pause(plan.tests[at], plan.tests.get(at + 1), plan.pace))
 }
 
-// Keeps the tests apart: a process is given all its time until the victim, and more, before the
-// next test starts.
-pub fn Timeline.pauses_apart(self, plan: Plan) -> List<Duration> {
-  var pauses = @pauses(plan)
-  for at in 0..plan.tests.size - 1 {
-    test = plan.tests[at]
+// The pauses for a trial of only the plan's first `count` tests. The last stands in for the rest of
+// the plan. The others keep the tests apart, by giving a process more than all its time at once.
+pub fn Timeline.pauses_apart(self, plan: Plan, count: Int) -> List<Duration> {
+  require 1 <= count <= plan.tests.size
+
+  var pauses = @pauses(plan), rest = pauses[count - 1]
+  for at in count..plan.tests.size { rest += @lengths_of(plan.tests[at]).latest + pauses[at] }
+  pauses.truncate(count - 1)
+  for at, test in plan.tests[..count - 1] {
     if @process_leavers.has(test) { pauses[at] = max(pauses[at], @pause(test, none, :slow)) }
   }
 
-  pauses
+  pauses + [min(rest, longest_pause)]
+}
+
+fn Timeline.lengths_of(self, test: Int) -> Lengths {
+  @lengths.get(test) else panic("the whole order is run before any part of it")
 }
 
 // Stands in for the tests between these two. With no `next`, it lasts until the victim.
 fn Timeline.pause(self, after: Int, next: Int?, pace: Pace) -> Duration {
   var first = 0s, longest = if next is none { @victim_longest } else { 0s }
   for test in after + 1..(next else @earlier_count) {
-    lengths = @lengths.get(test) else panic("the whole order is run before any part of it")
+    lengths = @lengths_of(test)
     first += lengths.first
     longest += lengths.longest
   }

@@ -41,3 +41,8 @@ test "each pace has its own pauses" {
 
   expect timeline.pauses(Plan { tests: [0, 3, 4], pace }) == expected
 }
+
+test "a trial that stops short gives its processes the time that the rest would have" {
+  expect sample().pauses_apart(Plan { tests: [0, 2, 4], pace: :hurried }, 1) == [304ms]
+  expect sample().pauses_apart(Plan { tests: [0, 2, 4] }, 2) == [20ms, 5.5s]
+}
