@@ -79,3 +79,19 @@ interrupt 2 :
 interrupt 15 :
 interrupt 15 'sleep 61 & echo $! >> strangers'
 interrupt 9 'sleep 62 & echo $! >> strangers'
+
+# The fourth trial is the first to leave a test out.
+begin "interrupted during a pause"
+add polluter 'touch marker; setsid sleep 60 &'
+add idle 'sleep 3'
+add victim 'test ! -e marker'
+env --default-signal "$PROGRAM" --repeats 2 app order -- sh > out 2> err &
+hunter=$!
+await 'grep -q "^trial 3" err'
+sleep 0.5
+kill $hunter
+code=0
+wait $hunter || code=$?
+[ $code = 143 ] || die "expected to end by the signal, but got $code"
+[ ! -s out ] || die "an interrupted hunt gave a verdict"
+expect_tidy
