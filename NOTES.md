@@ -1,11 +1,10 @@
 # Notes
 
 ## Open questions about the spec
-- **What does "private temporary folder" cover?** We take it to be `$TMPDIR`. A test that writes to
-  `/tmp` by name, or to a database, reaches the real one, and no trial can clean that up. The hunter
-  reports it when it notices.
-- **Is a test that hangs a failure?** We say yes, since waiting for a leftover lock is how many
-  victims fail. That takes a time limit, which the spec doesn't give: see `--timeout`.
+- **Can a process be covered whose harm is both late and brief, and whose delay varies by more than
+  the harm lasts?** If the order only meets it because a test waits for it, no pause can take that
+  test's place. The waiting test may then be blamed too, or the failure called random, against rules
+  7 and 8. Harm that stays is covered however its delay varies.
 
 ## Rules that must always hold
 1. A test or a leftover is blamed only if my test failed every time with it and passed every time
@@ -15,12 +14,17 @@
 4. Every trial starts clean: no file or process from one trial is there in the next.
 5. The hunter never changes my project, my home folder or anything else outside its scratch folders.
 6. When the hunt ends, even by Ctrl-C or SIGTERM, none of its processes or scratch folders remain.
+7. Within README.md's limit on late processes, a test that only lets time pass for another's process
+   is never blamed, nor said to have left anything.
+8. Within that limit, such a failure that happens every time after the whole order isn't called
+   random, and one that is random still is.
 
 ## Other rules that a user would notice
 - Blank lines in the order are skipped. A name may be listed twice, and `--victim` means its last
   line. A report numbers tests by their place in the order.
 - A test fails if it exits with anything but 0, is killed, times out or can't be started. An earlier
   test's failure doesn't stop a trial. A victim that can't be started even alone is an error.
+- The private temporary folder is `$TMPDIR`. A test that names /tmp reaches the real one.
 - Tests get /dev/null as their input, and no terminal. The `XDG_*_HOME` variables are unset.
 - The project is copied once, when the hunt begins, so later edits don't count. It's refused if the
   temporary folder is inside it.
@@ -30,6 +34,13 @@
   that leads elsewhere still does, and what's written through it isn't tracked.
 - Files and processes are compared after each test when the guilty tests are replayed. Trials that
   only bisect the order skip that, as it couldn't change their result.
+- If a guilty test leaves a process, the whole order is run `--repeats` more times, and one pass
+  makes the failure random. If shorter trials disagree, it has to fail more than four times
+  `--repeats` in all, and they're then tried with longer pauses, or with none.
+- What a process does late is left by the test that started it. A file that it keeps changing is also
+  said to be left by the other guilty tests that run meanwhile.
+- If a process does its harm while the victim runs, the report names what it did, provided that the
+  victim still fails when it starts later. Otherwise it names the process.
 - Times and owners aren't compared. All that has changed about one path is one leftover, and so is a
   deleted folder, or a process with its descendants. Removing a new folder removes its contents.
 - Leftovers are removed just before the victim runs. A process is killed with SIGKILL.
