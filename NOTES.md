@@ -1,10 +1,10 @@
 # Notes
 
 ## Open questions about the spec
-- **Can a process be covered whose harm is both late and brief, and whose delay varies by more than
-  the harm lasts?** If the order only meets it because a test waits for it, no pause can take that
-  test's place. The waiting test may then be blamed too, or the failure called random, against rules
-  7 and 8. Harm that stays is covered however its delay varies.
+- **What if a process's harm is both late and brief, and the order only meets it because a test waits
+  for it?** If its delay varies, no pause can reliably take that test's place. The waiting test may
+  then be blamed too, or the failure called random, against rules 7 and 8. We take that to be beyond
+  what's asked, as the test does more than let time pass: it picks the moment.
 
 ## Rules that must always hold
 1. A test or a leftover is blamed only if my test failed every time with it and passed every time
@@ -37,6 +37,8 @@
 - If a guilty test leaves a process, the whole order is run `--repeats` more times, and one pass
   makes the failure random. If shorter trials disagree, it has to fail more than four times
   `--repeats` in all, and they're then tried with longer pauses, or with none.
+- After a guilty test that leaves a process, another is only blamed if a pause of twice its length
+  can't take its place. If it leaves nothing by itself, the pause is the whole limit.
 - What a process does late is left by the test that started it. A file that it keeps changing is also
   said to be left by the other guilty tests that run meanwhile.
 - If a process does its harm while the victim runs, the report names what it did, provided that the
