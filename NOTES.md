@@ -25,6 +25,9 @@
 - A test fails if it exits with anything but 0, is killed, times out or can't be started. An earlier
   test's failure doesn't stop a trial. A victim that can't be started even alone is an error.
 - The private temporary folder is `$TMPDIR`. A test that names /tmp reaches the real one.
+- Scratch folders are `/tmp/hunt.scratch-*`, or else are in `$TMPDIR/hunt.scratch`, which the last
+  hunt to end removes. If that's a link or another user's, the hunt is refused. So two users who
+  hunt at once can share /tmp, but no other temporary folder.
 - Tests get /dev/null as their input, and no terminal. The `XDG_*_HOME` variables are unset.
 - The project is copied once, when the hunt begins, so later edits don't count. It's refused if the
   temporary folder is inside it.

@@ -4,7 +4,8 @@ stet 55 sha384:26ddffcae810c9e652173bd82c143449b901fbec22662ef3d37be99e9c436ea6b
 limits src/main.stet
   // It reads /proc, and resolves the project's links wherever they lead.
   may read anything
-  may edit $TMPDIR, /tmp
+  // Only its own scratch folders, since a project or a home folder may lie in /tmp too.
+  may edit $TMPDIR/hunt.scratch, /tmp/hunt.scratch*
   // The programmer chooses the command.
   may run anything
   only src/os/children may use programs, exec.any_program

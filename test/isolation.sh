@@ -52,6 +52,36 @@ hunt 0
 says "./data: folder replaced by a link to $here/outside"
 [ "$(cat outside/value)" = precious ] || die "a file outside was changed"
 
+# Takes the temporary folder, and the folder that holds a project. The victim swaps the file that
+# its output goes to for a link, so the hunter's own next write would land in the project.
+expect_write_refused() {
+  begin "a test that points the hunter's own file at $2, with TMPDIR=$1"
+  mkdir "$2/app"
+  echo precious > "$2/app/config"
+  echo "ln -sf '$2/app/config' \"\$(readlink /proc/\$\$/fd/1)\"" > "$2/app/victim"
+  echo victim > order
+  code=0
+  TMPDIR=$1 "$PROGRAM" "$2/app" order -- sh > out 2> err || code=$?
+  [ "$(cat "$2/app/config")" = precious ] || die "the project was changed"
+  [ $code = 2 ] || die "expected exit code 2, but got $code"
+  complains "denied"
+  rm -r "$2/app"
+  expect_tidy
+}
+
+checkout=$(mktemp -d /tmp/checkout.XXXXXX)
+trap 'rm -rf "$checkout"' EXIT
+expect_write_refused /tmp "$checkout"
+expect_write_refused "$TMPDIR" "$checkout"
+expect_write_refused "$checkout" "$checkout"
+
+begin "a hunt with no TMPDIR"
+add polluter "touch marker; echo \"\$HOME\" > '$here/outside/home'"
+add victim 'test ! -e marker'
+expect_exit 0 env -u TMPDIR "$PROGRAM" --repeats 2 app order -- sh
+stage=$(dirname "$(cat outside/home)")
+[ "$(dirname "$stage")" = /tmp ] && [ ! -e "$stage" ] || die "expected $stage to be gone from /tmp"
+
 # Root ignores modes, so it gives up the right to.
 as_owner=
 if [ "$(id -u)" = 0 ]; then as_owner="setpriv --bounding-set=-dac_override,-dac_read_search"; fi

@@ -12,6 +12,7 @@ import ./children
 import ./copying { Copier }
 import ./folders
 import ./relocation { Relocation }
+import ./scratch
 import ./tracking { Tracker }
 
 // How much of the end of the victim's output is kept for the report.
@@ -38,11 +39,11 @@ pub fn with_lab<T: Owned>(
   work: fn(take ScratchLab) -> T fails Trouble,
 ) -> T fails Trouble {
   {
-    if io.is_within(io.temp_folder(), project) {
+    if is_within(io.temp_folder(), project) {
       fail Trouble { message: "the temporary folder is inside the project: set TMPDIR to another" }
     }
 
-    with_scratch_folder(store => with_scratch_folder(stage => {
+    scratch.with_folder(store => scratch.with_folder(stage => {
       work(ScratchLab(project, store, stage, suite, is_quiet))
     }))
   } catch io.Error(e) {
@@ -50,18 +51,9 @@ pub fn with_lab<T: Owned>(
   }
 }
 
-// The library's own removal would be stopped by a read-only folder, or by an interrupt.
-fn with_scratch_folder<T: Owned>(work: fn(Path) -> T fails Trouble | io.Error) -> T {
-  io.with_temp_folder(path => {
-    folder = io.Folder.open_to_edit(path)
-    result = work(path) catch e {
-      folders.empty(folder) catch left { system.ignore_failure(left, "pollution-hunter: {left}") }
-      fail e
-    }
-
-    folders.empty(folder)
-    result
-  })
+// The library's own needs the right to write in both.
+fn is_within(inner: Path, outer: Path) -> Bool {
+  "{io.real_path(inner)}/".starts_with("{io.real_path(outer).trim_suffix("/")}/")
 }
 
 fn ScratchLab.new(
