@@ -62,6 +62,13 @@ hunt() {
   expect_exit "$expected_code" "$PROGRAM" --repeats 3 "$@" app order -- sh {}
 }
 
+# The file `strangers` lists processes that aren't the hunter's.
+expect_strangers_alive() {
+  for pid in $(cat strangers); do
+    grep -q '^State:.*sleeping' "/proc/$pid/status" || die "stranger $pid was killed"
+  done
+}
+
 says() {
   grep -qF -- "$1" out || die "expected the report to say: $1"
 }

@@ -14,12 +14,6 @@ await() {
   die "gave up waiting for: $1"
 }
 
-expect_strangers_alive() {
-  for pid in $(cat strangers); do
-    grep -q '^State:.*sleeping' "/proc/$pid/status" || die "stranger $pid was killed"
-  done
-}
-
 daemon_project() {
   begin "$1"
   add polluter 'exec 9> lock; flock 9; setsid sleep 57 &'
