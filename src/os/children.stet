@@ -23,7 +23,7 @@ pub data TestRun {
 }
 
 // Each test leads a session, whose ID is the test's process ID.
-pub data Ended { outcome: Outcome, session: Int? }
+pub data Ended { outcome: Outcome, session: Int?, left_process: Bool = false }
 
 // Starts adopting orphans, and returns whether each of them will come from a test. That isn't so if
 // this process was born with children, as after `server & exec pollution-hunter`, or if it's a
@@ -37,7 +37,7 @@ pub fn take_charge() -> Bool {
     fail Trouble { message: "can't track processes, which takes Linux's /proc: {reason}" }
   }
 
-  Process.pid() != 1 and orphans().is_empty() and not reap()
+  Process.pid() != 1 and orphans().is_empty() and reap().is_empty()
 }
 
 // Runs the whole hunt in a new copy of this program, which has no children, and returns its exit
@@ -74,6 +74,8 @@ pub fn run_test(test: TestRun) -> Ended {
     error: :same_as_output,
   }
 
+  var known = Set.of(orphans())
+
   // An earlier test may have removed the program or changed its mode, which is pollution too.
   program = test.words[0]
   child = match exec.start(exec.any_program(program, test.words[1..]), options) {
@@ -86,18 +88,20 @@ pub fn run_test(test: TestRun) -> Ended {
   }
 
   session = Exec.pid(child)
-  Ended { outcome: wait_for_test(child, test.timeout), session }
+  outcome = wait_for_test(child, test.timeout, edit known)
+  Ended { outcome, session, left_process: orphans().any(pid => not known.has(pid)) }
 }
 
 fn not_started(reason: Str) -> Ended { Ended { outcome: :not_started(reason), session: none } }
 
-fn wait_for_test(child: exec.Child, timeout: Duration) -> Outcome {
+// Takes the orphans that it reaps out of `known`, since a new process may get one's ID.
+fn wait_for_test(child: exec.Child, timeout: Duration, edit known: Set<Int>) -> Outcome {
   deadline = Clock.monotonic() + timeout
   loop {
     ended = tasks.limit_waits(reap_interval, () => exec.wait_for_end(child))
 
     // A test that stops a daemon may wait for its ID to vanish, as it would under init.
-    _ = reap()
+    for pid in reap() { _ = known.swap_remove(pid) }
     match ended {
       :exited(0) => return :passed
       :exited(code) => return :exited(code)
@@ -117,20 +121,20 @@ fn wait_for_test(child: exec.Child, timeout: Duration) -> Outcome {
   :timed_out
 }
 
-// Returns whether any orphan had exited.
-pub fn reap() -> Bool {
-  var has_reaped = false
+// Returns the orphans that had exited.
+pub fn reap() -> List<Int> {
+  var reaped = List<Int>()
   loop {
     match Exec.reap() {
-      :exited(_, _) | :killed(_, _) => has_reaped = true
-      :none_exited | :busy => return has_reaped
+      :exited(pid, _) | :killed(pid, _) => reaped.push(pid)
+      :none_exited | :busy => return reaped
       :failed(reason) => fail Trouble { message: "can't reap a process: {reason}" }
     }
   }
 }
 
 // The running processes that the hunter has adopted.
-pub fn orphans() -> List<Int> {
+fn orphans() -> List<Int> {
   match Exec.adopted() {
     :ok(pids) => pids
     :failed(reason) => fail Trouble { message: "can't list the leftover processes: {reason}" }
@@ -138,7 +142,7 @@ pub fn orphans() -> List<Int> {
 }
 
 // One that exited during the listing may have left children that weren't listed.
-pub fn may_have_orphans() -> Bool { not orphans().is_empty() or reap() }
+pub fn may_have_orphans() -> Bool { not orphans().is_empty() or not reap().is_empty() }
 
 // Waits until the deadline, or until no orphan is left to do anything.
 pub fn wait_for_orphans(deadline: MonotonicTime) {
@@ -171,7 +175,7 @@ pub fn kill_orphans<E>(is_spared: fn(Int) -> Bool fails E | Trouble) {
     }
 
     // One that exited during the listing may have left children that weren't listed.
-    has_reaped = reap()
+    has_reaped = not reap().is_empty()
     if survivor is none and not has_reaped { return }
     if survivor is some(pid) and Clock.monotonic() >= deadline {
       fail Trouble { message: "process {pid}, which a test left running, can't be killed" }

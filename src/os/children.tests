@@ -6,13 +6,11 @@ with Exec, Scripts = FakeExec.new(), Net = FakeStreams.new(), Process = FakeProc
 fn outcome_of(script: Script) -> Outcome {
   Exec.register("check", script)
   expect take_charge()
-  run_test(TestRun {
-    words: ["check", "a"],
-    folder: ".",
-    variables: [],
-    output: none,
-    timeout: 1s,
-  }).outcome
+  run_check().outcome
+}
+
+fn run_check() -> Ended {
+  run_test(TestRun { words: ["check", "a"], folder: ".", variables: [], output: none, timeout: 1s })
 }
 
 test "a test's exit code is its outcome" {
@@ -27,6 +25,24 @@ test "a test that hangs is killed" {
 
 test "a test that can't be started has failed" {
   expect outcome_of(Script { runnable: false }) == :not_started("check: it isn't a program")
+}
+
+test "a test's process is noticed, even with the ID of an earlier one that has exited" {
+  Exec.register("check", Script { steps: [:sleep(500ms)] })
+  expect take_charge()
+  (is_replaced, running) = (each(true, false), exec.Orphan { pid: 10, is_running: true })
+  Exec.orphans = [running]
+  (ended, _) = tasks.all(
+    () => run_check(),
+    () => if is_replaced {
+      for orphan in [exec.Orphan { pid: 10 }, running] {
+        _ = tasks.sleep(100ms)
+        Exec.orphans = [orphan]
+      }
+    },
+  )
+
+  expect ended.left_process == is_replaced
 }
 
 test "orphans are killed and reaped, unless they're spared" {

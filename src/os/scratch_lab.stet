@@ -167,9 +167,8 @@ fn ScratchLab.replay(self, tests: [Int], pauses: [Duration], selection: Selectio
 // Returns the test's session too.
 fn ScratchLab.run_earlier_test(self, test: Int) -> (Ran, Int?) {
   began = Clock.monotonic()
-  known = Set.of(children.orphans())
   ended = @run_test(@suite.order.earlier[test], none)
-  left_process = children.orphans().any(pid => not known.has(pid))
+  left_process = ended.left_process
   if left_process { _ = tasks.sleep(@suite.settle) }
   _ = children.reap()
   (Ran { outcome: ended.outcome, length: Clock.monotonic() - began, left_process }, ended.session)
