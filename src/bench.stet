@@ -17,6 +17,7 @@ pub type Bench<L: Lab> {
   pub readonly timeline: Timeline,
   tallies: Map<Plan, Tally> = Map(),
 }
+  claim every method { @repeats == old @repeats }
 
 pub fn Bench.new(take lab: L, earlier_count: Size, repeats: Repeats) -> Bench<L> {
   Bench { lab, repeats, timeline: Timeline(earlier_count) }

@@ -31,6 +31,21 @@ pub fn Diagnosis.names_process_without_lock(self) -> Bool {
   })
 }
 
+// Each cause has that many failures with it, and that many passes without it.
+pub spec fn Explanation.is_repeated(self, repeats: Int) -> Bool {
+  if self is :cures(cures) {
+    every cure in cures { cure.is_repeated(repeats) }
+  } else {
+    true
+  }
+}
+
+spec fn Cure.is_repeated(self, repeats: Int) -> Bool {
+  every finding in @findings {
+    finding.cause.failures.size == repeats and finding.cause.passes.size == repeats
+  }
+}
+
 type Study { guilty: Plan, vocabulary: Vocabulary }
 
 // A name has turned out to vary, so the keys so far mean nothing.
@@ -38,6 +53,9 @@ data KeysChanged {}
 
 // The victim is known to fail in the `guilty` plan, which removes nothing.
 pub fn diagnose<L: Lab>(edit bench: Bench<L>, guilty: Plan) -> Diagnosis {
+  claim bench.repeats == old bench.repeats
+  claim if succeeds { result.explanation.is_repeated(bench.repeats) }
+
   first = bench.run(guilty, Selection.nothing())
   var study = Study { guilty, vocabulary: Vocabulary.of(first.survey.kept) }
   loop {
@@ -46,6 +64,9 @@ pub fn diagnose<L: Lab>(edit bench: Bench<L>, guilty: Plan) -> Diagnosis {
 }
 
 fn Study.diagnose<L: Lab>(edit self, edit bench: Bench<L>) -> Diagnosis {
+  claim bench.repeats == old bench.repeats
+  claim if succeeds { result.explanation.is_repeated(bench.repeats) }
+
   leftovers = @run(edit bench, []).survey.kept
   explanation = @explain(edit bench, leftovers) catch Unsteady(unsteady) {
     // With nothing removed, it's the case against the tests themselves that has collapsed.
@@ -69,6 +90,9 @@ fn Study.diagnose<L: Lab>(edit self, edit bench: Bench<L>) -> Diagnosis {
 // Taking a few leftovers away stays close to the failure that the programmer saw. Keeping only a
 // few could make a state that no test leaves, in which the victim fails for some other reason.
 fn Study.explain<L: Lab>(edit self, edit bench: Bench<L>, leftovers: [Leftover]) -> Explanation {
+  claim bench.repeats == old bench.repeats
+  claim if succeeds { result.is_repeated(bench.repeats) }
+
   var suspects = @vocabulary.keys(leftovers), cures = List<Cure>()
   while @is_cured_by(edit bench, suspects) {
     keys = search.smallest(suspects, tried => @is_cured_by(edit bench, tried))
@@ -99,11 +123,22 @@ fn Study.confirm<L: Lab>(
   keys: [Key],
   leftovers: [Leftover],
 ) -> Cure? {
+  claim bench.repeats == old bench.repeats
+  claim if succeeds and result is some(cure) { cure.is_repeated(bench.repeats) }
+
   cured = @plan(keys)
   var passes = List<Trial>(), failures = List.filled(keys.size, List<Trial>())
-  for _ in 0..bench.repeats {
+  for round in 0..bench.repeats {
+    invariant bench.repeats == old bench.repeats and passes.size == round
+    invariant failures.size == keys.size and every trials in failures { trials.size == round }
+
     passes.push(@trial(edit bench, cured, keys))
     for at, key in keys {
+      invariant bench.repeats == old bench.repeats and failures.size == keys.size
+      invariant every i, trials in failures {
+        trials.size == if i < at { round + 1 } else { round }
+      }
+
       failures[at].push(@trial(edit bench, cured.keeping(key), [key]))
     }
   }
@@ -111,6 +146,8 @@ fn Study.confirm<L: Lab>(
   by_key = leftovers.group_by(leftover => @vocabulary.key(leftover))
   var findings = List<Finding>()
   for at, key in keys {
+    invariant Cure { findings }.is_repeated(bench.repeats)
+
     cause = try Cause.of(key, failures[at], passes)
     examples = by_key.get(key) else panic("each suspect is the key of a leftover")
     findings.push(Finding { cause, examples })
@@ -121,6 +158,8 @@ fn Study.confirm<L: Lab>(
 
 // Notes what became of the `watched` leftovers.
 fn Study.trial<L: Lab>(edit self, edit bench: Bench<L>, plan: Plan, watched: [Key]) -> Trial {
+  claim bench.repeats == old bench.repeats
+
   replay = @run(edit bench, plan.remove)
   kept = Set.of(@vocabulary.keys(replay.survey.kept))
   removed = Set.of(@vocabulary.keys(replay.survey.removed))

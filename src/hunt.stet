@@ -23,12 +23,21 @@ pub data Pollution {
   fails_without_culprits: Bool,
 }
 
+// Each test and leftover that's blamed has that many failures with it, and passes without it.
+pub spec fn Pollution.is_repeated(self, repeats: Int) -> Bool {
+  @diagnosis.explanation.is_repeated(repeats) and every culprit in @culprits {
+    culprit.failures.size == repeats and culprit.passes.size == repeats
+  }
+}
+
 const alone = Plan { tests: [] }
 
 // Before the pace is changed, the whole order has to fail this many times --repeats in a row.
 const repeats_after_race = 4
 
 pub fn hunt<L: Lab>(take lab: L, earlier_count: Size, repeats: Repeats) -> Verdict {
+  claim if succeeds and result is :polluted(pollution) { pollution.is_repeated(repeats) }
+
   var bench = Bench.new(lab, earlier_count, repeats)
   first = repeat(edit bench, alone) catch Unsteady(_) {
     return :random(measure_randomness(edit bench, alone))
@@ -49,6 +58,8 @@ fn repeat<L: Lab>(edit bench: Bench<L>, plan: Plan) -> Replay {
 }
 
 fn hunt_in_order<L: Lab>(edit bench: Bench<L>, all_tests: [Int]) -> Verdict {
+  claim if succeeds and result is :polluted(pollution) { pollution.is_repeated(old bench.repeats) }
+
   // The whole order is the slowest trial, so one failure is enough to go on with.
   whole = Plan { tests: copy all_tests }
   if not bench.is_failing(whole) { return :never_fails(repeat(edit bench, whole)) }
@@ -71,6 +82,8 @@ fn investigate_at_steady_pace<L: Lab>(
   whole: Plan,
   suspects: [Int],
 ) -> Pollution {
+  claim if succeeds { result.is_repeated(old bench.repeats) }
+
   for _ in 0..bench.repeats { _ = bench.run(whole) }
 
   var guilty = without_waiting_tests(edit bench, suspects)
@@ -119,6 +132,9 @@ fn is_failing_at<L: Lab>(edit bench: Bench<L>, tests: [Int], pace: Pace) -> Bool
 }
 
 fn investigate<L: Lab>(edit bench: Bench<L>, whole: Plan, guilty: Plan) -> Pollution {
+  claim bench.repeats == old bench.repeats
+  claim if succeeds { result.is_repeated(bench.repeats) }
+
   culprits = convict(edit bench, guilty)
   example = bench.run(guilty)
   diagnosis = diagnose(edit bench, guilty)
@@ -142,10 +158,27 @@ fn diagnose<L: Lab>(edit bench: Bench<L>, guilty: Plan) -> Diagnosis {
 // The search may have been lucky, so its trials don't count as evidence. The new ones take turns,
 // so that a change in the machine can't pass for a difference between the plans.
 fn convict<L: Lab>(edit bench: Bench<L>, guilty: Plan) -> List<Culprit> {
+  claim bench.repeats == old bench.repeats
+  claim if succeeds {
+    every culprit in result {
+      culprit.failures.size == bench.repeats and culprit.passes.size == bench.repeats
+    }
+  }
+
   var failures = List<Trial>(), passes = List.filled(guilty.tests.size, List<Trial>())
-  for _ in 0..bench.repeats {
+  for round in 0..bench.repeats {
+    invariant bench.repeats == old bench.repeats and failures.size == round
+    invariant passes.size == guilty.tests.size and every trials in passes { trials.size == round }
+
     failures.push(bench.trial(guilty))
-    for at, test in guilty.tests { passes[at].push(bench.trial(guilty.without_test(test))) }
+    for at, test in guilty.tests {
+      invariant bench.repeats == old bench.repeats and passes.size == guilty.tests.size
+      invariant every i, trials in passes {
+        trials.size == if i < at { round + 1 } else { round }
+      }
+
+      passes[at].push(bench.trial(guilty.without_test(test)))
+    }
   }
 
   // With several culprits, none of those trials ran the victim alone.
