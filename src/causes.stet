@@ -1,13 +1,10 @@
 // Finds which of the guilty tests' leftovers matter, by removing them before the victim runs.
 import ./bench { Bench, Unsteady }
-import ./evidence { Cause, Trial }
+import ./evidence { Cause, Finding, Trial }
 import ./leftovers { Key, Leftover, Selection, Survey, Vocabulary }
-import ./makers
+import ./makers { Makers }
 import ./search
 import ./trials { Lab, Plan, Replay }
-
-// A cause, with the leftovers that had its key in one trial.
-pub data Finding { cause: Cause, examples: List<Leftover> }
 
 // The victim passes once all of these are removed. There are several if each is enough to fail it.
 pub data Cure { findings: List<Finding> }
@@ -17,7 +14,8 @@ pub type Explanation =
   | untracked          // It fails even with every leftover removed.
   | unsteady           // The trials disagreed.
 
-pub data Diagnosis { explanation: Explanation, leftovers: List<Leftover> }
+// Its leftovers have the tests that the lab gave them, which `makers` corrects for a report.
+pub data Diagnosis { explanation: Explanation, leftovers: List<Leftover>, makers: Makers }
 
 // The leftovers that are named as causes.
 pub fn Diagnosis.named(self) -> List<Leftover> {
@@ -74,17 +72,7 @@ fn Study.diagnose<L: Lab>(edit self, edit bench: Bench<L>) -> Diagnosis {
     :unsteady
   }
 
-  // This comes last, as a key may depend on the test that the lab names.
-  var diagnosis = Diagnosis { explanation, leftovers }
-  traced = makers.trace(edit bench, @guilty, @vocabulary)
-  traced.correct(edit diagnosis.leftovers)
-  if edit diagnosis.explanation is :cures(cures) {
-    for edit cure in cures {
-      for edit finding in cure.findings { traced.correct(edit finding.examples) }
-    }
-  }
-
-  diagnosis
+  Diagnosis { explanation, leftovers, makers: makers.trace(edit bench, @guilty, @vocabulary) }
 }
 
 // Taking a few leftovers away stays close to the failure that the programmer saw. Keeping only a
@@ -125,6 +113,9 @@ fn Study.confirm<L: Lab>(
 ) -> Cure? {
   claim bench.repeats == old bench.repeats
   claim if succeeds and result is some(cure) { cure.is_repeated(bench.repeats) }
+  claim if succeeds and result is some(cure) {
+    every finding in cure.findings { identical(finding.vocabulary, @vocabulary) }
+  }
 
   cured = @plan(keys)
   var passes = List<Trial>(), failures = List.filled(keys.size, List<Trial>())
@@ -143,14 +134,12 @@ fn Study.confirm<L: Lab>(
     }
   }
 
-  by_key = leftovers.group_by(leftover => @vocabulary.key(leftover))
   var findings = List<Finding>()
   for at, key in keys {
     invariant Cure { findings }.is_repeated(bench.repeats)
 
     cause = try Cause.of(key, failures[at], passes)
-    examples = by_key.get(key) else panic("each suspect is the key of a leftover")
-    findings.push(Finding { cause, examples })
+    findings.push(Finding.of(cause, leftovers, @vocabulary))
   }
 
   Cure { findings }

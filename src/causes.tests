@@ -32,6 +32,12 @@ fn explanation_in(lab: FakeLab) -> Explanation {
   diagnose(edit bench, Plan { tests: [0] }).explanation
 }
 
+// The leftovers that a report would name.
+fn named_in(lab: FakeLab) -> List<Leftover> {
+  var bench = Bench.new(lab, 1, 3)
+  diagnose(edit bench, Plan { tests: [0] }).named()
+}
+
 // Each cure's patterns.
 fn cures_in(lab: FakeLab) -> List<List<Text>> {
   :cures(cures) = explanation_in(lab) else return []
@@ -43,6 +49,8 @@ const several: List<Text> = ["a", "b", "c", "!d", "e/", "e/f", "e/g"]
 test "the one leftover that matters is named" {
   name = each("a", "c", "!d", "e/f")
   expect cures_in(FakeLab { left: several, harmful: [[name]] }) == [[name]]
+  lab = FakeLab { left: several, harmful: [[name]] }
+  expect named_in(lab) == [lab.leftover(name)]
 }
 
 test "a folder is named only if it matters itself" {
@@ -65,6 +73,13 @@ test "a name that varies is followed, however seldom it changes" {
   left: List<Text> = ["a", "job-#.lock", "log-#", "!worker #"]
   found = cures_in(FakeLab { left, harmful: [["job-#.lock"]], period: each(1..12) })
   expect found == [["job-*.lock"]]
+}
+
+test "all the leftovers that share the cause's key are named, and no other" {
+  left: List<Text> = ["job-1#.lock", "log-#", "job-2#.lock"]
+  named = named_in(FakeLab { left, harmful: [["job-2#.lock"]], period: 2 })
+  paths = named.filter_map(leftover => if leftover.thing is :file(c) { some(c.path) } else { none })
+  expect paths.map(path => copy path[..5]) == ["job-1", "job-2"]
 }
 
 test "one odd result never gets an innocent leftover named" {

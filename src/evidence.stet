@@ -1,5 +1,5 @@
 // What it takes to blame something. A report can only name what this module has made.
-import ./leftovers { Key }
+import ./leftovers { Key, Leftover, Vocabulary }
 import ./trials { Outcome, Plan }
 
 pub data Trial {
@@ -86,6 +86,31 @@ pub fn Cause.of(key: Key, failures: [Trial], passes: [Trial]) -> Cause? {
     and passes.all(trial => trial.removed.has(key) and not trial.kept.has(key))
     and failures.all(failure => passes.all(pass => failure.plan == pass.plan.keeping(key)))
   if is_convicted { Cause { key, failures: copy failures, passes: copy passes } } else { none }
+}
+
+// A cause, with the leftovers that had its key in one trial. They're what a report names.
+pub type Finding {
+  pub readonly cause: Cause,
+  pub readonly examples: List<Leftover>,
+  pub readonly vocabulary: ProofOnly<Vocabulary>,
+}
+  claim not @examples.is_empty()
+  claim every example in @examples { @vocabulary.key(example) == @cause.key }
+
+// The vocabulary has to be the one that the cause's trials used.
+pub fn Finding.of(take cause: Cause, leftovers: [Leftover], vocabulary: Vocabulary) -> Finding {
+  claim identical(result.cause, old cause) and identical(result.vocabulary, vocabulary)
+
+  // None is left out, so nobody removes what's named and finds that the test still fails.
+  claim every leftover in leftovers {
+    result.examples.has(leftover) == (vocabulary.key(leftover) == result.cause.key)
+  }
+
+  claim every example in result.examples { leftovers.has(example) }
+
+  examples = leftovers.filter(leftover => vocabulary.key(leftover) == cause.key)
+  if examples.is_empty() { panic("each suspect is the key of a leftover") }
+  Finding { cause, examples, vocabulary: proof_only(vocabulary) }
 }
 
 fn is_contrast(failures: [Trial], passes: [Trial]) -> Bool {

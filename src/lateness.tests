@@ -138,7 +138,8 @@ fn expect_right_report(lab: TimedLab) {
   :polluted(pollution) = verdict else panic("expected culprits")
   expect pollution.culprits.map(culprit => culprit.test) == lab.makers()
   expect pollution.diagnosis.explanation is :cures(_) and not pollution.fails_without_culprits
-  for leftover in pollution.diagnosis.leftovers + pollution.diagnosis.named() {
+  named = pollution.diagnosis.makers.corrected(pollution.diagnosis.named())
+  for leftover in pollution.diagnosis.makers.corrected(pollution.diagnosis.leftovers) + named {
     [test] = leftover.tests else panic("expected one maker")
     expect leftover == new_file("file{test}", test) or leftover == daemon("worker{test}", test)
   }
@@ -148,7 +149,7 @@ fn expect_right_report(lab: TimedLab) {
   is_brief = lab.tests.any(test => test is :worker(Worker { lifetime: some(_), .. }))
   if not is_brief and lab.extra_delays.size == 1 {
     files = lab.makers().map(test => new_file("file{test}", test))
-    expect Set.of(pollution.diagnosis.named()) == Set.of(files)
+    expect Set.of(named) == Set.of(files)
   }
 }
 

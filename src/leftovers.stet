@@ -75,6 +75,11 @@ pub fn Vocabulary.narrow(edit self, leftovers: [Leftover]) -> Bool {
 }
 
 pub fn Vocabulary.key(self, leftover: Leftover) -> Key {
+  // A key with no origin stands for one path, and for nothing else.
+  claim if result.origin is none {
+    leftover.thing is :file(change) and change.path == result.pattern
+  }
+
   label = leftover.label()
   pattern = label.split('/').map(name => @pattern(name)).join("/")
   kind: Text = match leftover.thing {
@@ -118,6 +123,10 @@ pub data Survey { kept: List<Leftover> = [], removed: List<Leftover> = [] }
 
 // What's in a folder is removed with it.
 pub fn Selection.apply(self, leftovers: [Leftover]) -> Survey {
+  // Nothing that's chosen is left for the victim, and nothing goes unlisted.
+  claim every leftover in result.kept { not @keys.has(@vocabulary.key(leftover)) }
+  claim is_permutation(result.kept + result.removed, leftovers)
+
   is_chosen = leftovers.map(leftover => @keys.has(@vocabulary.key(leftover)))
   var removed_folders = Set<Text>(), survey = Survey {}
   for at, leftover in leftovers {
@@ -125,6 +134,8 @@ pub fn Selection.apply(self, leftovers: [Leftover]) -> Survey {
   }
 
   for at, leftover in leftovers {
+    invariant is_permutation(survey.kept + survey.removed, leftovers[..at])
+
     is_removed = is_chosen[at] or leftover.is_in_any(removed_folders)
     if is_removed { survey.removed.push(leftover) } else { survey.kept.push(leftover) }
   }

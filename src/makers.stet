@@ -23,13 +23,17 @@ pub fn trace<L: Lab>(edit bench: Bench<L>, guilty: Plan, take vocabulary: Vocabu
   makers
 }
 
-pub fn Makers.correct(self, edit leftovers: [Leftover]) {
-  for edit leftover in leftovers {
-    key = @vocabulary.key(leftover)
-    tests = @by_key.get(key.without_test()) else continue
+// The same leftovers, each with the tests that made it.
+pub fn Makers.corrected(self, leftovers: [Leftover]) -> List<Leftover> {
+  claim result.map(leftover => leftover.thing) == leftovers.map(leftover => leftover.thing)
 
-    // Several tests may each leave a process, or a file with a random name, that looks like this.
-    if key.origin?.test is some(test) and tests.has(test) { continue }
-    leftover.tests = tests.sorted()
-  }
+  leftovers.map(leftover => Leftover { thing: leftover.thing, tests: @tests_of(leftover) })
+}
+
+fn Makers.tests_of(self, leftover: Leftover) -> List<Int> {
+  key = @vocabulary.key(leftover)
+  tests = @by_key.get(key.without_test()) else return leftover.tests
+
+  // Several tests may each leave a process, or a file with a random name, that looks like this.
+  if key.origin?.test is some(test) and tests.has(test) { leftover.tests } else { tests.sorted() }
 }

@@ -2,9 +2,11 @@
 import printf
 import ./areas { shown_path }
 import ./bench { Repeats, Tally }
-import ./causes { Cure, Diagnosis, Finding }
+import ./causes { Cure, Diagnosis }
+import ./evidence { Finding }
 import ./hunt { Pollution, Randomness, Verdict }
 import ./leftovers { Leftover }
+import ./makers { Makers }
 import ./order { Order }
 import ./processes { Process }
 import ./trials { Replay }
@@ -86,7 +88,7 @@ fn Report.add_pollution(edit self, pollution: Pollution) {
 fn Report.add_diagnosis(edit self, diagnosis: Diagnosis) {
   @line()
   match diagnosis.explanation {
-    :cures(cures) => return @add_cures(cures, diagnosis.named(), diagnosis.leftovers)
+    :cures(cures) => return @add_cures(cures, diagnosis)
     :untracked => {
       @line("NO CAUSE FOUND: it still failed with every leftover removed. Look for something that")
       @line("isn't tracked, such as a file's time, or state outside the scratch folders.")
@@ -96,17 +98,18 @@ fn Report.add_diagnosis(edit self, diagnosis: Diagnosis) {
 
   if diagnosis.leftovers.is_empty() { return }
   @line("What was left:")
-  @add_leftovers(diagnosis.leftovers)
+  @add_leftovers(diagnosis.makers.corrected(diagnosis.leftovers))
 }
 
-fn Report.add_cures(edit self, cures: [Cure], named: [Leftover], leftovers: [Leftover]) {
+fn Report.add_cures(edit self, cures: [Cure], diagnosis: Diagnosis) {
+  (named, leftovers) = (diagnosis.named(), diagnosis.leftovers)
   locked = Set.of(named.flat_map(leftover => locked_paths(leftover)))
   for at, cure in cures {
     if at > 0 { @line() }
     heading: Text = if cures.size == 1 { "CAUSE" } else { "CAUSE {at + 1} of {cures.size}" }
     count = cure.findings.size
     @line(if count == 1 { "{heading}:" } else { "{heading}: each of these {count} is enough:" })
-    for finding in cure.findings { @add_finding(finding, locked) }
+    for finding in cure.findings { @add_finding(finding, diagnosis.makers, locked) }
   }
 
   if cures.size > 1 or leftovers.size > named.size { @line() }
@@ -120,8 +123,8 @@ fn Report.add_cures(edit self, cures: [Cure], named: [Leftover], leftovers: [Lef
   }
 }
 
-fn Report.add_finding(edit self, finding: Finding, locked: Set<Text>) {
-  @add_leftovers(finding.examples)
+fn Report.add_finding(edit self, finding: Finding, makers: Makers, locked: Set<Text>) {
+  @add_leftovers(makers.corrected(finding.examples))
   count = finding.examples.size
   if count > 1 {
     @line("    these {count} can't be told apart between runs, so were tried as one")
