@@ -31,9 +31,9 @@ fn counted_as(plan: Plan) -> Plan {
 }
 
 // Runs a trial without counting it. It's the selection that says what to remove.
-pub fn Bench.replay(edit self, plan: Plan, selection: Selection?) -> Replay {
-  replay = @lab.run(plan.tests, @timeline.pauses(plan), selection)
-  @timeline.note(plan.tests, replay)
+pub fn Bench.replay(edit self, tests: [Int], pauses: [Duration], selection: Selection?) -> Replay {
+  replay = @lab.run(tests, pauses, selection)
+  @timeline.note(tests, replay)
   replay
 }
 
@@ -66,20 +66,23 @@ pub fn Bench.forget_removals(edit self) { @tallies.retain((plan, _) => plan.remo
 pub fn Bench.sample(edit self, plan: Plan) {
   require plan.remove.is_empty()
 
-  @count(plan, @replay(plan, none).outcome)
+  @count(plan, @replay(plan.tests, @timeline.pauses(plan), none).outcome)
 }
 
 // Runs a trial and records it. The selection is only for a survey, and removes nothing.
 pub fn Bench.run(edit self, plan: Plan, selection: Selection? = none) -> Replay {
   require plan.remove.is_empty()
 
-  replay = @replay(plan, selection)
+  replay = @replay(plan.tests, @timeline.pauses(plan), selection)
   @record(plan, replay.outcome)
   replay
 }
 
 // A fresh trial, to be used as evidence.
-pub fn Bench.trial(edit self, plan: Plan) -> Trial { Trial { plan, outcome: @run(plan).outcome } }
+pub fn Bench.trial(edit self, plan: Plan) -> Trial {
+  pauses = @timeline.pauses(plan)
+  Trial { plan, pauses, outcome: @run(plan).outcome }
+}
 
 // Whether the victim fails, for a search. It only runs a plan that hasn't been tried.
 pub fn Bench.is_failing(edit self, plan: Plan) -> Bool {

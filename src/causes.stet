@@ -44,7 +44,8 @@ spec fn Cure.is_repeated(self, repeats: Int) -> Bool {
   }
 }
 
-type Study { guilty: Plan, vocabulary: Vocabulary }
+// The pauses are fixed at the start, since the timeline changes with each trial.
+type Study { guilty: Plan, pauses: List<Duration>, vocabulary: Vocabulary }
 
 // A name has turned out to vary, so the keys so far mean nothing.
 data KeysChanged {}
@@ -55,7 +56,8 @@ pub fn diagnose<L: Lab>(edit bench: Bench<L>, guilty: Plan) -> Diagnosis {
   claim if succeeds { result.explanation.is_repeated(bench.repeats) }
 
   first = bench.run(guilty, Selection.nothing())
-  var study = Study { guilty, vocabulary: Vocabulary.of(first.survey.kept) }
+  pauses = bench.timeline.pauses(guilty)
+  var study = Study { guilty, pauses, vocabulary: Vocabulary.of(first.survey.kept) }
   loop {
     return study.diagnose(edit bench) catch KeysChanged(_) { continue }
   }
@@ -154,6 +156,7 @@ fn Study.trial<L: Lab>(edit self, edit bench: Bench<L>, plan: Plan, watched: [Ke
   removed = Set.of(@vocabulary.keys(replay.survey.removed))
   Trial {
     plan,
+    pauses: @pauses,
     outcome: replay.outcome,
     kept: watched.filter(key => kept.has(key)),
     removed: watched.filter(key => removed.has(key)),
@@ -163,7 +166,8 @@ fn Study.trial<L: Lab>(edit self, edit bench: Bench<L>, plan: Plan, watched: [Ke
 fn Study.plan(self, keys: [Key]) -> Plan { Plan { ..@guilty, remove: copy keys } }
 
 fn Study.run<L: Lab>(edit self, edit bench: Bench<L>, keys: [Key]) -> Replay {
-  replay = bench.replay(@guilty, Selection { vocabulary: @vocabulary, keys: Set.of(keys) })
+  selection = Selection { vocabulary: @vocabulary, keys: Set.of(keys) }
+  replay = bench.replay(@guilty.tests, @pauses, selection)
   if @vocabulary.narrow(replay.survey.kept + replay.survey.removed) {
     bench.forget_removals()
     if keys.is_empty() { bench.record(@plan([]), replay.outcome) }

@@ -1,5 +1,5 @@
 import ./samples { daemon, new_file }
-import ./trials { Outcome }
+import ./trials { Outcome, Ran }
 
 // The guilty tests leave `left`, where # becomes a number that changes every `period` trials and a
 // name that begins with ! is a process. The victim fails if all of any one of `harmful` is kept.
@@ -11,19 +11,25 @@ type FakeLab {
   trial_count: Int = 0,
 }
 
+port Journal {
+  paused(length: Duration)
+}
+
 fn FakeLab.leftover(self, name: Str) -> Leftover {
   numbered = name.replace("#", "{@trial_count / @period}")
   if numbered.starts_with("!") { daemon(numbered) } else { new_file(numbered) }
 }
 
 FakeLab is Lab {
-  fn run(edit self, _tests: [Int], _pauses: [Duration], selection: Selection?) -> Replay {
+  fn run(edit self, _tests: [Int], pauses: [Duration], selection: Selection?) -> Replay {
+    Journal.paused(pauses[0])
     @trial_count += 1
     chosen = selection else panic("every trial here has a selection")
     survey = chosen.apply(@left.map(name => @leftover(name)))
     is_harmed = @harmful.any(set => set.all(name => survey.kept.has(@leftover(name))))
     outcome: Outcome = if is_harmed != (@odd_trial == @trial_count) { :exited(1) } else { :passed }
-    Replay { outcome, output: "", earlier: [], survey }
+    earlier = [Ran { outcome: :passed }]
+    Replay { outcome, output: "", earlier, survey, victim_length: 10ms * @trial_count }
   }
 }
 
@@ -86,6 +92,14 @@ test "one odd result never gets an innocent leftover named" {
   lab = FakeLab { left: several, harmful: [["b"]], odd_trial: each(1..20) }
   found = cures_in(lab) catch Unsteady(_) { [] }
   expect found.is_empty() or found == [["b"]]
+}
+
+test "trials with and without a leftover pause alike, though the victim keeps getting slower" {
+  var bench = Bench.new(FakeLab { left: several, harmful: [["a"]] }, 1, 3)
+  expect diagnose(edit bench, Plan { tests: [0], pace: :slow }).named() == [new_file("a")]
+
+  // The first trial only learns the leftovers' names.
+  expect Set.of(Journal.paused.calls[1..].map(call => call.args.length)).keys() == [20ms]
 }
 
 table Name | text: Str {

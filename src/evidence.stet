@@ -4,6 +4,7 @@ import ./trials { Outcome, Plan }
 
 pub data Trial {
   plan: Plan,
+  pauses: List<Duration>,  // the one that the lab was given after each test
   outcome: Outcome,
   kept: List<Key> = [],     // leftovers that were seen, and left for the victim
   removed: List<Key> = [],  // leftovers that were seen, and removed
@@ -70,6 +71,7 @@ spec fn convicts_leftover(key: Key, failures: [Trial], passes: [Trial]) -> Bool 
       every pass in passes {
         failure.plan.tests == pass.plan.tests
           and failure.plan.pace == pass.plan.pace
+          and failure.pauses == pass.pauses
           and failure.plan.remove == pass.plan.remove.filter(other => other != key)
       }
     }
@@ -85,6 +87,7 @@ pub fn Cause.of(key: Key, failures: [Trial], passes: [Trial]) -> Cause? {
     and failures.all(trial => trial.kept.has(key))
     and passes.all(trial => trial.removed.has(key) and not trial.kept.has(key))
     and failures.all(failure => passes.all(pass => failure.plan == pass.plan.keeping(key)))
+    and failures.all(failure => passes.all(pass => failure.pauses == pass.pauses))
   if is_convicted { Cause { key, failures: copy failures, passes: copy passes } } else { none }
 }
 
