@@ -39,9 +39,12 @@
   only bisect the order skip that, as it couldn't change their result.
 - If a guilty test leaves a process, the whole order is run `--repeats` more times, and one pass
   makes the failure random. If shorter trials disagree, it has to fail more than four times
-  `--repeats` in all, and they're then tried with longer pauses, or with none.
+  `--repeats` in all, and they're then tried with longer pauses, with none, or with the
+  pause that has taken a suspect's place.
 - After a guilty test that leaves a process, another is only blamed if a pause of twice its length
   can't take its place. If it leaves nothing by itself, the pause is the whole limit.
+- In the trials that convict a test, a pause takes its place for as long as it has just taken, up to
+  5.5 s. If longer pauses are being tried, it may be longer.
 - What a process does late is left by the test that started it. A file that it keeps changing is also
   said to be left by the other guilty tests that run meanwhile.
 - If a process does its harm while the victim runs, the report names what it did, provided that the

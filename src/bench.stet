@@ -79,9 +79,24 @@ pub fn Bench.run(edit self, plan: Plan, selection: Selection? = none) -> Replay 
 }
 
 // A fresh trial, to be used as evidence.
-pub fn Bench.trial(edit self, plan: Plan) -> Trial {
-  pauses = @timeline.pauses(plan)
-  Trial { plan, pauses, outcome: @run(plan).outcome }
+pub fn Bench.trial(edit self, plan: Plan, pauses: [Duration]) -> Trial {
+  require plan.remove.is_empty()
+  claim if succeeds { result.plan == plan and result.pauses == pauses }
+
+  replay = @replay(plan.tests, pauses, none)
+  @record(plan, replay.outcome)
+  lengths = replay.earlier.map(ran => ran.length)
+  Trial { plan, pauses: copy pauses, outcome: replay.outcome, lengths }
+}
+
+// Runs a trial again without one of its tests, and with a pause for as long as that test took.
+pub fn Bench.trial_without(edit self, trial: Trial, test: Int) -> Trial {
+  claim if succeeds { evidence.gives_same_time(test, trial, result) }
+
+  at = trial.plan.tests.find(test) else panic("the suspect is one of the trial's tests")
+  pauses = @timeline.pauses_without(trial.plan, trial.pauses, at, trial.lengths[at])
+  @timeline.note_suspect(test, trial.lengths[at])
+  @trial(trial.plan.without_test(test), pauses)
 }
 
 // Whether the victim fails, for a search. It only runs a plan that hasn't been tried.

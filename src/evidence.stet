@@ -1,13 +1,14 @@
 // What it takes to blame something. A report can only name what this module has made.
 import ./leftovers { Key, Leftover, Vocabulary }
-import ./trials { Outcome, Plan }
+import ./trials { Outcome, Pace, Plan }
 
 pub data Trial {
   plan: Plan,
   pauses: List<Duration>,  // the one that the lab was given after each test
   outcome: Outcome,
-  kept: List<Key> = [],     // leftovers that were seen, and left for the victim
-  removed: List<Key> = [],  // leftovers that were seen, and removed
+  lengths: List<Duration> = [],  // how long each test took
+  kept: List<Key> = [],          // leftovers that were seen, and left for the victim
+  removed: List<Key> = [],       // leftovers that were seen, and removed
 }
 
 // An earlier test that the failure needs.
@@ -17,6 +18,7 @@ pub type Culprit {
   pub readonly passes: List<Trial>,
 }
   claim convicts_test(@test, @failures, @passes)
+  claim is_timed_alike(@test, @failures, @passes)
 
 // The victim failed repeatedly after the test, and passed repeatedly when nothing else differed.
 spec fn convicts_test(test: Int, failures: [Trial], passes: [Trial]) -> Bool {
@@ -33,7 +35,38 @@ spec fn convicts_test(test: Int, failures: [Trial], passes: [Trial]) -> Bool {
     }
 }
 
+// The test isn't blamed for letting time pass, as each pass made up for it in the failure before.
+pub spec fn is_timed_alike(test: Int, failures: [Trial], passes: [Trial]) -> Bool {
+  failures.size == passes.size
+    and every round in 0..passes.size { gives_same_time(test, failures[round], passes[round]) }
+}
+
+pub spec fn gives_same_time(test: Int, present: Trial, absent: Trial) -> Bool {
+  present.plan.tests.find(test) is some(at)
+    and present.lengths.get(at) is some(length)
+    and stands_in(at, length, present.plan.pace, present.pauses, absent.pauses)
+}
+
+// The other tests keep their pauses, but the one before `at` also gets the time of the test there
+// and of its pause, up to README.md's 5.5 s. Only a slow pace may give it more.
+pub spec fn stands_in(
+  at: Int,
+  length: Duration,
+  pace: Pace,
+  present: [Duration],
+  absent: [Duration],
+) -> Bool {
+  if not (0 <= at < present.size and absent.size == present.size - 1) { return false }
+  if absent[at..] != present[at + 1..] { return false }
+  if at == 0 { return true }
+
+  owed = min(present[at - 1] + length + present[at], 5.5s)
+  absent[..at - 1] == present[..at - 1]
+    and if pace is :slow | :slowest { absent[at - 1] >= owed } else { absent[at - 1] == owed }
+}
+
 pub fn Culprit.of(test: Int, failures: [Trial], passes: [Trial]) -> Culprit? {
+  proved require is_timed_alike(test, failures, passes)
   claim (result is not none) == convicts_test(test, failures, passes)
   claim if result is some(culprit) {
     culprit.test == test and culprit.failures == failures and culprit.passes == passes

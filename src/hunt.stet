@@ -165,20 +165,28 @@ fn convict<L: Lab>(edit bench: Bench<L>, guilty: Plan) -> List<Culprit> {
     }
   }
 
+  pauses = bench.timeline.pauses(guilty)
   var failures = List<Trial>(), passes = List.filled(guilty.tests.size, List<Trial>())
   for round in 0..bench.repeats {
     invariant bench.repeats == old bench.repeats and failures.size == round
-    invariant passes.size == guilty.tests.size and every trials in passes { trials.size == round }
+    invariant passes.size == guilty.tests.size
+    invariant every i, test in guilty.tests { evidence.is_timed_alike(test, failures, passes[i]) }
 
-    failures.push(bench.trial(guilty))
+    failure = bench.trial(guilty, pauses)
     for at, test in guilty.tests {
       invariant bench.repeats == old bench.repeats and passes.size == guilty.tests.size
-      invariant every i, trials in passes {
-        trials.size == if i < at { round + 1 } else { round }
+      invariant every i, other in guilty.tests {
+        evidence.is_timed_alike(
+          other,
+          if i < at { failures + [failure] } else { failures },
+          passes[i],
+        )
       }
 
-      passes[at].push(bench.trial(guilty.without_test(test)))
+      passes[at].push(bench.trial_without(failure, test))
     }
+
+    failures.push(failure)
   }
 
   // With several culprits, none of those trials ran the victim alone.

@@ -217,3 +217,10 @@ test "a brief file is traced to its maker at the slow pace too" {
   tests: List<Test> = [:worker(brief), :idle(idle), :client, :worker(last)]
   expect_right_report(TimedLab { tests, settle: 0, victim_length })
 }
+
+// The waiter's first length is too short to take its place, and twice its length outlasts the file.
+test "a test that waits for a brief file isn't blamed, though the first wait was unlike the rest" {
+  extra_delays = [0].list() + List.filled(200, 500)
+  tests: List<Test> = [:worker(Worker { delay: 700, lifetime: 100 }), :waiter]
+  expect_right_report(TimedLab { tests, extra_delays })
+}

@@ -1,5 +1,6 @@
 // Leaving a test out of a trial also takes away its time, which another test's process may need
 // before it does its harm. So a pause stands in for the tests that are left out.
+import ./evidence
 import ./trials { Plan, Pace, Replay }
 
 // README.md covers what a process does within 5 s. The rest keeps the limit itself from being a
@@ -7,7 +8,12 @@ import ./trials { Plan, Pace, Replay }
 const longest_pause = 5.5s
 
 // A test's first run is in the whole order.
-data Lengths { first: Duration, longest: Duration = 0s, latest: Duration = 0s }
+data Lengths {
+  first: Duration,
+  longest: Duration = 0s,
+  latest: Duration = 0s,
+  as_suspect: Duration? = none,
+}
 
 pub type Timeline {
   earlier_count: Size,
@@ -28,6 +34,11 @@ pub fn Timeline.note(edit self, tests: [Int], replay: Replay) {
   }
 }
 
+// If a pause of this length turns out to do in the suspect's place, later trials will need it too.
+pub fn Timeline.note_suspect(edit self, test: Int, length: Duration) {
+  @lengths[test] = Lengths { ..@lengths_of(test), as_suspect: length }
+}
+
 // Whether any of these has been seen to leave a process. If not, pauses make no difference.
 pub fn Timeline.leaves_process(self, tests: [Int]) -> Bool {
   tests.any(test => @process_leavers.has(test))
@@ -36,6 +47,30 @@ pub fn Timeline.leaves_process(self, tests: [Int]) -> Bool {
 // The pause after each of the plan's tests.
 pub fn Timeline.pauses(self, plan: Plan) -> List<Duration> {
   List.filled_by(plan.tests.size, at => @pause(plan.tests[at], plan.tests.get(at + 1), plan.pace))
+}
+
+// The pauses for a trial like one that had these `pauses`, but without its test at `at`, which took
+// `length`. That test's time goes to the pause before it. The slow paces may add to that.
+pub fn Timeline.pauses_without(
+  self,
+  plan: Plan,
+  pauses: [Duration],
+  at: Int,
+  length: Duration,
+) -> List<Duration> {
+  require 0 <= at < pauses.size and pauses.size == plan.tests.size
+  claim evidence.stands_in(at, length, plan.pace, pauses, result)
+
+  var fewer = pauses[..at] + pauses[at + 1..]
+  if at == 0 { return fewer }
+
+  fewer[at - 1] = min(pauses[at - 1] + length + pauses[at], longest_pause)
+  if plan.pace is :slow | :slowest {
+    fewer[at - 1] =
+      max(fewer[at - 1], @pause(plan.tests[at - 1], plan.tests.get(at + 1), plan.pace))
+  }
+
+  fewer
 }
 
 // The pauses for a trial of only the plan's first `count` tests. The last stands in for the rest of
@@ -59,10 +94,11 @@ fn Timeline.lengths_of(self, test: Int) -> Lengths {
 
 // Stands in for the tests between these two. With no `next`, it lasts until the victim.
 fn Timeline.pause(self, after: Int, next: Int?, pace: Pace) -> Duration {
-  var first = 0s, longest = if next is none { @victim_longest } else { 0s }
+  var first = 0s, retimed = 0s, longest = if next is none { @victim_longest } else { 0s }
   for test in after + 1..(next else @earlier_count) {
     lengths = @lengths_of(test)
     first += lengths.first
+    retimed += lengths.as_suspect else lengths.first
     longest += lengths.longest
   }
 
@@ -71,5 +107,6 @@ fn Timeline.pause(self, after: Int, next: Int?, pace: Pace) -> Duration {
     :slow => min(longest * 2, longest_pause)
     :hurried => 0s
     :slowest => if next == after + 1 { 0s } else { longest_pause }
+    :retimed => min(retimed, longest_pause)
   }
 }

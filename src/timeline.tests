@@ -26,17 +26,20 @@ test "the whole order runs as it is, even before it has been timed" {
 }
 
 test "a slow test isn't waited out beyond the limit" {
-  expect sample().pauses(Plan { tests: [1], pace: each(:as_ordered, :slow, :slowest) }) == [5.5s]
+  expect sample().pauses(Plan { tests: [1], pace: each(:as_ordered, :slow, :slowest, :retimed) })
+    == [5.5s]
 }
 
 test "each pace has its own pauses" {
   var timeline = sample()
   timeline.note_all([1ms, 30ms, 100ms, 1h, 4ms])
+  timeline.note_suspect(1, 70ms)
   (pace, expected) = each(
     (Pace.as_ordered, [320ms, 0s, 0s]),
     (Pace.slow, [660ms, 0s, 100ms]),
     (Pace.hurried, [0s, 0s, 0s]),
     (Pace.slowest, [5.5s, 0s, 5.5s]),
+    (Pace.retimed, [370ms, 0s, 0s]),
   )
 
   expect timeline.pauses(Plan { tests: [0, 3, 4], pace }) == expected
@@ -45,4 +48,21 @@ test "each pace has its own pauses" {
 test "a trial that stops short gives its processes the time that the rest would have" {
   expect sample().pauses_apart(Plan { tests: [0, 2, 4], pace: :hurried }, 1) == [304ms]
   expect sample().pauses_apart(Plan { tests: [0, 2, 4] }, 2) == [20ms, 5.5s]
+}
+
+test "a suspect's own time is made up for at every pace, and not the time that it first took" {
+  (pace, pauses, expected) = each(
+    (Pace.as_ordered, [20ms, 0s, 4ms], [720ms, 4ms]),
+    (Pace.retimed, [20ms, 0s, 4ms], [720ms, 4ms]),
+    (Pace.hurried, [0s, 0s, 0s], [700ms, 0s]),
+    (Pace.slow, [40ms, 0s, 108ms], [740ms, 108ms]),
+    (Pace.slowest, [5.5s, 0s, 5.5s], [5.5s, 5.5s]),
+  )
+
+  expect sample().pauses_without(Plan { tests: [0, 2, 3], pace }, pauses, 1, 700ms) == expected
+}
+
+test "the slow pace still allows twice the longest that a suspect has taken" {
+  plan = Plan { tests: [1, 2, 3], pace: :slow }
+  expect sample().pauses_without(plan, [0s, 0s, 108ms], 1, 1ms) == [600ms, 108ms]
 }

@@ -13,6 +13,7 @@ pub type Pace =
   | slow        // twice the longest that they've taken, counting the victim too
   | hurried     // no time
   | slowest     // all that the limit allows
+  | retimed     // like as_ordered, but a former suspect's length is the one that it was tried at
 
 // How one earlier test went. Its length includes the pause that --settle adds.
 pub data Ran { outcome: Outcome, length: Duration = 0s, left_process: Bool = false }
