@@ -4,18 +4,35 @@
 // Given that `is_enough(items)`, returns some of the items, in order, that are enough and from
 // which no single one can be dropped. It prefers early items, and asks about k × log2(n) questions
 // to find k of n.
-pub fn smallest<T: Copy + Owned, E>(items: [T], is_enough: fn([T]) -> Bool fails E) -> List<T> {
-  // `items[..limit]` and `needed` are always enough together.
+pub fn smallest<T: Copy + Owned + Equal, E>(
+  items: [T],
+  is_enough: fn([T]) -> Bool fails E,
+) -> List<T> {
+  claim if succeeds { is_known_enough(result, items) }
+  claim if succeeds {
+    every at in 0..result.size { was_told(result.without(at), false) }
+  }
+
+  claim if succeeds {
+    every item in result { items.has(item) }
+  }
+
   var needed = List<T>(), limit = items.size
-  while limit > 0 and not is_enough(needed) {
+  while limit > 0 and not ask(needed, is_enough) {
+    invariant 0 <= limit <= items.size and is_known_enough(items[..limit] + needed, items)
+    invariant every item in needed { items.has(item) }
+
     var too_few = 0, enough = limit
     while enough - too_few > 1 {
+      invariant 0 <= too_few < enough <= limit and is_known_enough(items[..enough] + needed, items)
+
       // A large answer is usually a run of neighbors, so try the next one before halving.
       is_in_run = needed.size >= 2 and enough == limit
       middle = if is_in_run { enough - 1 } else { too_few + (enough - too_few) / 2 }
-      if is_enough(items[..middle] + needed[..]) { enough = middle } else { too_few = middle }
+      if ask(items[..middle] + needed[..], is_enough) { enough = middle } else { too_few = middle }
     }
 
+    prove items[..enough - 1] + ([items[enough - 1]] + needed) == items[..enough] + needed
     limit = enough - 1
     needed.insert(0, items[limit])
   }
@@ -25,12 +42,38 @@ pub fn smallest<T: Copy + Owned, E>(items: [T], is_enough: fn([T]) -> Bool fails
 
 // Bisection assumes that more items never hurt, but one test can clean up after another. An item
 // may then have been needed only beside others that have since been left out.
-fn prune<T: Copy + Owned, E>(take items: List<T>, is_enough: fn([T]) -> Bool fails E) -> List<T> {
-  var kept = items, at = 0
+fn prune<T: Copy + Owned + Equal, E>(items: [T], is_enough: fn([T]) -> Bool fails E) -> List<T> {
+  claim if succeeds { is_known_enough(result, items) }
+  claim if succeeds {
+    every at in 0..result.size { was_told(result.without(at), false) }
+  }
+
+  claim if succeeds {
+    every item in result { items.has(item) }
+  }
+
+  var kept = copy items, at = 0
   while at < kept.size {
+    invariant 0 <= at <= kept.size and is_known_enough(kept, items)
+    invariant every tried in 0..at { was_told(kept.without(tried), false) }
+    invariant every item in kept { items.has(item) }
+
     fewer = kept[..at] + kept[at + 1..]
-    if is_enough(fewer) { (kept, at) = (fewer, 0) } else { at += 1 }
+    prove fewer == kept.without(at)
+    if ask(fewer, is_enough) { (kept, at) = (fewer, 0) } else { at += 1 }
   }
 
   kept
+}
+
+// Claims can name this function's calls, but not a closure's.
+fn ask<T, E>(tried: [T], is_enough: fn([T]) -> Bool fails E) -> Bool { is_enough(tried) }
+
+spec fn was_told<T: Equal>(items: [T], answer: Bool) -> Bool {
+  any ask<T>(tried, _) returned given { tried == items and given == answer }
+}
+
+// The caller vouches for all of the items together.
+spec fn is_known_enough<T: Equal>(part: [T], all: [T]) -> Bool {
+  part == all or was_told(part, true)
 }
