@@ -29,23 +29,30 @@ pub fn Diagnosis.names_process_without_lock(self) -> Bool {
   })
 }
 
-// Each cause has that many failures with it, and that many passes without it.
-pub spec fn Explanation.is_repeated(self, repeats: Int) -> Bool {
+pub spec fn Explanation.is_shown(self, tests: [Int], repeats: Int) -> Bool {
   if self is :cures(cures) {
-    every cure in cures { cure.is_repeated(repeats) }
+    every cure in cures { cure.is_shown(tests, repeats) }
   } else {
     true
   }
 }
 
-spec fn Cure.is_repeated(self, repeats: Int) -> Bool {
+// After these tests, the victim passed `repeats` times with just this cure's causes removed, and
+// failed as often with any one of them put back.
+spec fn Cure.is_shown(self, tests: [Int], repeats: Int) -> Bool {
+  keys = @findings.map(finding => finding.cause.key)
   every finding in @findings {
-    finding.cause.failures.size == repeats and finding.cause.passes.size == repeats
+    finding.cause.failures.size == repeats
+      and finding.cause.passes.size == repeats
+      and every pass in finding.cause.passes {
+        pass.plan.tests == tests and pass.plan.remove == keys
+      }
   }
 }
 
 // The pauses are fixed at the start, since the timeline changes with each trial.
 type Study { guilty: Plan, pauses: List<Duration>, vocabulary: Vocabulary }
+  claim every method { @guilty == old @guilty }
 
 // A name has turned out to vary, so the keys so far mean nothing.
 data KeysChanged {}
@@ -53,7 +60,7 @@ data KeysChanged {}
 // The victim is known to fail in the `guilty` plan, which removes nothing.
 pub fn diagnose<L: Lab>(edit bench: Bench<L>, guilty: Plan) -> Diagnosis {
   claim bench.repeats == old bench.repeats
-  claim if succeeds { result.explanation.is_repeated(bench.repeats) }
+  claim if succeeds { result.explanation.is_shown(guilty.tests, bench.repeats) }
 
   first = bench.run(guilty, Selection.nothing())
   pauses = bench.timeline.pauses(guilty)
@@ -65,7 +72,7 @@ pub fn diagnose<L: Lab>(edit bench: Bench<L>, guilty: Plan) -> Diagnosis {
 
 fn Study.diagnose<L: Lab>(edit self, edit bench: Bench<L>) -> Diagnosis {
   claim bench.repeats == old bench.repeats
-  claim if succeeds { result.explanation.is_repeated(bench.repeats) }
+  claim if succeeds { result.explanation.is_shown(@guilty.tests, bench.repeats) }
 
   leftovers = @run(edit bench, []).survey.kept
   explanation = @explain(edit bench, leftovers) catch Unsteady(unsteady) {
@@ -81,7 +88,7 @@ fn Study.diagnose<L: Lab>(edit self, edit bench: Bench<L>) -> Diagnosis {
 // few could make a state that no test leaves, in which the victim fails for some other reason.
 fn Study.explain<L: Lab>(edit self, edit bench: Bench<L>, leftovers: [Leftover]) -> Explanation {
   claim bench.repeats == old bench.repeats
-  claim if succeeds { result.is_repeated(bench.repeats) }
+  claim if succeeds { result.is_shown(@guilty.tests, bench.repeats) }
 
   var suspects = @vocabulary.keys(leftovers), cures = List<Cure>()
   while @is_cured_by(edit bench, suspects) {
@@ -114,7 +121,7 @@ fn Study.confirm<L: Lab>(
   leftovers: [Leftover],
 ) -> Cure? {
   claim bench.repeats == old bench.repeats
-  claim if succeeds and result is some(cure) { cure.is_repeated(bench.repeats) }
+  claim if succeeds and result is some(cure) { cure.is_shown(@guilty.tests, bench.repeats) }
   claim if succeeds and result is some(cure) {
     every finding in cure.findings { identical(finding.vocabulary, @vocabulary) }
   }
@@ -123,6 +130,7 @@ fn Study.confirm<L: Lab>(
   var passes = List<Trial>(), failures = List.filled(keys.size, List<Trial>())
   for round in 0..bench.repeats {
     invariant bench.repeats == old bench.repeats and passes.size == round
+    invariant every pass in passes { pass.plan == cured }
     invariant failures.size == keys.size and every trials in failures { trials.size == round }
 
     passes.push(@trial(edit bench, cured, keys))
@@ -138,7 +146,10 @@ fn Study.confirm<L: Lab>(
 
   var findings = List<Finding>()
   for at, key in keys {
-    invariant Cure { findings }.is_repeated(bench.repeats)
+    invariant findings.map(finding => finding.cause.key) == keys[..at]
+    invariant every finding in findings {
+      finding.cause.failures.size == bench.repeats and finding.cause.passes == passes
+    }
 
     cause = try Cause.of(key, failures[at], passes)
     findings.push(Finding.of(cause, leftovers, @vocabulary))
@@ -150,6 +161,7 @@ fn Study.confirm<L: Lab>(
 // Notes what became of the `watched` leftovers.
 fn Study.trial<L: Lab>(edit self, edit bench: Bench<L>, plan: Plan, watched: [Key]) -> Trial {
   claim bench.repeats == old bench.repeats
+  claim if succeeds { result.plan == plan }
 
   replay = @run(edit bench, plan.remove)
   kept = Set.of(@vocabulary.keys(replay.survey.kept))

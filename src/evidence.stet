@@ -35,6 +35,12 @@ spec fn convicts_test(test: Int, failures: [Trial], passes: [Trial]) -> Bool {
     }
 }
 
+pub spec fn Culprit.is_shown(self, tests: [Int], repeats: Int) -> Bool {
+  @failures.size == repeats and @passes.size == repeats and every failure in @failures {
+    failure.plan.tests == tests and failure.plan.remove.is_empty()
+  }
+}
+
 // The test isn't blamed for letting time pass, as each pass made up for it in the failure before.
 pub spec fn is_timed_alike(test: Int, failures: [Trial], passes: [Trial]) -> Bool {
   failures.size == passes.size

@@ -23,11 +23,12 @@ pub data Pollution {
   fails_without_culprits: Bool,
 }
 
-// Each test and leftover that's blamed has that many failures with it, and passes without it.
-pub spec fn Pollution.is_repeated(self, repeats: Int) -> Bool {
-  @diagnosis.explanation.is_repeated(repeats) and every culprit in @culprits {
-    culprit.failures.size == repeats and culprit.passes.size == repeats
-  }
+// The victim failed `repeats` times after just the culprits, and passed as often without any one of
+// them. The causes were tried after those same tests.
+pub spec fn Pollution.is_shown(self, repeats: Int) -> Bool {
+  tests = @culprits.map(culprit => culprit.test)
+  @diagnosis.explanation.is_shown(tests, repeats)
+    and every culprit in @culprits { culprit.is_shown(tests, repeats) }
 }
 
 const alone = Plan { tests: [] }
@@ -36,7 +37,7 @@ const alone = Plan { tests: [] }
 const repeats_after_race = 4
 
 pub fn hunt<L: Lab>(take lab: L, earlier_count: Size, repeats: Repeats) -> Verdict {
-  claim if succeeds and result is :polluted(pollution) { pollution.is_repeated(repeats) }
+  claim if succeeds and result is :polluted(pollution) { pollution.is_shown(repeats) }
 
   var bench = Bench.new(lab, earlier_count, repeats)
   first = repeat(edit bench, alone) catch Unsteady(_) {
@@ -58,7 +59,7 @@ fn repeat<L: Lab>(edit bench: Bench<L>, plan: Plan) -> Replay {
 }
 
 fn hunt_in_order<L: Lab>(edit bench: Bench<L>, all_tests: [Int]) -> Verdict {
-  claim if succeeds and result is :polluted(pollution) { pollution.is_repeated(old bench.repeats) }
+  claim if succeeds and result is :polluted(pollution) { pollution.is_shown(old bench.repeats) }
 
   // The whole order is the slowest trial, so one failure is enough to go on with.
   whole = Plan { tests: copy all_tests }
@@ -82,7 +83,7 @@ fn investigate_at_steady_pace<L: Lab>(
   whole: Plan,
   suspects: [Int],
 ) -> Pollution {
-  claim if succeeds { result.is_repeated(old bench.repeats) }
+  claim if succeeds { result.is_shown(old bench.repeats) }
 
   for _ in 0..bench.repeats { _ = bench.run(whole) }
 
@@ -133,7 +134,7 @@ fn is_failing_at<L: Lab>(edit bench: Bench<L>, tests: [Int], pace: Pace) -> Bool
 
 fn investigate<L: Lab>(edit bench: Bench<L>, whole: Plan, guilty: Plan) -> Pollution {
   claim bench.repeats == old bench.repeats
-  claim if succeeds { result.is_repeated(bench.repeats) }
+  claim if succeeds { result.is_shown(bench.repeats) }
 
   culprits = convict(edit bench, guilty)
   example = bench.run(guilty)
@@ -159,16 +160,16 @@ fn diagnose<L: Lab>(edit bench: Bench<L>, guilty: Plan) -> Diagnosis {
 // so that a change in the machine can't pass for a difference between the plans.
 fn convict<L: Lab>(edit bench: Bench<L>, guilty: Plan) -> List<Culprit> {
   claim bench.repeats == old bench.repeats
+  claim if succeeds { result.map(culprit => culprit.test) == guilty.tests }
   claim if succeeds {
-    every culprit in result {
-      culprit.failures.size == bench.repeats and culprit.passes.size == bench.repeats
-    }
+    every culprit in result { culprit.is_shown(guilty.tests, bench.repeats) }
   }
 
   pauses = bench.timeline.pauses(guilty)
   var failures = List<Trial>(), passes = List.filled(guilty.tests.size, List<Trial>())
   for round in 0..bench.repeats {
     invariant bench.repeats == old bench.repeats and failures.size == round
+    invariant every trial in failures { trial.plan == guilty and guilty.remove.is_empty() }
     invariant passes.size == guilty.tests.size
     invariant every i, test in guilty.tests { evidence.is_timed_alike(test, failures, passes[i]) }
 

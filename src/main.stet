@@ -56,9 +56,9 @@ fn read_order(path: Path, victim: Text?) -> order.Order {
 }
 
 fn run(options: Options) -> u8 {
-  // Whatever is blamed has as many trials for and against it as --repeats asks for.
+  // What's blamed was enough, with nothing to spare, in as many trials as --repeats asks for.
   claim before report.write(verdict, _, _) {
-    if verdict is :polluted(pollution) { pollution.is_repeated(options.repeats) }
+    if verdict is :polluted(pollution) { pollution.is_shown(options.repeats) }
   }
 
   if not children.take_charge() { return children.hand_over(cleanup_time) }
