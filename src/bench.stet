@@ -15,6 +15,7 @@ pub type Bench<L: Lab> {
   lab: L,
   pub readonly repeats: Repeats,
   pub readonly timeline: Timeline,
+  pub readonly trial_count: Int = 0,
   tallies: Map<Plan, Tally> = Map(),
 }
   claim every method { @repeats == old @repeats }
@@ -32,6 +33,7 @@ fn counted_as(plan: Plan) -> Plan {
 
 // Runs a trial without counting it. It's the selection that says what to remove.
 pub fn Bench.replay(edit self, tests: [Int], pauses: [Duration], selection: Selection?) -> Replay {
+  @trial_count += 1
   replay = @lab.run(tests, pauses, selection)
   @timeline.note(tests, replay)
   replay
@@ -39,6 +41,7 @@ pub fn Bench.replay(edit self, tests: [Int], pauses: [Duration], selection: Sele
 
 // What a plan's first tests leave, when none starts until earlier processes have had their time.
 pub fn Bench.survey(edit self, plan: Plan, count: Int) -> List<Leftover> {
+  @trial_count += 1
   @lab.run(
     plan.tests[..count],
     @timeline.pauses_apart(plan, count),
@@ -86,7 +89,7 @@ pub fn Bench.trial(edit self, plan: Plan, pauses: [Duration]) -> Trial {
   replay = @replay(plan.tests, pauses, none)
   @record(plan, replay.outcome)
   lengths = replay.earlier.map(ran => ran.length)
-  Trial { plan, pauses: copy pauses, outcome: replay.outcome, lengths }
+  Trial { number: @trial_count, plan, pauses: copy pauses, outcome: replay.outcome, lengths }
 }
 
 // Runs a trial again without one of its tests, and with a pause for as long as that test took.

@@ -167,6 +167,7 @@ fn Study.trial<L: Lab>(edit self, edit bench: Bench<L>, plan: Plan, watched: [Ke
   kept = Set.of(@vocabulary.keys(replay.survey.kept))
   removed = Set.of(@vocabulary.keys(replay.survey.removed))
   Trial {
+    number: bench.trial_count,
     plan,
     pauses: @pauses,
     outcome: replay.outcome,

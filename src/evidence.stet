@@ -3,6 +3,7 @@ import ./leftovers { Key, Leftover, Vocabulary }
 import ./trials { Outcome, Pace, Plan }
 
 pub data Trial {
+  number: Int,  // its place among all of the hunt's trials, from 1
   plan: Plan,
   pauses: List<Duration>,  // the one that the lab was given after each test
   outcome: Outcome,
@@ -22,8 +23,8 @@ pub type Culprit {
 
 // The victim failed repeatedly after the test, and passed repeatedly when nothing else differed.
 spec fn convicts_test(test: Int, failures: [Trial], passes: [Trial]) -> Bool {
-  failures.size >= 2
-    and passes.size >= 2
+  are_repeats(failures)
+    and are_repeats(passes)
     and every trial in failures { trial.outcome is not :passed and trial.plan.tests.has(test) }
     and every trial in passes { trial.outcome is :passed and not trial.plan.tests.has(test) }
     and every failure in failures {
@@ -100,8 +101,8 @@ pub type Cause {
 // The victim failed repeatedly with the leftover there, and passed repeatedly when it was removed
 // and nothing else differed.
 spec fn convicts_leftover(key: Key, failures: [Trial], passes: [Trial]) -> Bool {
-  failures.size >= 2
-    and passes.size >= 2
+  are_repeats(failures)
+    and are_repeats(passes)
     and every trial in failures { trial.outcome is not :passed and trial.kept.has(key) }
     and every trial in passes {
       trial.outcome is :passed and trial.removed.has(key) and not trial.kept.has(key)
@@ -155,9 +156,24 @@ pub fn Finding.of(take cause: Cause, leftovers: [Leftover], vocabulary: Vocabula
   Finding { cause, examples, vocabulary: proof_only(vocabulary) }
 }
 
+// There are at least two, and none is counted twice.
+spec fn are_repeats(trials: [Trial]) -> Bool {
+  trials.size >= 2 and every at in 1..trials.size { trials[at - 1].number < trials[at].number }
+}
+
 fn is_contrast(failures: [Trial], passes: [Trial]) -> Bool {
-  failures.size >= 2
+  is_series(failures)
     and failures.all(trial => trial.outcome is not :passed)
-    and passes.size >= 2
+    and is_series(passes)
     and passes.all(trial => trial.outcome is :passed)
+}
+
+fn is_series(trials: [Trial]) -> Bool {
+  claim result == are_repeats(trials)
+
+  for at in 1..trials.size {
+    if trials[at].number <= trials[at - 1].number { return false }
+  }
+
+  trials.size >= 2
 }

@@ -1,0 +1,160 @@
+// Checks each verdict against a journal of what the lab really ran. The claims only see the hunt's
+// own records.
+import ./evidence { Trial }
+import ./hunt { Pollution, Verdict }
+import ./leftovers { Leftover, Selection, Survey }
+import ./order { Order }
+import ./report
+import ./samples { daemon, new_file }
+import ./trials { Lab, Outcome, Ran, Replay }
+
+data Entry { tests: List<Int>, pauses: List<Duration>, replay: Replay }
+
+port Journal {
+  note(entry: Entry)
+}
+
+const test_count = 6
+
+type Test = Int where 0 <= it < test_count
+type Repeats = Int where 2 <= it <= 4
+type TrialNumber = Int where 1 <= it <= 80
+
+// Every test leaves a file. The victim fails if it finds those of all the guilty tests.
+type Suite {
+  guilty: List<Test>,
+  with_process: List<Test>,
+  odd_trials: List<TrialNumber>,  // These end the other way.
+}
+
+type NotingLab { suite: Suite, trial_count: Int = 0 }
+
+fn file_of(test: Int) -> Leftover { new_file("home/file{test}", test) }
+
+NotingLab is Lab {
+  fn run(edit self, tests: [Int], pauses: [Duration], selection: Selection?) -> Replay {
+    @trial_count += 1
+    leavers = tests.filter(test => @suite.with_process.any(other => other == test))
+    left = leavers.map(test => daemon("worker{test}", test)) + tests.map(test => file_of(test))
+    survey = if selection is some(chosen) { chosen.apply(left) } else { Survey { kept: left } }
+    is_harmed = @suite.guilty.all(test => survey.kept.has(file_of(test)))
+    is_odd = @suite.odd_trials.any(number => number == @trial_count)
+
+    // No two runs take the same time.
+    length = 1ms * @trial_count
+    replay = Replay {
+      outcome: if is_harmed != is_odd { :exited(1) } else { :passed },
+      output: "",
+      earlier: tests.map(test => {
+        Ran { outcome: :passed, length: length * (test + 1), left_process: leavers.has(test) }
+      }),
+      survey,
+      victim_length: length,
+    }
+
+    Journal.note(Entry { tests: copy tests, pauses: copy pauses, replay })
+    replay
+  }
+}
+
+fn journal() -> List<Entry> { Journal.note.calls.map(call => call.args.entry) }
+
+fn expect_true_record(trial: Trial, entry: Entry) {
+  expect trial.plan.tests == entry.tests and trial.pauses == entry.pauses
+  expect trial.outcome == entry.replay.outcome
+  expect trial.plan.remove.size == entry.replay.survey.removed.size
+}
+
+fn expect_true_evidence(pollution: Pollution, entries: [Entry]) {
+  expect not pollution.culprits.is_empty() and pollution.example.outcome is not :passed
+  for culprit in pollution.culprits {
+    for trial in culprit.failures + culprit.passes {
+      entry = entries[trial.number - 1]
+      expect_true_record(trial, entry)
+      expect trial.lengths == entry.replay.earlier.map(ran => ran.length)
+    }
+  }
+
+  :cures(cures) = pollution.diagnosis.explanation else return
+  for finding in cures.flat_map(cure => cure.findings) {
+    for trial in finding.cause.failures + finding.cause.passes {
+      entry = entries[trial.number - 1]
+      expect_true_record(trial, entry)
+      survey = entry.replay.survey
+      seen = if trial.outcome is :passed { survey.removed } else { survey.kept }
+      expect finding.examples.all(example => seen.has(example))
+    }
+  }
+}
+
+fn outcomes_after(tests: [Int], entries: [Entry]) -> List<Outcome> {
+  entries.filter(entry => entry.tests == tests).map(entry => entry.replay.outcome)
+}
+
+// With no process there's no race to excuse one, so this counts the search's trials too.
+fn expect_no_contrary_trial(pollution: Pollution, entries: [Entry]) {
+  whole = entries.filter(entry => entry.replay.survey.removed.is_empty())
+  guilty = pollution.culprits.map(culprit => culprit.test)
+  expect not outcomes_after(guilty, whole).has(:passed)
+  for test in guilty {
+    expect not outcomes_after(guilty.filter(other => other != test), whole).has(:exited(1))
+  }
+}
+
+test "whichever trials end oddly, a verdict only says what the lab saw" (
+  suite: Suite,
+  repeats: Repeats,
+) {
+  verdict = hunt.hunt(NotingLab { suite }, test_count, repeats)
+  entries = journal()
+  alone = outcomes_after([], entries)
+  match verdict {
+    :polluted(pollution) => {
+      expect alone.size > repeats and alone.all(outcome => outcome is :passed)
+      expect_true_evidence(pollution, entries)
+      if suite.with_process.is_empty() { expect_no_contrary_trial(pollution, entries) }
+    }
+    :fails_alone(_) => expect alone == List.filled(repeats, Outcome.exited(1))
+    :never_fails(_) => {
+      expect entries.all(entry => entry.replay.outcome is :passed)
+      expect entries.count(entry => entry.tests.size == test_count) >= repeats
+    }
+    :random(found) => {
+      outcomes = outcomes_after(found.tests, entries)
+      expect outcomes.has(:passed) and outcomes.has(:exited(1))
+      expect 0 < found.after_tests.failures < found.after_tests.runs <= outcomes.size
+      expect found.alone.runs == alone.size
+        and found.alone.failures == alone.count(outcome => outcome is not :passed)
+    }
+    :escaped => {
+      expect alone[0] is :passed and alone.last_items(repeats).all(outcome => outcome is :exited(1))
+    }
+  }
+}
+
+fn report_on(verdict: Verdict, repeats: Repeats) -> Text {
+  earlier = List.filled_by(test_count, test => "test{test}")
+  report.write(verdict, Order { earlier, victim: "victim" }, repeats)
+}
+
+test "a report names the guilty tests and their files, with true counts, and nothing else" (
+  first: Test,
+  more: List<Test>,
+  with_process: List<Test>,
+  repeats: Repeats,
+) {
+  suite = Suite { guilty: more + [first], with_process, odd_trials: [] }
+  text = report_on(hunt.hunt(NotingLab { suite }, test_count, repeats), repeats)
+  counts =
+    "    failed {repeats} of {repeats} runs with it, passed {repeats} of {repeats} without it\n"
+  expect text.starts_with("POLLUTED") and not text.contains("worker")
+  for test in 0..test_count {
+    name = "test{test} (#{test + 1})"
+    if suite.guilty.any(other => other == test) {
+      expect text.contains("\n  {name}\n{counts}")
+      expect text.contains(":\n  $HOME/file{test}: new file\n    left by {name}\n{counts}")
+    } else {
+      expect not text.contains("test{test}") and not text.contains("file{test}")
+    }
+  }
+}
