@@ -52,6 +52,24 @@ hunt 0
 says "./data: folder replaced by a link to $here/outside"
 [ "$(cat outside/value)" = precious ] || die "a file outside was changed"
 
+begin "a test's variables and input are the trial's own"
+add victim 'top=$(dirname "$PWD")
+for folder in "$HOME" "$TMPDIR" "$TMP" "$TEMP" "$XDG_RUNTIME_DIR"; do
+  test -d "$folder"; test "$(dirname "$folder")" = "$top"
+done
+test -z "${XDG_CONFIG_HOME+set}${XDG_CACHE_HOME+set}${XDG_DATA_HOME+set}${XDG_STATE_HOME+set}"
+test "$(readlink /proc/$$/fd/0)" = /dev/null'
+expect_exit 1 env TMP="$HOME" TEMP="$HOME" XDG_RUNTIME_DIR="$HOME" XDG_CONFIG_HOME="$HOME" \
+  XDG_CACHE_HOME="$HOME" XDG_DATA_HOME="$HOME" XDG_STATE_HOME="$HOME" \
+  "$PROGRAM" --repeats 2 app order -- sh < order
+says "NOT REPRODUCED"
+
+begin "an edit to the project during the hunt reaches no trial"
+add victim "test ! -e edit; touch '$here/app/edit'"
+"$PROGRAM" --repeats 2 app order -- sh > out 2> err || true
+[ -e app/edit ] || die "the project wasn't edited"
+says "NOT REPRODUCED"
+
 # Takes the temporary folder, and the folder that holds a project. The victim swaps the file that
 # its output goes to for a link, so the hunter's own next write would land in the project.
 expect_write_refused() {

@@ -38,3 +38,11 @@ add_harmless 1
 add victim '(sleep 56 & echo $! > pid); kill "$(cat pid)"; while kill -0 "$(cat pid)"; do :; done'
 hunt 1 --timeout 20s
 says "NOT REPRODUCED"
+
+begin "a process that would tidy up if it were asked to stop"
+add polluter 'touch marker; (trap "rm marker; exit" TERM HUP INT; sleep 50 & wait) &'
+add victim 'test ! -e marker'
+hunt 0
+says "CAUSE:"
+says './marker: new file'
+never_says "process"

@@ -69,10 +69,23 @@ trap '' TERM; touch '$here/outside/begun'; sleep 60"
   expect_tidy
 }
 
+interrupt 1 :
 interrupt 2 :
 interrupt 15 :
 interrupt 15 'sleep 61 & echo $! >> strangers'
 interrupt 9 'sleep 62 & echo $! >> strangers'
+
+begin "interrupted while the project is being copied"
+add victim true
+(cd app && seq 5000 | xargs touch)
+env --default-signal "$PROGRAM" app order -- sh > out 2> err &
+hunter=$!
+await '[ -n "$(ls -A scratch)" ]'
+kill $hunter
+code=0
+wait $hunter || code=$?
+[ $code = 143 ] || die "expected to end by the signal, but got $code"
+expect_tidy
 
 # The fourth trial is the first to leave a test out.
 begin "interrupted during a pause"

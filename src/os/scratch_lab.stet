@@ -89,6 +89,12 @@ fn ScratchLab.new(
 
 pub ScratchLab is Lab {
   fn run(edit self, tests: [Int], pauses: [Duration], selection: Selection?) -> Replay {
+    // However a trial ends, it's cleaned up, and the hunt only goes on if that worked.
+    claim after ScratchLab.replay failed _ { ScratchLab.clean_up called }
+    claim if succeeds {
+      after ScratchLab.replay returned _ { ScratchLab.clean_up returned _ }
+    }
+
     replay = @replay(tests, pauses, selection) catch e {
       @clean_up()
       match e {
@@ -116,6 +122,11 @@ fn log_trial(number: Int, replay: Replay) {
 
 // Processes go first, or they could write to the folder as it's emptied.
 fn ScratchLab.clean_up(self) {
+  claim before folders.empty(_) { last Exec.adopted returned :ok(pids) and pids.is_empty() }
+  claim if succeeds {
+    any folders.empty(folder) returned _ { folder.name == @stage.name }
+  }
+
   children.kill_orphans(_ => false)
   folders.empty(@stage) catch e {
     fail Trouble { message: "can't clean up after a trial: {e}" }
