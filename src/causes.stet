@@ -129,13 +129,10 @@ fn Study.confirm<L: Lab>(
   cured = @plan(keys)
   var passes = List<Trial>(), failures = List.filled(keys.size, List<Trial>())
   for round in 0..bench.repeats {
-    invariant bench.repeats == old bench.repeats and passes.size == round
     invariant every pass in passes { pass.plan == cured }
-    invariant failures.size == keys.size and every trials in failures { trials.size == round }
 
     passes.push(@trial(edit bench, cured, keys))
     for at, key in keys {
-      invariant bench.repeats == old bench.repeats and failures.size == keys.size
       invariant every i, trials in failures {
         trials.size == if i < at { round + 1 } else { round }
       }

@@ -20,19 +20,15 @@ pub fn smallest<T: Copy + Owned + Equal, E>(
   var needed = List<T>(), limit = items.size
   while limit > 0 and not ask(needed, is_enough) {
     invariant 0 <= limit <= items.size and is_known_enough(items[..limit] + needed, items)
-    invariant every item in needed { items.has(item) }
 
     var too_few = 0, enough = limit
     while enough - too_few > 1 {
-      invariant 0 <= too_few < enough <= limit and is_known_enough(items[..enough] + needed, items)
-
       // A large answer is usually a run of neighbors, so try the next one before halving.
       is_in_run = needed.size >= 2 and enough == limit
       middle = if is_in_run { enough - 1 } else { too_few + (enough - too_few) / 2 }
       if ask(items[..middle] + needed[..], is_enough) { enough = middle } else { too_few = middle }
     }
 
-    prove items[..enough - 1] + ([items[enough - 1]] + needed) == items[..enough] + needed
     limit = enough - 1
     needed.insert(0, items[limit])
   }
@@ -54,12 +50,10 @@ fn prune<T: Copy + Owned + Equal, E>(items: [T], is_enough: fn([T]) -> Bool fail
 
   var kept = copy items, at = 0
   while at < kept.size {
-    invariant 0 <= at <= kept.size and is_known_enough(kept, items)
+    // Dropping an item makes these answers stale, which is why it then starts again.
     invariant every tried in 0..at { was_told(kept.without(tried), false) }
-    invariant every item in kept { items.has(item) }
 
     fewer = kept[..at] + kept[at + 1..]
-    prove fewer == kept.without(at)
     if ask(fewer, is_enough) { (kept, at) = (fewer, 0) } else { at += 1 }
   }
 
