@@ -8,7 +8,7 @@
 
 ## Rules that must always hold
 1. A test or a leftover is blamed only if my test failed every time with it and passed every time
-   without it, at least twice each, with everything else the same.
+   without it, `--repeats` times each, with everything else the same.
 2. A random failure is called random, and a failure that takes several tests names them all.
 3. The hunter never signals a process that its own runs didn't start, even if an ID is reused.
 4. Every trial starts clean: no file or process from one trial is there in the next.
