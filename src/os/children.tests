@@ -23,6 +23,16 @@ test "a test that hangs is killed" {
   expect Exec.signals.has(:kill)
 }
 
+// The signals are lost, and the test then ends by itself, as if they had been slow to work.
+fn outcome_if_dying_takes(length: Duration) -> Outcome {
+  for _ in 0..9 { Exec.signal.answer_next(:done) }
+  outcome_of(Script { steps: [:sleep(1s + length)] })
+}
+
+test "a killed test that takes seconds to write out its files has just timed out" {
+  expect outcome_if_dying_takes(3s) == :timed_out
+}
+
 test "a test that can't be started has failed" {
   expect outcome_of(Script { runnable: false }) == :not_started("check: it isn't a program")
 }
