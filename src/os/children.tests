@@ -33,6 +33,17 @@ test "a killed test that takes seconds to write out its files has just timed out
   expect outcome_if_dying_takes(3s) == :timed_out
 }
 
+type Seconds = Int where 0 <= it <= 60
+
+test "a hunt gives up on a killed test only if it's still there after 30 s" (seconds: Seconds) {
+  length = 1s * seconds + 500ms
+  if length < 30s {
+    expect outcome_if_dying_takes(length) == :timed_out
+  } else {
+    expect outcome_if_dying_takes(length) fails Trouble { message: "a test can't be killed" }
+  }
+}
+
 test "a test that can't be started has failed" {
   expect outcome_of(Script { runnable: false }) == :not_started("check: it isn't a program")
 }
