@@ -11,7 +11,8 @@ import /src/trials { Outcome, Trouble }
 
 const reap_interval = 10ms
 
-// A killed process is normally gone at once. One that has become another user never is.
+// A killed process is normally gone at once, but it may first have to write out its files. One that
+// has become another user never goes.
 const kill_patience = 30s
 
 pub data TestRun {
@@ -113,7 +114,8 @@ fn wait_for_test(child: exec.Child, timeout: Duration, edit known: Set<Int>) -> 
     if tasks.is_canceled() or Clock.monotonic() >= deadline { break }
   }
 
-  if exec.stop(child, :kill, 0s) is :timed_out {
+  // This waits a second longer than it's told to.
+  if exec.stop(child, :kill, kill_patience - 1s) is :timed_out {
     fail Trouble { message: "a test can't be killed" }
   }
 
