@@ -78,3 +78,18 @@ printf 'polluter\nvictim\n' > order
 expect_exit 0 "$PROGRAM" app order -- ./{}
 says "./victim: deleted file"
 never_says "all is well"
+
+# Takes what the polluter does to the victim's program, and the cause.
+expect_unstartable() {
+  begin "a victim that can't be started after: $1"
+  printf '#!/bin/sh\n%s\n' "$1" > app/polluter
+  printf '#!/bin/sh\n' > app/victim
+  chmod 755 app/polluter app/victim
+  printf 'polluter\nvictim\n' > order
+  expect_exit 0 "$PROGRAM" --repeats 2 app order -- ./{}
+  says "  $2"
+  says "it couldn't be started (./victim: "
+}
+
+expect_unstartable 'exec 3>> victim; sleep 50 &' 'process `sleep 50`'
+expect_unstartable 'rm victim; ln -s victim victim' './victim: file replaced by a link to victim'
