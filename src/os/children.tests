@@ -1,7 +1,9 @@
 import exec { FakeExec, FakeStreams, Script, Scripts }
+import system { FakeDisk }
 import unix { FakeProcess }
 
 with Exec, Scripts = FakeExec.new(), Net = FakeStreams.new(), Process = FakeProcess.new()
+with FileInfo = FakeDisk.new()
 
 fn outcome_of(script: Script) -> Outcome {
   Exec.register("check", script)
@@ -46,6 +48,28 @@ test "a hunt gives up on a killed test only if it's still there after 30 s" (sec
 
 test "a test that can't be started has failed" {
   expect outcome_of(Script { runnable: false }) == :not_started("check: it isn't a program")
+}
+
+test "whatever keeps a test from starting, it has failed, unless the machine is at fault" {
+  reason = each(system.FsError.all)
+  Exec.spawn.answer_next(:failed(reason))
+
+  // ETXTBSY
+  if reason is :busy {
+    FileInfo.take_cause.answer_next(unix.SystemError { number: 26 })
+  }
+
+  if reason is :too_many | :full | :other | :canceled | :unsupported {
+    expect outcome_of(Script {}) fails Trouble { .. }
+  } else {
+    expect outcome_of(Script {}) is :not_started(_)
+  }
+}
+
+test "a test isn't said to have failed because the machine is out of processes" {
+  Exec.spawn.answer_next(:failed(:busy))
+  FileInfo.take_cause.answer_next(unix.SystemError { number: 11 })  // EAGAIN
+  expect outcome_of(Script {}) fails Trouble { .. }
 }
 
 test "a test's process is noticed, even with the ID of an earlier one that has exited" {
