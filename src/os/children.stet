@@ -5,6 +5,7 @@
 // top down. The kernel can't reuse a child's ID until its parent has reaped it, so a signal can't
 // reach a stranger.
 import exec
+import system
 import tasks
 import unix
 import /src/trials { Outcome, Trouble }
@@ -82,15 +83,22 @@ pub fn run_test(test: TestRun) -> Ended {
   child = match exec.start(exec.any_program(program, test.words[1..]), options) {
     :started(started) => started
     :not_runnable => return not_started("{program}: it isn't a program")
-    :failed(reason) if reason is :missing | :denied | :not_folder | :is_folder => {
-      return not_started("{program}: {reason}")
+    :failed(reason) if is_machine_at_fault(reason) => {
+      fail Trouble { message: "can't run {program}: {reason}" }
     }
-    :failed(reason) => fail Trouble { message: "can't run {program}: {reason}" }
+    :failed(reason) => return not_started("{program}: {reason}")
   }
 
   session = Exec.pid(child)
   outcome = wait_for_test(child, test.timeout, edit known)
   Ended { outcome, session, left_process: orphans().any(pid => not known.has(pid)) }
+}
+
+// Being busy means either that the system refused a new process, or that the program is open to be
+// written.
+fn is_machine_at_fault(reason: system.FsError) -> Bool {
+  if reason is :busy { return FileInfo.take_cause(reason)?.name() != "ETXTBSY" }
+  reason is :too_many | :full | :other | :canceled | :unsupported
 }
 
 fn not_started(reason: Str) -> Ended { Ended { outcome: :not_started(reason), session: none } }
