@@ -1,0 +1,60 @@
+// Hunts in which the hunter's own work holds up the victim, while a leftover process runs out of
+// time. Times are milliseconds.
+import ./hunt
+import ./leftovers { Leftover, Selection, Survey }
+import ./samples { daemon, new_file }
+import ./trials { Lab, Outcome, Ran, Replay }
+
+type Length = Int where 0 <= it <= 3000
+type Lifetime = Int where 1 <= it <= 5000
+type Lengths = List<Length> where it.size <= 4
+
+// The one earlier test leaves a process and some harmless files. The victim fails if the process
+// is running when it starts.
+type BusyLab {
+  lifetime: Lifetime,
+  scan_length: Length,       // to compare the files
+  removal_lengths: Lengths,  // one for each file
+}
+
+fn server() -> Leftover { daemon("server") }
+
+BusyLab is Lab {
+  fn run(edit self, tests: [Int], pauses: [Duration], selection: Selection?) -> Replay {
+    if tests.is_empty() { return Replay { outcome: :passed, output: "", earlier: [] } }
+
+    var now = pauses[0].ms(), survey = Survey {}
+    if selection is some(chosen) {
+      now += @scan_length
+      files = List.filled_by(@removal_lengths.size, at => new_file("file{at}"))
+      survey = chosen.apply(if now < @lifetime { files + [server()] } else { files })
+      for at, file in files {
+        if survey.removed.has(file) { now += @removal_lengths[at] }
+      }
+    }
+
+    is_harmed = now < @lifetime and not survey.removed.has(server())
+    outcome: Outcome = if is_harmed { :exited(1) } else { :passed }
+    Replay { outcome, output: "", earlier: [Ran { outcome: :passed, left_process: true }], survey }
+  }
+}
+
+fn named_in(lab: BusyLab) -> List<Leftover> {
+  :polluted(pollution) = hunt.hunt(lab, 1, 2) else panic("expected a culprit")
+  pollution.diagnosis.named()
+}
+
+test "however long files take to compare, the process is the cause" (
+  lifetime: Lifetime,
+  scan_length: Length,
+  removal_lengths: Lengths,
+) {
+  expect named_in(BusyLab { lifetime, scan_length, removal_lengths }) == [server()]
+}
+
+test "however long a harmless file takes to remove, it isn't blamed" (
+  lifetime: Lifetime,
+  removal_lengths: Lengths,
+) {
+  expect named_in(BusyLab { lifetime, scan_length: 0, removal_lengths }) == [server()]
+}
