@@ -51,7 +51,11 @@
   victim still fails when it starts later. Otherwise it names the process.
 - Times and owners aren't compared. All that has changed about one path is one leftover, and so is a
   deleted folder, or a process with its descendants. Removing a new folder removes its contents.
-- Leftovers are removed just before the victim runs. A process is killed with SIGKILL.
+- Leftovers are removed just before the victim runs. A process is killed with SIGKILL. The victim
+  always waits as long as the slowest removal so far, so nothing is blamed for being slow to remove.
+- If a guilty test leaves a process, and the victim passes once it's held up to compare or remove
+  files, the whole order has to fail more than four times `--repeats`. Then only processes are
+  tried, and the report says so.
 - One test's leftovers whose names differ only in a part that varies between runs are tried as one.
 - If several tests each pollute the victim by themselves, the earliest is named, and the report says
   that there's more to find.

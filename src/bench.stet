@@ -62,7 +62,7 @@ pub fn Bench.record(edit self, plan: Plan, outcome: Outcome) {
   if 0 < tally.failures < tally.runs { fail Unsteady { plan } }
 }
 
-// For when the keys of leftovers have changed their meaning.
+// For when the keys of leftovers, or the trials that remove them, have changed.
 pub fn Bench.forget_removals(edit self) { @tallies.retain((plan, _) => plan.remove.is_empty()) }
 
 // Runs a trial and counts it, however earlier ones ended.
@@ -72,11 +72,11 @@ pub fn Bench.sample(edit self, plan: Plan) {
   @count(plan, @replay(plan.tests, @timeline.pauses(plan), none).outcome)
 }
 
-// Runs a trial and records it. The selection is only for a survey, and removes nothing.
-pub fn Bench.run(edit self, plan: Plan, selection: Selection? = none) -> Replay {
+// Runs a trial and records it.
+pub fn Bench.run(edit self, plan: Plan) -> Replay {
   require plan.remove.is_empty()
 
-  replay = @replay(plan.tests, @timeline.pauses(plan), selection)
+  replay = @replay(plan.tests, @timeline.pauses(plan), none)
   @record(plan, replay.outcome)
   replay
 }

@@ -1,7 +1,7 @@
 // Finds which of the guilty tests' leftovers matter, by removing them before the victim runs.
 import ./bench { Bench, Unsteady }
 import ./evidence { Cause, Finding, Trial }
-import ./leftovers { Key, Leftover, Selection, Survey, Vocabulary }
+import ./leftovers { Key, Leftover, Scope, Selection, Survey, Vocabulary }
 import ./makers { Makers }
 import ./search
 import ./trials { Lab, Plan, Replay }
@@ -13,9 +13,19 @@ pub type Explanation =
   | cures(List<Cure>)  // Any one will do, so the failure takes something from each.
   | untracked          // It fails even with every leftover removed.
   | unsteady           // The trials disagreed.
+  | brief              // It passes if it's held up for as long as finding the cause takes.
 
 // Its leftovers have the tests that the lab gave them, which `makers` corrects for a report.
-pub data Diagnosis { explanation: Explanation, leftovers: List<Leftover>, makers: Makers }
+pub data Diagnosis {
+  explanation: Explanation,
+  scope: Scope,
+  leftovers: List<Leftover>,
+  makers: Makers,
+}
+
+// The victim passed with nothing removed. A process may just have finished while the hunter was
+// busy, so this doesn't show that the failure is random.
+pub data HeldUp {}
 
 // The leftovers that are named as causes.
 pub fn Diagnosis.named(self) -> List<Leftover> {
@@ -51,20 +61,34 @@ spec fn Cure.is_shown(self, tests: [Int], repeats: Int) -> Bool {
 }
 
 // The pauses are fixed at the start, since the timeline changes with each trial.
-type Study { guilty: Plan, pauses: List<Duration>, vocabulary: Vocabulary }
+type Study {
+  guilty: Plan,
+  scope: Scope,
+  pauses: List<Duration>,
+  vocabulary: Vocabulary,
+  // The longest that a removal has taken. Each trial waits that long, or else a leftover could be
+  // blamed for being slow to remove.
+  holdup: Duration = 0s,
+}
   claim every method { @guilty == old @guilty }
 
 // A name has turned out to vary, so the keys so far mean nothing.
 data KeysChanged {}
 
 // The victim is known to fail in the `guilty` plan, which removes nothing.
-pub fn diagnose<L: Lab>(edit bench: Bench<L>, guilty: Plan) -> Diagnosis {
+pub fn diagnose<L: Lab>(
+  edit bench: Bench<L>,
+  guilty: Plan,
+  scope: Scope = :everything,
+) -> Diagnosis {
   claim bench.repeats == old bench.repeats
   claim if succeeds { result.explanation.is_shown(guilty.tests, bench.repeats) }
 
-  first = bench.run(guilty, Selection.nothing())
+  bench.forget_removals()
+  first = bench.replay(guilty.tests, bench.timeline.pauses(guilty), Selection.nothing(scope))
+  record(edit bench, guilty, first)
   pauses = bench.timeline.pauses(guilty)
-  var study = Study { guilty, pauses, vocabulary: Vocabulary.of(first.survey.kept) }
+  var study = Study { guilty, scope, pauses, vocabulary: Vocabulary.of(first.survey.kept) }
   loop {
     return study.diagnose(edit bench) catch KeysChanged(_) { continue }
   }
@@ -81,7 +105,12 @@ fn Study.diagnose<L: Lab>(edit self, edit bench: Bench<L>) -> Diagnosis {
     :unsteady
   }
 
-  Diagnosis { explanation, leftovers, makers: makers.trace(edit bench, @guilty, @vocabulary) }
+  Diagnosis {
+    explanation,
+    scope: @scope,
+    leftovers,
+    makers: makers.trace(edit bench, @guilty, @vocabulary),
+  }
 }
 
 // Taking a few leftovers away stays close to the failure that the programmer saw. Keeping only a
@@ -170,20 +199,36 @@ fn Study.trial<L: Lab>(edit self, edit bench: Bench<L>, plan: Plan, watched: [Ke
     outcome: replay.outcome,
     kept: watched.filter(key => kept.has(key)),
     removed: watched.filter(key => removed.has(key)),
+    holdup: @holdup,
   }
 }
 
 fn Study.plan(self, keys: [Key]) -> Plan { Plan { ..@guilty, remove: copy keys } }
 
 fn Study.run<L: Lab>(edit self, edit bench: Bench<L>, keys: [Key]) -> Replay {
-  selection = Selection { vocabulary: @vocabulary, keys: Set.of(keys) }
+  selection = Selection {
+    vocabulary: @vocabulary,
+    keys: Set.of(keys),
+    scope: @scope,
+    least_length: @holdup,
+  }
+
   replay = bench.replay(@guilty.tests, @pauses, selection)
+  @holdup = max(@holdup, replay.removal_length)
   if @vocabulary.narrow(replay.survey.kept + replay.survey.removed) {
     bench.forget_removals()
-    if keys.is_empty() { bench.record(@plan([]), replay.outcome) }
+    if keys.is_empty() { record(edit bench, @plan([]), replay) }
     fail KeysChanged {}
   }
 
-  bench.record(@plan(keys), replay.outcome)
+  record(edit bench, @plan(keys), replay)
   replay
+}
+
+fn record<L: Lab>(edit bench: Bench<L>, plan: Plan, replay: Replay) {
+  claim bench.repeats == old bench.repeats
+
+  is_surprise = plan.remove.is_empty() and replay.outcome is :passed
+  if is_surprise and bench.timeline.leaves_process(plan.tests) { fail HeldUp {} }
+  bench.record(plan, replay.outcome)
 }

@@ -10,6 +10,7 @@ pub data Trial {
   lengths: List<Duration> = [],  // how long each test took
   kept: List<Key> = [],          // leftovers that were seen, and left for the victim
   removed: List<Key> = [],       // leftovers that were seen, and removed
+  holdup: Duration = 0s,         // how long the victim waited while they were removed
 }
 
 // An earlier test that the failure needs.
@@ -115,6 +116,13 @@ spec fn convicts_leftover(key: Key, failures: [Trial], passes: [Trial]) -> Bool 
           and failure.plan.remove == pass.plan.remove.filter(other => other != key)
       }
     }
+    and waited_as_long(failures, passes)
+}
+
+// The time that a leftover takes to remove isn't what made the difference.
+spec fn waited_as_long(failures: [Trial], passes: [Trial]) -> Bool {
+  failures.size == passes.size
+    and every round in 0..passes.size { failures[round].holdup >= passes[round].holdup }
 }
 
 pub fn Cause.of(key: Key, failures: [Trial], passes: [Trial]) -> Cause? {
@@ -128,6 +136,7 @@ pub fn Cause.of(key: Key, failures: [Trial], passes: [Trial]) -> Cause? {
     and passes.all(trial => trial.removed.has(key) and not trial.kept.has(key))
     and failures.all(failure => passes.all(pass => failure.plan == pass.plan.keeping(key)))
     and failures.all(failure => passes.all(pass => failure.pauses == pass.pauses))
+    and is_held_up_as_long(failures, passes)
   if is_convicted { Cause { key, failures: copy failures, passes: copy passes } } else { none }
 }
 
@@ -176,4 +185,15 @@ fn is_series(trials: [Trial]) -> Bool {
   }
 
   trials.size >= 2
+}
+
+fn is_held_up_as_long(failures: [Trial], passes: [Trial]) -> Bool {
+  claim result == waited_as_long(failures, passes)
+
+  if failures.size != passes.size { return false }
+  for round, pass in passes {
+    if failures[round].holdup < pass.holdup { return false }
+  }
+
+  true
 }

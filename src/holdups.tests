@@ -23,19 +23,26 @@ BusyLab is Lab {
   fn run(edit self, tests: [Int], pauses: [Duration], selection: Selection?) -> Replay {
     if tests.is_empty() { return Replay { outcome: :passed, output: "", earlier: [] } }
 
-    var now = pauses[0].ms(), survey = Survey {}
+    var now = pauses[0].ms(), survey = Survey {}, removal = 0
     if selection is some(chosen) {
-      now += @scan_length
-      files = List.filled_by(@removal_lengths.size, at => new_file("file{at}"))
+      var files = List<Leftover>()
+      if chosen.scope is :everything {
+        now += @scan_length
+        files = List.filled_by(@removal_lengths.size, at => new_file("file{at}"))
+      }
+
       survey = chosen.apply(if now < @lifetime { files + [server()] } else { files })
       for at, file in files {
-        if survey.removed.has(file) { now += @removal_lengths[at] }
+        if survey.removed.has(file) { removal += @removal_lengths[at] }
       }
+
+      now += max(removal, chosen.least_length.ms())
     }
 
     is_harmed = now < @lifetime and not survey.removed.has(server())
     outcome: Outcome = if is_harmed { :exited(1) } else { :passed }
-    Replay { outcome, output: "", earlier: [Ran { outcome: :passed, left_process: true }], survey }
+    earlier = [Ran { outcome: :passed, left_process: true }]
+    Replay { outcome, output: "", earlier, survey, removal_length: Duration.from_ms(removal) }
   }
 }
 

@@ -1,10 +1,11 @@
 // The hunt: check that the failure comes from the order, find the tests that it needs, and then
 // their leftovers.
 import ./bench { Bench, Repeats, Tally, Unsteady }
-import ./causes { Diagnosis }
+import ./causes { Diagnosis, HeldUp }
 import ./evidence { Culprit, Trial }
+import ./makers { Makers }
 import ./search
-import ./trials { Lab, Pace, Plan, Replay }
+import ./trials { Lab, Pace, Plan, Replay, Trouble }
 
 pub type Verdict =
   | fails_alone(Replay)
@@ -33,7 +34,7 @@ pub spec fn Pollution.is_shown(self, repeats: Int) -> Bool {
 
 const alone = Plan { tests: [] }
 
-// Before the pace is changed, the whole order has to fail this many times --repeats in a row.
+// Before a race is excused, the whole order has to fail this many times --repeats in a row.
 const repeats_after_race = 4
 
 pub fn hunt<L: Lab>(take lab: L, earlier_count: Size, repeats: Repeats) -> Verdict {
@@ -91,9 +92,7 @@ fn investigate_at_steady_pace<L: Lab>(
   var race: Unsteady? = none, unexplained: Pollution? = none
   for pace in Pace.all {
     if not is_failing_at(edit bench, guilty, pace) { continue }
-    if pace is not :as_ordered {
-      while bench.tally(whole).runs <= repeats_after_race * bench.repeats { _ = bench.run(whole) }
-    }
+    if pace is not :as_ordered { rule_out_chance(edit bench, whole) }
 
     plan = Plan {
       tests: search.smallest(guilty, tests => is_failing_at(edit bench, tests, pace)),
@@ -109,11 +108,17 @@ fn investigate_at_steady_pace<L: Lab>(
       continue
     }
 
-    if pollution.diagnosis.explanation is not :unsteady { return pollution }
+    if pollution.diagnosis.explanation is :cures(_) | :untracked { return pollution }
     unexplained = pollution
   }
 
   unexplained else fail (race else panic("the guilty tests failed at some pace"))
+}
+
+fn rule_out_chance<L: Lab>(edit bench: Bench<L>, whole: Plan) {
+  claim bench.repeats == old bench.repeats
+
+  while bench.tally(whole).runs <= repeats_after_race * bench.repeats { _ = bench.run(whole) }
 }
 
 // A test that waits for a process always gives it enough time, which its own pause may not. So each
@@ -138,7 +143,11 @@ fn investigate<L: Lab>(edit bench: Bench<L>, whole: Plan, guilty: Plan) -> Pollu
 
   culprits = convict(edit bench, guilty)
   example = bench.run(guilty)
-  diagnosis = diagnose(edit bench, guilty)
+  diagnosis = diagnose(edit bench, guilty) catch HeldUp(_) {
+    rule_out_chance(edit bench, whole)
+    diagnose_quickly(edit bench, guilty)
+  }
+
   others = Plan { tests: whole.tests.filter(test => not guilty.tests.has(test)) }
   fails_without_culprits = bench.is_failing(others)
   Pollution { culprits, diagnosis, example, fails_without_culprits }
@@ -152,8 +161,23 @@ fn diagnose<L: Lab>(edit bench: Bench<L>, guilty: Plan) -> Diagnosis {
 
   slow = Plan { ..guilty, pace: :slow }
   if not bench.is_failing(slow) { return first }
-  second = causes.diagnose(edit bench, slow) catch Unsteady(_) { return first }
+  second = causes.diagnose(edit bench, slow) catch e {
+    match e {
+      Unsteady(_) | HeldUp(_) => return first
+      Trouble(trouble) => fail trouble
+    }
+  }
+
   if second.explanation is :cures(_) { second } else { first }
+}
+
+// Processes can be listed and killed in a moment, however many files there are.
+fn diagnose_quickly<L: Lab>(edit bench: Bench<L>, guilty: Plan) -> Diagnosis {
+  found = causes.diagnose(edit bench, guilty, :processes) catch HeldUp(_) {
+    Diagnosis { explanation: :brief, scope: :processes, leftovers: [], makers: Makers.unknown() }
+  }
+
+  if found.explanation is :cures(_) { found } else { Diagnosis { ..found, explanation: :brief } }
 }
 
 // The search may have been lucky, so its trials don't count as evidence. The new ones take turns,

@@ -1,6 +1,6 @@
 // Hunts on a simulated clock, in suites whose leftover processes act late. Times are milliseconds.
 import ./hunt { Verdict }
-import ./leftovers { Leftover, Selection, Survey }
+import ./leftovers { Leftover, Scope, Selection, Survey }
 import ./samples { daemon, new_file }
 import ./trials { Lab, Outcome, Ran, Replay }
 
@@ -107,8 +107,10 @@ TimedLab is Lab {
       run.pause(pauses[at].ms())
     }
 
-    if selection is not none and tests.last() is some(last) { run.pass(@survey_length, last) }
-    survey = if selection is some(chosen) { chosen.apply(run.leftovers()) } else { Survey {} }
+    sees_files = selection?.scope == Scope.everything
+    if sees_files and tests.last() is some(last) { run.pass(@survey_length, last) }
+    seen = run.leftovers().filter(leftover => sees_files or leftover.thing is :processes(_))
+    survey = if selection is some(chosen) { chosen.apply(seen) } else { Survey {} }
     found = run.spans.count(span => run.has_file(span, survey, @victim_length))
     outcome: Outcome = if found == @makers().size { :exited(1) } else { :passed }
     Replay { outcome, output: "", earlier, survey, victim_length: Duration.from_ms(@victim_length) }
@@ -223,4 +225,11 @@ test "a test that waits for a brief file isn't blamed, though the first wait was
   extra_delays = [0].list() + List.filled(200, 500)
   tests: List<Test> = [:worker(Worker { delay: 700, lifetime: 100 }), :waiter]
   expect_right_report(TimedLab { tests, extra_delays })
+}
+
+test "a file that's gone before it can be seen isn't a random failure" {
+  tests: List<Test> = [:worker(Worker { delay: 0, lifetime: 300, stays: false })]
+  :polluted(pollution) =
+    TimedLab { tests, survey_length: 500 }.verdict() else panic("expected a culprit")
+  expect pollution.diagnosis.explanation is :brief
 }

@@ -115,9 +115,19 @@ pub fn Vocabulary.keys(self, leftovers: [Leftover]) -> List<Key> {
 }
 
 // What to remove before the victim runs.
-pub data Selection { vocabulary: Vocabulary, keys: Set<Key> }
+pub data Selection {
+  vocabulary: Vocabulary,
+  keys: Set<Key>,
+  scope: Scope = :everything,
+  least_length: Duration = 0s,  // If removing them is quicker, the victim waits for the rest.
+}
 
-pub fn Selection.nothing() -> Selection { Selection { vocabulary: Vocabulary.of([]), keys: Set() } }
+// What to look at. Comparing files holds up the victim, in a large project for seconds.
+pub type Scope = everything | processes
+
+pub fn Selection.nothing(scope: Scope = :everything) -> Selection {
+  Selection { vocabulary: Vocabulary.of([]), keys: Set(), scope }
+}
 
 pub data Survey { kept: List<Leftover> = [], removed: List<Leftover> = [] }
 

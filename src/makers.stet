@@ -7,6 +7,8 @@ import ./trials { Lab, Plan }
 // The tests that were seen to make each leftover, by its key without a test.
 pub type Makers { vocabulary: Vocabulary, by_key: Map<Key, List<Int>> = Map() }
 
+pub fn Makers.unknown() -> Makers { Makers { vocabulary: Vocabulary.of([]) } }
+
 // Replays the guilty tests with each one's processes given their time before the next starts. What
 // they make may not last that long, so it also stops after each test in turn.
 pub fn trace<L: Lab>(edit bench: Bench<L>, guilty: Plan, take vocabulary: Vocabulary) -> Makers {

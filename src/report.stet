@@ -5,7 +5,7 @@ import ./bench { Repeats, Tally }
 import ./causes { Cure, Diagnosis }
 import ./evidence { Finding }
 import ./hunt { Pollution, Randomness, Verdict }
-import ./leftovers { Leftover }
+import ./leftovers { Leftover, Scope }
 import ./makers { Makers }
 import ./order { Order }
 import ./processes { Process }
@@ -14,7 +14,7 @@ import ./trials { Replay }
 const output_lines = 8
 const listed_at_most = 10
 
-type Report { order: Order, repeats: Repeats, text: Text = "" }
+type Report { order: Order, repeats: Repeats, scope: Scope = :everything, text: Text = "" }
 
 pub fn write(verdict: Verdict, order: Order, repeats: Repeats) -> Text {
   var report = Report { order, repeats }
@@ -77,7 +77,13 @@ fn Report.add_pollution(edit self, pollution: Pollution) {
     if outcome is not :passed { @line("    this test itself {outcome.describe()}") }
   }
 
+  @scope = pollution.diagnosis.scope
   @add_diagnosis(pollution.diagnosis)
+  if @scope is :processes {
+    @line()
+    @line("Only processes were tried, since the harm was over before files could be.")
+  }
+
   @add_failure(pollution.example)
   if pollution.fails_without_culprits {
     @line()
@@ -94,6 +100,10 @@ fn Report.add_diagnosis(edit self, diagnosis: Diagnosis) {
       @line("isn't tracked, such as a file's time, or state outside the scratch folders.")
     }
     :unsteady => @line("NO CAUSE FOUND: removing leftovers gave different results from run to run.")
+    :brief => {
+      @line("NO CAUSE FOUND: it passed when it was held up to compare or remove files. Look for a")
+      @line("process whose harm is soon over, such as one that removes its own file as it stops.")
+    }
   }
 
   if diagnosis.leftovers.is_empty() { return }
@@ -160,9 +170,9 @@ fn Report.add_leftover(edit self, leftover: Leftover) {
   match leftover.thing {
     :file(change) => @line("  {shown_path(change.path)}: {change.describe()}")
     :processes(family) => {
-      @line("  process {describe_process(family.head)}")
+      @line("  process {@describe_process(family.head)}")
       for below in family.descendants.first_items(listed_at_most) {
-        @line("    and under it {describe_process(below)}")
+        @line("    and under it {@describe_process(below)}")
       }
 
       @add_rest("    ", family.descendants.size)
@@ -172,15 +182,15 @@ fn Report.add_leftover(edit self, leftover: Leftover) {
   @line("    left by {@names_in_brief(leftover.tests)}")
 }
 
-fn describe_process(process: Process) -> Text {
+fn Report.describe_process(self, process: Process) -> Text {
   var text = "`{process.command}`"
   if process.is_detached { text += ", detached" }
   if process.locks.is_empty() { return text }
+  fates = if @scope is :everything { "deleted" } else { "new, deleted" }
+  other_file = "a file that's {fates} or outside the scratch folders"
   files = process.locks.map(lock => if lock is some(path) { shown_path(path) } else { other_file })
   "{text}, holding a lock on {files.join(" and ")}"
 }
-
-const other_file = "a file that's deleted or outside the scratch folders"
 
 fn counts(failures: Int, passes: Int) -> Text {
   "failed {failures} of {failures} runs with it, passed {passes} of {passes} without it"

@@ -25,6 +25,7 @@ pub data Replay {
   earlier: List<Ran>,          // one for each test that ran before it
   survey: Survey = Survey {},  // what they left, if there was a selection
   victim_length: Duration = 0s,
+  removal_length: Duration = 0s,  // without any wait for the selection's least length
 }
 
 // Runs trials. The real one is in os/scratch_lab.stet.

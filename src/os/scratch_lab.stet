@@ -134,11 +134,11 @@ fn ScratchLab.clean_up(self) {
 }
 
 fn ScratchLab.replay(self, tests: [Int], pauses: [Duration], selection: Selection?) -> Replay {
-  var copier = Copier(), earlier = List<Ran>(), survey = Survey {}
+  var copier = Copier(), earlier = List<Ran>(), survey = Survey {}, removal_length = 0s
   for area in Area.all { copier.copy_tree(@master, @stage, area.name) }
 
   if selection is some(chosen) {
-    var tracker = Tracker(@stage), process_leaver: Int? = none
+    var tracker = Tracker(@stage, chosen.scope), process_leaver: Int? = none
     for at, test in tests {
       (ran, session) = @run_earlier_test(test)
       earlier.push(ran)
@@ -154,7 +154,12 @@ fn ScratchLab.replay(self, tests: [Int], pauses: [Duration], selection: Selectio
       }
     }
 
+    removal_began = Clock.monotonic()
     survey = tracker.remove(chosen, @master, @stage)
+    removal_length = Clock.monotonic() - removal_began
+    if removal_length < chosen.least_length {
+      _ = tasks.sleep(chosen.least_length - removal_length)
+    }
   } else {
     for at, test in tests {
       earlier.push(@run_earlier_test(test).0)
@@ -171,7 +176,7 @@ fn ScratchLab.replay(self, tests: [Int], pauses: [Duration], selection: Selectio
 
   // If the victim didn't start, the file still has the last trial's output.
   output: Text = if outcome is :not_started(_) { "" } else { @end_of_output() }
-  Replay { outcome, output, earlier, survey, victim_length }
+  Replay { outcome, output, earlier, survey, victim_length, removal_length }
 }
 
 // A process that a test has only just started needs a moment to take its locks and write its files.

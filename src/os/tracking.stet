@@ -2,7 +2,7 @@
 import io
 import unix
 import /src/changes { Change, Tree }
-import /src/leftovers { Leftover, Selection, Survey }
+import /src/leftovers { Leftover, Scope, Selection, Survey }
 import /src/processes { Family, FileLock, Identity, Process, Status }
 import ./children
 import ./procfs
@@ -10,6 +10,7 @@ import ./snapshots { Snapshot }
 import ./undoing
 
 pub type Tracker {
+  scope: Scope,
   clean: Tree,
   latest: Snapshot,
   changed_by: Map<Text, List<Int>> = Map(),
@@ -18,23 +19,27 @@ pub type Tracker {
   sessions: Set<Int> = Set(),
 }
 
-pub fn Tracker.new(stage: io.Folder) -> Tracker {
+pub fn Tracker.new(stage: io.Folder, scope: Scope) -> Tracker {
   snapshot = Snapshot.first(stage)
-  Tracker { clean: copy snapshot.tree, latest: snapshot }
+  Tracker { scope, clean: copy snapshot.tree, latest: snapshot }
 }
 
 pub fn Tracker.record(edit self, stage: io.Folder, test: Int, session: Int?) {
+  if @scope is :everything { @compare_files(stage, test) }
+  if session is some(id) { @sessions.add(id) }
+  @trees = procfs.trees()
+  for tree in @trees {
+    for status in tree { _ = @started_by.get_or_insert(status.identity, test) }
+  }
+}
+
+fn Tracker.compare_files(edit self, stage: io.Folder, test: Int) {
   snapshot = @latest.next(stage)
   for path in changes.changed_paths(@latest.tree, snapshot.tree) {
     @changed_by.get_or_insert(path, []).push_unique(test)
   }
 
   @latest = snapshot
-  if session is some(id) { @sessions.add(id) }
-  @trees = procfs.trees()
-  for tree in @trees {
-    for status in tree { _ = @started_by.get_or_insert(status.identity, test) }
-  }
 }
 
 // Processes go first, or they could redo a change that has just been undone.
