@@ -32,6 +32,12 @@ test "new contents are seen even if the size and the time are the same" {
   }) == ["a: contents changed"]
 }
 
+test "a file has changed if its bytes have, whatever the system says of it" (bytes: [u8; 3]) {
+  path = each("a", "data/old/c")
+  found = changes_by(_ => Fs.files["/trial/{path}"] = bytes.list())
+  expect found == if bytes[..] == "one".bytes { [] } else { ["{path}: contents changed"].list() }
+}
+
 test "modes and both kinds of link are compared" {
   expect changes_by(top => {
     folders.set_mode(top, "a", 0o000)
