@@ -13,10 +13,10 @@ fn sample() -> io.Folder {
 
 fn changes_by(work: fn(io.Folder) fails io.Error) -> List<Text> {
   top = sample()
-  _ = tasks.sleep(each(0s, 1m))  // Stamps are only used for files that aren't brand new.
-  before = Snapshot.first(top)
+  _ = tasks.sleep(each(0s, 1m))  // A file's age mustn't matter.
+  before = Snapshot.of(top)
   work(top)
-  changes.between(before.tree, before.next(top).tree)
+  changes.between(before.tree, Snapshot.of(top).tree)
     .map(change => "{change.path}: {change.describe()}")
 }
 

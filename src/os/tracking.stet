@@ -20,7 +20,7 @@ pub type Tracker {
 }
 
 pub fn Tracker.new(stage: io.Folder, scope: Scope) -> Tracker {
-  snapshot = Snapshot.first(stage)
+  snapshot = Snapshot.of(stage)
   Tracker { scope, clean: copy snapshot.tree, latest: snapshot }
 }
 
@@ -34,7 +34,7 @@ pub fn Tracker.record(edit self, stage: io.Folder, test: Int, session: Int?) {
 }
 
 fn Tracker.compare_files(edit self, stage: io.Folder, test: Int) {
-  snapshot = @latest.next(stage)
+  snapshot = Snapshot.of(stage)
   for path in changes.changed_paths(@latest.tree, snapshot.tree) {
     @changed_by.get_or_insert(path, []).push_unique(test)
   }

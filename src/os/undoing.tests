@@ -42,48 +42,48 @@ fn make_mess(stage: io.Folder, mess: Mess, path: Str) {
 
 test "undoing every change gives a clean copy" (steps: List<(Mess, Place)>) {
   (master, stage) = master_and_stage()
-  clean = Snapshot.first(stage).tree
+  clean = Snapshot.of(stage).tree
 
   // Many steps are impossible, such as writing to a folder, and a test would go on after them too.
   for (mess, place) in steps {
     make_mess(stage, mess, place.path) catch _ {}
   }
 
-  undo_all(changes.between(clean, Snapshot.first(stage).tree), master, stage)
-  expect changes.between(clean, Snapshot.first(stage).tree) == []
+  undo_all(changes.between(clean, Snapshot.of(stage).tree), master, stage)
+  expect changes.between(clean, Snapshot.of(stage).tree) == []
 }
 
 test "one change is undone by itself, and the file stays the same file" {
   (master, stage) = master_and_stage()
-  clean = Snapshot.first(stage).tree
+  clean = Snapshot.of(stage).tree
   for path in ["a", "d/a"] { make_mess(stage, :write, path) }
   make_mess(stage, :chmod, "d")
-  messy = Snapshot.first(stage)
+  messy = Snapshot.of(stage)
 
   undo_all(changes.between(clean, messy.tree).filter(change => change.path == "d/a"), master, stage)
-  after = Snapshot.first(stage)
+  after = Snapshot.of(stage)
   expect changes.changed_paths(messy.tree, after.tree) == ["d/a"]
   expect stage.read_text("d/a") == "first" and after.paths_by_inode == messy.paths_by_inode
 }
 
 test "undoing doesn't reach outside through either kind of link" {
   (master, stage) = master_and_stage()
-  clean = Snapshot.first(stage).tree
+  clean = Snapshot.of(stage).tree
   io.make_folders("/real")
   io.save("/real/a", "precious")
   for path in ["a", "d"] { stage.remove_tree(path) }
   file_details.make_hard_link("/real/a", "/stage/a")
   file_details.make_symlink("/real", "/stage/d")
 
-  undo_all(changes.between(clean, Snapshot.first(stage).tree), master, stage)
+  undo_all(changes.between(clean, Snapshot.of(stage).tree), master, stage)
   expect io.read_text("/real/a") == "precious" and stage.read_text("d/a") == "first"
 }
 
 test "a name that's linked to another file with the same bytes is linked back" {
   (master, stage) = master_and_stage()
-  clean = Snapshot.first(stage).tree
+  clean = Snapshot.of(stage).tree
   make_mess(stage, :hard_link, "b")
 
-  undo_all(changes.between(clean, Snapshot.first(stage).tree), master, stage)
-  expect Snapshot.first(stage).tree == clean
+  undo_all(changes.between(clean, Snapshot.of(stage).tree), master, stage)
+  expect Snapshot.of(stage).tree == clean
 }
