@@ -42,6 +42,32 @@ add victim 'grep one data/value'
 expect_exit 0 env XDG_CACHE_HOME="$HOME" "$PROGRAM" --repeats 2 app order -- sh
 says "./data/value: contents changed"
 
+begin "a link that leaves by another link, and comes back"
+echo one > app/value
+ln -s .. app/up
+ln -s up/app/value app/current
+add polluter 'echo two > current'
+add victim 'grep one value'
+hunt 0
+says "./value: contents changed"
+
+begin "a full path through a link that a test changes"
+mkdir app/one app/two
+touch app/one/file
+ln -s one app/current
+ln -s "$here/app/current/file" app/file
+add polluter 'ln -sfn two current'
+add victim 'test -e file'
+hunt 0
+says "./current: link changed from one to two"
+
+begin "an option that names the project"
+echo one > app/value
+add polluter 'echo two > "${1#--root=}/value"'
+add victim 'grep one value'
+expect_exit 0 "$PROGRAM" --repeats 2 app order -- sh {} "--root=$here/app"
+says "./value: contents changed"
+
 begin "a test that swaps its folders for links to real ones"
 mkdir app/data
 echo one > app/data/value
