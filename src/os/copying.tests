@@ -62,3 +62,41 @@ test "no link in the copy leads back to the project" {
   link("src/link", target)
   expect file_details.link_target_in(copy_of(from), "src/link") == expected.bytes
 }
+
+table Step  | name: Str {
+  up        | ".."
+  app       | "app"
+  src       | "src"
+  run       | "run"
+  to_parent | "parent"
+  to_top    | "top"
+  to_src    | "current"
+}
+
+type Steps = List<Step> where 1 <= it.size <= 5
+
+fn destination(path: Path) -> Text? {
+  some(io.real_path(path)) catch _ { none }
+}
+
+test "a link's copy leads to the copy of where it led, or to the same place outside" (
+  steps: Steps,
+) {
+  from = project()
+  io.make_folders("/app/other")
+  io.save("/app/other/run", "two")
+  for (at, target) in [("parent", ".."), ("top", "."), ("current", "src")] { link(at, target) }
+  link("link", each("", "/", "/app/") + steps.map(step => step.name).join("/"))
+  _ = copy_of(from)
+
+  led = destination("/app/link") else return
+  expect destination("/copy/link") == led.replace("/app", "/copy")
+
+  // It follows the copy's own links, which a test may change.
+  for top in [from, io.Folder.open_to_edit("/copy")] {
+    top.remove("current")
+    file_details.make_symlink_below(top, "current", "other")
+  }
+
+  expect destination("/copy/link") == destination("/app/link")?.replace("/app", "/copy")
+}
