@@ -33,8 +33,9 @@
   temporary folder is inside it.
 - The copy keeps modes, times, named pipes and both kinds of link. It drops owners, extended
   attributes, files' set-ID bits, sockets and devices.
-- A link, or a whole word of the command, that leads into the project is pointed at the copy. A link
-  that leads elsewhere still does, and what's written through it isn't tracked.
+- A link that leads into the project is pointed at the copy. So is a full path in the command, if
+  it's a whole word or follows a `=`. A link that leads elsewhere still does, and what's written
+  through it isn't tracked.
 - Files and processes are compared after each test when the guilty tests are replayed. Trials that
   only bisect the order skip that, as it couldn't change their result.
 - If a guilty test leaves a process, the whole order is run `--repeats` more times, and one pass

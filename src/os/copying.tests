@@ -100,3 +100,18 @@ test "a link's copy leads to the copy of where it led, or to the same place outs
 
   expect destination("/copy/link") == destination("/app/link")?.replace("/app", "/copy")
 }
+
+test "a command's word is only changed where it names the project" {
+  (word, expected) = each(
+    ("--root=/app/src", "--root=/copy/src"),
+    ("--env=ROOT=/app", "--env=ROOT=/copy"),
+    ("/app/src/run::check[../../../a=b]", "/copy/src/run::check[../../../a=b]"),
+    ("--root=/apple", "--root=/apple"),
+    ("//app:test", "//app:test"),
+    ("a=", "a="),
+    ("/", "/"),
+  )
+
+  _ = project()
+  expect Relocation { project: "/app", scratch: "/copy" }.word(word) == expected
+}

@@ -2,30 +2,40 @@
 // the real one through a link or through an argument.
 import io
 import system
-import ./folders
 
 // Both are absolute, with links resolved.
 pub data Relocation { project: Text, scratch: Text }
 
-// Returns where an absolute path is in the copy, or none if it leads outside the project.
-pub fn Relocation.path_in_copy(self, path: Str) -> Text? {
-  // A link that's in the project has a copy of its own, so it's only followed as a last resort.
-  (folder, some(name)) = path.cut_last('/') else return none
-  if name != ".." and @moved("{resolve(folder)}/{name}") is some(moved) { return moved }
-  @moved(resolve(path))
-}
-
-// Returns a command's word as it should be for the copy.
+// Returns a command's word as it should be for the copy. A path may be all of it, or follow a =.
 pub fn Relocation.word(self, word: Str) -> Text {
-  if word.starts_with("/") and @path_in_copy(word) is some(moved) { moved } else { copy word }
+  if word.starts_with("/") { return @redirect("", word) }
+  at = word.find_bytes("=/") else return copy word
+  "{word[..=at]}{@redirect("", word[at + 1..])}"
 }
 
 // Returns the target for the copy of a link that's in `folder`, a path below the project's top.
 pub fn Relocation.link_target(self, folder: Str, target: Str) -> Text {
-  if target.starts_with("/") { return @word(target) }
-  if not climbs_out(folder, target) { return copy target }
-  absolute = "{@project}/{folders.join(folder, target)}"
-  @path_in_copy(absolute) else resolve(absolute)
+  @redirect(if target.starts_with("/") { "" } else { "{@project}/{folder}" }, target)
+}
+
+// Follows a path from `start`, and rewrites it up to the last place where it enters the project or
+// climbs out of it. The rest is kept, since each link in the project has a copy of its own.
+fn Relocation.redirect(self, start: Str, path: Str) -> Text {
+  var here = copy start, names = List<Text>()
+  for name in path.split('/') {
+    next = resolve("{here}/{name}")
+    match (@moved(here), @moved(next)) {
+      (none, some(entered)) => names = [entered]
+      (some(_), none) if name == ".." => names = [copy next]
+      else => names.push(name)
+    }
+
+    here = next
+  }
+
+  // The root's own slash does for the one after it.
+  if names.size > 1 and names[0] == "/" { names[0] = "" }
+  names.join("/")
 }
 
 fn Relocation.moved(self, path: Str) -> Text? {
@@ -33,19 +43,7 @@ fn Relocation.moved(self, path: Str) -> Text? {
   if rest.is_empty() or rest.starts_with("/") { "{@scratch}{rest}" } else { none }
 }
 
-fn climbs_out(folder: Str, target: Str) -> Bool {
-  var depth = 0
-  for name in folders.join(folder, target).split('/') {
-    if name == ".." { depth -= 1 } else if name != "." and name != "" { depth += 1 }
-    if depth < 0 { return true }
-  }
-
-  false
-}
-
-// Resolves the links in as much of an absolute path as can be reached, and keeps the rest. Any word
-// of a command may come here, so it's no error that one names nothing.
+// Any word of a command may come here, so it's no error that a path names nothing.
 fn resolve(path: Str) -> Text {
-  (folder, some(name)) = path.cut_last('/') else return copy path
-  io.real_path(system.any_path(path)) catch _ { "{resolve(folder)}/{name}" }
+  io.real_path(system.any_path(path)) catch _ { copy path }
 }
