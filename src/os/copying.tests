@@ -115,3 +115,10 @@ test "a command's word is only changed where it names the project" {
   _ = project()
   expect Relocation { project: "/app", scratch: "/copy" }.word(word) == expected
 }
+
+test "a sparse file's copy doesn't fill the disk" {
+  from = project()
+  from.open_to_write("src/run").resize(20_000_000)
+  Fs.free_bytes = 5_000_000
+  expect copy_of(from).read("src/run") == from.read("src/run")
+}
