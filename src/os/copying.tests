@@ -122,3 +122,18 @@ test "a sparse file's copy doesn't fill the disk" {
   Fs.free_bytes = 5_000_000
   expect copy_of(from).read("src/run") == from.read("src/run")
 }
+
+type Offset = Int where 0 <= it < 8_000_000
+type Offsets = List<Offset> where it.size <= 3
+
+test "wherever a file's holes are, its copy has the same bytes, in little more space" (
+  offsets: Offsets,
+  tail: Offset,
+) {
+  from = project()
+  file = from.open_to_write("src/run")
+  file.resize((offsets.max() else 0) + 1 + tail)
+  for at in offsets { file.write_at(at, "x") }
+  Fs.free_bytes = 4_500_000
+  expect copy_of(from).read("src/run") == from.read("src/run")
+}
