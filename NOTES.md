@@ -32,7 +32,7 @@
 - The project is copied once, when the hunt begins, so later edits don't count. It's refused if the
   temporary folder is inside it.
 - The copy keeps modes, times, named pipes and both kinds of link. It drops owners, extended
-  attributes, files' set-ID bits, sockets and devices.
+  attributes, files' set-ID bits, sockets and devices. Long runs of zeros become holes.
 - A link that leads into the project is pointed at the copy. So is a full path in the command, if
   it's a whole word or follows a `=`. A link that leads elsewhere still does, and what's written
   through it isn't tracked.

@@ -27,7 +27,7 @@ test "a test that hangs is killed" {
 
 // The signals are lost, and the test then ends by itself, as if they had been slow to work.
 fn outcome_if_dying_takes(length: Duration) -> Outcome {
-  for _ in 0..9 { Exec.signal.answer_next(:done) }
+  for _ in 0..3 { Exec.signal.answer_next(:done) }
   outcome_of(Script { steps: [:sleep(1s + length)] })
 }
 

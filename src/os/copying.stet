@@ -52,8 +52,19 @@ fn Copier.copy_file(edit self, from: io.Folder, to: io.Folder, path: Str, found:
   }
 
   file = to.create_new(path, none, mode: 0o600)
-  from.open(path).read_with(chunk => file.add(chunk))
+  copy_bytes(from.open(path), file)
   file.close()
+}
+
+// Fills an empty file. Zeros are left as holes, since a sparse file may be larger than the disk.
+pub fn copy_bytes(from: io.File, to: io.File) {
+  var at = 0
+  from.read_with(chunk => {
+    if chunk.count(byte => byte != 0) > 0 { to.write_at(at, chunk) }
+    at += chunk.size
+  })
+
+  to.resize(at)
 }
 
 fn Copier.copy_link(self, from: io.Folder, to: io.Folder, path: Str) {

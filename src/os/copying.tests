@@ -116,11 +116,14 @@ test "a command's word is only changed where it names the project" {
   expect Relocation { project: "/app", scratch: "/copy" }.word(word) == expected
 }
 
+// The fake disk refuses a hole that's larger than its free space, so this counts what's written.
+fn bytes_written() -> Int { Disk.write_at.calls.sum(call => call.args.data.size) }
+
 test "a sparse file's copy doesn't fill the disk" {
   from = project()
   from.open_to_write("src/run").resize(20_000_000)
-  Fs.free_bytes = 5_000_000
   expect copy_of(from).read("src/run") == from.read("src/run")
+  expect 0 < bytes_written() < 5_000_000
 }
 
 type Offset = Int where 0 <= it < 8_000_000
@@ -134,6 +137,6 @@ test "wherever a file's holes are, its copy has the same bytes, in little more s
   file = from.open_to_write("src/run")
   file.resize((offsets.max() else 0) + 1 + tail)
   for at in offsets { file.write_at(at, "x") }
-  Fs.free_bytes = 4_500_000
   expect copy_of(from).read("src/run") == from.read("src/run")
+  expect 0 < bytes_written() < 4_500_000
 }

@@ -64,7 +64,7 @@ fn restore_in_place(path: Str, was: Node, now: Node, master: io.Folder, stage: i
     }
 
     file.resize(0)
-    master.open(path).read_with(chunk => file.add(chunk))
+    copying.copy_bytes(master.open(path), file)
     file.close()
   }
 
