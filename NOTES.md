@@ -5,6 +5,20 @@
   for it?** If its delay varies, no pause can reliably take that test's place. The waiting test may
   then be blamed too, or the failure called random, against rules 7 and 8. We take that to be beyond
   what's asked, as the test does more than let time pass: it picks the moment.
+- **Should a test be blamed if its harm has worn off by the victim's turn in the real order?** It can
+  be today, if it holds a lock for longer than a pause lasts, or leaves a file that the victim only
+  minds while it's fresh. The victim does fail right after it, and the report says that there's more
+  to find. Pausing for the whole length of what's left out would stop that, but slow every trial.
+- **Should a hunt be refused if the project is a linked git worktree?** Its `.git` file names the
+  real repository, so a test that commits or tags changes that, against the aim of rule 5. So does
+  any other file or variable that holds a real path. Today README.md only warns of it.
+- **Should `--settle` be 200ms by default?** A process that ends within it harms no trial, so a
+  failure that needs one is NOT REPRODUCED. With 0s, a daemon may not have taken its lock yet.
+- **Is a process a cause if killing it makes its child tidy up?** Today it's named beside the file
+  that the child removes. To kill both at once, the hunter would have to signal a process that isn't
+  its own child, and rule 3 rests on never doing that.
+- **Should a new folder be named in place of its files, if each of them is enough?** Today each file
+  is convicted by itself, so 100 files take over 500 trials.
 
 ## Rules that must always hold
 1. A test or a leftover is blamed only if my test failed every time with it and passed every time
