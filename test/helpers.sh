@@ -30,8 +30,8 @@ add_harmless() {
   for _ in $(seq "$1"); do add "harmless$(wc -l < order)" true; done
 }
 
-project_state() {
-  (cd app && ls -lAR --time-style=full-iso . && find . -type f -exec cksum {} +) | cksum
+folder_state() {
+  (cd "$1" && ls -lAR --time-style=full-iso . && find . -type f -exec cksum {} +) | cksum
 }
 
 # Whatever the verdict, a hunt leaves nothing behind. Each test's processes have its HOME.
@@ -47,11 +47,11 @@ expect_tidy() {
 expect_exit() {
   expected_code=$1
   shift
-  state=$(project_state)
+  state=$(folder_state app)
   code=0
   "$@" > out 2> err || code=$?
   [ "$code" = "$expected_code" ] || die "expected exit code $expected_code, but got $code"
-  [ "$state" = "$(project_state)" ] || die "the project was changed"
+  [ "$state" = "$(folder_state app)" ] || die "the project was changed"
   expect_tidy
 }
 
@@ -60,6 +60,22 @@ hunt() {
   expected_code=$1
   shift
   expect_exit "$expected_code" "$PROGRAM" --repeats 3 "$@" app order -- sh {}
+}
+
+# Compares the whole report with its input.
+expect_whole_report() {
+  diff - out || die "expected another report"
+}
+
+# Skips the script if there's no git, and keeps the machine's own settings out of it.
+use_git() {
+  if ! command -v git > /dev/null; then
+    echo "git isn't installed" > "$SKIP_FILE"
+    exit 0
+  fi
+  unset $(git rev-parse --local-env-vars)
+  export GIT_CONFIG_NOSYSTEM=1 GIT_AUTHOR_NAME=me GIT_AUTHOR_EMAIL=me@example.com \
+    GIT_COMMITTER_NAME=me GIT_COMMITTER_EMAIL=me@example.com
 }
 
 # The file `strangers` lists processes that aren't the hunter's.
