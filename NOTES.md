@@ -9,9 +9,6 @@
   be today, if it holds a lock for longer than a pause lasts, or leaves a file that the victim only
   minds while it's fresh. The victim does fail right after it, and the report says that there's more
   to find. Pausing for the whole length of what's left out would stop that, but slow every trial.
-- **Should a hunt be refused if the project is a linked git worktree?** Its `.git` file names the
-  real repository, so a test that commits or tags changes that, against the aim of rule 5. So does
-  any other file or variable that holds a real path. Today README.md only warns of it.
 - **Should `--settle` be 200ms by default?** A process that ends within it harms no trial, so a
   failure that needs one is NOT REPRODUCED. With 0s, a daemon may not have taken its lock yet.
 - **Is a process a cause if killing it makes its child tidy up?** Today it's named beside the file
@@ -32,6 +29,8 @@
    is never blamed, nor said to have left anything.
 8. Within that limit, such a failure that happens every time after the whole order isn't called
    random, and one that is random still is.
+9. Git, run by a test in the copy, never changes the repository that my project belongs to, and no
+   trial sees what git did in another. README.md gives the limit for a `.git` below the top.
 
 ## Other rules that a user would notice
 - Blank lines in the order are skipped. A name may be listed twice, and `--victim` means its last
@@ -50,6 +49,13 @@
 - A link that leads into the project is pointed at the copy. So is a full path in the command, if
   it's a whole word or follows a `=`. A link that leads elsewhere still does, and what's written
   through it isn't tracked.
+- The copy's repository has no `core.worktree`, and no record of a worktree outside the copy. A link
+  in it that leads out of the project is replaced by what it leads to, unless it's a hook. That goes
+  for an ordinary `.git` folder too. Borrowed objects (alternates) are still read where they are.
+- A repository that's in the project stays where it is, if `.git` is a link or a relative path to it.
+  If a linked worktree has reftables, what it shares with the others is in `./.git/shared`.
+- `GIT_DIR` and git's other variables that name a part of a repository are unset, and git doesn't
+  look for one above the scratch folders.
 - Files and processes are compared after each test when the guilty tests are replayed. Trials that
   only bisect the order skip that, as it couldn't change their result.
 - If a guilty test leaves a process, the whole order is run `--repeats` more times, and one pass

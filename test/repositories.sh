@@ -105,6 +105,12 @@ rmdir app
 ln -s outside/bare/feat app
 expect_own_repository
 
+# Git before 2.45 has no reftables, so this only tries the layout that they call for.
+begin "a linked worktree that seems to have reftables"
+worktree -b feat
+mkdir -p outside/main/.git/worktrees/app/reftable
+expect_own_repository
+
 begin "a hunt that git has started, as from a hook"
 worktree -b feat
 own=$here/outside/main/.git/worktrees/app

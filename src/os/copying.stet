@@ -8,6 +8,7 @@ import ./relocation { Relocation }
 
 pub type Copier {
   relocation: Relocation?,
+  skipped: Text?,  // a path that's copied in another way
   // The first copy of each file that has several names, by the original's device and inode.
   first_copies: Map<(Int, Int), Text> = Map(),
   // Sockets and devices can't be copied.
@@ -15,10 +16,13 @@ pub type Copier {
 }
 
 // With a relocation, links are adjusted to it. Otherwise they're copied as they are.
-pub fn Copier.new(take relocation: Relocation? = none) -> Copier { Copier { relocation } }
+pub fn Copier.new(take relocation: Relocation? = none, take skipped: Text? = none) -> Copier {
+  Copier { relocation, skipped }
+}
 
 // Copies `path`, and all that's below it, to the same place in `to`, which has to be free.
 pub fn Copier.copy_tree(edit self, from: io.Folder, to: io.Folder, path: Str) fails io.Error {
+  if @skipped == path { return }
   folders.check_canceled(from)
   found = file_details.metadata_in(from, path) else fail from.error(path, :missing)
   match found.kind {
@@ -29,7 +33,7 @@ pub fn Copier.copy_tree(edit self, from: io.Folder, to: io.Folder, path: Str) fa
 
       for name in from.list_names(path) { @copy_tree(from, to, folders.join(path, name)) }
     }
-    :file => @copy_file(from, to, path, found)
+    :file => @copy_file(from.open(path), to, path, found)
     :link => @copy_link(from, to, path)
     :pipe => to.with_parent(path, (parent, name) => {
       made = FileControl.make_pipe_in(parent.handle, system.raw_name_bytes(name), 0o600)
@@ -41,7 +45,7 @@ pub fn Copier.copy_tree(edit self, from: io.Folder, to: io.Folder, path: Str) fa
   copy_metadata(found, to, path)
 }
 
-fn Copier.copy_file(edit self, from: io.Folder, to: io.Folder, path: Str, found: unix.Metadata) {
+pub fn Copier.copy_file(edit self, from: io.File, to: io.Folder, path: Str, found: unix.Metadata) {
   if found.links > 1 {
     identity = (found.device, found.inode)
     if @first_copies.get(identity) is some(first) {
@@ -52,7 +56,7 @@ fn Copier.copy_file(edit self, from: io.Folder, to: io.Folder, path: Str, found:
   }
 
   file = to.create_new(path, none, mode: 0o600)
-  copy_bytes(from.open(path), file)
+  copy_bytes(from, file)
   file.close()
 }
 
@@ -74,6 +78,10 @@ fn Copier.copy_link(self, from: io.Folder, to: io.Folder, path: Str) {
     target = moved.link_target(if name is none { "" } else { before }, target)
   }
 
+  make_link(to, path, target)
+}
+
+pub fn make_link(to: io.Folder, path: Str, target: Str) {
   to.with_parent(path, (parent, name) => {
     bytes = system.raw_name_bytes(target)
     made = FileControl.any_link_in(bytes, parent.handle, system.raw_name_bytes(name))

@@ -18,6 +18,18 @@ pub fn Relocation.link_target(self, folder: Str, target: Str) -> Text {
   @redirect(if target.starts_with("/") { "" } else { "{@project}/{folder}" }, target)
 }
 
+// Whether a path from `folder` leads into the project, and from the copy into the copy.
+pub fn Relocation.leads_to_copy(self, folder: Str, path: Str) -> Bool {
+  not path.starts_with("/")
+    and @link_target(folder, path) == path
+    and @moved(resolve("{@project}/{folder}/{path}")) is not none
+}
+
+// Takes a full path with links resolved, and returns the part that's below the project's top.
+pub fn Relocation.inner_path(self, path: Str) -> Text? {
+  copy (try path.strip_prefix("{@project}/"))
+}
+
 // Follows a path from `start`, and rewrites it up to the last place where it enters the project or
 // climbs out of it. The rest is kept, since each link in the project has a copy of its own.
 fn Relocation.redirect(self, start: Str, path: Str) -> Text {

@@ -12,6 +12,7 @@ import ./children
 import ./copying { Copier }
 import ./folders
 import ./relocation { Relocation }
+import ./repository
 import ./scratch
 import ./tracking { Tracker }
 
@@ -70,12 +71,7 @@ fn ScratchLab.new(
     master.make_folders(area.name, mode: folders.owner_edits, durable: false)
   }
 
-  var copier = Copier(relocation)
-  copier.copy_tree(io.Folder.open_to_read(project), master.subfolder("project"), "")
-  for path in copier.left_out {
-    Log.line("{path} is a socket or a device, so it isn't copied")
-  }
-
+  copy_project(project, relocation, master.subfolder("project"), io.real_path(store))
   ScratchLab {
     suite,
     master,
@@ -84,6 +80,17 @@ fn ScratchLab.new(
     output: "{store}/output",
     relocation,
     is_quiet,
+  }
+}
+
+// `store` is the real path of the scratch folder that `to` is in.
+fn copy_project(project: Path, relocation: Relocation, to: io.Folder, store: Text) {
+  found = repository.find(relocation)
+  var copier = Copier(relocation, skipped: found?.place)
+  if found is some(real) { real.copy_to(to, store, edit copier) }
+  copier.copy_tree(io.Folder.open_to_read(project), to, "")
+  for path in copier.left_out {
+    Log.line("{path} is a socket or a device, so it isn't copied")
   }
 }
 
@@ -208,7 +215,8 @@ fn command_for(command: [Text], name: Str) -> List<Text> {
 expect command_for(["go", "-run=^\{}$", "\{}"], "a b") == ["go", "-run=^a b$", "a b"]
 expect command_for(["sh", "run"], "\{}") == ["sh", "run", "\{}"]
 
-// Without their XDG variables, programs keep their files below HOME.
+// Without their XDG variables, programs keep their files below HOME. Git sets its own for a hook or
+// `git bisect run`, to name the real repository, and without a ceiling it could find one above.
 fn private_variables(stage: Str) -> List<exec.EnvVar> {
   [
     exec.any_env("HOME", "{stage}/home"),
@@ -221,6 +229,14 @@ fn private_variables(stage: Str) -> List<exec.EnvVar> {
     exec.unset("XDG_DATA_HOME"),
     exec.unset("XDG_STATE_HOME"),
     exec.unset("OLDPWD"),
+    exec.any_env("GIT_CEILING_DIRECTORIES", stage),
+    exec.unset("GIT_DIR"),
+    exec.unset("GIT_COMMON_DIR"),
+    exec.unset("GIT_WORK_TREE"),
+    exec.unset("GIT_INDEX_FILE"),
+    exec.unset("GIT_OBJECT_DIRECTORY"),
+    exec.unset("GIT_SHALLOW_FILE"),
+    exec.unset("GIT_CONFIG"),
   ]
 }
 
