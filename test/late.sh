@@ -6,7 +6,7 @@ set -eu
 # Takes the expected exit code, and the expected report as input.
 expect_report() {
   expect_exit "$1" timeout 10 "$PROGRAM" -q --repeats 2 --settle 10ms app order -- sh
-  diff - out || die "expected another report"
+  expect_whole_report
 }
 
 begin "a process that writes a file late, and stays"
@@ -108,4 +108,29 @@ CAUSE:
     failed 2 of 2 runs with it, passed 2 of 2 without it
 
 When it failed, it exited with 1.
+END
+
+begin "a process that's over within the default --settle"
+echo rows > app/db
+add serve 'exec 9< db; flock 9; sleep 0.15 &'
+add check 'flock -n db true'
+expect_exit 0 "$PROGRAM" -q --repeats 2 app order -- sh
+expect_whole_report <<'END'
+POLLUTED: check passes alone, and fails after this test:
+  serve (#1)
+    failed 2 of 2 runs with it, passed 2 of 2 without it
+
+CAUSE:
+  process `sleep 0.15`, holding a lock on ./db
+    left by serve (#1)
+    failed 2 of 2 runs with it, passed 2 of 2 without it
+
+When it failed, it exited with 1.
+END
+
+case_name="the same process, with a --settle that's given"
+expect_exit 1 "$PROGRAM" -q --repeats 2 --settle 200ms app order -- sh
+expect_whole_report <<'END'
+NOT REPRODUCED: check passed every run, alone and after the whole order.
+The failure may be rare (try more --repeats), or need the tests to share one process.
 END
