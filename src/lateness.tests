@@ -23,6 +23,7 @@ type Tests = List<Test> where it.size <= 10
 type TimedLab {
   tests: List<Test>,
   settle: Int = 200,
+  is_settle_given: Bool = true,
   victim_length: Int = 0,
   survey_length: Int = 0,         // Looking for leftovers holds up the victim.
   extra_delays: List<Int> = [0],  // Processes take these in turn, and are that much later.
@@ -130,8 +131,9 @@ fn TimedLab.fails_in_order(self) -> Bool {
 
 fn TimedLab.verdict(self) -> Verdict { hunt.hunt(self, @tests.size, 2) }
 
-fn expect_right_report(lab: TimedLab) {
-  verdict = lab.verdict()
+fn expect_right_report(lab: TimedLab) { expect_right_verdict(lab.verdict(), lab) }
+
+fn expect_right_verdict(verdict: Verdict, lab: TimedLab) {
   if not lab.fails_in_order() {
     expect verdict is :never_fails(_)
     return
@@ -170,6 +172,18 @@ test "that holds at each point in a file's life, up to the limit" {
   worker = Worker { delay, lifetime: each(none, some(500)), stays: each(true, false) }
   idle = List.filled(each(0, 1, 3, 8, 24, 25, 60), Test.idle(200))
   expect_right_report(TimedLab { tests: [Test.worker(worker)].list() + idle })
+}
+
+test "a pause that nobody asked for never hides a failure" (
+  before: Tests,
+  worker: Worker,
+  after: Tests,
+  victim_length: Length,
+) {
+  tests = before.first_items(2) + [Test.worker(worker)] + after
+  lab = TimedLab { tests, is_settle_given: false, victim_length }
+  by_hand = TimedLab { tests, settle: 0, victim_length }
+  expect_right_verdict(lab.verdict(), if lab.fails_in_order() { lab } else { by_hand })
 }
 
 test "a test that waits for a process isn't blamed, however its delay varies" (
