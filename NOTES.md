@@ -9,8 +9,6 @@
   be today, if it holds a lock for longer than a pause lasts, or leaves a file that the victim only
   minds while it's fresh. The victim does fail right after it, and the report says that there's more
   to find. Pausing for the whole length of what's left out would stop that, but slow every trial.
-- **Should `--settle` be 200ms by default?** A process that ends within it harms no trial, so a
-  failure that needs one is NOT REPRODUCED. With 0s, a daemon may not have taken its lock yet.
 - **Is a process a cause if killing it makes its child tidy up?** Today it's named beside the file
   that the child removes. To kill both at once, the hunter would have to signal a process that isn't
   its own child, and rule 3 rests on never doing that.

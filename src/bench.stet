@@ -24,6 +24,8 @@ pub fn Bench.new(take lab: L, earlier_count: Size, repeats: Repeats) -> Bench<L>
   Bench { lab, repeats, timeline: Timeline(earlier_count) }
 }
 
+pub fn Bench.into_lab(take self) -> L { take @lab }
+
 pub fn Bench.tally(self, plan: Plan) -> Tally { @tallies.get(counted_as(plan)) else Tally {} }
 
 // The victim alone is the same trial at any pace.

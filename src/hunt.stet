@@ -40,13 +40,30 @@ const repeats_after_race = 4
 pub fn hunt<L: Lab>(take lab: L, earlier_count: Size, repeats: Repeats) -> Verdict {
   claim if succeeds and result is :polluted(pollution) { pollution.is_shown(repeats) }
 
+  all_tests = List.filled_by(earlier_count, at => at)
   var bench = Bench.new(lab, earlier_count, repeats)
+  verdict = hunt_once(edit bench, all_tests)
+  if verdict is not :never_fails(_) or not bench.timeline.leaves_process(all_tests) {
+    return verdict
+  }
+
+  // The process may have ended during the hunter's own pause. No trial so far says anything about
+  // those without it, so they get a new bench.
+  var hasty_lab = bench.into_lab()
+  if not hasty_lab.drop_default_settle() { return verdict }
+  var hasty = Bench.new(hasty_lab, earlier_count, repeats)
+  hunt_once(edit hasty, all_tests)
+}
+
+fn hunt_once<L: Lab>(edit bench: Bench<L>, all_tests: [Int]) -> Verdict {
+  claim if succeeds and result is :polluted(pollution) { pollution.is_shown(old bench.repeats) }
+
   first = repeat(edit bench, alone) catch Unsteady(_) {
     return :random(measure_randomness(edit bench, alone))
   }
 
   if first.outcome is not :passed { return :fails_alone(first) }
-  hunt_in_order(edit bench, List.filled_by(earlier_count, at => at)) catch Unsteady(unsteady) {
+  hunt_in_order(edit bench, all_tests) catch Unsteady(unsteady) {
     explain_unsteadiness(edit bench, unsteady.plan)
   }
 }

@@ -116,6 +116,11 @@ TimedLab is Lab {
     outcome: Outcome = if found == @makers().size { :exited(1) } else { :passed }
     Replay { outcome, output: "", earlier, survey, victim_length: Duration.from_ms(@victim_length) }
   }
+
+  fn drop_default_settle(edit self) -> Bool {
+    if not @is_settle_given { @settle = 0 }
+    not @is_settle_given
+  }
 }
 
 fn TimedLab.all(self) -> List<Int> { List.filled_by(@tests.size, at => at) }

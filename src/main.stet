@@ -22,7 +22,7 @@ data Options {
   victim: Text?,  // the test that fails, if it isn't the last in ORDER
   repeats: Repeats = 5,  // how often a result has to repeat before it's believed
   timeout: Timeout = 2m,  // a test that takes longer is killed, and has failed
-  settle: Pause = 200ms,  // the least pause after a test that leaves a process running
+  settle: Pause?,  // the least pause after a test that leaves a process (200ms, or else 0s)
   quiet: Bool,  // don't print each trial on standard error
 }
 

@@ -33,6 +33,10 @@ pub trait Lab {
   // Each test is followed by its pause, for as long as any leftover process is running. With a
   // selection, it tracks what each test leaves, and removes those before the victim runs.
   run(edit self, tests: [Int], pauses: [Duration], selection: Selection?) -> Replay fails Trouble
+
+  // Gives up the pause after a test that leaves a process, unless the programmer has asked for it.
+  // Returns whether it did.
+  drop_default_settle(edit self) -> Bool { false }
 }
 
 // Something kept a trial from being run or cleaned up, so the hunt can't go on.

@@ -134,3 +134,9 @@ expect_whole_report <<'END'
 NOT REPRODUCED: check passed every run, alone and after the whole order.
 The failure may be rare (try more --repeats), or need the tests to share one process.
 END
+
+begin "an order that leaves no process is only hunted once"
+add quick true
+add check true
+expect_exit 1 "$PROGRAM" --repeats 2 app order -- sh
+[ "$(grep -c '^trial' err)" = 4 ] || die "expected four trials"

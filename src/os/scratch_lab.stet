@@ -19,7 +19,9 @@ import ./tracking { Tracker }
 // How much of the end of the victim's output is kept for the report.
 const output_bytes = 4096
 
-pub data Suite { order: Order, command: List<Text>, timeout: Duration, settle: Duration }
+const default_settle = 200ms
+
+pub data Suite { order: Order, command: List<Text>, timeout: Duration, settle: Duration? }
 
 pub type ScratchLab {
   suite: Suite,
@@ -115,6 +117,16 @@ pub ScratchLab is Lab {
     if not @is_quiet { log_trial(@trial_count, replay) }
     replay
   }
+
+  fn drop_default_settle(edit self) -> Bool {
+    if @suite.settle is not none { return false }
+    @suite.settle = 0s
+    if not @is_quiet {
+      Log.line("it hasn't failed, so hunting again with --settle 0s")
+    }
+
+    true
+  }
 }
 
 fn log_trial(number: Int, replay: Replay) {
@@ -192,7 +204,7 @@ fn ScratchLab.run_earlier_test(self, test: Int) -> (Ran, Int?) {
   began = Clock.monotonic()
   ended = @run_test(@suite.order.earlier[test], none)
   left_process = ended.left_process
-  if left_process { _ = tasks.sleep(@suite.settle) }
+  if left_process { _ = tasks.sleep(@suite.settle else default_settle) }
   _ = children.reap()
   (Ran { outcome: ended.outcome, length: Clock.monotonic() - began, left_process }, ended.session)
 }
