@@ -42,6 +42,7 @@
 - Tests get /dev/null as their input, and no terminal. The `XDG_*_HOME` variables are unset.
 - The project is copied once, when the hunt begins, so later edits don't count. It's refused if the
   temporary folder is inside it.
+- The copy has the name of the project's folder, with links resolved. Nothing else is beside it.
 - The copy keeps modes, times, named pipes and both kinds of link. It drops owners, extended
   attributes, files' set-ID bits, sockets and devices. Long runs of zeros become holes.
 - A link that leads into the project is pointed at the copy. So is a full path in the command, if

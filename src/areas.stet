@@ -7,20 +7,44 @@ pub table Area | shown: Str {
   run          | "$XDG_RUNTIME_DIR"
 }
 
+// `stage` is the full path of a trial's top.
+pub data Layout { stage: Text, project_name: Text }
+
+// Returns a path below a trial's top. The project's copy is a level down, since it has the real
+// folder's name, which may be another area's too.
+pub fn Layout.folder(self, area: Area) -> Text {
+  if area is :project { "{area.name}/{@project_name}" } else { copy area.name }
+}
+
+pub fn Layout.full_path(self, area: Area) -> Text { "{@stage}/{@folder(area)}" }
+
 // Takes a path below a trial's top, such as home/.config.
-pub fn shown_path(path: Str) -> Text {
-  name = path.cut('/').0
-  area = Area.from_name(name) else return "../{path}"
-  "{area.shown}{path[name.size..]}"
+pub fn Layout.shown_path(self, path: Str) -> Text {
+  for area in Area.all {
+    if part_after(@folder(area), path) is some(rest) { return "{area.shown}{rest}" }
+  }
+
+  if part_after(Area.project.name, path) is some(rest) { "..{rest}" } else { "../../{path}" }
+}
+
+fn part_after(folder: Str, path: Str) -> Text? {
+  rest = try path.strip_prefix(folder)
+  if rest.is_empty() or rest.starts_with("/") { copy rest } else { none }
 }
 
 // Shortens the absolute paths in a command or a test's output, as their folder will soon be gone.
-pub fn abbreviate(text: Str, stage: Str) -> Text {
+pub fn Layout.abbreviate(self, text: Str) -> Text {
   var shorter = copy text
-  for area in Area.all { shorter = shorter.replace("{stage}/{area.name}", area.shown) }
+  for area in Area.all { shorter = shorter.replace(@full_path(area), area.shown) }
   shorter
 }
 
-expect shown_path("home/.config") == "$HOME/.config" and shown_path("project") == "."
-expect shown_path("homework") == "../homework"
-expect abbreviate("flock /s/tmp/a /s/project/b", "/s") == "flock $TMPDIR/a ./b"
+test "paths are shown from the project's folder, whatever it's called" {
+  name = each("shop", "home", "project")
+  layout = Layout { stage: "/s", project_name: name }
+  expect layout.shown_path("home/.config") == "$HOME/.config"
+  expect layout.shown_path("project/{name}") == "."
+  expect layout.shown_path("project/{name}2") == "../{name}2"
+  expect layout.shown_path("homework") == "../../homework"
+  expect layout.abbreviate("flock /s/tmp/a /s/project/{name}/b") == "flock $TMPDIR/a ./b"
+}

@@ -1,5 +1,6 @@
 // Checks each verdict against a journal of what the lab really ran. The claims only see the hunt's
 // own records.
+import ./areas { Layout }
 import ./evidence { Trial }
 import ./hunt { Pollution, Verdict }
 import ./leftovers { Leftover, Selection, Survey }
@@ -134,7 +135,8 @@ test "whichever trials end oddly, a verdict only says what the lab saw" (
 
 fn report_on(verdict: Verdict, repeats: Repeats) -> Text {
   earlier = List.filled_by(test_count, test => "test{test}")
-  report.write(verdict, Order { earlier, victim: "victim" }, repeats)
+  layout = Layout { stage: "/stage", project_name: "app" }
+  report.write(verdict, Order { earlier, victim: "victim" }, repeats, layout)
 }
 
 test "a report names the guilty tests and their files, with true counts, and nothing else" (

@@ -5,7 +5,6 @@ import sockets
 import system
 import tasks
 import unix
-import ./areas
 import ./bench { Repeats }
 import ./hunt { Verdict }
 import ./order
@@ -57,7 +56,7 @@ fn read_order(path: Path, victim: Text?) -> order.Order {
 
 fn run(options: Options) -> u8 {
   // What's blamed was enough, with nothing to spare, in as many trials as --repeats asks for.
-  claim before report.write(verdict, _, _) {
+  claim before report.write(verdict, _, _, _) {
     if verdict is :polluted(pollution) { pollution.is_shown(options.repeats) }
   }
 
@@ -71,11 +70,11 @@ fn run(options: Options) -> u8 {
     settle: options.settle,
   }
 
-  (stage, verdict) = scratch_lab.with_lab(options.project.path(), suite, options.quiet, lab => {
-    (copy lab.stage_path, hunt.hunt(lab, tests.earlier.size, options.repeats))
+  (layout, verdict) = scratch_lab.with_lab(options.project.path(), suite, options.quiet, lab => {
+    (copy lab.layout, hunt.hunt(lab, tests.earlier.size, options.repeats))
   })
 
-  text = areas.abbreviate(report.write(verdict, tests, options.repeats), stage)
+  text = report.write(verdict, tests, options.repeats, layout)
   io.write_stdout(text) catch e { fail Trouble { message: "the report was lost: {e}" } }
 
   if verdict is :polluted(pollution) and pollution.diagnosis.explanation is :cures(_) {

@@ -1,6 +1,6 @@
 // Words a verdict for the programmer.
 import printf
-import ./areas { shown_path }
+import ./areas { Layout }
 import ./bench { Repeats, Tally }
 import ./causes { Cure, Diagnosis }
 import ./evidence { Finding }
@@ -14,10 +14,16 @@ import ./trials { Replay }
 const output_lines = 8
 const listed_at_most = 10
 
-type Report { order: Order, repeats: Repeats, scope: Scope = :everything, text: Text = "" }
+type Report {
+  order: Order,
+  repeats: Repeats,
+  layout: Layout,
+  scope: Scope = :everything,
+  text: Text = "",
+}
 
-pub fn write(verdict: Verdict, order: Order, repeats: Repeats) -> Text {
-  var report = Report { order, repeats }
+pub fn write(verdict: Verdict, order: Order, repeats: Repeats, layout: Layout) -> Text {
+  var report = Report { order, repeats, layout }
   match verdict {
     :fails_alone(replay) => report.add_fails_alone(replay)
     :never_fails(replay) => report.add_never_fails(replay)
@@ -30,7 +36,9 @@ pub fn write(verdict: Verdict, order: Order, repeats: Repeats) -> Text {
 }
 
 // Names and output come from the tests, and mustn't control the terminal.
-fn Report.line(edit self, line: Str = "") { @text.add("{printf.replace_control_chars(line)}\n") }
+fn Report.line(edit self, line: Str = "") {
+  @text.add("{printf.replace_control_chars(@layout.abbreviate(line))}\n")
+}
 
 fn Report.add_fails_alone(edit self, replay: Replay) {
   @line("FAILS ALONE: {@order.victim} failed all {@repeats} runs with no test before it.")
@@ -143,7 +151,10 @@ fn Report.add_finding(edit self, finding: Finding, makers: Makers, locked: Set<T
   for example in finding.examples.first_items(1) {
     :file(change) = example.thing else continue
     pattern = finding.cause.key.pattern
-    if pattern != change.path { @line("    its name varies, as {shown_path(pattern)}") }
+    if pattern != change.path {
+      @line("    its name varies, as {@layout.shown_path(pattern)}")
+    }
+
     if locked.has(change.path) {
       @line("    it may matter only because a process above locks it")
     }
@@ -168,7 +179,7 @@ fn Report.add_rest(edit self, indent: Str, count: Int) {
 
 fn Report.add_leftover(edit self, leftover: Leftover) {
   match leftover.thing {
-    :file(change) => @line("  {shown_path(change.path)}: {change.describe()}")
+    :file(change) => @line("  {@layout.shown_path(change.path)}: {change.describe()}")
     :processes(family) => {
       @line("  process {@describe_process(family.head)}")
       for below in family.descendants.first_items(listed_at_most) {
@@ -188,7 +199,12 @@ fn Report.describe_process(self, process: Process) -> Text {
   if process.locks.is_empty() { return text }
   fates = if @scope is :everything { "deleted" } else { "new, deleted" }
   other_file = "a file that's {fates} or outside the scratch folders"
-  files = process.locks.map(lock => if lock is some(path) { shown_path(path) } else { other_file })
+  files = process.locks.map(lock => if lock is some(path) {
+    @layout.shown_path(path)
+  } else {
+    other_file
+  })
+
   "{text}, holding a lock on {files.join(" and ")}"
 }
 
@@ -197,7 +213,8 @@ fn counts(failures: Int, passes: Int) -> Text {
 }
 
 fn Report.add_failure(edit self, replay: Replay) {
-  lines = replay.output.trim_end().lines()
+  output = @layout.abbreviate(replay.output)
+  lines = output.trim_end().lines()
   ending = if lines.is_empty() { "." } else { ", and its output ended:" }
   @line()
   @line("When it failed, it {replay.outcome.describe()}{ending}")

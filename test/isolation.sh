@@ -79,7 +79,7 @@ says "./data: folder replaced by a link to $here/outside"
 [ "$(cat outside/value)" = precious ] || die "a file outside was changed"
 
 begin "a test's variables and input are the trial's own"
-add victim 'top=$(dirname "$PWD")
+add victim 'top=$(dirname "$(dirname "$PWD")")
 for folder in "$HOME" "$TMPDIR" "$TMP" "$TEMP" "$XDG_RUNTIME_DIR"; do
   test -d "$folder"; test "$(dirname "$folder")" = "$top"
 done

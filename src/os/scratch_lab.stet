@@ -4,7 +4,7 @@ import exec
 import io
 import system
 import tasks
-import /src/areas { Area }
+import /src/areas { Area, Layout }
 import /src/leftovers { Selection, Survey }
 import /src/order { Order }
 import /src/trials { Lab, Ran, Replay, Trouble }
@@ -27,7 +27,7 @@ pub type ScratchLab {
   suite: Suite,
   master: io.Folder,
   stage: io.Folder,  // where trials run
-  pub readonly stage_path: Text,
+  pub readonly layout: Layout,
   output: Path,
   relocation: Relocation,
   is_quiet: Bool,
@@ -66,19 +66,21 @@ fn ScratchLab.new(
   suite: Suite,
   is_quiet: Bool,
 ) -> ScratchLab {
-  stage_path = io.real_path(stage)
-  relocation = Relocation { project: io.real_path(project), scratch: "{stage_path}/project" }
+  real_project = io.real_path(project)
+  project_name = real_project.cut_last('/').1 else panic("a real path begins with a slash")
+  layout = Layout { stage: io.real_path(stage), project_name }
+  relocation = Relocation { project: real_project, scratch: layout.full_path(:project) }
   master = io.Folder.open_or_create("{store}/master")
   for area in Area.all {
-    master.make_folders(area.name, mode: folders.owner_edits, durable: false)
+    master.make_folders(layout.folder(area), mode: folders.owner_edits, durable: false)
   }
 
-  copy_project(project, relocation, master.subfolder("project"), io.real_path(store))
+  copy_project(project, relocation, master.subfolder(layout.folder(:project)), io.real_path(store))
   ScratchLab {
     suite,
     master,
     stage: io.Folder.open_to_edit(stage),
-    stage_path,
+    layout,
     output: "{store}/output",
     relocation,
     is_quiet,
@@ -213,7 +215,7 @@ fn ScratchLab.run_test(self, name: Str, output: Path?) -> children.Ended {
   children.run_test(children.TestRun {
     words: command_for(@suite.command, name).map(word => @relocation.word(word)),
     folder: system.any_path(@relocation.scratch),
-    variables: private_variables(@stage_path),
+    variables: private_variables(@layout.stage),
     output,
     timeout: @suite.timeout,
   })
@@ -256,5 +258,5 @@ fn ScratchLab.end_of_output(self) -> Text {
   file = io.open(@output)
   var end = List<u8>()
   file.read_with(at: max(file.size() - output_bytes, 0), chunk => end.extend(chunk))
-  end.utf8_lossy()
+  system.decode_file_name(end)
 }
