@@ -1,0 +1,184 @@
+// Hunts in which one test leaves many files in new folders.
+import ./areas { Layout }
+import ./hunt
+import ./leftovers { Selection }
+import ./order { Order }
+import ./report
+import ./samples { new_file }
+import ./trials { Lab, Outcome, Ran, Replay }
+
+// Paths are below $HOME. One that ends in a slash is a folder, and # is a number that varies. The
+// victim fails if it finds more than `tolerated` of the `harmful` ones.
+type CrowdedLab {
+  left: List<Text>,
+  harmful: Set<Text>,
+  tolerated: Int = 0,
+  trigger: Text? = none,   // It only minds them if this is there too.
+  required: Text? = none,  // It also fails if this has been removed.
+  trial_count: Int = 0,
+}
+
+port Journal {
+  ran()
+}
+
+CrowdedLab is Lab {
+  fn run(edit self, tests: [Int], _pauses: [Duration], selection: Selection?) -> Replay {
+    Journal.ran()
+    @trial_count += 1
+    if tests.is_empty() { return Replay { outcome: :passed, output: "", earlier: [] } }
+
+    left = @left.map(path => new_file("home/{path.replace("#", "{@trial_count}")}"))
+    survey = (selection else Selection.nothing()).apply(left)
+    kept = Set.of(survey.kept)
+    var found = Set<Text>()
+    for at, path in @left {
+      if kept.has(left[at]) { found.add(path) }
+    }
+
+    is_minded = if @trigger is some(path) { found.has(path) } else { true }
+    is_harmed = found.intersection(@harmful).size > @tolerated
+      or (@required is some(path) and not found.has(path))
+    outcome: Outcome = if is_minded and is_harmed { :exited(1) } else { :passed }
+    Replay { outcome, output: "", earlier: [Ran { outcome: :passed }], survey }
+  }
+}
+
+// What each CAUSE names, and how many other leftovers the report counts.
+data Summary { causes: List<List<Text>>, others: Int }
+
+fn summary_of(lab: CrowdedLab) -> Summary {
+  order = Order { earlier: ["export"], victim: "check" }
+  layout = Layout { stage: "/stage", project_name: "app" }
+  var causes = List<List<Text>>(), others = 0
+  for line in report.write(hunt.hunt(lab, 1, 5), order, 5, layout).lines() {
+    if line.starts_with("CAUSE") { causes.push([]) }
+    if line.strip_prefix("  $HOME/") is some(rest) {
+      causes[causes.size - 1].push(
+        "{rest.cut(':').0}{if rest.ends_with("folder") { "/" } else { "" }}"
+      )
+    }
+
+    if line.contains("other leftover") {
+      others = line.cut(' ').0.replace(",", "").to_int() else panic("expected a count")
+    }
+  }
+
+  Summary { causes: causes.map(cause => cause.sorted()).sorted(), others }
+}
+
+fn files(folder: Str, count: Size) -> List<Text> {
+  List.filled_by(count, at => "{folder}{at.zero_pad(4)}")
+}
+
+fn expect_few_trials() { expect Journal.ran.calls.size < 200 }
+
+table Place | folder: Str {
+  home      | ""
+  out       | "out/"
+  pages     | "out/pages/"
+  old_pages | "out/pages/old/"
+  images    | "out/images/"
+  cache     | "cache/"
+}
+
+type Count = Int where 0 <= it <= 13
+data Batch { place: Place, harmful: Count, harmless: Count }
+type Batches = List<Batch> where it.size <= 3
+
+// The model. More than ten in a new folder make way for the deepest one that holds them all.
+fn in_place_of(harmful: [Text], folders: [Text]) -> List<Text> {
+  var named = copy harmful
+  for top in ["out/", "cache/"] {
+    inside = harmful.filter(path => path.starts_with(top))
+    if inside.size <= 10 { continue }
+    holders = folders.filter(folder => inside.all(path => path.starts_with(folder)))
+    named.retain(path => not path.starts_with(top))
+    named.push(holders.max_by(folder => folder.size) else panic("the top holds them all"))
+  }
+
+  named.sorted()
+}
+
+test "wherever the harmful files are, no more than ten in a new folder are named" (
+  first: Place,
+  batches: Batches,
+) {
+  folders: List<Text> = Place.all[1..].map(place => copy place.folder)
+  var harmful: List<Text> = ["{first.folder}first"], harmless = List<Text>()
+  for at, batch in batches {
+    harmful += files(batch.place.folder, batch.harmful).map(path => "{path}-bad{at}")
+    harmless += files(batch.place.folder, batch.harmless).map(path => "{path}-good{at}")
+  }
+
+  left = folders + harmful + harmless
+  named = in_place_of(harmful, folders)
+  others = left.count(path => not named.any(cause => path.starts_with(cause)))
+  expect summary_of(CrowdedLab { left, harmful: Set.of(harmful) })
+    == Summary { causes: [named], others }
+}
+
+test "a thousand files take few trials, however the harmful ones are spread" {
+  set_time_limit(120s)
+  (step, count) = each((1, 1000), (2, 500), (10, 100), (90, 11), (2, 11), (10, 11))
+  all = files("out/", 1000)
+  harmful = Set.of(List.filled_by(count, at => all[at * step]))
+  lab = CrowdedLab { left: all + ["out/"], harmful }
+  expect summary_of(lab) == Summary { causes: [["out/"]], others: 0 }
+  expect_few_trials()
+}
+
+test "so do several full folders" {
+  folders: List<Text> = ["a/", "b/", "c/", "d/"]
+  all = folders.flat_map(folder => files(folder, 50))
+  lab = CrowdedLab { left: folders + all, harmful: Set.of(all) }
+  expect summary_of(lab) == Summary { causes: [folders], others: 0 }
+  expect_few_trials()
+}
+
+test "a folder of many small folders is named, whether they or their files matter" {
+  folders = files("out/", 100).map(path => "{path}/")
+  inside = folders.map(folder => "{folder}index")
+  lab = CrowdedLab { left: folders + inside + ["out/"], harmful: Set.of(each(folders, inside)) }
+  expect summary_of(lab) == Summary { causes: [["out/"]], others: 0 }
+  expect_few_trials()
+}
+
+test "a folder is named once, though any large part of its files would do" {
+  all = files("out/", 100)
+  lab = CrowdedLab { left: all + ["out/"], harmful: Set.of(all), tolerated: each(1, 50, 89) }
+  expect summary_of(lab) == Summary { causes: [["out/"]], others: 0 }
+  expect_few_trials()
+}
+
+test "files whose names vary are counted one by one" {
+  count = each(10, 11)
+  all = files("out/#x", count)
+  summary = summary_of(CrowdedLab { left: all + ["out/"], harmful: Set.of(all) })
+  if count == 10 {
+    expect summary.causes.map(cause => cause.size) == [10] and summary.others == 1
+  } else {
+    expect summary == Summary { causes: [["out/"]], others: 0 }
+  }
+}
+
+test "one file that would do is named as well as its folder" {
+  (all, trigger) = (files("out/", 30), each("out/!first", "out/last"))
+  lab = CrowdedLab { left: all + ["out/", trigger], harmful: Set.of(all), trigger }
+  expect summary_of(lab) == Summary { causes: [["out/"], [trigger]], others: 0 }
+}
+
+test "a folder isn't named if the victim fails without it" {
+  folder = each("out/", "out/pages/")
+  all = files(folder, 12)
+  left = all + ["out/", "out/pages/", "marker"]
+  lab = CrowdedLab { left, harmful: Set.of(all), trigger: "marker", required: "out/" }
+  named: List<Text> = if folder == "out/" { all } else { [folder] }
+  expect summary_of(lab).causes == [["marker"], named]
+}
+
+test "what's in a folder that matters itself isn't counted among the others" {
+  left = files("out/", each(0, 3, 30)) + ["out/", "outer"]
+  lab = CrowdedLab { left, harmful: Set.of(["out/"]) }
+  expect summary_of(lab) == Summary { causes: [["out/"]], others: 1 }
+}
