@@ -12,8 +12,6 @@
 - **Is a process a cause if killing it makes its child tidy up?** Today it's named beside the file
   that the child removes. To kill both at once, the hunter would have to signal a process that isn't
   its own child, and rule 3 rests on never doing that.
-- **Should a new folder be named in place of its files, if each of them is enough?** Today each file
-  is convicted by itself, so 100 files take over 500 trials.
 
 ## Rules that must always hold
 1. A test or a leftover is blamed only if my test failed every time with it and passed every time
@@ -29,6 +27,7 @@
    random, and one that is random still is.
 9. Git, run by a test in the copy, never changes the repository that my project belongs to, and no
    trial sees what git did in another. README.md gives the limit for a `.git` below the top.
+10. A folder is named only if my test failed every time with it and passed every time without it.
 
 ## Other rules that a user would notice
 - Blank lines in the order are skipped. A name may be listed twice, and `--victim` means its last
@@ -77,6 +76,9 @@
   files, the whole order has to fail more than four times `--repeats`. Then only processes are
   tried, and the report says so.
 - One test's leftovers whose names differ only in a part that varies between runs are tried as one.
+- Where more than ten leftovers in a new folder would have to be removed, those in its subfolders
+  count too, and so does each of those that are tried as one. If the victim still fails without the
+  folder, they're named themselves. If a few others in it would do instead, they're another cause.
 - If several tests each pollute the victim by themselves, the earliest is named, and the report says
   that there's more to find.
 - Pollution that only sometimes fails the victim is reported as random, with its counts.

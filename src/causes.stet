@@ -1,9 +1,9 @@
 // Finds which of the guilty tests' leftovers matter, by removing them before the victim runs.
 import ./bench { Bench, Unsteady }
+import ./crowds
 import ./evidence { Cause, Finding, Trial }
 import ./leftovers { Key, Leftover, Scope, Selection, Survey, Vocabulary }
 import ./makers { Makers }
-import ./search
 import ./trials { Lab, Plan, Replay }
 
 // The victim passes once all of these are removed. There are several if each is enough to fail it.
@@ -31,6 +31,14 @@ pub data HeldUp {}
 pub fn Diagnosis.named(self) -> List<Leftover> {
   :cures(cures) = @explanation else return []
   cures.flat_map(cure => cure.findings.flat_map(finding => finding.examples))
+}
+
+// How many leftovers are neither named nor in a folder that is.
+pub fn Diagnosis.count_others(self) -> Int {
+  named = Set.of(@named())
+  folders =
+    Set.of(named.keys().filter_map(leftover => leftover.new_folder().map(path => copy path)))
+  @leftovers.count(leftover => not named.has(leftover) and not leftover.is_in_any(folders))
 }
 
 pub fn Diagnosis.names_process_without_lock(self) -> Bool {
@@ -121,15 +129,25 @@ fn Study.explain<L: Lab>(edit self, edit bench: Bench<L>, leftovers: [Leftover])
 
   var suspects = @vocabulary.keys(leftovers), cures = List<Cure>()
   while @is_cured_by(edit bench, suspects) {
-    keys = search.smallest(suspects, tried => @is_cured_by(edit bench, tried))
-    cure = @confirm(edit bench, keys, leftovers) else return :unsteady
+    vocabulary = copy @vocabulary
+    proposal =
+      crowds.propose(suspects, leftovers, vocabulary, tried => @is_cured_by(edit bench, tried))
 
     // Removing the folder that a cause is in would cure it too, and tell us nothing.
-    named = cure.findings.flat_map(finding => finding.examples)
-    around = leftovers.filter(leftover => named.any(inner => leftover.contains(inner)))
-    cleared = Set.of(keys + @vocabulary.keys(around))
-    suspects.retain(key => not cleared.has(key))
-    cures.push(cure)
+    needed = vocabulary.having(proposal.keys + proposal.replaced, leftovers)
+    var cleared = needed + leftovers.filter(folder => needed.any(inner => folder.contains(inner)))
+
+    // Nor would another crowd in a folder that has been named.
+    earlier = cures.flat_map(cure => cure.findings.map(finding => finding.cause.key))
+    repeated = vocabulary.having(proposal.keys.filter(key => earlier.has(key)), leftovers)
+    if repeated.is_empty() {
+      cures.push(@confirm(edit bench, proposal.keys, leftovers) else return :unsteady)
+    } else {
+      cleared += leftovers.filter(inner => repeated.any(folder => folder.contains(inner)))
+    }
+
+    cleared_keys = Set.of(vocabulary.keys(cleared))
+    suspects.retain(key => not cleared_keys.has(key))
   }
 
   if cures.is_empty() { :untracked } else { :cures(cures) }

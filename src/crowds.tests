@@ -128,10 +128,10 @@ test "a thousand files take few trials, however the harmful ones are spread" {
   expect_few_trials()
 }
 
-test "so do several full folders" {
+test "so do several folders in which every other file is harmful" {
   folders: List<Text> = ["a/", "b/", "c/", "d/"]
-  all = folders.flat_map(folder => files(folder, 50))
-  lab = CrowdedLab { left: folders + all, harmful: Set.of(all) }
+  all = folders.flat_map(folder => files(folder, 125))
+  lab = CrowdedLab { left: folders + all + all.map(path => "{path}.log"), harmful: Set.of(all) }
   expect summary_of(lab) == Summary { causes: [folders], others: 0 }
   expect_few_trials()
 }

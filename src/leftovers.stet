@@ -33,7 +33,7 @@ fn Leftover.label(self) -> Str {
   }
 }
 
-fn Leftover.new_folder(self) -> Str? {
+pub fn Leftover.new_folder(self) -> Str? {
   if @thing is :file(change) and change.made_folder() { change.path } else { none }
 }
 
@@ -45,7 +45,7 @@ pub fn Leftover.contains(self, other: Leftover) -> Bool {
     and rest.starts_with("/")
 }
 
-fn Leftover.is_in_any(self, folders: Set<Text>) -> Bool {
+pub fn Leftover.is_in_any(self, folders: Set<Text>) -> Bool {
   @thing is :file(change) and changes.folders_above(change.path).any(folder => folders.has(folder))
 }
 
@@ -112,6 +112,11 @@ pub fn Vocabulary.keys(self, leftovers: [Leftover]) -> List<Key> {
   processes = leftovers.filter(leftover => leftover.thing is :processes(_)).map(each => @key(each))
   files = leftovers.filter(leftover => leftover.thing is :file(_)).map(each => @key(each))
   Set.of(processes + files.sorted_by(key => key.pattern).reversed()).keys()
+}
+
+// The leftovers that have one of these keys.
+pub fn Vocabulary.having(self, keys: [Key], leftovers: [Leftover]) -> List<Leftover> {
+  leftovers.filter(leftover => keys.has(@key(leftover)))
 }
 
 // What to remove before the victim runs.

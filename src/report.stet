@@ -120,8 +120,7 @@ fn Report.add_diagnosis(edit self, diagnosis: Diagnosis) {
 }
 
 fn Report.add_cures(edit self, cures: [Cure], diagnosis: Diagnosis) {
-  (named, leftovers) = (diagnosis.named(), diagnosis.leftovers)
-  locked = Set.of(named.flat_map(leftover => locked_paths(leftover)))
+  locked = Set.of(diagnosis.named().flat_map(leftover => locked_paths(leftover)))
   for at, cure in cures {
     if at > 0 { @line() }
     heading: Text = if cures.size == 1 { "CAUSE" } else { "CAUSE {at + 1} of {cures.size}" }
@@ -130,14 +129,15 @@ fn Report.add_cures(edit self, cures: [Cure], diagnosis: Diagnosis) {
     for finding in cure.findings { @add_finding(finding, diagnosis.makers, locked) }
   }
 
-  if cures.size > 1 or leftovers.size > named.size { @line() }
+  others = diagnosis.count_others()
+  if cures.size > 1 or others > 0 { @line() }
   if cures.size > 1 {
     @line("The failure takes these causes together, so removing any one ends it.")
   }
 
-  if leftovers.size > named.size {
-    others = (leftovers.size - named.size).with_noun("other leftover", "other leftovers")
-    @line("{others} needn't be removed for it to pass.")
+  if others > 0 {
+    counted = others.with_noun("other leftover", "other leftovers")
+    @line("{counted} needn't be removed for it to pass.")
   }
 }
 

@@ -21,24 +21,43 @@ pub fn smallest<T: Copy + Owned + Equal, E>(
   while limit > 0 and not ask(needed, is_enough) {
     invariant 0 <= limit <= items.size and is_known_enough(items[..limit] + needed, items)
 
-    var too_few = 0, enough = limit
-    while enough - too_few > 1 {
-      // A large answer is usually a run of neighbors, so try the next one before halving.
-      is_in_run = needed.size >= 2 and enough == limit
-      middle = if is_in_run { enough - 1 } else { too_few + (enough - too_few) / 2 }
-      if ask(items[..middle] + needed[..], is_enough) { enough = middle } else { too_few = middle }
-    }
-
-    limit = enough - 1
+    limit = last_needed(items[..limit], needed, is_enough)
     needed.insert(0, items[limit])
   }
 
   prune(needed, is_enough)
 }
 
+// Given that `items + needed` is enough and `needed` isn't, returns where the shortest start of the
+// items ends that's enough with them.
+pub fn last_needed<T: Copy + Owned + Equal, E>(
+  items: [T],
+  needed: [T],
+  is_enough: fn([T]) -> Bool fails E,
+) -> Int {
+  require not items.is_empty()
+  claim if succeeds { 0 <= result < items.size }
+  claim if succeeds {
+    is_known_enough(items[..result + 1] + needed, items + needed)
+  }
+
+  var too_few = 0, enough = items.size
+  while enough - too_few > 1 {
+    // A large answer is usually a run of neighbors, so try the next one before halving.
+    is_in_run = needed.size >= 2 and enough == items.size
+    middle = if is_in_run { enough - 1 } else { too_few + (enough - too_few) / 2 }
+    if ask(items[..middle] + needed, is_enough) { enough = middle } else { too_few = middle }
+  }
+
+  enough - 1
+}
+
 // Bisection assumes that more items never hurt, but one test can clean up after another. An item
 // may then have been needed only beside others that have since been left out.
-fn prune<T: Copy + Owned + Equal, E>(items: [T], is_enough: fn([T]) -> Bool fails E) -> List<T> {
+pub fn prune<T: Copy + Owned + Equal, E>(
+  items: [T],
+  is_enough: fn([T]) -> Bool fails E,
+) -> List<T> {
   claim if succeeds { is_known_enough(result, items) }
   claim if succeeds {
     every at in 0..result.size { was_told(result.without(at), false) }
@@ -61,13 +80,13 @@ fn prune<T: Copy + Owned + Equal, E>(items: [T], is_enough: fn([T]) -> Bool fail
 }
 
 // Claims can name this function's calls, but not a closure's.
-fn ask<T, E>(tried: [T], is_enough: fn([T]) -> Bool fails E) -> Bool { is_enough(tried) }
+pub fn ask<T, E>(tried: [T], is_enough: fn([T]) -> Bool fails E) -> Bool { is_enough(tried) }
 
-spec fn was_told<T: Equal>(items: [T], answer: Bool) -> Bool {
+pub spec fn was_told<T: Equal>(items: [T], answer: Bool) -> Bool {
   any ask<T>(tried, _) returned given { tried == items and given == answer }
 }
 
 // The caller vouches for all of the items together.
-spec fn is_known_enough<T: Equal>(part: [T], all: [T]) -> Bool {
+pub spec fn is_known_enough<T: Equal>(part: [T], all: [T]) -> Bool {
   part == all or was_told(part, true)
 }
