@@ -38,6 +38,8 @@
 - Scratch folders are `/tmp/hunt.scratch-*`, or else are in `$TMPDIR/hunt.scratch`, which the last
   hunt to end removes. If that's a link or another user's, the hunt is refused. So two users who
   hunt at once can share /tmp, but no other temporary folder.
+- The victim's output and errors go to one pipe, of which the last 4 KB are kept, so they never take
+  more than 16 MB. Its end isn't delayed by a process that holds the pipe. Other tests' are dropped.
 - Tests get /dev/null as their input, and no terminal. The `XDG_*_HOME` variables are unset.
 - The project is copied once, when the hunt begins, so later edits don't count. It's refused if the
   temporary folder is inside it.

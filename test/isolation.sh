@@ -96,9 +96,9 @@ add victim "test ! -e edit; touch '$here/app/edit'"
 [ -e app/edit ] || die "the project wasn't edited"
 says "NOT REPRODUCED"
 
-# Takes the temporary folder, and the folder that holds a project. The victim swaps the file that
-# its output goes to for a link, so the hunter's own next write would land in the project.
-expect_write_refused() {
+# Takes the temporary folder, and the folder that holds a project. The victim swaps whatever its
+# output goes to for a link, so if that were a file, the hunter's next write would land in the project.
+expect_write_avoided() {
   begin "a test that points the hunter's own file at $2, with TMPDIR=$1"
   mkdir "$2/app"
   echo precious > "$2/app/config"
@@ -107,17 +107,17 @@ expect_write_refused() {
   code=0
   TMPDIR=$1 "$PROGRAM" "$2/app" order -- sh > out 2> err || code=$?
   [ "$(cat "$2/app/config")" = precious ] || die "the project was changed"
-  [ $code = 2 ] || die "expected exit code 2, but got $code"
-  complains "denied"
+  [ $code = 1 ] || die "expected exit code 1, but got $code"
+  says "NOT REPRODUCED"
   rm -r "$2/app"
   expect_tidy
 }
 
 checkout=$(mktemp -d /tmp/checkout.XXXXXX)
 trap 'rm -rf "$checkout"' EXIT
-expect_write_refused /tmp "$checkout"
-expect_write_refused "$TMPDIR" "$checkout"
-expect_write_refused "$checkout" "$checkout"
+expect_write_avoided /tmp "$checkout"
+expect_write_avoided "$TMPDIR" "$checkout"
+expect_write_avoided "$checkout" "$checkout"
 
 begin "a hunt with no TMPDIR"
 add polluter "touch marker; echo \"\$HOME\" > '$here/outside/home'"

@@ -9,6 +9,7 @@ import system
 import tasks
 import unix
 import /src/trials { Outcome, Trouble }
+import ./output { Output }
 
 const reap_interval = 10ms
 
@@ -20,12 +21,17 @@ pub data TestRun {
   words: List<Text>,  // the program and its arguments
   folder: Path,
   variables: List<exec.EnvVar>,
-  output: Path?,
+  keeps_output: Bool,
   timeout: Duration,
 }
 
 // Each test leads a session, whose ID is the test's process ID.
-pub data Ended { outcome: Outcome, session: Int?, left_process: Bool = false }
+pub data Ended {
+  outcome: Outcome,
+  session: Int?,
+  left_process: Bool = false,
+  output: Text = "",  // the end of it, if it was kept
+}
 
 // Starts adopting orphans, and returns whether each of them will come from a test. That isn't so if
 // this process was born with children, as after `server & exec pollution-hunter`, or if it's a
@@ -66,13 +72,12 @@ pub fn hand_over(grace: Duration) -> u8 {
 }
 
 pub fn run_test(test: TestRun) -> Ended {
-  // A session of its own keeps a test's `kill 0` away from the hunter. Output never goes to a pipe,
-  // which a leftover process could hold open.
+  // A session of its own keeps a test's `kill 0` away from the hunter.
   options = exec.Start {
     folder: test.folder,
     settings: test.variables,
     group: :new_session,
-    output: if test.output is some(path) { :file(path, :truncate) } else { :discard },
+    output: if test.keeps_output { :pipe } else { :discard },
     error: :same_as_output,
   }
 
@@ -90,8 +95,15 @@ pub fn run_test(test: TestRun) -> Ended {
   }
 
   session = Exec.pid(child)
-  outcome = wait_for_test(child, test.timeout, edit known)
-  Ended { outcome, session, left_process: orphans().any(pid => not known.has(pid)) }
+  var printed = Output(Exec.stream(child, :output))
+  outcome = wait_for_test(child, test.timeout, edit known, edit printed)
+  printed.finish()
+  Ended {
+    outcome,
+    session,
+    left_process: orphans().any(pid => not known.has(pid)),
+    output: system.decode_file_name(printed.end),
+  }
 }
 
 // Being busy means either that the system refused a new process, or that the program is open to be
@@ -104,10 +116,18 @@ fn is_machine_at_fault(reason: system.FsError) -> Bool {
 fn not_started(reason: Str) -> Ended { Ended { outcome: :not_started(reason), session: none } }
 
 // Takes the orphans that it reaps out of `known`, since a new process may get one's ID.
-fn wait_for_test(child: exec.Child, timeout: Duration, edit known: Set<Int>) -> Outcome {
+fn wait_for_test(
+  child: exec.Child,
+  timeout: Duration,
+  edit known: Set<Int>,
+  edit printed: Output,
+) -> Outcome {
   deadline = Clock.monotonic() + timeout
   loop {
-    ended = tasks.limit_waits(reap_interval, () => exec.wait_for_end(child))
+    (_, ended) = tasks.race(
+      () => printed.follow(),
+      () => tasks.limit_waits(reap_interval, () => exec.wait_for_end(child)),
+    )
 
     // A test that stops a daemon may wait for its ID to vanish, as it would under init.
     for pid in reap() { _ = known.swap_remove(pid) }

@@ -12,12 +12,42 @@ fn outcome_of(script: Script) -> Outcome {
 }
 
 fn run_check() -> Ended {
-  run_test(TestRun { words: ["check", "a"], folder: ".", variables: [], output: none, timeout: 1s })
+  run_test(TestRun {
+    words: ["check", "a"],
+    folder: ".",
+    variables: [],
+    keeps_output: true,
+    timeout: 1s,
+  })
 }
 
 test "a test's exit code is its outcome" {
   (code, outcome) = each((0, Outcome.passed), (3, Outcome.exited(3)))
   expect outcome_of(Script { code, steps: [:sleep(500ms)] }) == outcome
+}
+
+type Repeats = Int where 0 <= it <= 50_000
+data Burst { repeats: Repeats, is_error: Bool, pauses: Bool }
+type Bursts = List<Burst> where it.size <= 4
+
+test "however much a test prints, it ends as it would have, and the end is kept" (
+  bursts: Bursts,
+  hangs: Bool,
+) {
+  var steps = List<exec.ScriptStep>(), all = ""
+  for at, burst in bursts {
+    text = "{at}\n".repeat(burst.repeats)
+    all.add(text)
+    steps.push(if burst.is_error { :stderr(text) } else { :stdout(text) })
+    if burst.pauses { steps.push(:sleep(15ms)) }
+  }
+
+  if hangs { steps.push(:sleep(1h)) }
+  Exec.register("check", Script { code: 3, steps })
+  expect take_charge()
+  ended = run_check()
+  expect ended.outcome == if hangs { Outcome.timed_out } else { Outcome.exited(3) }
+  expect ended.output == all.last_bytes(4096)
 }
 
 test "a test that hangs is killed" {

@@ -16,9 +16,6 @@ import ./repository
 import ./scratch
 import ./tracking { Tracker }
 
-// How much of the end of the victim's output is kept for the report.
-const output_bytes = 4096
-
 const default_settle = 200ms
 
 pub data Suite { order: Order, command: List<Text>, timeout: Duration, settle: Duration? }
@@ -28,7 +25,6 @@ pub type ScratchLab {
   master: io.Folder,
   stage: io.Folder,  // where trials run
   pub readonly layout: Layout,
-  output: Path,
   relocation: Relocation,
   is_quiet: Bool,
   trial_count: Int = 0,
@@ -76,15 +72,7 @@ fn ScratchLab.new(
   }
 
   copy_project(project, relocation, master.subfolder(layout.folder(:project)), io.real_path(store))
-  ScratchLab {
-    suite,
-    master,
-    stage: io.Folder.open_to_edit(stage),
-    layout,
-    output: "{store}/output",
-    relocation,
-    is_quiet,
-  }
+  ScratchLab { suite, master, stage: io.Folder.open_to_edit(stage), layout, relocation, is_quiet }
 }
 
 // `store` is the real path of the scratch folder that `to` is in.
@@ -189,14 +177,12 @@ fn ScratchLab.replay(self, tests: [Int], pauses: [Duration], selection: Selectio
   }
 
   began = Clock.monotonic()
-  outcome = @run_test(@suite.order.victim, @output).outcome
+  children.Ended { outcome, output, .. } = @run_test(@suite.order.victim, keeps_output: true)
   victim_length = Clock.monotonic() - began
   if tests.is_empty() and outcome is :not_started(reason) {
     fail Trouble { message: "can't run {reason}" }
   }
 
-  // If the victim didn't start, the file still has the last trial's output.
-  output: Text = if outcome is :not_started(_) { "" } else { @end_of_output() }
   Replay { outcome, output, earlier, survey, victim_length, removal_length }
 }
 
@@ -204,19 +190,19 @@ fn ScratchLab.replay(self, tests: [Int], pauses: [Duration], selection: Selectio
 // Returns the test's session too.
 fn ScratchLab.run_earlier_test(self, test: Int) -> (Ran, Int?) {
   began = Clock.monotonic()
-  ended = @run_test(@suite.order.earlier[test], none)
+  ended = @run_test(@suite.order.earlier[test], keeps_output: false)
   left_process = ended.left_process
   if left_process { _ = tasks.sleep(@suite.settle else default_settle) }
   _ = children.reap()
   (Ran { outcome: ended.outcome, length: Clock.monotonic() - began, left_process }, ended.session)
 }
 
-fn ScratchLab.run_test(self, name: Str, output: Path?) -> children.Ended {
+fn ScratchLab.run_test(self, name: Str, keeps_output: Bool) -> children.Ended {
   children.run_test(children.TestRun {
     words: command_for(@suite.command, name).map(word => @relocation.word(word)),
     folder: system.any_path(@relocation.scratch),
     variables: private_variables(@layout.stage),
-    output,
+    keeps_output,
     timeout: @suite.timeout,
   })
 }
@@ -252,11 +238,4 @@ fn private_variables(stage: Str) -> List<exec.EnvVar> {
     exec.unset("GIT_SHALLOW_FILE"),
     exec.unset("GIT_CONFIG"),
   ]
-}
-
-fn ScratchLab.end_of_output(self) -> Text {
-  file = io.open(@output)
-  var end = List<u8>()
-  file.read_with(at: max(file.size() - output_bytes, 0), chunk => end.extend(chunk))
-  system.decode_file_name(end)
 }
