@@ -1,17 +1,7 @@
 # Notes
 
 ## Open questions about the spec
-- **What if a process's harm is both late and brief, and the order only meets it because a test waits
-  for it?** If its delay varies, no pause can reliably take that test's place. The waiting test may
-  then be blamed too, or the failure called random, against rules 7 and 8. We take that to be beyond
-  what's asked, as the test does more than let time pass: it picks the moment.
-- **Should a test be blamed if its harm has worn off by the victim's turn in the real order?** It can
-  be today, if it holds a lock for longer than a pause lasts, or leaves a file that the victim only
-  minds while it's fresh. The victim does fail right after it, and the report says that there's more
-  to find. Pausing for the whole length of what's left out would stop that, but slow every trial.
-- **Is a process a cause if killing it makes its child tidy up?** Today it's named beside the file
-  that the child removes. To kill both at once, the hunter would have to signal a process that isn't
-  its own child, and rule 3 rests on never doing that.
+None.
 
 ## Rules that must always hold
 1. A test or a leftover is blamed only if my test failed every time with it and passed every time
@@ -21,9 +11,9 @@
 4. Every trial starts clean: no file or process from one trial is there in the next.
 5. The hunter never changes my project, my home folder or anything else outside its scratch folders.
 6. When the hunt ends, even by Ctrl-C or SIGTERM, none of its processes or scratch folders remain.
-7. Within README.md's limit on late processes, a test that only lets time pass for another's process
-   is never blamed, nor said to have left anything.
-8. Within that limit, such a failure that happens every time after the whole order isn't called
+7. Within README.md's limits on late processes, a test that only lets time pass for another's
+   process is never blamed, nor said to have left anything.
+8. Within those limits, such a failure that happens every time after the whole order isn't called
    random, and one that is random still is.
 9. Git, run by a test in the copy, never changes the repository that my project belongs to, and no
    trial sees what git did in another. README.md gives the limit for a `.git` below the top.
@@ -52,8 +42,8 @@
 - The copy's repository has no `core.worktree`, and no record of a worktree outside the copy. A link
   in it that leads out of the project is replaced by what it leads to, unless it's a hook. That goes
   for an ordinary `.git` folder too. Borrowed objects (alternates) are still read where they are.
-- A repository that's in the project stays where it is, if `.git` is a link or a relative path to it.
-  If a linked worktree has reftables, what it shares with the others is in `./.git/shared`.
+- A repository that's in the project stays where it is, if `.git` is a link or a relative path to
+  it. If a linked worktree has reftables, what it shares with the others is in `./.git/shared`.
 - `GIT_DIR` and git's other variables that name a part of a repository are unset, and git doesn't
   look for one above the scratch folders.
 - Files and processes are compared after each test when the guilty tests are replayed. Trials that

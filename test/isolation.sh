@@ -97,7 +97,7 @@ add victim "test ! -e edit; touch '$here/app/edit'"
 says "NOT REPRODUCED"
 
 # Takes the temporary folder, and the folder that holds a project. The victim swaps whatever its
-# output goes to for a link, so if that were a file, the hunter's next write would land in the project.
+# output goes to for a link. If that were a file, the hunter's next write would land in the project.
 expect_write_avoided() {
   begin "a test that points the hunter's own file at $2, with TMPDIR=$1"
   mkdir "$2/app"

@@ -3,8 +3,8 @@
 set -eu
 . "$(dirname "$0")/helpers.sh"
 
-# Shell code for a victim, which notes the kilobytes in the scratch folders, and the most memory that
-# the hunter has had.
+# Shell code for a victim, which notes the kilobytes in the scratch folders, and the most memory
+# that the hunter has had.
 measure="du -sk '$here/scratch' | cut -f 1 >> '$here/outside/sizes'
 awk '/^VmHWM/ { print \$2 }' /proc/\$PPID/status >> '$here/outside/sizes'"
 
