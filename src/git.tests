@@ -31,7 +31,13 @@ test "however the working folder is set, it's dropped, and other settings stay" 
   expect config_for_copy(config, true) == start + lines.map(line => line.copied).join("")
 }
 
-test "any other config is copied as it is" (config: Text) {
+test "a setting that ends the file is dropped too" {
+  expect config_for_copy("[other]\n[core]worktree", false) == "[other]\n[core]"
+}
+
+test "a config that doesn't set the working folder is copied as it is" (config: Text) {
   whole = "[core]\nbare = true\n[other]\n{config}"
-  expect config_for_copy(whole, false) == whole
+  lowered = config.lower_ascii()
+  may_set_it = lowered.contains("[core]") and lowered.contains("worktree")
+  expect config_for_copy(whole, false) == whole or may_set_it
 }
