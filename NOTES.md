@@ -18,6 +18,10 @@ None.
 9. Git, run by a test in the copy, never changes the repository that my project belongs to, and no
    trial sees what git did in another. README.md gives the limit for a `.git` below the top.
 10. A folder is named only if my test failed every time with it and passed every time without it.
+11. Every trial starts from just what the setup left, whatever earlier trials did, and that is never
+    blamed.
+12. Writing to what `--home` copied, even through its links, never changes my real home or project.
+    README.md gives the limit for a path that goes on from where such a link leads.
 
 ## Other rules that a user would notice
 - Blank lines in the order are skipped. A name may be listed twice, and `--victim` means its last
@@ -36,12 +40,23 @@ None.
 - The copy has the name of the project's folder, with links resolved. Nothing else is beside it.
 - The copy keeps modes, times, named pipes and both kinds of link. It drops owners, extended
   attributes, files' set-ID bits, sockets and devices. Long runs of zeros become holes.
-- A link that leads into the project is pointed at the copy. So is a full path in the command, if
-  it's a whole word or follows a `=`. A link that leads elsewhere still does, and what's written
-  through it isn't tracked.
+- A link that leads into the project, or into what `--home` copied, is pointed at the copy. So is a
+  full path in the command, if it's a whole word or follows a `=`, and in a variable, if it's the
+  whole value or lies between colons. A full path that climbs out again by `..` stays as it is. A
+  link in the project that leads elsewhere still does, and what's written through it isn't tracked.
+- `--home` refuses my home itself, and a PATH that passes through the project. The folders on the
+  way to a PATH keep their modes and times. Two PATHs that lead to one thing get a copy each.
+- If one PATH passes through a link that's inside another, that link becomes a folder. It holds the
+  copy, and a link for each other name that was there.
+- For the links in what `--home` copied, a folder on the way to a PATH counts as part of my home,
+  even if it's a link to another disk. A link to a name in my home goes to that name in `HOME`,
+  unless the name is a link to something that's copied.
+- What the setup left is copied as the project is, so its sockets are dropped, with a line on
+  standard error. Its input is /dev/null. The lines shown if it fails come from its last 4 KB.
 - The copy's repository has no `core.worktree`, and no record of a worktree outside the copy. A link
-  in it that leads out of the project is replaced by what it leads to, unless it's a hook. That goes
-  for an ordinary `.git` folder too. Borrowed objects (alternates) are still read where they are.
+  in it that leads out of the project is replaced by what it leads to, unless it's a hook or leads
+  to a file that `--home` copied. That goes for an ordinary `.git` folder too. Borrowed objects
+  (alternates) are still read where they are.
 - A repository that's in the project stays where it is, if `.git` is a link or a relative path to
   it. If a linked worktree has reftables, what it shares with the others is in `./.git/shared`.
 - `GIT_DIR` and git's other variables that name a part of a repository are unset, and git doesn't
