@@ -127,9 +127,9 @@ fn Study.explain<L: Lab>(edit self, edit bench: Bench<L>, leftovers: [Leftover])
   claim bench.repeats == old bench.repeats
   claim if succeeds { result.is_shown(@guilty.tests, bench.repeats) }
 
-  var suspects = @vocabulary.keys(leftovers), cures = List<Cure>()
+  vocabulary = copy @vocabulary
+  var suspects = vocabulary.keys(leftovers), cures = List<Cure>()
   while @is_cured_by(edit bench, suspects) {
-    vocabulary = copy @vocabulary
     proposal =
       crowds.propose(suspects, leftovers, vocabulary, tried => @is_cured_by(edit bench, tried))
 

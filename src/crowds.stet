@@ -23,6 +23,19 @@ pub fn propose<E>(
   vocabulary: Vocabulary,
   is_cure: fn([Key]) -> Bool fails E,
 ) -> Proposal {
+  proved require every key in suspects { vocabulary.is_key_of_any(key, leftovers) }
+
+  // It proposes only leftovers, and any that isn't a suspect is a new folder.
+  claim if succeeds {
+    every key in result.keys { vocabulary.is_key_of_any(key, leftovers) }
+  }
+
+  claim if succeeds {
+    every key in result.keys {
+      suspects.has(key) or is_new_folder(key, leftovers, vocabulary)
+    }
+  }
+
   claim if succeeds { search.is_known_enough(result.keys, suspects) }
   claim if succeeds {
     every at in 0..result.keys.size { search.was_told(result.keys.without(at), false) }
@@ -50,6 +63,12 @@ pub fn propose<E>(
   Proposal { keys: search.prune(progress.needed, is_cure), replaced }
 }
 
+spec fn is_new_folder(key: Key, leftovers: [Leftover], vocabulary: Vocabulary) -> Bool {
+  any leftover in leftovers {
+    leftover.new_folder() is not none and vocabulary.key(leftover) == key
+  }
+}
+
 fn Progress.finish_if_cured<E>(edit self, is_cure: fn([Key]) -> Bool fails E) {
   if not @undecided.is_empty() and search.ask(@needed, is_cure) { @undecided.clear() }
 }
@@ -57,6 +76,8 @@ fn Progress.finish_if_cured<E>(edit self, is_cure: fn([Key]) -> Bool fails E) {
 // The new folders that hold a leftover with this key, and enough others for a crowd, from the top
 // down.
 fn folders_around(key: Key, leftovers: [Leftover], vocabulary: Vocabulary) -> List<NewFolder> {
+  claim every folder in result { is_new_folder(folder.key, leftovers, vocabulary) }
+
   examples = vocabulary.having([key], leftovers)
   var folders = List<NewFolder>()
   for folder in leftovers.filter(folder => examples.any(example => folder.contains(example))) {
@@ -80,6 +101,12 @@ fn Progress.with_folder<E>(
 ) -> Progress? {
   claim if succeeds and result is some(fewer) {
     search.was_told(fewer.undecided + fewer.needed, true)
+  }
+
+  claim if succeeds and result is some(fewer) {
+    every key in fewer.undecided { @undecided.has(key) } and every key in fewer.needed {
+      @needed.has(key) or any folder in folders { folder.key == key }
+    }
   }
 
   for at, folder in folders {

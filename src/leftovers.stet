@@ -109,9 +109,15 @@ fn Vocabulary.pattern(self, name: Str) -> Text {
 // The keys in the order that a search should prefer: processes, and then files, with each folder
 // after its contents.
 pub fn Vocabulary.keys(self, leftovers: [Leftover]) -> List<Key> {
+  claim every key in result { @is_key_of_any(key, leftovers) }
+
   processes = leftovers.filter(leftover => leftover.thing is :processes(_)).map(each => @key(each))
   files = leftovers.filter(leftover => leftover.thing is :file(_)).map(each => @key(each))
   Set.of(processes + files.sorted_by(key => key.pattern).reversed()).keys()
+}
+
+pub spec fn Vocabulary.is_key_of_any(self, key: Key, leftovers: [Leftover]) -> Bool {
+  any leftover in leftovers { @key(leftover) == key }
 }
 
 // The leftovers that have one of these keys.
