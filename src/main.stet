@@ -19,6 +19,7 @@ data Options {
   order: cli.File,  // a file that lists the tests in the failing order, one on each line
   command: Words,  // after --, runs one test. Its name replaces {}, or else is added at the end
   victim: Text?,  // the test that fails, if it isn't the last in ORDER
+  setup: Text?,  // run by sh -c in the copy, once. Every trial starts from what it leaves
   repeats: Repeats = 5,  // how often a result has to repeat before it's believed
   timeout: Timeout = 2m,  // a test that takes longer is killed, and has failed
   settle: Pause?,  // the least pause after a test that leaves a process (200ms, or else 0s)
@@ -34,6 +35,7 @@ Options is cli.Cli {
   order as "ORDER",
   command as "COMMAND",
   victim as "--victim TEST",
+  setup as "--setup COMMAND",
   quiet as "-q --quiet"
 }
 
@@ -66,6 +68,7 @@ fn run(options: Options) -> u8 {
   suite = Suite {
     order: tests,
     command: options.command,
+    setup: options.setup,
     timeout: options.timeout,
     settle: options.settle,
   }
@@ -84,12 +87,17 @@ fn run(options: Options) -> u8 {
   }
 }
 
+fn complain(trouble: Trouble) {
+  Log.line("pollution-hunter: {system.unquoted_line(trouble.message)}")
+  for line in trouble.output { io.print_error(line) }
+}
+
 fn main() -> u8 {
   options = cli.read<Options>("pollution-hunter") catch e { return cli.report(e) }
   (exit_code, received) = sockets.until_signal([:int, :term, :hup, :quit], cleanup_time, () => {
     run(options) catch e {
-      message = if tasks.is_canceled() { "interrupted" } else { e.message[..] }
-      io.report(2, "pollution-hunter: {system.unquoted_line(message)}")
+      complain(if tasks.is_canceled() { Trouble { message: "interrupted" } } else { e })
+      2
     }
   })
 

@@ -9,7 +9,7 @@ import ./leftovers { Leftover, Scope }
 import ./makers { Makers }
 import ./order { Order }
 import ./processes { Process }
-import ./trials { Replay }
+import ./trials { Outcome, Replay, Trouble }
 
 const output_lines = 8
 const listed_at_most = 10
@@ -213,12 +213,24 @@ fn counts(failures: Int, passes: Int) -> Text {
 }
 
 fn Report.add_failure(edit self, replay: Replay) {
-  output = @layout.abbreviate(replay.output)
-  lines = output.trim_end().lines()
+  lines = quote_output(replay.output, @layout)
   ending = if lines.is_empty() { "." } else { ", and its output ended:" }
   @line()
   @line("When it failed, it {replay.outcome.describe()}{ending}")
-  for line in lines.last_items(output_lines) { @line("  | {line.replace("\t", "    ")}") }
+  for line in lines { @line(line) }
+}
+
+pub fn failed_setup(outcome: Outcome, output: Str, layout: Layout) -> Trouble {
+  lines = quote_output(output, layout)
+  ending = if lines.is_empty() { "" } else { ", and its output ended:" }
+  Trouble { message: "the setup {outcome.describe()}{ending}", output: lines }
+}
+
+fn quote_output(output: Str, layout: Layout) -> List<Text> {
+  shorter = layout.abbreviate(output)
+  lines = shorter.trim_end().lines()
+  lines.last_items(output_lines)
+    .map(line => "  | {printf.replace_control_chars(line.replace("\t", "    "))}")
 }
 
 fn Report.test_name(self, test: Int) -> Text { "{@order.earlier[test]} (#{test + 1})" }

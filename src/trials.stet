@@ -40,7 +40,10 @@ pub trait Lab {
 }
 
 // Something kept a trial from being run or cleaned up, so the hunt can't go on.
-pub data Trouble { message: Text }
+pub data Trouble {
+  message: Text,
+  output: List<Text> = [],  // lines to show below it
+}
 
 pub fn Outcome.describe(self) -> Text {
   match self {

@@ -85,6 +85,14 @@ expect_strangers_alive() {
   done
 }
 
+await() {
+  for _ in $(seq 600); do
+    if eval "$1"; then return; fi
+    sleep 0.05
+  done
+  die "gave up waiting for: $1"
+}
+
 says() {
   grep -qF -- "$1" out || die "expected the report to say: $1"
 }

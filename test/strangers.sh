@@ -6,14 +6,6 @@ set -eu
 trap 'kill $(cat strangers) 2> /dev/null || true' EXIT
 : > strangers
 
-await() {
-  for _ in $(seq 600); do
-    if eval "$1"; then return; fi
-    sleep 0.05
-  done
-  die "gave up waiting for: $1"
-}
-
 daemon_project() {
   begin "$1"
   add polluter 'exec 9> lock; flock 9; setsid sleep 57 &'

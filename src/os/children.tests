@@ -72,7 +72,10 @@ test "a hunt gives up on a killed test only if it's still there after 30 s" (sec
   if length < 30s {
     expect outcome_if_dying_takes(length) == :timed_out
   } else {
-    expect outcome_if_dying_takes(length) fails Trouble { message: "a test can't be killed" }
+    expect outcome_if_dying_takes(length) fails Trouble {
+      message: "a test can't be killed",
+      output: [],
+    }
   }
 }
 

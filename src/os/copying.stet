@@ -20,6 +20,10 @@ pub fn Copier.new(take relocation: Relocation? = none, take skipped: Text? = non
   Copier { relocation, skipped }
 }
 
+pub fn Copier.copy_contents(edit self, from: io.Folder, to: io.Folder) {
+  for name in from.list_names() { @copy_tree(from, to, name) }
+}
+
 // Copies `path`, and all that's below it, to the same place in `to`, which has to be free.
 pub fn Copier.copy_tree(edit self, from: io.Folder, to: io.Folder, path: Str) fails io.Error {
   if @skipped == path { return }

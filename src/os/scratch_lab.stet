@@ -1,5 +1,6 @@
 // Runs trials for real. The project is copied once, to a master that no test is told about, so the
 // programmer can go on editing it. Each trial gets a new copy of the master, always at one path.
+// A setup runs at that path too, and what it leaves becomes the master.
 import exec
 import io
 import system
@@ -7,6 +8,7 @@ import tasks
 import /src/areas { Area, Layout }
 import /src/leftovers { Selection, Survey }
 import /src/order { Order }
+import /src/report
 import /src/trials { Lab, Ran, Replay, Trouble }
 import ./children
 import ./copying { Copier }
@@ -18,7 +20,13 @@ import ./tracking { Tracker }
 
 const default_settle = 200ms
 
-pub data Suite { order: Order, command: List<Text>, timeout: Duration, settle: Duration? }
+pub data Suite {
+  order: Order,
+  command: List<Text>,
+  setup: Text?,
+  timeout: Duration,
+  settle: Duration?,
+}
 
 pub type ScratchLab {
   suite: Suite,
@@ -43,7 +51,9 @@ pub fn with_lab<T: Owned>(
     }
 
     scratch.with_folder(store => scratch.with_folder(stage => {
-      work(ScratchLab(project, store, stage, suite, is_quiet))
+      lab = ScratchLab(project, store, stage, suite, is_quiet)
+      if suite.setup is some(command) { lab.set_up(command) }
+      work(lab)
     }))
   } catch io.Error(e) {
     fail Trouble { message: "{e}" }
@@ -81,9 +91,59 @@ fn copy_project(project: Path, relocation: Relocation, to: io.Folder, store: Tex
   var copier = Copier(relocation, skipped: found?.place)
   if found is some(real) { real.copy_to(to, store, edit copier) }
   copier.copy_tree(io.Folder.open_to_read(project), to, "")
-  for path in copier.left_out {
-    Log.line("{path} is a socket or a device, so it isn't copied")
+  for path in copier.left_out { log_left_out(path) }
+}
+
+fn log_left_out(path: Str) {
+  Log.line("{path} is a socket or a device, so it isn't copied")
+}
+
+fn ScratchLab.set_up(self, command: Text) {
+  // However the setup ends, it's cleaned up, and the hunt only begins if both have worked.
+  claim after ScratchLab.run_setup failed _ { ScratchLab.clean_up called }
+  claim if succeeds {
+    ScratchLab.run_setup returned _
+      and after ScratchLab.run_setup returned _ { ScratchLab.clean_up returned _ }
   }
+
+  @run_setup(command) catch e {
+    @clean_up()
+    fail e
+  }
+
+  @clean_up()
+}
+
+fn ScratchLab.run_setup(self, command: Text) {
+  // What it left is only kept if it passed, and once no process is left to change it.
+  claim if succeeds {
+    last children.run_test returned ended and ended.outcome is :passed
+  }
+
+  claim before ScratchLab.keep_stage(_) { last Exec.adopted returned :ok(pids) and pids.is_empty() }
+
+  @fill_stage()
+  ended = @run_command(["sh", "-c", command], keeps_output: true, timeout: forever)
+  if ended.outcome is not :passed {
+    fail report.failed_setup(ended.outcome, ended.output, @layout)
+  }
+
+  children.kill_orphans(_ => false)
+  @keep_stage()
+}
+
+fn ScratchLab.fill_stage(self) {
+  var copier = Copier()
+  copier.copy_contents(@master, @stage)
+}
+
+// The files are copied and not moved, since one may have a hard link outside, and change through
+// it.
+fn ScratchLab.keep_stage(self) {
+  folders.empty(@master)
+  var copier = Copier()
+  copier.copy_contents(@stage, @master)
+  for path in copier.left_out { log_left_out(@layout.shown_path(path)) }
 }
 
 pub ScratchLab is Lab {
@@ -143,8 +203,8 @@ fn ScratchLab.clean_up(self) {
 }
 
 fn ScratchLab.replay(self, tests: [Int], pauses: [Duration], selection: Selection?) -> Replay {
-  var copier = Copier(), earlier = List<Ran>(), survey = Survey {}, removal_length = 0s
-  for area in Area.all { copier.copy_tree(@master, @stage, area.name) }
+  var earlier = List<Ran>(), survey = Survey {}, removal_length = 0s
+  @fill_stage()
 
   if selection is some(chosen) {
     var tracker = Tracker(@stage, chosen.scope), process_leaver: Int? = none
@@ -198,12 +258,22 @@ fn ScratchLab.run_earlier_test(self, test: Int) -> (Ran, Int?) {
 }
 
 fn ScratchLab.run_test(self, name: Str, keeps_output: Bool) -> children.Ended {
+  words = command_for(@suite.command, name).map(word => @relocation.word(word))
+  @run_command(words, keeps_output, @suite.timeout)
+}
+
+fn ScratchLab.run_command(
+  self,
+  take words: List<Text>,
+  keeps_output: Bool,
+  timeout: Duration,
+) -> children.Ended {
   children.run_test(children.TestRun {
-    words: command_for(@suite.command, name).map(word => @relocation.word(word)),
+    words,
     folder: system.any_path(@relocation.scratch),
     variables: private_variables(@layout.stage),
     keeps_output,
-    timeout: @suite.timeout,
+    timeout,
   })
 }
 
