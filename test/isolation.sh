@@ -140,4 +140,17 @@ chmod 0 ~/a/b/c ~/a/b shut/new; chmod 400 ~/a shut/value; chmod 500 shut'
   says "./shut/value: contents changed, mode changed from"
   says "CAUSE:"
   says "5 other leftovers"
+
+  for harm in 'chmod 600 value; echo two > value; chmod 0 value' 'rm -f value'; do
+    begin "a setup that leaves such files, and a test that runs: $harm"
+    add polluter "chmod 700 shut; (cd shut; $harm); chmod 0 shut"
+    add victim 'test "$(stat -c %a shut)" = 0; chmod 700 shut ~/shut
+test shut/twin -ef ~/shut/twin
+test "$(stat -c %a shut/value)" = 0; chmod 400 shut/value; grep one shut/value'
+    expect_exit 0 $as_owner "$PROGRAM" --repeats 2 app order --setup 'mkdir shut ~/shut
+echo one > shut/value; touch shut/twin; ln shut/twin ~/shut; chmod 0 shut/* shut ~/shut' -- sh
+    says "CAUSE:"
+    says "  ./shut/value: "
+    never_says "other leftover"
+  done
 fi

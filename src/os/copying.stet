@@ -15,13 +15,15 @@ pub type Copier {
   pub readonly left_out: List<Text> = [],
 }
 
-// With a relocation, links are adjusted to it. Otherwise they're copied as they are.
+// With a relocation, it copies real files, and adjusts their links. Otherwise it copies scratch
+// ones as they are, even those that a setup has closed to their owner.
 pub fn Copier.new(take relocation: Relocation? = none, take skipped: Text? = none) -> Copier {
   Copier { relocation, skipped }
 }
 
-pub fn Copier.copy_contents(edit self, from: io.Folder, to: io.Folder) {
-  for name in from.list_names() { @copy_tree(from, to, name) }
+pub fn Copier.copy_contents(edit self, from: io.Folder, to: io.Folder, path: Str = "")
+    fails io.Error {
+  for name in from.list_names(path) { @copy_tree(from, to, folders.join(path, name)) }
 }
 
 // Copies `path`, and all that's below it, to the same place in `to`, which has to be free.
@@ -29,15 +31,21 @@ pub fn Copier.copy_tree(edit self, from: io.Folder, to: io.Folder, path: Str) fa
   if @skipped == path { return }
   folders.check_canceled(from)
   found = file_details.metadata_in(from, path) else fail from.error(path, :missing)
+  is_real = @relocation is not none
   match found.kind {
     :folder => {
       if not path.is_empty() {
         to.make_folders(path, mode: folders.owner_edits, durable: false)
       }
 
-      for name in from.list_names(path) { @copy_tree(from, to, folders.join(path, name)) }
+      if is_real or (found.mode & folders.owner_lists) == folders.owner_lists {
+        @copy_contents(from, to, path)
+      } else {
+        folders.with_rights(from, path, folders.owner_lists, () => @copy_contents(from, to, path))
+      }
     }
-    :file => @copy_file(from.open(path), to, path, found)
+    :file if is_real => @copy_file(from.open(path), to, path, found)
+    :file => @copy_file(folders.open(from, path), to, path, found)
     :link => @copy_link(from, to, path)
     :pipe => to.with_parent(path, (parent, name) => {
       made = FileControl.make_pipe_in(parent.handle, system.raw_name_bytes(name), 0o600)
@@ -52,9 +60,7 @@ pub fn Copier.copy_tree(edit self, from: io.Folder, to: io.Folder, path: Str) fa
 pub fn Copier.copy_file(edit self, from: io.File, to: io.Folder, path: Str, found: unix.Metadata) {
   if found.links > 1 {
     identity = (found.device, found.inode)
-    if @first_copies.get(identity) is some(first) {
-      return file_details.make_hard_link_in(to, first, path)
-    }
+    if @first_copies.get(identity) is some(first) { return make_hard_link(to, first, path) }
 
     @first_copies[identity] = path
   }
@@ -62,6 +68,12 @@ pub fn Copier.copy_file(edit self, from: io.File, to: io.Folder, path: Str, foun
   file = to.create_new(path, none, mode: 0o600)
   copy_bytes(from, file)
   file.close()
+}
+
+fn make_hard_link(to: io.Folder, first: Str, path: Str) {
+  file_details.make_hard_link_in(to, first, path) catch io.Error { reason: :denied, .. } {
+    folders.with_way_open(to, first, () => file_details.make_hard_link_in(to, first, path))
+  }
 }
 
 // Fills an empty file. Zeros are left as holes, since a sparse file may be larger than the disk.

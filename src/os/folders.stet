@@ -2,8 +2,9 @@
 import file_details
 import io
 import tasks
+import /src/changes
 
-pub const owner_reads = 0o400
+const owner_reads = 0o400
 pub const owner_lists = 0o500
 pub const owner_edits = 0o700
 
@@ -30,6 +31,26 @@ pub fn with_rights<T: Owned, E>(
   result = work()
   set_mode(folder, path, found.mode)
   result
+}
+
+pub fn open(folder: io.Folder, path: Str) -> io.File {
+  folder.open(path) catch io.Error { reason: :denied, .. } {
+    with_rights(folder, path, owner_reads, () => folder.open(path))
+  }
+}
+
+// Calls `work` while the owner may edit each folder on the way to `path`.
+pub fn with_way_open(top: io.Folder, path: Str, work: fn() fails io.Error) {
+  var closed = List<(Text, Int)>()
+  for folder in changes.folders_above(path) {
+    found = file_details.metadata_in(top, folder) else break
+    if (found.mode & owner_edits) == owner_edits { continue }
+    set_mode(top, folder, found.mode | owner_edits)
+    closed.push((folder, found.mode))
+  }
+
+  work()
+  for (folder, mode) in reverse closed { set_mode(top, folder, mode) }
 }
 
 pub fn set_mode(folder: io.Folder, path: Str, mode: Int) {

@@ -66,7 +66,7 @@ fn Snapshot.add(edit self, folder: io.Folder, name: Str, path: Str) fails io.Err
 // Every file is read each time, since a write through a mapping may leave its times as they were.
 fn read_file(folder: io.Folder, name: Str, found: unix.Metadata) -> FileContent {
   var hash = xxh.Xxh64.new()
-  file = folders.with_rights(folder, name, folders.owner_reads, () => folder.open(name))
+  file = folders.open(folder, name)
 
   // A file that shrinks while it's read has changed, and the hash of a part says as much.
   file.read_with(chunk => hash.add(chunk)) catch io.Error { reason: :busy, .. } {}

@@ -13,23 +13,10 @@ pub fn undo_all(undone: [Change], master: io.Folder, stage: io.Folder) {
     // Its folder will take it along, which is much quicker.
     if changes.folders_above(change.path).any(folder => new_folders.has(folder)) { continue }
 
-    closed = open_folders_above(stage, change.path)
-    undo(change, master, stage, edit copier)
-    for (folder, mode) in reverse closed { folders.set_mode(stage, folder, mode) }
+    folders.with_way_open(master, change.path, () => {
+      folders.with_way_open(stage, change.path, () => undo(change, master, stage, edit copier))
+    })
   }
-}
-
-// Lets the owner edit each folder on the way to `path`, and returns the modes that it has changed.
-fn open_folders_above(stage: io.Folder, path: Str) -> List<(Text, Int)> {
-  var closed = List<(Text, Int)>()
-  for folder in changes.folders_above(path) {
-    found = file_details.metadata_in(stage, folder) else break
-    if (found.mode & folders.owner_edits) == folders.owner_edits { continue }
-    folders.set_mode(stage, folder, found.mode | folders.owner_edits)
-    closed.push((folder, found.mode))
-  }
-
-  closed
 }
 
 fn undo(change: Change, master: io.Folder, stage: io.Folder, edit copier: Copier) {
@@ -64,7 +51,7 @@ fn restore_in_place(path: Str, was: Node, now: Node, master: io.Folder, stage: i
     }
 
     file.resize(0)
-    copying.copy_bytes(master.open(path), file)
+    copying.copy_bytes(folders.open(master, path), file)
     file.close()
   }
 
