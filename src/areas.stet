@@ -27,7 +27,8 @@ pub fn Layout.shown_path(self, path: Str) -> Text {
   if part_after(Area.project.name, path) is some(rest) { "..{rest}" } else { "../../{path}" }
 }
 
-fn part_after(folder: Str, path: Str) -> Text? {
+// Returns none unless the path is the folder or lies in it.
+pub fn part_after(folder: Str, path: Str) -> Text? {
   rest = try path.strip_prefix(folder)
   if rest.is_empty() or rest.starts_with("/") { copy rest } else { none }
 }

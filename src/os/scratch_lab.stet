@@ -34,6 +34,7 @@ pub type ScratchLab {
   stage: io.Folder,  // where trials run
   pub readonly layout: Layout,
   relocation: Relocation,
+  variables: List<exec.EnvVar>,
   is_quiet: Bool,
   trial_count: Int = 0,
 }
@@ -82,7 +83,16 @@ fn ScratchLab.new(
   }
 
   copy_project(project, relocation, master.subfolder(layout.folder(:project)), io.real_path(store))
-  ScratchLab { suite, master, stage: io.Folder.open_to_edit(stage), layout, relocation, is_quiet }
+  variables = changed_variables(layout.stage, relocation)
+  ScratchLab {
+    suite,
+    master,
+    stage: io.Folder.open_to_edit(stage),
+    layout,
+    relocation,
+    variables,
+    is_quiet,
+  }
 }
 
 // `store` is the real path of the scratch folder that `to` is in.
@@ -271,7 +281,7 @@ fn ScratchLab.run_command(
   children.run_test(children.TestRun {
     words,
     folder: system.any_path(@relocation.scratch),
-    variables: private_variables(@layout.stage),
+    variables: @variables,
     keeps_output,
     timeout,
   })
@@ -284,6 +294,19 @@ fn command_for(command: [Text], name: Str) -> List<Text> {
 
 expect command_for(["go", "-run=^\{}$", "\{}"], "a b") == ["go", "-run=^a b$", "a b"]
 expect command_for(["sh", "run"], "\{}") == ["sh", "run", "\{}"]
+
+// A test inherits the rest.
+fn changed_variables(stage: Str, relocation: Relocation) -> List<exec.EnvVar> {
+  private = private_variables(stage)
+  private + Env.names().filter_map(name => {
+    // The library sets PWD for a child, and unsets its own.
+    if name == "PWD" or name.starts_with("STET_") { return none }
+    if private.any(variable => variable.name == name) { return none }
+    value = try Env.get_any(name)
+    moved = relocation.value(value)
+    if moved == value { none } else { exec.any_env(system.any_setting(name), moved) }
+  })
+}
 
 // Without their XDG variables, programs keep their files below HOME. Git sets its own for a hook or
 // `git bisect run`, to name the real repository, and without a ceiling it could find one above.
