@@ -4,11 +4,14 @@ import io
 import system
 import unix
 import ./folders
+import ./home { Spot }
+import ./real_paths
 import ./relocation { Relocation }
 
 pub type Copier {
   relocation: Relocation?,
-  skipped: Text?,  // a path that's copied in another way
+  skipped: List<Text>,        // paths that are copied in another way
+  home_folder: Text? = none,  // the real folder that's being copied from, unless it's the project
   // The first copy of each file that has several names, by the original's device and inode.
   first_copies: Map<(Int, Int), Text> = Map(),
   // Sockets and devices can't be copied.
@@ -17,20 +20,73 @@ pub type Copier {
 
 // With a relocation, it copies real files, and adjusts their links. Otherwise it copies scratch
 // ones as they are, even those that a setup has closed to their owner.
-pub fn Copier.new(take relocation: Relocation? = none, take skipped: Text? = none) -> Copier {
+pub fn Copier.new(take relocation: Relocation? = none, take skipped: List<Text> = []) -> Copier {
   Copier { relocation, skipped }
 }
 
-pub fn Copier.copy_contents(edit self, from: io.Folder, to: io.Folder, path: Str = "")
-    fails io.Error {
-  for name in from.list_names(path) { @copy_tree(from, to, folders.join(path, name)) }
+// Fills `to` with the relocation's spots, and returns the paths that were left out.
+pub fn copy_home(relocation: Relocation, to: io.Folder) -> List<Text> {
+  var copier = Copier(relocation)
+
+  // What's in a folder goes first, since the folder then gets its mode and times.
+  for spot in reverse relocation.spots {
+    path = spot.place.strip_prefix("/") else continue
+    if path.cut_last('/') is (folder, some(_)) {
+      to.make_folders(folder, mode: folders.owner_edits, durable: false)
+    }
+
+    if spot.fill is :copies {
+      copier.copy_from_home(spot.real, to, path)
+    } else {
+      finish_way(spot, relocation, to, path)
+    }
+
+    copier.skipped.push(path)
+  }
+
+  copier.left_out
+}
+
+fn Copier.copy_from_home(edit self, real: Str, to: io.Folder, path: Str) {
+  (folder, name) = if real_paths.is_folder(real) { (real, none) } else { real.cut_last('/') }
+  @home_folder = copy folder
+  @copy_as(io.Folder.open_to_read(system.any_path("{folder}/")), name else "", to, path)
+}
+
+fn finish_way(spot: Spot, relocation: Relocation, to: io.Folder, path: Str) {
+  real = system.any_path("{spot.real}/")
+  if spot.fill is :links {
+    taken = to.list_names(path)
+    for name in io.list_names(real).filter(name => not taken.has(name)) {
+      make_link(to, "{path}/{name}", relocation.home_link_target("", "{spot.real}/{name}"))
+    }
+  }
+
+  found = file_details.metadata(real, follow: true) else fail io.error(real, :missing)
+  copy_metadata(found, to, path)
 }
 
 // Copies `path`, and all that's below it, to the same place in `to`, which has to be free.
-pub fn Copier.copy_tree(edit self, from: io.Folder, to: io.Folder, path: Str) fails io.Error {
-  if @skipped == path { return }
+pub fn Copier.copy_tree(edit self, from: io.Folder, to: io.Folder, path: Str) {
+  @copy_as(from, path, to, path)
+}
+
+pub fn Copier.copy_contents(edit self, from: io.Folder, to: io.Folder) {
+  @copy_below(from, "", to, "")
+}
+
+fn Copier.copy_below(edit self, from: io.Folder, source: Str, to: io.Folder, path: Str)
+    fails io.Error {
+  for name in from.list_names(source) {
+    @copy_as(from, folders.join(source, name), to, folders.join(path, name))
+  }
+}
+
+fn Copier.copy_as(edit self, from: io.Folder, source: Str, to: io.Folder, path: Str)
+    fails io.Error {
+  if @skipped.has(path) { return }
   folders.check_canceled(from)
-  found = file_details.metadata_in(from, path) else fail from.error(path, :missing)
+  found = file_details.metadata_in(from, source) else fail from.error(source, :missing)
   is_real = @relocation is not none
   match found.kind {
     :folder => {
@@ -39,14 +95,19 @@ pub fn Copier.copy_tree(edit self, from: io.Folder, to: io.Folder, path: Str) fa
       }
 
       if is_real or (found.mode & folders.owner_lists) == folders.owner_lists {
-        @copy_contents(from, to, path)
+        @copy_below(from, source, to, path)
       } else {
-        folders.with_rights(from, path, folders.owner_lists, () => @copy_contents(from, to, path))
+        folders.with_rights(
+          from,
+          source,
+          folders.owner_lists,
+          () => @copy_below(from, source, to, path),
+        )
       }
     }
-    :file if is_real => @copy_file(from.open(path), to, path, found)
-    :file => @copy_file(folders.open(from, path), to, path, found)
-    :link => @copy_link(from, to, path)
+    :file if is_real => @copy_file(from.open(source), to, path, found)
+    :file => @copy_file(folders.open(from, source), to, path, found)
+    :link => make_link(to, path, @link_target(from, source))
     :pipe => to.with_parent(path, (parent, name) => {
       made = FileControl.make_pipe_in(parent.handle, system.raw_name_bytes(name), 0o600)
       if made is :failed(reason) { fail reason }
@@ -87,14 +148,16 @@ pub fn copy_bytes(from: io.File, to: io.File) {
   to.resize(at)
 }
 
-fn Copier.copy_link(self, from: io.Folder, to: io.Folder, path: Str) {
-  var target = system.decode_file_name(file_details.link_target_in(from, path))
-  if @relocation is some(moved) {
-    (before, name) = path.cut_last('/')
-    target = moved.link_target(if name is none { "" } else { before }, target)
+fn Copier.link_target(self, from: io.Folder, source: Str) -> Text {
+  target = system.decode_file_name(file_details.link_target_in(from, source))
+  moved = @relocation else return target
+  (before, name) = source.cut_last('/')
+  folder = if name is none { "" } else { before }
+  if @home_folder is some(top) {
+    moved.home_link_target("{top}/{folder}", target)
+  } else {
+    moved.link_target(folder, target)
   }
-
-  make_link(to, path, target)
 }
 
 pub fn make_link(to: io.Folder, path: Str, target: Str) {

@@ -17,7 +17,8 @@ pub type Fill =
   | copies
   | links  // It takes the place of a link that was to be copied, so it leads on as that would.
 
-// Returns each folder before what's in it, so HOME is the first. `project` and `stage` are real.
+// Returns each folder before what's in it, so HOME is the first, and leaves out what's copied with
+// another anyway. `project` and `stage` are real paths.
 pub fn plan(paths: [Text], project: Str, stage: Str) -> List<Spot> {
   first = paths.first() else return []
   home = real_home() else fail refusal(first, "HOME doesn't name a folder")
@@ -38,21 +39,20 @@ pub fn plan(paths: [Text], project: Str, stage: Str) -> List<Spot> {
     places.extend(way)
   }
 
-  var spots = Map<Text, Spot>()
+  var spots = List<Spot>()
   for place in places.keys().sorted() {
     real = real_paths.follow(home, place)
-    fill: Fill = if wanted.has(place) { :copies } else { fill_on_the_way(place, real, spots) }
-    spots[place] = Spot { place, real, fill }
+    var fill = Fill.nothing
+    if spots.last_where(spot => part_after(spot.place, place) is not none) is some(outer) {
+      is_link = real != "{outer.real}{place[outer.place.size..]}"
+      if outer.fill is :copies and not is_link { continue }
+      if outer.fill is not :nothing { fill = :links }
+    }
+
+    spots.push(Spot { place, real, fill: if wanted.has(place) { :copies } else { fill } })
   }
 
-  spots.values()
-}
-
-fn fill_on_the_way(place: Str, real: Str, above: Map<Text, Spot>) -> Fill {
-  (folder, some(name)) = place.cut_last('/') else return :nothing
-  parent = above.get(folder) else panic("a folder sorts before what's in it")
-  is_link = real != "{parent.real}/{name}"
-  if parent.fill is :copies and is_link { :links } else { parent.fill }
+  spots
 }
 
 fn refusal(path: Str, reason: Str) -> Trouble { Trouble { message: "--home {path}: {reason}" } }
@@ -63,7 +63,7 @@ fn real_home() -> Text? {
 }
 
 // Once a path has reached the home, its names are kept as they're written, even those of links.
-fn place_of(path: Str, home: Str) -> Text? {
+pub fn place_of(path: Str, home: Str) -> Text? {
   var here: Text = if path.starts_with("/") { "" } else { home }
   var place = part_after(home, here)
   for name in path.split('/') {

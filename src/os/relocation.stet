@@ -1,10 +1,16 @@
-// Points paths that lead into the real project at its scratch copy, so that a test doesn't write to
-// the real one through a link, an argument or a variable.
+// Points paths that lead into the real project, or into what --home copies, at the scratch copies,
+// so that a test doesn't write to the real ones through a link, an argument or a variable.
 import /src/areas { part_after }
+import ./home { Fill, Spot }
 import ./real_paths
 
-// Both are absolute, with links resolved.
-pub data Relocation { project: Text, scratch: Text }
+// The paths are absolute, with links resolved.
+pub data Relocation {
+  project: Text,
+  scratch: Text,
+  spots: List<Spot> = [],
+  scratch_home: Text = "",  // where the spots go
+}
 
 // What has the path in it. A .. after a name that isn't there may be part of a test's name, or
 // climb from a folder that the setup will make.
@@ -12,6 +18,7 @@ table Holder   | climbs_from_nothing: Bool {
   word         | false
   project_link | false
   variable     | true
+  home_link    | true
 }
 
 // Returns a command's word as it should be for the copy. A path may be all of it, or follow a =.
@@ -37,6 +44,12 @@ pub fn Relocation.link_target(self, folder: Str, target: Str) -> Text {
   @redirect("{@project}/{folder}", target, :project_link)
 }
 
+// Returns the target for the copy of a link that's in the real `folder`. Unlike one in the project,
+// it never leads to the real home.
+pub fn Relocation.home_link_target(self, folder: Str, target: Str) -> Text {
+  @redirect(folder, target, :home_link)
+}
+
 // Whether a path from `folder` leads into the project, and from the copy into the copy.
 pub fn Relocation.leads_to_copy(self, folder: Str, path: Str) -> Bool {
   not path.starts_with("/")
@@ -49,13 +62,13 @@ pub fn Relocation.inner_path(self, path: Str) -> Text? {
   copy (try path.strip_prefix("{@project}/"))
 }
 
-// Follows a path from `start`, and rewrites it up to the last place where it enters the project or
-// climbs out of it. The rest is kept, since each link in the project has a copy of its own.
+// Follows a path from `start`, and rewrites it up to the last place where it enters what's copied
+// or climbs out of that. The rest is kept, since each link in there has a copy of its own.
 fn Relocation.redirect(self, start: Str, path: Str, holder: Holder) -> Text {
   is_full = path.starts_with("/")
   steps = path.split('/').map(name => copy name)
-  var here = real_paths.follow("", if is_full { "" } else { start })
-  var names = List<Text>(), is_moved = false
+  folder = if is_full { "" } else { start }
+  var here = real_paths.follow("", folder), names = List<Text>(), is_moved = false
   for at, name in steps {
     if name == ".." and not holder.climbs_from_nothing and not real_paths.is_folder(here) {
       names.extend(steps[at..])
@@ -63,10 +76,23 @@ fn Relocation.redirect(self, start: Str, path: Str, holder: Holder) -> Text {
     }
 
     next = real_paths.follow(here, name)
-    match (@moved(here), @moved(next)) {
-      (none, some(entered)) => (names, is_moved) = ([entered], true)
-      (some(_), none) if name == ".." => (names, is_moved) = ([copy next], false)
-      else => names.push(name)
+    leaves = name == ".." and @has_other_parent(here, holder)
+    copies = @copies_of(next)
+    entered: Text? = if copies.is_empty() {
+      is_in_home = (is_moved or not is_full) and @is_mirrored(here)
+      if holder is :home_link and (leaves or not is_in_home) { @same_place(next) } else { none }
+    } else if leaves or not @is_copied(here) {
+      @choose(copies, "{folder}/{steps[..=at].join("/")}")
+    } else {
+      none
+    }
+
+    if entered is some(place) {
+      (names, is_moved) = ([place], true)
+    } else if leaves {
+      (names, is_moved) = ([copy next], false)
+    } else {
+      names.push(name)
     }
 
     here = next
@@ -76,4 +102,47 @@ fn Relocation.redirect(self, start: Str, path: Str, holder: Holder) -> Text {
   if names == [""] { "/" } else { names.join("/") }
 }
 
-fn Relocation.moved(self, path: Str) -> Text? { "{@scratch}{try part_after(@project, path)}" }
+// Whether a .. could lead somewhere else in a trial than it does from this real folder.
+fn Relocation.has_other_parent(self, real: Str, holder: Holder) -> Bool {
+  real == @project
+    or @spots.any(spot => spot.real == real)
+    or (holder is :home_link and not @is_copied(real))
+}
+
+pub fn Relocation.is_copied(self, real: Str) -> Bool { not @copies_of(real).is_empty() }
+
+fn Relocation.copies_of(self, real: Str) -> List<Text> {
+  if part_after(@project, real) is some(rest) {
+    ["{@scratch}{rest}"]
+  } else {
+    @in_spots(real, :copies)
+  }
+}
+
+// Where a real path of the home would be in HOME, if it isn't copied.
+fn Relocation.same_place(self, real: Str) -> Text? { copy (try @in_spots(real, :nothing).first()) }
+
+// Whether a link in HOME that has come this far is still in HOME.
+fn Relocation.is_mirrored(self, real: Str) -> Bool {
+  part_after(@project, real) is none and (@is_copied(real) or @same_place(real) is not none)
+}
+
+fn Relocation.in_spots(self, real: Str, fill: Fill) -> List<Text> {
+  @spots.filter_map(spot => {
+    if spot.fill == fill {
+      "{@scratch_home}{spot.place}{try part_after(spot.real, real)}"
+    } else {
+      none
+    }
+  })
+}
+
+// Two PATHs may lead to one thing, and then a path goes to the copy that it names.
+fn Relocation.choose(self, copies: [Text], path: Str) -> Text {
+  if copies.size > 1 and home.place_of(path, @spots[0].real) is some(place) {
+    named = "{@scratch_home}{place}"
+    if copies.has(named) { return named }
+  }
+
+  copies[0]
+}

@@ -98,7 +98,7 @@ fn ScratchLab.new(
 // `store` is the real path of the scratch folder that `to` is in.
 fn copy_project(project: Path, relocation: Relocation, to: io.Folder, store: Text) {
   found = repository.find(relocation)
-  var copier = Copier(relocation, skipped: found?.place)
+  var copier = Copier(relocation, skipped: if found is some(real) { [real.place] } else { [] })
   if found is some(real) { real.copy_to(to, store, edit copier) }
   copier.copy_tree(io.Folder.open_to_read(project), to, "")
   for path in copier.left_out { log_left_out(path) }
