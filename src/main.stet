@@ -19,6 +19,7 @@ data Options {
   order: cli.File,  // a file that lists the tests in the failing order, one on each line
   command: Words,  // after --, runs one test. Its name replaces {}, or else is added at the end
   victim: Text?,  // the test that fails, if it isn't the last in ORDER
+  home: List<Text>,  // a file or folder of your home, to copy to the same place in the trials' HOME
   setup: Text?,  // run by sh -c in the copy, once. Every trial starts from what it leaves
   repeats: Repeats = 5,  // how often a result has to repeat before it's believed
   timeout: Timeout = 2m,  // a test that takes longer is killed, and has failed
@@ -35,6 +36,7 @@ Options is cli.Cli {
   order as "ORDER",
   command as "COMMAND",
   victim as "--victim TEST",
+  home as "--home PATH",
   setup as "--setup COMMAND",
   quiet as "-q --quiet"
 }
@@ -68,6 +70,7 @@ fn run(options: Options) -> u8 {
   suite = Suite {
     order: tests,
     command: options.command,
+    home_paths: options.home,
     setup: options.setup,
     timeout: options.timeout,
     settle: options.settle,

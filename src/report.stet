@@ -42,7 +42,9 @@ fn Report.line(edit self, line: Str = "") {
 
 fn Report.add_fails_alone(edit self, replay: Replay) {
   @line("FAILS ALONE: {@order.victim} failed all {@repeats} runs with no test before it.")
-  @line("Check that the command works in a copy of the project, with an empty home folder.")
+  @line(
+    "Check that the command works in a copy of the project. --home and --setup can give it what it needs."
+  )
   @add_failure(replay)
 }
 

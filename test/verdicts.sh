@@ -71,6 +71,17 @@ hunt 1
 says "FAILS ALONE"
 says "was killed by signal 11"
 
+begin "fails alone for want of a build"
+add idle true
+add check 'test -e build/app'
+hunt 1
+expect_whole_report <<'END'
+FAILS ALONE: check failed all 3 runs with no test before it.
+Check that the command works in a copy of the project. --home and --setup can give it what it needs.
+
+When it failed, it exited with 1.
+END
+
 begin "never fails"
 add_harmless 2
 echo misspelled >> order

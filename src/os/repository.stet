@@ -167,15 +167,18 @@ fn Part.rewritten(self, source: Str, path: Str) -> Text? {
   if now == was { none } else { now }
 }
 
-// A link stays one if it's a symbolic ref, if it leads to the project's copy, or if it's a hook,
-// which may look for files beside its target.
+// A link stays one if it's a symbolic ref, if it leads to the project's copy or to a file that
+// --home copied, or if it's a hook, which may look for files beside its target. A folder
+// that --home copied could have links to the real repository in it.
 fn Part.link_target(self, source: Str, path: Str) -> Text? {
   relocation = @repository.relocation
   target = system.decode_file_name(file_details.link_target(system.any_path(source)))
   if target.starts_with("refs/") { return target }
 
-  is_in_project = resolve("", source) is some(real) and relocation.inner_path(real) is not none
-  if not is_in_project and not path.starts_with("hooks/") { return none }
+  has_copy = resolve("", source) is some(real)
+    and (relocation.inner_path(real) is not none
+      or (relocation.is_copied(real) and metadata(real)?.kind is some(:file)))
+  if not has_copy and not path.starts_with("hooks/") { return none }
 
   folder = source.cut_last('/').0
   place = @place_of(path)

@@ -13,6 +13,7 @@ import /src/trials { Lab, Ran, Replay, Trouble }
 import ./children
 import ./copying { Copier }
 import ./folders
+import ./home
 import ./relocation { Relocation }
 import ./repository
 import ./scratch
@@ -23,6 +24,7 @@ const default_settle = 200ms
 pub data Suite {
   order: Order,
   command: List<Text>,
+  home_paths: List<Text>,
   setup: Text?,
   timeout: Duration,
   settle: Duration?,
@@ -76,13 +78,23 @@ fn ScratchLab.new(
   real_project = io.real_path(project)
   project_name = real_project.cut_last('/').1 else panic("a real path begins with a slash")
   layout = Layout { stage: io.real_path(stage), project_name }
-  relocation = Relocation { project: real_project, scratch: layout.full_path(:project) }
+  relocation = Relocation {
+    project: real_project,
+    scratch: layout.full_path(:project),
+    spots: home.plan(suite.home_paths, real_project, layout.stage),
+    scratch_home: layout.full_path(:home),
+  }
+
   master = io.Folder.open_or_create("{store}/master")
   for area in Area.all {
     master.make_folders(layout.folder(area), mode: folders.owner_edits, durable: false)
   }
 
   copy_project(project, relocation, master.subfolder(layout.folder(:project)), io.real_path(store))
+  for path in copying.copy_home(relocation, master.subfolder(layout.folder(:home))) {
+    log_left_out("{Area.home.shown}/{path}")
+  }
+
   variables = changed_variables(layout.stage, relocation)
   ScratchLab {
     suite,
