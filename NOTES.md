@@ -53,6 +53,7 @@ None.
   unless the name is a link to something that's copied.
 - What the setup left is copied as the project is, so its sockets are dropped, with a line on
   standard error. Its input is /dev/null. The lines shown if it fails come from its last 4 KB.
+- If `--setup` is given twice, only the last is run.
 - The copy's repository has no `core.worktree`, and no record of a worktree outside the copy. A link
   in it that leads out of the project is replaced by what it leads to, unless it's a hook or leads
   to a file that `--home` copied. That goes for an ordinary `.git` folder too. Borrowed objects
