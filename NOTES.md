@@ -22,6 +22,9 @@ None.
     blamed.
 12. Writing to what `--home` copied, even through its links, never changes my real home or project.
     README.md gives the limit for a path that goes on from where such a link leads.
+13. A hunt that finishes in time has the report and exit code that it would have without
+    `--max-time`.
+14. No test is started once the time is up.
 
 ## Other rules that a user would notice
 - Blank lines in the order are skipped. A name may be listed twice, and `--victim` means its last
@@ -92,3 +95,13 @@ None.
 - Pollution that only sometimes fails the victim is reported as random, with its counts.
 - A process that a test asks an existing service to start isn't the hunter's, so it's neither
   tracked nor killed. One that's the hunter's but can't be killed within 30 s ends the hunt.
+- `--max-time` also covers waiting for an order that comes from a pipe. A test that it cuts off has
+  neither passed nor failed, and its trial doesn't count.
+- A hunt has finished in time if its last test has, or if an error such as a failed setup has ended
+  it, however long cleaning up then takes.
+- OUT OF TIME is printed after cleaning up. If that fails, standard error says so, and the report and
+  exit code stay the same. An interrupt still ends the hunt with no report.
+- For OUT OF TIME, a test or a cause is found once it has had all its repeats. It's dropped again if
+  later trials overturn it, and is left out while the whole order is repeated because the victim
+  passed when it was held up. If causes are sought again with longer pauses, the first that's found
+  replaces the earlier ones.
