@@ -71,6 +71,7 @@ pub fn hand_over(grace: Duration) -> u8 {
   u8(code)
 }
 
+// Fails if the hunt is stopped first, since that says nothing about the test.
 pub fn run_test(test: TestRun) -> Ended {
   // A session of its own keeps a test's `kill 0` away from the hunter.
   options = exec.Start {
@@ -82,6 +83,7 @@ pub fn run_test(test: TestRun) -> Ended {
   }
 
   var known = Set.of(orphans())
+  check_canceled()
 
   // An earlier test may have removed the program or changed its mode, which is pollution too.
   program = test.words[0]
@@ -98,12 +100,17 @@ pub fn run_test(test: TestRun) -> Ended {
   var printed = Output(Exec.stream(child, :output))
   outcome = wait_for_test(child, test.timeout, edit known, edit printed)
   printed.finish()
+  check_canceled()
   Ended {
     outcome,
     session,
     left_process: orphans().any(pid => not known.has(pid)),
     output: system.decode_file_name(printed.end),
   }
+}
+
+fn check_canceled() {
+  if not tasks.yield_now() { fail Trouble { message: "interrupted" } }
 }
 
 // Being busy means either that the system refused a new process, or that the program is open to be
@@ -147,7 +154,6 @@ fn wait_for_test(
     fail Trouble { message: "a test can't be killed" }
   }
 
-  if tasks.is_canceled() { fail Trouble { message: "interrupted" } }
   :timed_out
 }
 

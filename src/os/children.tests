@@ -55,6 +55,25 @@ test "a test that hangs is killed" {
   expect Exec.signals.has(:kill)
 }
 
+test "no test is started after a deadline, even one that only cut a pause short" {
+  Exec.register("check", Script {})
+  expect take_charge()
+  expect tasks.limit_waits(each(0s, 100ms), () => {
+    _ = tasks.sleep(200ms)
+    run_check()
+  }) fails Trouble { message: "interrupted", .. }
+
+  expect Exec.spawn never called
+}
+
+test "a test that a deadline cuts off is killed at once, and has no outcome" {
+  Exec.register("check", Script { steps: [:sleep(1h)], ignores_signals: true })
+  expect take_charge()
+  (began, limit) = (Clock.monotonic(), each(105ms, 999ms, 1s))
+  expect tasks.limit_waits(limit, run_check) fails Trouble { message: "interrupted", .. }
+  expect Exec.signals.has(:kill) and Clock.monotonic() - began < limit + 100ms
+}
+
 // The signals are lost, and the test then ends by itself, as if they had been slow to work.
 fn outcome_if_dying_takes(length: Duration) -> Outcome {
   for _ in 0..3 { Exec.signal.answer_next(:done) }
