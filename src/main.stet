@@ -23,6 +23,7 @@ data Options {
   setup: Text?,  // run by sh -c in the copy, once. Every trial starts from what it leaves
   repeats: Repeats = 5,  // how often a result has to repeat before it's believed
   timeout: Timeout = 2m,  // a test that takes longer is killed, and has failed
+  max_time: Timeout?,  // stop the whole hunt after this long, and report what it has found so far
   settle: Pause?,  // the least pause after a test that leaves a process (200ms, or else 0s)
   quiet: Bool,  // don't print each trial on standard error
 }
@@ -40,6 +41,10 @@ Options is cli.Cli {
   setup as "--setup COMMAND",
   quiet as "-q --quiet"
 }
+
+data Ending { report: Text, exit_code: u8 }
+
+type Attempt = finished(Ending) | broke_off(Trouble)
 
 // A leftover process is only signaled once it's certain that every orphan comes from a test, and
 // nothing signals a process by its ID alone.
@@ -59,12 +64,35 @@ fn read_order(path: Path, victim: Text?) -> order.Order {
 }
 
 fn run(options: Options) -> u8 {
+  // The second copy keeps to --max-time by itself.
+  if not children.take_charge() { return children.hand_over(cleanup_time) }
+
+  ending = hunt_in_time(options)
+  io.write_stdout(ending.report) catch e { fail Trouble { message: "the report was lost: {e}" } }
+  ending.exit_code
+}
+
+// Cleaning up doesn't notice the deadline, so it can't change how a hunt has already ended.
+fn hunt_in_time(options: Options) -> Ending {
+  attempt = tasks.within(options.max_time else forever, () => {
+    Attempt.finished(hunt_to_end(options)) catch e { Attempt.broke_off(e) }
+  })
+
+  match attempt {
+    :whole(:finished(ending)) | :cut_short(:finished(ending)) => ending
+    :cut_short(:broke_off(trouble)) if not tasks.is_canceled() => {
+      if trouble.is_in_cleanup { complain(trouble) }
+      Ending { report: report.out_of_time, exit_code: 3 }
+    }
+    :whole(:broke_off(trouble)) | :cut_short(:broke_off(trouble)) => fail trouble
+  }
+}
+
+fn hunt_to_end(options: Options) -> Ending {
   // What's blamed was enough, with nothing to spare, in as many trials as --repeats asks for.
   claim before report.write(verdict, _, _, _) {
     if verdict is :polluted(pollution) { pollution.is_shown(options.repeats) }
   }
-
-  if not children.take_charge() { return children.hand_over(cleanup_time) }
 
   tests = read_order(options.order.path(), options.victim)
   suite = Suite {
@@ -80,13 +108,10 @@ fn run(options: Options) -> u8 {
     (copy lab.layout, hunt.hunt(lab, tests.earlier.size, options.repeats))
   })
 
-  text = report.write(verdict, tests, options.repeats, layout)
-  io.write_stdout(text) catch e { fail Trouble { message: "the report was lost: {e}" } }
-
-  if verdict is :polluted(pollution) and pollution.diagnosis.explanation is :cures(_) {
-    0
-  } else {
-    1
+  has_cause = verdict is :polluted(pollution) and pollution.diagnosis.explanation is :cures(_)
+  Ending {
+    report: report.write(verdict, tests, options.repeats, layout),
+    exit_code: if has_cause { 0 } else { 1 },
   }
 }
 

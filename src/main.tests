@@ -24,3 +24,12 @@ test "a command is needed" with scenarios {
     expect run_command("--help").stdout.contains("PROJECT ORDER COMMAND")
   })
 }
+
+test "a time limit has to be more than 0s" with scenarios {
+  with_tool(() => {
+    refusal = run_command("--max-time={each("0s", "0ms", "-1s", "soon")} app gone -- sh")
+    expect refusal.exit_code == 2 and refusal.stdout == ""
+    expect refusal.stderr.lines()[0].contains("--max-time")
+    expect run_command("--help").stdout.contains("--max-time TIME")
+  })
+}

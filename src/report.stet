@@ -11,6 +11,8 @@ import ./order { Order }
 import ./processes { Process }
 import ./trials { Outcome, Replay, Trouble }
 
+pub const out_of_time = "OUT OF TIME: the hunt didn't finish. Give it a longer --max-time.\n"
+
 const output_lines = 8
 const listed_at_most = 10
 

@@ -42,7 +42,8 @@ pub trait Lab {
 // Something kept a trial from being run or cleaned up, so the hunt can't go on.
 pub data Trouble {
   message: Text,
-  output: List<Text> = [],  // lines to show below it
+  output: List<Text> = [],      // lines to show below it
+  is_in_cleanup: Bool = false,  // so a process or a file may remain
 }
 
 pub fn Outcome.describe(self) -> Text {

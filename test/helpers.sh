@@ -104,3 +104,5 @@ never_says() {
 complains() {
   grep -qF -- "$1" err || die "expected the error: $1"
 }
+
+out_of_time="OUT OF TIME: the hunt didn't finish. Give it a longer --max-time."

@@ -151,7 +151,7 @@ fn wait_for_test(
 
   // This waits a second longer than it's told to.
   if exec.stop(child, :kill, kill_patience - 1s) is :timed_out {
-    fail Trouble { message: "a test can't be killed" }
+    fail Trouble { message: "a test can't be killed", is_in_cleanup: true }
   }
 
   :timed_out
@@ -214,7 +214,10 @@ pub fn kill_orphans<E>(is_spared: fn(Int) -> Bool fails E | Trouble) {
     has_reaped = not reap().is_empty()
     if survivor is none and not has_reaped { return }
     if survivor is some(pid) and Clock.monotonic() >= deadline {
-      fail Trouble { message: "process {pid}, which a test left running, can't be killed" }
+      fail Trouble {
+        message: "process {pid}, which a test left running, can't be killed",
+        is_in_cleanup: true,
+      }
     }
 
     _ = tasks.uncanceled(1s, () => tasks.sleep(1ms))

@@ -94,6 +94,7 @@ test "a hunt gives up on a killed test only if it's still there after 30 s" (sec
     expect outcome_if_dying_takes(length) fails Trouble {
       message: "a test can't be killed",
       output: [],
+      is_in_cleanup: true,
     }
   }
 }

@@ -44,6 +44,7 @@ test "a link, or another user's folder, in place of the common folder is refused
   expect with_folder(_ => {}) fails Trouble {
     message: "/shared/hunt.scratch isn't a folder of yours: set TMPDIR to another",
     output: [],
+    is_in_cleanup: false,
   }
 
   expect io.list_names("/shared/hunt.scratch").is_empty()

@@ -220,7 +220,7 @@ fn ScratchLab.clean_up(self) {
 
   children.kill_orphans(_ => false)
   folders.empty(@stage) catch e {
-    fail Trouble { message: "can't clean up after a trial: {e}" }
+    fail Trouble { message: "can't clean up after a trial: {e}", is_in_cleanup: true }
   }
 }
 
