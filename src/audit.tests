@@ -1,12 +1,12 @@
 // Checks each verdict against a journal of what the lab really ran. The claims only see the hunt's
 // own records.
 import ./areas { Layout }
-import ./evidence { Trial }
+import ./evidence { Culprit, Trial }
 import ./hunt { Pollution, Verdict }
 import ./leftovers { Leftover, Selection, Survey }
 import ./order { Order }
 import ./report
-import ./samples { daemon, new_file }
+import ./samples { daemon, new_file, progress_after, whole_hunt }
 import ./trials { Lab, Outcome, Ran, Replay }
 
 data Entry { tests: List<Int>, pauses: List<Duration>, replay: Replay }
@@ -73,6 +73,7 @@ fn expect_true_evidence(pollution: Pollution, entries: [Entry]) {
       entry = entries[trial.number - 1]
       expect_true_record(trial, entry)
       expect trial.lengths == entry.replay.earlier.map(ran => ran.length)
+      expect trial.earlier == entry.replay.earlier.map(ran => ran.outcome)
     }
   }
 
@@ -93,9 +94,9 @@ fn outcomes_after(tests: [Int], entries: [Entry]) -> List<Outcome> {
 }
 
 // With no process there's no race to excuse one, so this counts the search's trials too.
-fn expect_no_contrary_trial(pollution: Pollution, entries: [Entry]) {
+fn expect_no_contrary_trial(culprits: [Culprit], entries: [Entry]) {
   whole = entries.filter(entry => entry.replay.survey.removed.is_empty())
-  guilty = pollution.culprits.map(culprit => culprit.test)
+  guilty = culprits.map(culprit => culprit.test)
   expect not outcomes_after(guilty, whole).has(:passed)
   for test in guilty {
     expect not outcomes_after(guilty.filter(other => other != test), whole).has(:exited(1))
@@ -106,14 +107,14 @@ test "whichever trials end oddly, a verdict only says what the lab saw" (
   suite: Suite,
   repeats: Repeats,
 ) {
-  verdict = hunt.hunt(NotingLab { suite }, test_count, repeats)
+  verdict = whole_hunt(NotingLab { suite }, test_count, repeats)
   entries = journal()
   alone = outcomes_after([], entries)
   match verdict {
     :polluted(pollution) => {
       expect alone.size > repeats and alone.all(outcome => outcome is :passed)
       expect_true_evidence(pollution, entries)
-      if suite.with_process.is_empty() { expect_no_contrary_trial(pollution, entries) }
+      if suite.with_process.is_empty() { expect_no_contrary_trial(pollution.culprits, entries) }
     }
     :fails_alone(_) => expect alone == List.filled(repeats, Outcome.exited(1))
     :never_fails(_) => {
@@ -133,10 +134,15 @@ test "whichever trials end oddly, a verdict only says what the lab saw" (
   }
 }
 
+const named_tests = Order {
+  earlier: List.filled_by(test_count, test => "test{test}"),
+  victim: "victim",
+}
+
+const layout = Layout { stage: "/stage", project_name: "app" }
+
 fn report_on(verdict: Verdict, repeats: Repeats) -> Text {
-  earlier = List.filled_by(test_count, test => "test{test}")
-  layout = Layout { stage: "/stage", project_name: "app" }
-  report.write(verdict, Order { earlier, victim: "victim" }, repeats, layout)
+  report.write(verdict, named_tests, repeats, layout)
 }
 
 test "a report names the guilty tests and their files, with true counts, and nothing else" (
@@ -146,7 +152,7 @@ test "a report names the guilty tests and their files, with true counts, and not
   repeats: Repeats,
 ) {
   suite = Suite { guilty: more + [first], with_process, odd_trials: [] }
-  text = report_on(hunt.hunt(NotingLab { suite }, test_count, repeats), repeats)
+  text = report_on(whole_hunt(NotingLab { suite }, test_count, repeats), repeats)
   counts =
     "    failed {repeats} of {repeats} runs with it, passed {repeats} of {repeats} without it\n"
   expect text.starts_with("POLLUTED") and not text.contains("worker")
@@ -159,4 +165,31 @@ test "a report names the guilty tests and their files, with true counts, and not
       expect not text.contains("test{test}") and not text.contains("file{test}")
     }
   }
+}
+
+test "a stopped hunt no longer blames a test that a later trial has cleared" {
+  odd_trial = TrialNumber(each(1..=25))
+  suite = Suite { guilty: [2], with_process: [], odd_trials: [odd_trial] }
+  progress = progress_after(odd_trial + each(0, 1), NotingLab { suite }, test_count, 2) else return
+  if progress.culprits.is_empty() { return }
+  expect_no_contrary_trial(progress.culprits, journal())
+}
+
+test "a stopped hunt has the usual POLLUTED paragraph as soon as the tests are convicted" (
+  first: Test,
+  more: List<Test>,
+  with_process: List<Test>,
+  repeats: Repeats,
+  trial_count: TrialNumber,
+) {
+  lab = NotingLab { suite: Suite { guilty: more + [first], with_process, odd_trials: [] } }
+  progress = progress_after(trial_count, lab, test_count, repeats) else return
+  :polluted(pollution) = whole_hunt(lab, test_count, repeats) else panic("expected culprits")
+  usual = report_on(:polluted(pollution), repeats)
+
+  // The victim is run alone once more, after the last of their trials.
+  is_convicted =
+    pollution.culprits.all(culprit => culprit.passes.all(pass => pass.number < trial_count))
+  expected: Text = if is_convicted { "{usual.cut_text("\n\n").0}\n\n" } else { "" }
+  expect report.write_progress(progress, named_tests, repeats, layout) == expected
 }

@@ -90,8 +90,14 @@ pub fn Bench.trial(edit self, plan: Plan, pauses: [Duration]) -> Trial {
 
   replay = @replay(plan.tests, pauses, none)
   @record(plan, replay.outcome)
-  lengths = replay.earlier.map(ran => ran.length)
-  Trial { number: @trial_count, plan, pauses: copy pauses, outcome: replay.outcome, lengths }
+  Trial {
+    number: @trial_count,
+    plan,
+    pauses: copy pauses,
+    outcome: replay.outcome,
+    lengths: replay.earlier.map(ran => ran.length),
+    earlier: replay.earlier.map(ran => ran.outcome),
+  }
 }
 
 // Runs a trial again without one of its tests, and with a pause for as long as that test took.

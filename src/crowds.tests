@@ -1,10 +1,9 @@
 // Hunts in which one test leaves many files in new folders.
 import ./areas { Layout }
-import ./hunt
 import ./leftovers { Selection }
 import ./order { Order }
 import ./report
-import ./samples { new_file }
+import ./samples { new_file, whole_hunt }
 import ./trials { Lab, Outcome, Ran, Replay }
 
 // Paths are below $HOME. One that ends in a slash is a folder, and # is a number that varies. The
@@ -51,7 +50,7 @@ fn summary_of(lab: CrowdedLab) -> Summary {
   order = Order { earlier: ["export"], victim: "check" }
   layout = Layout { stage: "/stage", project_name: "app" }
   var causes = List<List<Text>>(), others = 0
-  for line in report.write(hunt.hunt(lab, 1, 5), order, 5, layout).lines() {
+  for line in report.write(whole_hunt(lab, 1, 5), order, 5, layout).lines() {
     if line.starts_with("CAUSE") { causes.push([]) }
     if line.strip_prefix("  $HOME/") is some(rest) {
       causes[causes.size - 1].push(

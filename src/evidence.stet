@@ -8,6 +8,7 @@ pub data Trial {
   pauses: List<Duration>,  // the one that the lab was given after each test
   outcome: Outcome,
   lengths: List<Duration> = [],  // how long each test took
+  earlier: List<Outcome> = [],   // how each test ended
   kept: List<Key> = [],          // leftovers that were seen, and left for the victim
   removed: List<Key> = [],       // leftovers that were seen, and removed
   holdup: Duration = 0s,         // how long the victim waited while they were removed

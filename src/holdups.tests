@@ -1,8 +1,7 @@
 // Hunts in which the hunter's own work holds up the victim, while a leftover process runs out of
 // time. Times are milliseconds.
-import ./hunt
 import ./leftovers { Leftover, Selection, Survey }
-import ./samples { daemon, new_file }
+import ./samples { daemon, new_file, whole_hunt }
 import ./trials { Lab, Outcome, Ran, Replay }
 
 type Length = Int where 0 <= it <= 3000
@@ -47,7 +46,7 @@ BusyLab is Lab {
 }
 
 fn named_in(lab: BusyLab) -> List<Leftover> {
-  :polluted(pollution) = hunt.hunt(lab, 1, 2) else panic("expected a culprit")
+  :polluted(pollution) = whole_hunt(lab, 1, 2) else panic("expected a culprit")
   pollution.diagnosis.named()
 }
 

@@ -32,17 +32,27 @@ pub spec fn Pollution.is_shown(self, repeats: Int) -> Bool {
     and every culprit in @culprits { culprit.is_shown(tests, repeats) }
 }
 
+// What a hunt has found so far, in case it's stopped. Later trials may overturn it.
+pub data Progress { culprits: List<Culprit> = [] }
+
+fn Pollution.progress(self) -> Progress { Progress { culprits: @culprits } }
+
 const alone = Plan { tests: [] }
 
 // Before a race is excused, the whole order has to fail this many times --repeats in a row.
 const repeats_after_race = 4
 
-pub fn hunt<L: Lab>(take lab: L, earlier_count: Size, repeats: Repeats) -> Verdict {
+pub fn hunt<L: Lab>(
+  take lab: L,
+  earlier_count: Size,
+  repeats: Repeats,
+  edit progress: Progress,
+) -> Verdict {
   claim if succeeds and result is :polluted(pollution) { pollution.is_shown(repeats) }
 
   all_tests = List.filled_by(earlier_count, at => at)
   var bench = Bench.new(lab, earlier_count, repeats)
-  verdict = hunt_once(edit bench, all_tests)
+  verdict = hunt_once(edit bench, all_tests, edit progress)
   if verdict is not :never_fails(_) or not bench.timeline.leaves_process(all_tests) {
     return verdict
   }
@@ -52,10 +62,10 @@ pub fn hunt<L: Lab>(take lab: L, earlier_count: Size, repeats: Repeats) -> Verdi
   var hasty_lab = bench.into_lab()
   if not hasty_lab.drop_default_settle() { return verdict }
   var hasty = Bench.new(hasty_lab, earlier_count, repeats)
-  hunt_once(edit hasty, all_tests)
+  hunt_once(edit hasty, all_tests, edit progress)
 }
 
-fn hunt_once<L: Lab>(edit bench: Bench<L>, all_tests: [Int]) -> Verdict {
+fn hunt_once<L: Lab>(edit bench: Bench<L>, all_tests: [Int], edit progress: Progress) -> Verdict {
   claim if succeeds and result is :polluted(pollution) { pollution.is_shown(old bench.repeats) }
 
   first = repeat(edit bench, alone) catch Unsteady(_) {
@@ -63,7 +73,8 @@ fn hunt_once<L: Lab>(edit bench: Bench<L>, all_tests: [Int]) -> Verdict {
   }
 
   if first.outcome is not :passed { return :fails_alone(first) }
-  hunt_in_order(edit bench, all_tests) catch Unsteady(unsteady) {
+  hunt_in_order(edit bench, all_tests, edit progress) catch Unsteady(unsteady) {
+    progress = Progress {}
     explain_unsteadiness(edit bench, unsteady.plan)
   }
 }
@@ -76,7 +87,11 @@ fn repeat<L: Lab>(edit bench: Bench<L>, plan: Plan) -> Replay {
   }
 }
 
-fn hunt_in_order<L: Lab>(edit bench: Bench<L>, all_tests: [Int]) -> Verdict {
+fn hunt_in_order<L: Lab>(
+  edit bench: Bench<L>,
+  all_tests: [Int],
+  edit progress: Progress,
+) -> Verdict {
   claim if succeeds and result is :polluted(pollution) { pollution.is_shown(old bench.repeats) }
 
   // The whole order is the slowest trial, so one failure is enough to go on with.
@@ -86,9 +101,9 @@ fn hunt_in_order<L: Lab>(edit bench: Bench<L>, all_tests: [Int]) -> Verdict {
   guilty = search.smallest(all_tests, tests => bench.is_failing(Plan { tests: copy tests }))
   :polluted(
     if bench.timeline.leaves_process(guilty) {
-      investigate_at_steady_pace(edit bench, whole, guilty)
+      investigate_at_steady_pace(edit bench, whole, guilty, edit progress)
     } else {
-      investigate(edit bench, whole, Plan { tests: guilty })
+      investigate(edit bench, whole, Plan { tests: guilty }, edit progress)
     }
   )
 }
@@ -100,6 +115,7 @@ fn investigate_at_steady_pace<L: Lab>(
   edit bench: Bench<L>,
   whole: Plan,
   suspects: [Int],
+  edit progress: Progress,
 ) -> Pollution {
   claim if succeeds { result.is_shown(old bench.repeats) }
 
@@ -116,12 +132,13 @@ fn investigate_at_steady_pace<L: Lab>(
       pace,
     }
 
-    pollution = investigate(edit bench, whole, plan) catch Unsteady(unsteady) {
+    pollution = investigate(edit bench, whole, plan, edit progress) catch Unsteady(unsteady) {
       if unsteady.plan.tests.is_empty() { fail unsteady }
 
       // These have been enough for a failure, so no other test can be needed.
       guilty = unsteady.plan.tests
       if race is none { race = unsteady }
+      progress = unexplained.map(earlier => earlier.progress()) else Progress {}
       continue
     }
 
@@ -154,14 +171,22 @@ fn is_failing_at<L: Lab>(edit bench: Bench<L>, tests: [Int], pace: Pace) -> Bool
   bench.is_failing(Plan { tests: copy tests, pace })
 }
 
-fn investigate<L: Lab>(edit bench: Bench<L>, whole: Plan, guilty: Plan) -> Pollution {
+fn investigate<L: Lab>(
+  edit bench: Bench<L>,
+  whole: Plan,
+  guilty: Plan,
+  edit progress: Progress,
+) -> Pollution {
   claim bench.repeats == old bench.repeats
   claim if succeeds { result.is_shown(bench.repeats) }
 
   culprits = convict(edit bench, guilty)
+  progress = Progress { culprits }
   example = bench.run(guilty)
   diagnosis = diagnose(edit bench, guilty) catch HeldUp(_) {
+    progress = Progress {}
     rule_out_chance(edit bench, whole)
+    progress = Progress { culprits }
     diagnose_quickly(edit bench, guilty)
   }
 

@@ -1,4 +1,5 @@
 import random
+import ./samples { whole_hunt }
 import ./trials { Outcome, Ran }
 import ./leftovers { Selection }
 
@@ -23,7 +24,7 @@ FakeLab is Lab {
 }
 
 fn pollution_in(lab: FakeLab) -> Pollution {
-  :polluted(pollution) = hunt(lab, 40, 3) else panic("expected culprits")
+  :polluted(pollution) = whole_hunt(lab, 40, 3) else panic("expected culprits")
   pollution
 }
 
@@ -47,19 +48,19 @@ test "a second polluter is noticed" {
 }
 
 test "a failure that doesn't depend on the order blames nobody" {
-  expect hunt(FakeLab { percent_alone: 100 }, 40, 3) is :fails_alone(_)
-  expect hunt(FakeLab {}, each(0, 40), 3) is :never_fails(_)
+  expect whole_hunt(FakeLab { percent_alone: 100 }, 40, 3) is :fails_alone(_)
+  expect whole_hunt(FakeLab {}, each(0, 40), 3) is :never_fails(_)
 }
 
 test "state that outlives a trial blames nobody" {
-  expect hunt(FakeLab { escapee: 17 }, 40, 3) is :escaped
+  expect whole_hunt(FakeLab { escapee: 17 }, 40, 3) is :escaped
 }
 
 test "a test that fails at random never gets another blamed" {
   percent = each(10, 30, 50, 70, 90)
   var random_count = 0
   for seed in 0..200 {
-    verdict = hunt(FakeLab { percent_alone: percent, rng: random.new(u64(seed)) }, 40, 5)
+    verdict = whole_hunt(FakeLab { percent_alone: percent, rng: random.new(u64(seed)) }, 40, 5)
     expect verdict is not :polluted(_)
     if verdict is :random(_) { random_count += 1 }
   }
@@ -69,7 +70,7 @@ test "a test that fails at random never gets another blamed" {
 }
 
 test "pollution that only sometimes bites is called random, with its counts" {
-  :random(found) = hunt(FakeLab { guilty_sets: [[5]], percent_polluted: 50 }, 40, 10)
+  :random(found) = whole_hunt(FakeLab { guilty_sets: [[5]], percent_polluted: 50 }, 40, 10)
     else panic("expected a random failure")
   expect found.alone.failures == 0 and found.tests.has(5)
   expect 0 < found.after_tests.failures < found.after_tests.runs

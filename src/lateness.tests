@@ -1,7 +1,7 @@
 // Hunts on a simulated clock, in suites whose leftover processes act late. Times are milliseconds.
-import ./hunt { Verdict }
+import ./hunt { Progress, Verdict }
 import ./leftovers { Leftover, Scope, Selection, Survey }
-import ./samples { daemon, new_file }
+import ./samples { daemon, new_file, progress_after, whole_hunt }
 import ./trials { Lab, Outcome, Ran, Replay }
 
 type Delay = Int where 0 <= it <= 5000  // README.md's limit
@@ -134,7 +134,7 @@ fn TimedLab.fails_in_order(self) -> Bool {
   lab.run(@all(), @tests.map(_ => 0s), none).outcome is not :passed
 }
 
-fn TimedLab.verdict(self) -> Verdict { hunt.hunt(self, @tests.size, 2) }
+fn TimedLab.verdict(self) -> Verdict { whole_hunt(self, @tests.size, 2) }
 
 fn expect_right_report(lab: TimedLab) { expect_right_verdict(lab.verdict(), lab) }
 
@@ -251,4 +251,30 @@ test "a file that's gone before it can be seen isn't a random failure" {
   :polluted(pollution) =
     TimedLab { tests, survey_length: 500 }.verdict() else panic("expected a culprit")
   expect pollution.diagnosis.explanation is :brief
+}
+
+// What the hunt has found before each of its trials.
+fn TimedLab.stages(self) -> List<Progress> {
+  var stages = List<Progress>()
+  while progress_after(stages.size, self, @tests.size, 2) is some(progress) {
+    stages.push(progress)
+  }
+
+  stages
+}
+
+fn TimedLab.blamed_in_turn(self) -> List<List<Int>> {
+  var blamed = @stages().map(progress => progress.culprits.map(culprit => culprit.test))
+  blamed.dedup()
+  blamed
+}
+
+test "a hunt that's stopped has what its second hunt found" {
+  tests: List<Test> = [:worker(Worker { delay: 0, lifetime: 100, stays: false })]
+  expect TimedLab { tests, is_settle_given: false }.blamed_in_turn() == [[], [0]]
+}
+
+test "a stopped hunt blames nobody while it's making sure that a pass was no chance" {
+  tests: List<Test> = [:worker(Worker { delay: 0, lifetime: 300, stays: false })]
+  expect TimedLab { tests, survey_length: 500 }.blamed_in_turn() == [[], [0], [], [0]]
 }

@@ -5,8 +5,9 @@ import sockets
 import system
 import tasks
 import unix
+import ./areas { Layout }
 import ./bench { Repeats }
-import ./hunt { Verdict }
+import ./hunt { Progress, Verdict }
 import ./order
 import ./os/children
 import ./os/scratch_lab { Suite }
@@ -44,6 +45,9 @@ Options is cli.Cli {
 
 data Ending { report: Text, exit_code: u8 }
 
+// What a report calls the tests and the folders, which is known once the lab is ready.
+data Names { tests: order.Order, layout: Layout }
+
 type Attempt = finished(Ending) | broke_off(Trouble)
 
 // A leftover process is only signaled once it's certain that every orphan comes from a test, and
@@ -74,21 +78,27 @@ fn run(options: Options) -> u8 {
 
 // Cleaning up doesn't notice the deadline, so it can't change how a hunt has already ended.
 fn hunt_in_time(options: Options) -> Ending {
+  var names: Names? = none, progress = Progress {}
   attempt = tasks.within(options.max_time else forever, () => {
-    Attempt.finished(hunt_to_end(options)) catch e { Attempt.broke_off(e) }
+    Attempt.finished(hunt_to_end(options, edit names, edit progress)) catch e {
+      Attempt.broke_off(e)
+    }
   })
 
   match attempt {
     :whole(:finished(ending)) | :cut_short(:finished(ending)) => ending
     :cut_short(:broke_off(trouble)) if not tasks.is_canceled() => {
       if trouble.is_in_cleanup { complain(trouble) }
-      Ending { report: report.out_of_time, exit_code: 3 }
+      found = names.map(
+        known => report.write_progress(progress, known.tests, options.repeats, known.layout)
+      )
+      Ending { report: (found else "") + report.out_of_time, exit_code: 3 }
     }
     :whole(:broke_off(trouble)) | :cut_short(:broke_off(trouble)) => fail trouble
   }
 }
 
-fn hunt_to_end(options: Options) -> Ending {
+fn hunt_to_end(options: Options, edit names: Names?, edit progress: Progress) -> Ending {
   // What's blamed was enough, with nothing to spare, in as many trials as --repeats asks for.
   claim before report.write(verdict, _, _, _) {
     if verdict is :polluted(pollution) { pollution.is_shown(options.repeats) }
@@ -105,7 +115,8 @@ fn hunt_to_end(options: Options) -> Ending {
   }
 
   (layout, verdict) = scratch_lab.with_lab(options.project.path(), suite, options.quiet, lab => {
-    (copy lab.layout, hunt.hunt(lab, tests.earlier.size, options.repeats))
+    names = Names { tests, layout: lab.layout }
+    (copy lab.layout, hunt.hunt(lab, tests.earlier.size, options.repeats, edit progress))
   })
 
   has_cause = verdict is :polluted(pollution) and pollution.diagnosis.explanation is :cures(_)

@@ -3,8 +3,8 @@ import printf
 import ./areas { Layout }
 import ./bench { Repeats, Tally }
 import ./causes { Cure, Diagnosis }
-import ./evidence { Finding }
-import ./hunt { Pollution, Randomness, Verdict }
+import ./evidence { Culprit, Finding }
+import ./hunt { Pollution, Progress, Randomness, Verdict }
 import ./leftovers { Leftover, Scope }
 import ./makers { Makers }
 import ./order { Order }
@@ -32,6 +32,18 @@ pub fn write(verdict: Verdict, order: Order, repeats: Repeats, layout: Layout) -
     :random(randomness) => report.add_random(randomness)
     :escaped => report.add_escaped()
     :polluted(pollution) => report.add_pollution(pollution)
+  }
+
+  report.text
+}
+
+// The paragraphs that come before `out_of_time`.
+pub fn write_progress(progress: Progress, order: Order, repeats: Repeats, layout: Layout) -> Text {
+  var report = Report { order, repeats, layout }
+  if progress.culprits.first() is some(first) {
+    latest = first.failures.last() else panic("a culprit has failures")
+    report.add_culprits(progress.culprits, latest.earlier)
+    report.line()
   }
 
   report.text
@@ -75,20 +87,7 @@ fn Report.add_escaped(edit self) {
 }
 
 fn Report.add_pollution(edit self, pollution: Pollution) {
-  count = pollution.culprits.size
-  if count == 1 {
-    @line("POLLUTED: {@order.victim} passes alone, and fails after this test:")
-  } else {
-    @line("POLLUTED: {@order.victim} passes alone, and fails after these {count} tests together:")
-  }
-
-  for at, culprit in pollution.culprits {
-    @line("  {@test_name(culprit.test)}")
-    @line("    {counts(culprit.failures.size, culprit.passes.size)}")
-    outcome = pollution.example.earlier[at].outcome
-    if outcome is not :passed { @line("    this test itself {outcome.describe()}") }
-  }
-
+  @add_culprits(pollution.culprits, pollution.example.earlier.map(ran => ran.outcome))
   @scope = pollution.diagnosis.scope
   @add_diagnosis(pollution.diagnosis)
   if @scope is :processes {
@@ -100,6 +99,23 @@ fn Report.add_pollution(edit self, pollution: Pollution) {
   if pollution.fails_without_culprits {
     @line()
     @line("It also failed in a run of the order without the above. Hunt again once that's fixed.")
+  }
+}
+
+// `outcomes` says how each culprit itself ended.
+fn Report.add_culprits(edit self, culprits: [Culprit], outcomes: [Outcome]) {
+  count = culprits.size
+  if count == 1 {
+    @line("POLLUTED: {@order.victim} passes alone, and fails after this test:")
+  } else {
+    @line("POLLUTED: {@order.victim} passes alone, and fails after these {count} tests together:")
+  }
+
+  for at, culprit in culprits {
+    @line("  {@test_name(culprit.test)}")
+    @line("    {counts(culprit.failures.size, culprit.passes.size)}")
+    outcome = outcomes[at]
+    if outcome is not :passed { @line("    this test itself {outcome.describe()}") }
   }
 }
 
