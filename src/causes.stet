@@ -107,18 +107,16 @@ fn Study.diagnose<L: Lab>(edit self, edit bench: Bench<L>) -> Diagnosis {
   claim if succeeds { result.explanation.is_shown(@guilty.tests, bench.repeats) }
 
   leftovers = @run(edit bench, []).survey.kept
+
+  // This comes first, so that a cause can be reported as soon as it's found.
+  makers = makers.trace(edit bench, @guilty, @vocabulary)
   explanation = @explain(edit bench, leftovers) catch Unsteady(unsteady) {
     // With nothing removed, it's the case against the tests themselves that has collapsed.
     if unsteady.plan.remove.is_empty() { fail unsteady }
     :unsteady
   }
 
-  Diagnosis {
-    explanation,
-    scope: @scope,
-    leftovers,
-    makers: makers.trace(edit bench, @guilty, @vocabulary),
-  }
+  Diagnosis { explanation, scope: @scope, leftovers, makers }
 }
 
 // Taking a few leftovers away stays close to the failure that the programmer saw. Keeping only a
