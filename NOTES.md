@@ -101,7 +101,8 @@ None.
   it, however long cleaning up then takes.
 - OUT OF TIME is printed after cleaning up. If that fails, standard error says so, and the report and
   exit code stay the same. An interrupt still ends the hunt with no report.
-- For OUT OF TIME, a test or a cause is found once it has had all its repeats. It's dropped again if
-  later trials overturn it, and is left out while the whole order is repeated because the victim
-  passed when it was held up. If causes are sought again with longer pauses, the first that's found
+- For OUT OF TIME, a cause is found once it has had all its repeats, and the guilty tests once the
+  victim has then passed alone again. Either is dropped if later trials overturn it, and is left out
+  while the whole order is repeated because the victim passed when it was held up. If causes are
+  sought again, with longer pauses or because a name has turned out to vary, the first that's found
   replaces the earlier ones.

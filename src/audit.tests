@@ -1,6 +1,7 @@
 // Checks each verdict against a journal of what the lab really ran. The claims only see the hunt's
 // own records.
 import ./areas { Layout }
+import ./causes { Diagnosis }
 import ./evidence { Culprit, Trial }
 import ./hunt { Pollution, Verdict }
 import ./leftovers { Leftover, Selection, Survey }
@@ -77,7 +78,11 @@ fn expect_true_evidence(pollution: Pollution, entries: [Entry]) {
     }
   }
 
-  :cures(cures) = pollution.diagnosis.explanation else return
+  expect_true_causes(pollution.diagnosis, entries)
+}
+
+fn expect_true_causes(diagnosis: Diagnosis, entries: [Entry]) {
+  :cures(cures) = diagnosis.explanation else return
   for finding in cures.flat_map(cure => cure.findings) {
     for trial in finding.cause.failures + finding.cause.passes {
       entry = entries[trial.number - 1]
@@ -175,7 +180,28 @@ test "a stopped hunt no longer blames a test that a later trial has cleared" {
   expect_no_contrary_trial(progress.culprits, journal())
 }
 
-test "a stopped hunt has the usual POLLUTED paragraph as soon as the tests are convicted" (
+test "a stopped hunt only names a cause that the lab's trials bear out" {
+  odd_trial = TrialNumber(each(1..=45))
+  suite = Suite { guilty: [1, 4], with_process: each([], [1]), odd_trials: [odd_trial] }
+  progress =
+    progress_after(odd_trial + each(0, 1, 8), NotingLab { suite }, test_count, 2) else return
+  diagnosis = progress.diagnosis else return
+  expect not progress.culprits.is_empty()
+  expect_true_causes(diagnosis, journal())
+}
+
+test "a hunt that's stopped in its last trial names no cause that has been overturned" {
+  lab = NotingLab {
+    suite: Suite { guilty: [1, 4], with_process: [], odd_trials: [TrialNumber(each(1..=45))] },
+  }
+
+  verdict = whole_hunt(lab, test_count, 2)
+  named = if verdict is :polluted(pollution) { pollution.diagnosis.named() } else { [] }
+  progress = progress_after(journal().size - 1, lab, test_count, 2) else panic("expected a stop")
+  expect (progress.diagnosis.map(diagnosis => diagnosis.named()) else []) == named
+}
+
+test "a stopped hunt has each of the usual paragraphs as soon as its trials are done" (
   first: Test,
   more: List<Test>,
   with_process: List<Test>,
@@ -185,11 +211,21 @@ test "a stopped hunt has the usual POLLUTED paragraph as soon as the tests are c
   lab = NotingLab { suite: Suite { guilty: more + [first], with_process, odd_trials: [] } }
   progress = progress_after(trial_count, lab, test_count, repeats) else return
   :polluted(pollution) = whole_hunt(lab, test_count, repeats) else panic("expected culprits")
-  usual = report_on(:polluted(pollution), repeats)
+  :cures(cures) = pollution.diagnosis.explanation else panic("expected causes")
+  usual = report_on(:polluted(pollution), repeats).split_text("\n\n").map(part => copy part)
 
   // The victim is run alone once more, after the last of their trials.
   is_convicted =
     pollution.culprits.all(culprit => culprit.passes.all(pass => pass.number < trial_count))
-  expected: Text = if is_convicted { "{usual.cut_text("\n\n").0}\n\n" } else { "" }
+  var expected: Text = if is_convicted { "{usual[0]}\n\n" } else { "" }
+  trials_of = cures.map(
+    cure => cure.findings.flat_map(finding => finding.cause.failures + finding.cause.passes)
+  )
+  found = trials_of.count(trials => trials.all(trial => trial.number <= trial_count))
+  for number in 1..=found {
+    heading: Text = if found == 1 { "CAUSE" } else { "CAUSE {number} of {found}" }
+    expected += "{heading}:{usual[number].cut(':').1 else panic("expected a heading")}\n\n"
+  }
+
   expect report.write_progress(progress, named_tests, repeats, layout) == expected
 }

@@ -83,10 +83,12 @@ type Study {
 // A name has turned out to vary, so the keys so far mean nothing.
 data KeysChanged {}
 
-// The victim is known to fail in the `guilty` plan, which removes nothing.
+// The victim is known to fail in the `guilty` plan, which removes nothing. Each time that it finds
+// a cause, it puts all that it has found in `so_far`.
 pub fn diagnose<L: Lab>(
   edit bench: Bench<L>,
   guilty: Plan,
+  edit so_far: Diagnosis?,
   scope: Scope = :everything,
 ) -> Diagnosis {
   claim bench.repeats == old bench.repeats
@@ -98,11 +100,11 @@ pub fn diagnose<L: Lab>(
   pauses = bench.timeline.pauses(guilty)
   var study = Study { guilty, scope, pauses, vocabulary: Vocabulary.of(first.survey.kept) }
   loop {
-    return study.diagnose(edit bench) catch KeysChanged(_) { continue }
+    return study.diagnose(edit bench, edit so_far) catch KeysChanged(_) { continue }
   }
 }
 
-fn Study.diagnose<L: Lab>(edit self, edit bench: Bench<L>) -> Diagnosis {
+fn Study.diagnose<L: Lab>(edit self, edit bench: Bench<L>, edit so_far: Diagnosis?) -> Diagnosis {
   claim bench.repeats == old bench.repeats
   claim if succeeds { result.explanation.is_shown(@guilty.tests, bench.repeats) }
 
@@ -110,7 +112,7 @@ fn Study.diagnose<L: Lab>(edit self, edit bench: Bench<L>) -> Diagnosis {
 
   // This comes first, so that a cause can be reported as soon as it's found.
   makers = makers.trace(edit bench, @guilty, @vocabulary)
-  explanation = @explain(edit bench, leftovers) catch Unsteady(unsteady) {
+  explanation = @explain(edit bench, leftovers, makers, edit so_far) catch Unsteady(unsteady) {
     // With nothing removed, it's the case against the tests themselves that has collapsed.
     if unsteady.plan.remove.is_empty() { fail unsteady }
     :unsteady
@@ -121,7 +123,13 @@ fn Study.diagnose<L: Lab>(edit self, edit bench: Bench<L>) -> Diagnosis {
 
 // Taking a few leftovers away stays close to the failure that the programmer saw. Keeping only a
 // few could make a state that no test leaves, in which the victim fails for some other reason.
-fn Study.explain<L: Lab>(edit self, edit bench: Bench<L>, leftovers: [Leftover]) -> Explanation {
+fn Study.explain<L: Lab>(
+  edit self,
+  edit bench: Bench<L>,
+  leftovers: [Leftover],
+  makers: Makers,
+  edit so_far: Diagnosis?,
+) -> Explanation {
   claim bench.repeats == old bench.repeats
   claim if succeeds { result.is_shown(@guilty.tests, bench.repeats) }
 
@@ -140,6 +148,12 @@ fn Study.explain<L: Lab>(edit self, edit bench: Bench<L>, leftovers: [Leftover])
     repeated = vocabulary.having(proposal.keys.filter(key => earlier.has(key)), leftovers)
     if repeated.is_empty() {
       cures.push(@confirm(edit bench, proposal.keys, leftovers) else return :unsteady)
+      so_far = Diagnosis {
+        explanation: :cures(cures),
+        scope: @scope,
+        leftovers: copy leftovers,
+        makers,
+      }
     } else {
       cleared += leftovers.filter(inner => repeated.any(folder => folder.contains(inner)))
     }

@@ -1,5 +1,5 @@
 import ./samples { daemon, new_file }
-import ./trials { Outcome, Ran }
+import ./trials { Outcome, Pace, Ran }
 
 // The guilty tests leave `left`, where # becomes a number that changes every `period` trials and a
 // name that begins with ! is a process. The victim fails if all of any one of `harmful` is kept.
@@ -33,16 +33,15 @@ FakeLab is Lab {
   }
 }
 
-fn explanation_in(lab: FakeLab) -> Explanation {
-  var bench = Bench.new(lab, 1, 3)
-  diagnose(edit bench, Plan { tests: [0] }).explanation
+fn diagnosis_in(lab: FakeLab, pace: Pace = :as_ordered) -> Diagnosis {
+  var bench = Bench.new(lab, 1, 3), so_far: Diagnosis? = none
+  diagnose(edit bench, Plan { tests: [0], pace }, edit so_far)
 }
 
+fn explanation_in(lab: FakeLab) -> Explanation { diagnosis_in(lab).explanation }
+
 // The leftovers that a report would name.
-fn named_in(lab: FakeLab) -> List<Leftover> {
-  var bench = Bench.new(lab, 1, 3)
-  diagnose(edit bench, Plan { tests: [0] }).named()
-}
+fn named_in(lab: FakeLab) -> List<Leftover> { diagnosis_in(lab).named() }
 
 // Each cure's patterns.
 fn cures_in(lab: FakeLab) -> List<List<Text>> {
@@ -95,8 +94,7 @@ test "one odd result never gets an innocent leftover named" {
 }
 
 test "trials with and without a leftover pause alike, though the victim keeps getting slower" {
-  var bench = Bench.new(FakeLab { left: several, harmful: [["a"]] }, 1, 3)
-  expect diagnose(edit bench, Plan { tests: [0], pace: :slow }).named() == [new_file("a")]
+  expect diagnosis_in(FakeLab { left: several, harmful: [["a"]] }, :slow).named() == [new_file("a")]
 
   // The first trial only learns the leftovers' names.
   expect Set.of(Journal.paused.calls[1..].map(call => call.args.length)).keys() == [20ms]

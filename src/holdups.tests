@@ -1,14 +1,15 @@
 // Hunts in which the hunter's own work holds up the victim, while a leftover process runs out of
 // time. Times are milliseconds.
+import ./causes { Diagnosis }
 import ./leftovers { Leftover, Selection, Survey }
-import ./samples { daemon, new_file, whole_hunt }
+import ./samples { daemon, new_file, progress_after, whole_hunt }
 import ./trials { Lab, Outcome, Ran, Replay }
 
 type Length = Int where 0 <= it <= 3000
 type Lifetime = Int where 1 <= it <= 5000
 type Lengths = List<Length> where it.size <= 4
 
-// The one earlier test leaves a process and some harmless files. The victim fails if the process
+// The first test leaves a process and some harmless files. The victim fails if the process
 // is running when it starts.
 type BusyLab {
   lifetime: Lifetime,
@@ -20,7 +21,8 @@ fn server() -> Leftover { daemon("server") }
 
 BusyLab is Lab {
   fn run(edit self, tests: [Int], pauses: [Duration], selection: Selection?) -> Replay {
-    if tests.is_empty() { return Replay { outcome: :passed, output: "", earlier: [] } }
+    earlier = tests.map(test => Ran { outcome: :passed, left_process: test == 0 })
+    if not tests.has(0) { return Replay { outcome: :passed, output: "", earlier } }
 
     var now = pauses[0].ms(), survey = Survey {}, removal = 0
     if selection is some(chosen) {
@@ -40,7 +42,6 @@ BusyLab is Lab {
 
     is_harmed = now < @lifetime and not survey.removed.has(server())
     outcome: Outcome = if is_harmed { :exited(1) } else { :passed }
-    earlier = [Ran { outcome: :passed, left_process: true }]
     Replay { outcome, output: "", earlier, survey, removal_length: Duration.from_ms(removal) }
   }
 }
@@ -63,4 +64,15 @@ test "however long a harmless file takes to remove, it isn't blamed" (
   removal_lengths: Lengths,
 ) {
   expect named_in(BusyLab { lifetime, scan_length: 0, removal_lengths }) == [server()]
+}
+
+test "a stopped hunt has the cause that was found when only processes were tried" {
+  lab = BusyLab { lifetime: 100, scan_length: 500, removal_lengths: [] }
+  var trial_count = 0, latest: Diagnosis? = none
+  while progress_after(trial_count, lab, 2, 2) is some(progress) {
+    latest = progress.diagnosis
+    trial_count += 1
+  }
+
+  expect latest is some(found) and found.scope is :processes and found.named() == [server()]
 }

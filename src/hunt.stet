@@ -33,9 +33,9 @@ pub spec fn Pollution.is_shown(self, repeats: Int) -> Bool {
 }
 
 // What a hunt has found so far, in case it's stopped. Later trials may overturn it.
-pub data Progress { culprits: List<Culprit> = [] }
+pub data Progress { culprits: List<Culprit> = [], diagnosis: Diagnosis? = none }
 
-fn Pollution.progress(self) -> Progress { Progress { culprits: @culprits } }
+fn Pollution.progress(self) -> Progress { Progress { culprits: @culprits, diagnosis: @diagnosis } }
 
 const alone = Plan { tests: [] }
 
@@ -183,13 +183,14 @@ fn investigate<L: Lab>(
   culprits = convict(edit bench, guilty)
   progress = Progress { culprits }
   example = bench.run(guilty)
-  diagnosis = diagnose(edit bench, guilty) catch HeldUp(_) {
+  diagnosis = diagnose(edit bench, guilty, edit progress.diagnosis) catch HeldUp(_) {
     progress = Progress {}
     rule_out_chance(edit bench, whole)
     progress = Progress { culprits }
-    diagnose_quickly(edit bench, guilty)
+    diagnose_quickly(edit bench, guilty, edit progress.diagnosis)
   }
 
+  progress.diagnosis = diagnosis
   others = Plan { tests: whole.tests.filter(test => not guilty.tests.has(test)) }
   fails_without_culprits = bench.is_failing(others)
   Pollution { culprits, diagnosis, example, fails_without_culprits }
@@ -197,13 +198,13 @@ fn investigate<L: Lab>(
 
 // A process may do its harm only while the victim runs, and then it's all that there is to remove.
 // At the slow pace it has acted by then, and the report can say what it did.
-fn diagnose<L: Lab>(edit bench: Bench<L>, guilty: Plan) -> Diagnosis {
-  first = causes.diagnose(edit bench, guilty)
+fn diagnose<L: Lab>(edit bench: Bench<L>, guilty: Plan, edit so_far: Diagnosis?) -> Diagnosis {
+  first = causes.diagnose(edit bench, guilty, edit so_far)
   if guilty.pace is not :as_ordered or not first.names_process_without_lock() { return first }
 
   slow = Plan { ..guilty, pace: :slow }
   if not bench.is_failing(slow) { return first }
-  second = causes.diagnose(edit bench, slow) catch e {
+  second = causes.diagnose(edit bench, slow, edit so_far) catch e {
     match e {
       Unsteady(_) | HeldUp(_) => return first
       Trouble(trouble) => fail trouble
@@ -214,8 +215,12 @@ fn diagnose<L: Lab>(edit bench: Bench<L>, guilty: Plan) -> Diagnosis {
 }
 
 // Processes can be listed and killed in a moment, however many files there are.
-fn diagnose_quickly<L: Lab>(edit bench: Bench<L>, guilty: Plan) -> Diagnosis {
-  found = causes.diagnose(edit bench, guilty, :processes) catch HeldUp(_) {
+fn diagnose_quickly<L: Lab>(
+  edit bench: Bench<L>,
+  guilty: Plan,
+  edit so_far: Diagnosis?,
+) -> Diagnosis {
+  found = causes.diagnose(edit bench, guilty, edit so_far, :processes) catch HeldUp(_) {
     Diagnosis { explanation: :brief, scope: :processes, leftovers: [], makers: Makers.unknown() }
   }
 

@@ -278,3 +278,25 @@ test "a stopped hunt blames nobody while it's making sure that a pass was no cha
   tests: List<Test> = [:worker(Worker { delay: 0, lifetime: 300, stays: false })]
   expect TimedLab { tests, survey_length: 500 }.blamed_in_turn() == [[], [0], [], [0]]
 }
+
+// The causes that a report would name, each time that they change.
+fn TimedLab.named_in_turn(self) -> List<List<Leftover>> {
+  var named = @stages().map(progress => {
+    progress.diagnosis.map(found => found.makers.corrected(found.named())) else []
+  })
+
+  named.dedup()
+  named
+}
+
+test "a stopped hunt says who left a cause, even if it appeared during another test" {
+  tests: List<Test> = [:worker(Worker { delay: 700 }), :writer(1000), :idle(0)]
+  (late, written) = (new_file("file0", 0), new_file("file1", 1))
+  expect TimedLab { tests }.named_in_turn() == [[], [written], [written, late]]
+}
+
+test "a stopped hunt names a process until it has found what that did" {
+  tests: List<Test> = [:worker(Worker { delay: 700 }), :idle(0)]
+  expect TimedLab { tests, victim_length: 1000 }.named_in_turn()
+    == [[], [daemon("worker0", 0)], [new_file("file0", 0)]]
+}

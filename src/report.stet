@@ -46,6 +46,12 @@ pub fn write_progress(progress: Progress, order: Order, repeats: Repeats, layout
     report.line()
   }
 
+  if progress.diagnosis is some(diagnosis) and diagnosis.explanation is :cures(cures) {
+    report.scope = diagnosis.scope
+    report.add_cures(cures, diagnosis)
+    report.line()
+  }
+
   report.text
 }
 
@@ -122,7 +128,10 @@ fn Report.add_culprits(edit self, culprits: [Culprit], outcomes: [Outcome]) {
 fn Report.add_diagnosis(edit self, diagnosis: Diagnosis) {
   @line()
   match diagnosis.explanation {
-    :cures(cures) => return @add_cures(cures, diagnosis)
+    :cures(cures) => {
+      @add_cures(cures, diagnosis)
+      return @sum_up(cures, diagnosis)
+    }
     :untracked => {
       @line("NO CAUSE FOUND: it still failed with every leftover removed. Look for something that")
       @line("isn't tracked, such as a file's time, or state outside the scratch folders.")
@@ -148,7 +157,9 @@ fn Report.add_cures(edit self, cures: [Cure], diagnosis: Diagnosis) {
     @line(if count == 1 { "{heading}:" } else { "{heading}: each of these {count} is enough:" })
     for finding in cure.findings { @add_finding(finding, diagnosis.makers, locked) }
   }
+}
 
+fn Report.sum_up(edit self, cures: [Cure], diagnosis: Diagnosis) {
   others = diagnosis.count_others()
   if cures.size > 1 or others > 0 { @line() }
   if cures.size > 1 {
