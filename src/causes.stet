@@ -55,6 +55,10 @@ pub spec fn Explanation.is_shown(self, tests: [Int], repeats: Int) -> Bool {
   }
 }
 
+pub spec fn are_shown(so_far: Diagnosis?, tests: [Int], repeats: Int) -> Bool {
+  if so_far is some(found) { found.explanation.is_shown(tests, repeats) } else { true }
+}
+
 // After these tests, the victim passed `repeats` times with just this cure's causes removed, and
 // failed as often with any one of them put back.
 spec fn Cure.is_shown(self, tests: [Int], repeats: Int) -> Bool {
@@ -91,7 +95,8 @@ pub fn diagnose<L: Lab>(
   edit so_far: Diagnosis?,
   scope: Scope = :everything,
 ) -> Diagnosis {
-  claim bench.repeats == old bench.repeats
+  proved require are_shown(so_far, guilty.tests, bench.repeats)
+  claim bench.repeats == old bench.repeats and are_shown(so_far, guilty.tests, bench.repeats)
   claim if succeeds { result.explanation.is_shown(guilty.tests, bench.repeats) }
 
   bench.forget_removals()
@@ -105,7 +110,8 @@ pub fn diagnose<L: Lab>(
 }
 
 fn Study.diagnose<L: Lab>(edit self, edit bench: Bench<L>, edit so_far: Diagnosis?) -> Diagnosis {
-  claim bench.repeats == old bench.repeats
+  proved require are_shown(so_far, @guilty.tests, bench.repeats)
+  claim bench.repeats == old bench.repeats and are_shown(so_far, @guilty.tests, bench.repeats)
   claim if succeeds { result.explanation.is_shown(@guilty.tests, bench.repeats) }
 
   leftovers = @run(edit bench, []).survey.kept
@@ -130,7 +136,8 @@ fn Study.explain<L: Lab>(
   makers: Makers,
   edit so_far: Diagnosis?,
 ) -> Explanation {
-  claim bench.repeats == old bench.repeats
+  proved require are_shown(so_far, @guilty.tests, bench.repeats)
+  claim bench.repeats == old bench.repeats and are_shown(so_far, @guilty.tests, bench.repeats)
   claim if succeeds { result.is_shown(@guilty.tests, bench.repeats) }
 
   vocabulary = copy @vocabulary

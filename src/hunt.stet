@@ -35,6 +35,13 @@ pub spec fn Pollution.is_shown(self, repeats: Int) -> Bool {
 // What a hunt has found so far, in case it's stopped. Later trials may overturn it.
 pub data Progress { culprits: List<Culprit> = [], diagnosis: Diagnosis? = none }
 
+// It takes as much to be blamed here as in a verdict.
+pub spec fn Progress.is_shown(self, repeats: Int) -> Bool {
+  tests = @culprits.map(culprit => culprit.test)
+  causes.are_shown(@diagnosis, tests, repeats)
+    and every culprit in @culprits { culprit.is_shown(tests, repeats) }
+}
+
 fn Pollution.progress(self) -> Progress { Progress { culprits: @culprits, diagnosis: @diagnosis } }
 
 const alone = Plan { tests: [] }
@@ -48,8 +55,10 @@ pub fn hunt<L: Lab>(
   repeats: Repeats,
   edit progress: Progress,
 ) -> Verdict {
+  claim progress.is_shown(repeats)
   claim if succeeds and result is :polluted(pollution) { pollution.is_shown(repeats) }
 
+  progress = Progress {}
   all_tests = List.filled_by(earlier_count, at => at)
   var bench = Bench.new(lab, earlier_count, repeats)
   verdict = hunt_once(edit bench, all_tests, edit progress)
@@ -66,6 +75,8 @@ pub fn hunt<L: Lab>(
 }
 
 fn hunt_once<L: Lab>(edit bench: Bench<L>, all_tests: [Int], edit progress: Progress) -> Verdict {
+  proved require progress.is_shown(bench.repeats)
+  claim progress.is_shown(old bench.repeats)
   claim if succeeds and result is :polluted(pollution) { pollution.is_shown(old bench.repeats) }
 
   first = repeat(edit bench, alone) catch Unsteady(_) {
@@ -92,6 +103,8 @@ fn hunt_in_order<L: Lab>(
   all_tests: [Int],
   edit progress: Progress,
 ) -> Verdict {
+  proved require progress.is_shown(bench.repeats)
+  claim progress.is_shown(old bench.repeats)
   claim if succeeds and result is :polluted(pollution) { pollution.is_shown(old bench.repeats) }
 
   // The whole order is the slowest trial, so one failure is enough to go on with.
@@ -117,6 +130,8 @@ fn investigate_at_steady_pace<L: Lab>(
   suspects: [Int],
   edit progress: Progress,
 ) -> Pollution {
+  proved require progress.is_shown(bench.repeats)
+  claim progress.is_shown(old bench.repeats)
   claim if succeeds { result.is_shown(old bench.repeats) }
 
   for _ in 0..bench.repeats { _ = bench.run(whole) }
@@ -177,7 +192,8 @@ fn investigate<L: Lab>(
   guilty: Plan,
   edit progress: Progress,
 ) -> Pollution {
-  claim bench.repeats == old bench.repeats
+  proved require progress.is_shown(bench.repeats)
+  claim bench.repeats == old bench.repeats and progress.is_shown(bench.repeats)
   claim if succeeds { result.is_shown(bench.repeats) }
 
   culprits = convict(edit bench, guilty)
@@ -199,6 +215,8 @@ fn investigate<L: Lab>(
 // A process may do its harm only while the victim runs, and then it's all that there is to remove.
 // At the slow pace it has acted by then, and the report can say what it did.
 fn diagnose<L: Lab>(edit bench: Bench<L>, guilty: Plan, edit so_far: Diagnosis?) -> Diagnosis {
+  proved require causes.are_shown(so_far, guilty.tests, bench.repeats)
+
   first = causes.diagnose(edit bench, guilty, edit so_far)
   if guilty.pace is not :as_ordered or not first.names_process_without_lock() { return first }
 
@@ -220,6 +238,8 @@ fn diagnose_quickly<L: Lab>(
   guilty: Plan,
   edit so_far: Diagnosis?,
 ) -> Diagnosis {
+  proved require causes.are_shown(so_far, guilty.tests, bench.repeats)
+
   found = causes.diagnose(edit bench, guilty, edit so_far, :processes) catch HeldUp(_) {
     Diagnosis { explanation: :brief, scope: :processes, leftovers: [], makers: Makers.unknown() }
   }

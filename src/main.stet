@@ -78,6 +78,9 @@ fn run(options: Options) -> u8 {
 
 // Cleaning up doesn't notice the deadline, so it can't change how a hunt has already ended.
 fn hunt_in_time(options: Options) -> Ending {
+  // Running out of time doesn't lower the bar for what's blamed.
+  claim before report.write_progress(found, _, _, _) { found.is_shown(options.repeats) }
+
   var names: Names? = none, progress = Progress {}
   attempt = tasks.within(options.max_time else forever, () => {
     Attempt.finished(hunt_to_end(options, edit names, edit progress)) catch e {
@@ -99,6 +102,8 @@ fn hunt_in_time(options: Options) -> Ending {
 }
 
 fn hunt_to_end(options: Options, edit names: Names?, edit progress: Progress) -> Ending {
+  claim if (old progress).is_shown(options.repeats) { progress.is_shown(options.repeats) }
+
   // What's blamed was enough, with nothing to spare, in as many trials as --repeats asks for.
   claim before report.write(verdict, _, _, _) {
     if verdict is :polluted(pollution) { pollution.is_shown(options.repeats) }
@@ -115,6 +120,8 @@ fn hunt_to_end(options: Options, edit names: Names?, edit progress: Progress) ->
   }
 
   (layout, verdict) = scratch_lab.with_lab(options.project.path(), suite, options.quiet, lab => {
+    invariant if (old progress).is_shown(options.repeats) { progress.is_shown(options.repeats) }
+
     names = Names { tests, layout: lab.layout }
     (copy lab.layout, hunt.hunt(lab, tests.earlier.size, options.repeats, edit progress))
   })
