@@ -71,7 +71,10 @@ pub fn Repository.copy_to(self, to: io.Folder, store: Text, edit copier: Copier)
 
   for place, item in items { item.copy_to(to, place, edit copier) }
   if is_split { to.save("{@place}/commondir", "shared\n", durable: false) }
-  for place, item in items { copying.copy_metadata(item.found, to, place) }
+  for place, item in items {
+    folders.check_canceled(to)
+    copying.copy_metadata(item.found, to, place)
+  }
 }
 
 fn Repository.is_linked(self) -> Bool { @own != @common }

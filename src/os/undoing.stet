@@ -13,6 +13,7 @@ pub fn undo_all(undone: [Change], master: io.Folder, stage: io.Folder) {
     // Its folder will take it along, which is much quicker.
     if changes.folders_above(change.path).any(folder => new_folders.has(folder)) { continue }
 
+    folders.check_canceled(stage)
     folders.with_way_open(master, change.path, () => {
       folders.with_way_open(stage, change.path, () => undo(change, master, stage, edit copier))
     })

@@ -1,4 +1,5 @@
 import system { FakeDisk }
+import tasks
 import ./snapshots { Snapshot }
 
 with Fs, Disk, FileInfo, FileControl = FakeDisk.new()
@@ -86,4 +87,16 @@ test "a name that's linked to another file with the same bytes is linked back" {
 
   undo_all(changes.between(clean, Snapshot.of(stage).tree), master, stage)
   expect Snapshot.of(stage).tree == clean
+}
+
+test "not even a mode is put back once the time is up" {
+  (master, stage) = master_and_stage()
+  clean = Snapshot.of(stage).tree
+  make_mess(stage, :chmod, each("a", "d"))
+  messy = Snapshot.of(stage).tree
+  expect tasks.limit_waits(
+    0s,
+    () => undo_all(changes.between(clean, messy), master, stage),
+  ) fails io.Error { reason: :canceled, .. }
+  expect Snapshot.of(stage).tree == messy
 }
