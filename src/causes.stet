@@ -2,7 +2,9 @@
 import ./bench { Bench, Unsteady }
 import ./crowds
 import ./evidence { Cause, Finding, Trial }
-import ./leftovers { Key, Leftover, Scope, Selection, Survey, Vocabulary }
+import ./leftovers {
+  Key, Leftover, Scope, Selection, Survey, Vocabulary, folders_holding, new_folders,
+}
 import ./makers { Makers }
 import ./trials { Lab, Plan, Replay }
 
@@ -36,8 +38,7 @@ pub fn Diagnosis.named(self) -> List<Leftover> {
 // How many leftovers are neither named nor in a folder that is.
 pub fn Diagnosis.count_others(self) -> Int {
   named = Set.of(@named())
-  folders =
-    Set.of(named.keys().filter_map(leftover => leftover.new_folder().map(path => copy path)))
+  folders = new_folders(named.keys())
   @leftovers.count(leftover => not named.has(leftover) and not leftover.is_in_any(folders))
 }
 
@@ -148,7 +149,7 @@ fn Study.explain<L: Lab>(
 
     // Removing the folder that a cause is in would cure it too, and tell us nothing.
     needed = vocabulary.having(proposal.keys + proposal.replaced, leftovers)
-    var cleared = needed + leftovers.filter(folder => needed.any(inner => folder.contains(inner)))
+    var cleared = needed + folders_holding(needed, leftovers)
 
     // Nor would another crowd in a folder that has been named.
     earlier = cures.flat_map(cure => cure.findings.map(finding => finding.cause.key))
@@ -162,7 +163,8 @@ fn Study.explain<L: Lab>(
         makers,
       }
     } else {
-      cleared += leftovers.filter(inner => repeated.any(folder => folder.contains(inner)))
+      folders = new_folders(repeated)
+      cleared += leftovers.filter(inner => inner.is_in_any(folders))
     }
 
     cleared_keys = Set.of(vocabulary.keys(cleared))

@@ -1,7 +1,7 @@
 // Searches for the leftovers to remove, and takes a new folder in place of a crowd of them. Like
 // any search it only proposes, so a folder is convicted just as a file is.
 import random
-import ./leftovers { Key, Leftover, Vocabulary }
+import ./leftovers { Key, Leftover, Vocabulary, folders_holding }
 import ./search
 
 // More leftovers than this in one new folder are a crowd.
@@ -78,14 +78,19 @@ fn Progress.finish_if_cured<E>(edit self, is_cure: fn([Key]) -> Bool fails E) {
 fn folders_around(key: Key, leftovers: [Leftover], vocabulary: Vocabulary) -> List<NewFolder> {
   claim every folder in result { is_new_folder(folder.key, leftovers, vocabulary) }
 
-  examples = vocabulary.having([key], leftovers)
+  var by_folder = Map<Text, List<Int>>()
+  for at, leftover in leftovers {
+    for path in leftover.folders_above() { by_folder.get_or_insert(path, []).push(at) }
+  }
+
   var folders = List<NewFolder>()
-  for folder in leftovers.filter(folder => examples.any(example => folder.contains(example))) {
-    inside = leftovers.filter(leftover => folder.contains(leftover))
+  for folder in folders_holding(vocabulary.having([key], leftovers), leftovers) {
+    path = folder.new_folder() else panic("only a new folder holds a leftover")
+    inside = by_folder[path]
     if inside.size <= most_named { continue }
 
     var contents = Map<Key, Int>()
-    for leftover in inside { contents.increment(vocabulary.key(leftover)) }
+    for at in inside { contents.increment(vocabulary.key(leftovers[at])) }
     folders.push(NewFolder { key: vocabulary.key(folder), contents })
   }
 

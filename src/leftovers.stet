@@ -37,16 +37,27 @@ pub fn Leftover.new_folder(self) -> Str? {
   if @thing is :file(change) and change.made_folder() { change.path } else { none }
 }
 
-// Whether removing this leftover removes the other with it.
-pub fn Leftover.contains(self, other: Leftover) -> Bool {
-  :file(change) = other.thing else return false
-  @new_folder() is some(folder)
-    and change.path.strip_prefix(folder) is some(rest)
-    and rest.starts_with("/")
+pub fn Leftover.folders_above(self) -> List<Str> {
+  if @thing is :file(change) { changes.folders_above(change.path) } else { [] }
 }
 
 pub fn Leftover.is_in_any(self, folders: Set<Text>) -> Bool {
-  @thing is :file(change) and changes.folders_above(change.path).any(folder => folders.has(folder))
+  @folders_above().any(folder => folders.has(folder))
+}
+
+pub fn new_folders(leftovers: [Leftover]) -> Set<Text> {
+  Set.of(leftovers.filter_map(leftover => leftover.new_folder().map(path => copy path)))
+}
+
+// The leftovers whose removal would take one of `inner` with it. Both lists may be long, and the
+// hunt can't be stopped while it computes, so this mustn't try every pair.
+pub fn folders_holding(inner: [Leftover], leftovers: [Leftover]) -> List<Leftover> {
+  var above = Set<Text>()
+  for leftover in inner {
+    for path in leftover.folders_above() { above.add(path) }
+  }
+
+  leftovers.filter(folder => folder.new_folder() is some(path) and above.has(path))
 }
 
 pub fn Vocabulary.of(leftovers: [Leftover]) -> Vocabulary {

@@ -52,3 +52,29 @@ test "a folder takes its contents with it, and nothing else" {
   expect survey.removed == all[..2] and survey.kept == all[2..]
   expect all[1].contains(all[0]) and not all[1].contains(all[3])
 }
+
+// The model: whether removing this leftover removes the other with it.
+fn Leftover.contains(self, other: Leftover) -> Bool {
+  :file(change) = other.thing else return false
+  @new_folder() is some(folder)
+    and change.path.strip_prefix(folder) is some(rest)
+    and rest.starts_with("/")
+}
+
+table Sample | path: Str {
+  folder     | "a/"
+  inner      | "a/b/"
+  deep       | "a/b/c"
+  file       | "a/b"
+  namesake   | "ab/"
+  elsewhere  | "ab/a/c"
+}
+
+test "a folder holds just what lies below it" (chosen: List<Sample>) {
+  all = Sample.all.map(sample => new_file(sample.path)) + [daemon("a/b/run")]
+  few = chosen.map(sample => new_file(sample.path)) + [daemon("a/b/run")]
+  expect folders_holding(few, all) == all.filter(outer => few.any(inner => outer.contains(inner)))
+  for inner in all {
+    expect inner.is_in_any(new_folders(few)) == few.any(outer => outer.contains(inner))
+  }
+}
