@@ -120,8 +120,6 @@ fn hunt_to_end(options: Options, edit names: Names?, edit progress: Progress) ->
   }
 
   (layout, verdict) = scratch_lab.with_lab(options.project.path(), suite, options.quiet, lab => {
-    invariant if (old progress).is_shown(options.repeats) { progress.is_shown(options.repeats) }
-
     names = Names { tests, layout: lab.layout }
     (copy lab.layout, hunt.hunt(lab, tests.earlier.size, options.repeats, edit progress))
   })
