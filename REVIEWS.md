@@ -76,3 +76,90 @@ the scripts `a` and then `v`.
   follow the copy.
 - **A clean checkout looks changed to git's plumbing.** A victim that runs
   `git diff-index --quiet HEAD` passes in the real project, and FAILS ALONE in the copy.
+
+## 2027-01-07, second review, at 592c54e
+
+I read the code again and ran the built program, looking where the first review didn't: names that
+vary between runs, paths in the test command, submodules, and a worker that writes during the
+comparison. Its five bugs aren't repeated here, and the code hasn't changed since.
+
+These gave the right answer: files and folders closed to their owner (without root's right to ignore
+modes), times in 1902 and 2400, linked pipes, a project or `$TMPDIR` replaced by a link, a hunt
+inside a hunt, an order of 3,000 tests, 200 leftover processes, a victim that blocks on a lock or
+pollutes itself, and a test that commits. A polluter that acts 7 times in 10 was called RANDOM in 40
+of 40 hunts. Nothing was left after repeated interrupts or a closed error pipe. I only read the code
+for reused IDs.
+
+Unless it says otherwise, each case is `pollution-hunter app order -- sh {}`, where the order lists
+the scripts `a` and then `v`.
+
+### Bugs, worst first
+
+**1. A list of paths in the test command still leads to the real project.**
+- Input: `-- env DATA=$PWD/app:/usr/share sh {}`. `a` is `touch "${DATA%%:*}/x"`, and `v` is
+  `test ! -e "${DATA%%:*}/x"`.
+- Right: POLLUTED with `./x: new file`, and the project unchanged (NOTES.md, rule 5). The path
+  follows a `=`, and README.md says that paths between colons follow the copy, and "so are the words
+  of the test command". It's right with `env DATA=$PWD/app`, or if the same list is exported.
+- Seen: `x` was made in the real `app`, and the report was OUTSIDE STATE. With
+  `-- env PYTHONPATH=$PWD/app/src:$PWD/app/lib python3 {}`, the tests likewise imported from the
+  real `lib`, and left their `cache.db` there.
+
+**2. A Python test's temporary file is missed in one hunt in four.**
+- Input: `-- python3 {}`, with `PYTHONDONTWRITEBYTECODE` unset. The project has a `helper.py` that
+  does nothing. `a` is `import helper, tempfile; tempfile.mkstemp()`, and `v` is
+  `import os; assert not os.listdir(os.environ["TMPDIR"])`.
+- Right: the file in `$TMPDIR` is the CAUSE every time. It was in 40 of 40 hunts with `python3 -B`,
+  which only keeps `a` from leaving a harmless `__pycache__`.
+- Seen: NO CAUSE FOUND and exit code 1 in 10 of 40 hunts. Nine said that removing leftovers gave
+  different results, and one that "it still failed with every leftover removed", which is untrue.
+- It was missed in 10 of 10 hunts when the name that varies is one that other leftovers always have.
+  There the project has an empty `locks`, `v` is `test -z "$(ls locks)"`, and `a` is
+  `mkdir logs; touch logs/red logs/green logs/blue; touch locks/$(shuf -n1 -e red green blue)`.
+
+**3. A daemon that holds a lock is missed if it's given a random base64 token.**
+- Input: the project has an empty `db.lock`, and a script `server` that is `sleep 60`. `v` is
+  `flock -n db.lock true`, and `a` is
+  `flock db.lock sh server --token "$(head -c 32 /dev/urandom | base64)" &`.
+- Right: that process is the CAUSE, which is the spec's main case. It is if the token goes through
+  `tr / _`.
+- Seen, in 4 of 4 hunts: exit code 1, and "NO CAUSE FOUND: it still failed with every leftover
+  removed. Look for something that isn't tracked". Killing the one leftover does cure it.
+
+**4. In a larger project, the files of a worker that's still writing are missed.**
+- Input: the project has an empty `spool`, and 10,000 small files in `vendor`. `v` is
+  `test -z "$(ls spool)"`, and `a` is `(while :; do mktemp spool/job.XXXXXX; sleep 0.05; done) &`.
+- Right: a CAUSE that names the worker and its files. With both gone, `v` passes.
+- Seen, in 3 of 3 hunts: exit code 1, and the same untrue "it still failed with every leftover
+  removed". With 1,000 files in `vendor` and `sleep 0.02`, that was 1 hunt in 3. With no `vendor`,
+  the files were named.
+
+**5. Git in the copy can break a real worktree of a submodule.** Few tests would do this.
+- Input: `app` is a repository with the submodule `sub`, and `git -C sub worktree add ../../wt` has
+  been run in it. `a` is `git -C sub worktree repair; touch x`, and `v` is `test ! -e x`.
+- Right: `wt` is unchanged. NOTES.md says that the copy has no record of a worktree outside it.
+  README.md's limit doesn't apply, since `sub/.git` is a relative path that stays in the project.
+- Seen: exit code 0, and the real `wt/.git` now named the deleted scratch folder. So `git status` in
+  `wt` said "fatal: not a git repository".
+
+**6. A harmless cache with random keys makes a hunt take 15 times as many trials.**
+- Input: `v` is `test ! -e x`. `a` makes `x`, and 1,500 empty files `cache/KK/KEY`, where KEY is a
+  new `uuid4().hex` and KK is its first two digits.
+- Right: about 42 trials and 5 s, as when the keys are the same in each run.
+- Seen: the right report after 333, 583 and 626 trials, in 29 to 72 s, and with 1,700 files after 726
+  trials and 99 s. That's with tests that take almost no time. Each trial runs both.
+
+### For the owner to decide
+
+- **A test whose leftover is cleared before the victim's turn can be the one that's blamed.** Take
+  `touch x`, `rm x` and `touch y`, and a victim that fails on either file. The report blames the
+  first test and `x`, though only `y` is there in the real order. It does end with "Hunt again".
+  README.md gives this limit only under late processes.
+- **A leftover that signals its parent ends the hunt.** An orphan's parent is the hunter, where
+  outside a hunt it would usually be init. `os.kill(os.getppid(), SIGUSR1)`, which is how some
+  servers say that they're ready, killed it with no report, and both scratch folders remained. A
+  SIGUSR1 from outside left a test's daemon running too. README.md warns only of `kill -9` and
+  crashes.
+- **Files deleted from a folder that's made again are tried one by one.** After
+  `rm -rf fixtures; mkdir fixtures`, with a victim that needs all 100 of them, the hunt took 736
+  trials. It's the first review's question about crowds, for deletions.
