@@ -63,3 +63,47 @@ make_repository outside 'worktree = ../app'
 echo 'ref: refs/heads/feat' > outside/HEAD
 echo 'gitdir: ../outside' > app/.git
 expect_setting_blamed
+
+# Takes the victim, which runs after a commit in a worktree inside the project.
+hunt_after_inner_commit() {
+  begin "a commit in a worktree inside the project, and a victim that runs: $1"
+  git init -q -b main app
+  git -C app commit -q --allow-empty -m first
+  git -C app worktree add -q .worktrees/f
+  add commit 'git -C .worktrees/f commit --allow-empty -m x; touch x'
+  add check "$1"
+  hunt 0
+  says "  commit (#1)"
+  [ "$(git -C app rev-list --count f)" = 1 ] || die "the real branch has moved"
+}
+
+hunt_after_inner_commit 'test ! -e x'
+says "  ./x: new file"
+
+hunt_after_inner_commit 'test "$(git -C .worktrees/f rev-list --count HEAD)" = 1'
+says "  ./.git/refs/heads/f: contents changed"
+
+begin "a setting in a worktree inside the project, whose paths are relative"
+make_repository app/.git ''
+mkdir -p app/.git/worktrees/f app/.worktrees/f
+echo 'ref: refs/heads/main' > app/.git/HEAD
+echo 'ref: refs/heads/f' > app/.git/worktrees/f/HEAD
+echo ../.. > app/.git/worktrees/f/commondir
+echo ../../../.worktrees/f/.git > app/.git/worktrees/f/gitdir
+echo 'gitdir: ../../.git/worktrees/f' > app/.worktrees/f/.git
+add export 'git -C .worktrees/f config test.mode on'
+add check 'test "$(git -C .worktrees/f symbolic-ref --short HEAD)" = f
+! git config test.mode > /dev/null'
+hunt_beside_repository
+expect_whole_report <<'END'
+POLLUTED: check passes alone, and fails after this test:
+  export (#1)
+    failed 2 of 2 runs with it, passed 2 of 2 without it
+
+CAUSE:
+  ./.git/config: contents changed
+    left by export (#1)
+    failed 2 of 2 runs with it, passed 2 of 2 without it
+
+When it failed, it exited with 1.
+END
