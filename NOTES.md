@@ -25,6 +25,8 @@ None.
 13. A hunt that finishes in time has the report and exit code that it would have without
     `--max-time`.
 14. No test is started once the time is up.
+15. Git, run in the copy of a repository that's in my project, never changes the real one or any of
+    its worktrees.
 
 ## Other rules that a user would notice
 - Blank lines in the order are skipped. A name may be listed twice, and `--victim` means its last
@@ -57,12 +59,16 @@ None.
 - What the setup left is copied as the project is, so its sockets are dropped, with a line on
   standard error. Its input is /dev/null. The lines shown if it fails come from its last 4 KB.
 - If `--setup` is given twice, only the last is run.
-- The copy's repository has no `core.worktree`, and no record of a worktree outside the copy. A link
-  in it that leads out of the project is replaced by what it leads to, unless it's a hook or leads
-  to a file that `--home` copied. That goes for an ordinary `.git` folder too. Borrowed objects
-  (alternates) are still read where they are.
-- A repository that's in the project stays where it is, if `.git` is a link or a relative path to
-  it. If a linked worktree has reftables, what it shares with the others is in `./.git/shared`.
+- Any folder in the project that has `HEAD`, and either `commondir` or both `objects` and `refs`, is
+  taken for one of git's, even if it's only a test's data.
+- No repository in the copy has a record of a worktree outside the copy, or a `core.worktree` other
+  than a plain relative path that stays in it. A link in one that leads out of the project is
+  replaced by what it leads to, unless it's a hook or leads to a file that `--home` copied. That
+  goes for an ordinary `.git` folder too. Borrowed objects (alternates) are read where they are,
+  unless they've been copied.
+- The project's own repository stays where it is, if it's in the project and `.git` is a link or a
+  relative path to it. So does any other that's in the project. If a linked worktree has reftables,
+  what it shares with the others is in `./.git/shared`.
 - `GIT_DIR` and git's other variables that name a part of a repository are unset, and git doesn't
   look for one above the scratch folders.
 - Files and processes are compared after each test when the guilty tests are replayed. Trials that

@@ -33,20 +33,16 @@ pub fn named_path(contents: Str) -> Str {
   path
 }
 
-// Rewrites objects/info/alternates, whose relative paths only work from the real objects folder.
-pub fn alternates_for_copy(alternates: Str, from_objects: fn(Str) -> Text) -> Text {
+// Rewrites each path in objects/info/alternates.
+pub fn alternates_for_copy(alternates: Str, for_copy: fn(Str) -> Text) -> Text {
   alternates.split('\n')
-    .map(line => if line.get(0) is none | some('/' | '#' | '"') {
-      copy line
-    } else {
-      from_objects(line)
-    })
+    .map(line => if line.get(0) is none | some('#' | '"') { copy line } else { for_copy(line) })
     .join("\n")
 }
 
-// Drops core.worktree, which names the real working folder. A linked worktree isn't bare even if
-// its repository is, so neither is its copy.
-pub fn config_for_copy(config: Str, is_linked: Bool) -> Text {
+// Drops core.worktree, unless it's a plain path that's still right for the copy, as a submodule's
+// is. A linked worktree isn't bare even if its repository is, so neither is its copy.
+pub fn config_for_copy(config: Str, is_linked: Bool, is_right: fn(Str) -> Bool) -> Text {
   var rest = config.trim_prefix("\u{feff}"), is_core = false
   var kept = copy config[..config.size - rest.size]
   while not rest.is_empty() {
@@ -56,7 +52,10 @@ pub fn config_for_copy(config: Str, is_linked: Bool) -> Text {
     if lowered.starts_with("[") { is_core = lowered == "[core]" }
 
     name = lowered[..lowered.skip(0, name_bytes)]
-    if is_core and name == "worktree" { continue }
+    if is_core and name == "worktree" and not (plain_value(item) is some(path) and is_right(path)) {
+      continue
+    }
+
     kept.add(if is_core and name == "bare" and is_linked { "\tbare = false\n" } else { item })
   }
 
@@ -64,6 +63,13 @@ pub fn config_for_copy(config: Str, is_linked: Bool) -> Text {
 }
 
 const name_bytes = ascii_set_where(byte => byte is 'a'..='z' | '0'..='9' | '-')
+
+const special_bytes = ascii_set("\"\\#;")
+
+// Returns none if the setting has quotes, escapes or a comment.
+fn plain_value(item: Str) -> Str? {
+  if item.find_in(special_bytes) is none { (try item.cut('=').1).trim() } else { none }
+}
 
 // A section's heading may have a setting after it, and a setting may take several lines.
 fn item_size(config: Str) -> Int {

@@ -5,9 +5,12 @@ test "a linked worktree shares the history and settings, but not the main one's 
   )
 }
 
-test "only relative alternates are rewritten" {
-  expect alternates_for_copy("# a\n/b\n../c\n", line => "/objects/{line}")
-    == "# a\n/b\n/objects/../c\n"
+test "only the paths in alternates are rewritten" {
+  expect alternates_for_copy("# a\n/b\n../c\n", line => "<{line}>") == "# a\n</b>\n<../c>\n"
+}
+
+fn copy_of(config: Str, is_linked: Bool) -> Text {
+  config_for_copy(config, is_linked, path => path.starts_with("../sub"))
 }
 
 // Each line leaves the section as it found it.
@@ -16,6 +19,8 @@ table Line      | text: Str                              | copied: Str {
   in_capitals   | "WorkTree=\"/a;b\" # c\r\n"            | ""
   continued     | "worktree = /a\\\r\n[b]\\\nbare\n"     | ""
   after_heading | "[CORE] worktree = /app\n"             | "[CORE]"
+  still_right   | "\tworktree = ../sub\n"                | "\tworktree = ../sub\n"
+  not_plain     | "worktree = ../sub\"/../..\"\n"        | ""
   bare          | "bare\n"                               | "\tbare = false\n"
   longer_name   | "worktree-2 = é\n"                     | "worktree-2 = é\n"
   in_value      | "editor = \"a#\\\nworktree\"\n"        | "editor = \"a#\\\nworktree\"\n"
@@ -23,21 +28,21 @@ table Line      | text: Str                              | copied: Str {
   other_section | "[core \"]\"]\nworktree\nbare\n[core]" | "[core \"]\"]\nworktree\nbare\n[core]"
 }
 
-test "however the working folder is set, it's dropped, and other settings stay" (
+test "however the working folder is set, it's dropped unless it's right, and other settings stay" (
   lines: List<Line>,
 ) {
   start = each("[core]\n", "\u{feff}[core]\n")
   config = start + lines.map(line => line.text).join("")
-  expect config_for_copy(config, true) == start + lines.map(line => line.copied).join("")
+  expect copy_of(config, true) == start + lines.map(line => line.copied).join("")
 }
 
 test "a setting that ends the file is dropped too" {
-  expect config_for_copy("[other]\n[core]worktree", false) == "[other]\n[core]"
+  expect copy_of("[other]\n[core]worktree", false) == "[other]\n[core]"
 }
 
 test "a config that doesn't set the working folder is copied as it is" (config: Text) {
   whole = "[core]\nbare = true\n[other]\n{config}"
   lowered = config.lower_ascii()
   may_set_it = lowered.contains("[core]") and lowered.contains("worktree")
-  expect config_for_copy(whole, false) == whole or may_set_it
+  expect copy_of(whole, false) == whole or may_set_it
 }

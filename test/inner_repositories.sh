@@ -95,6 +95,9 @@ make_repository() {
       touch -d 2001-01-01 app/lender/.git/objects/*/*
       ;;
   esac
+
+  # Records of outside worktrees aren't copied, which git would notice if it looked in here.
+  if [ -d app/store/info ]; then echo store > app/store/info/exclude; fi
 }
 
 # Gives the repository a worktree of some kind.

@@ -10,7 +10,7 @@ import ./relocation { Relocation }
 
 pub type Copier {
   relocation: Relocation?,
-  skipped: List<Text>,        // paths that are copied in another way
+  skipped: Set<Text>,         // paths that are copied in another way
   home_folder: Text? = none,  // the real folder that's being copied from, unless it's the project
   // The first copy of each file that has several names, by the original's device and inode.
   first_copies: Map<(Int, Int), Text> = Map(),
@@ -20,7 +20,7 @@ pub type Copier {
 
 // With a relocation, it copies real files, and adjusts their links. Otherwise it copies scratch
 // ones as they are, even those that a setup has closed to their owner.
-pub fn Copier.new(take relocation: Relocation? = none, take skipped: List<Text> = []) -> Copier {
+pub fn Copier.new(take relocation: Relocation? = none, take skipped: Set<Text> = Set()) -> Copier {
   Copier { relocation, skipped }
 }
 
@@ -41,7 +41,7 @@ pub fn copy_home(relocation: Relocation, to: io.Folder) -> List<Text> {
       finish_way(spot, relocation, to, path)
     }
 
-    copier.skipped.push(path)
+    copier.skipped.add(path)
   }
 
   copier.left_out

@@ -1,83 +1,83 @@
-// Gives the project's copy a git repository of its own, in which nothing leads git back to the real
-// one. Its .git may be a file or a link that names another folder, or have links inside it.
+// Gives the project's copy git repositories of its own, in which nothing leads git back to a real
+// one. A .git may be a file or a link that names another folder, or have links inside it.
 import file_details
 import io
 import system
 import unix
+import /src/changes
 import /src/git
 import ./copying { Copier }
 import ./folders
+import ./git_files { GitFiles, contents, destination, has, metadata, resolve }
+import ./real_paths
 import ./relocation { Relocation }
 
-pub type Repository {
+// Copies the project to `to`, which is in the scratch folder whose real path is `store`. Returns
+// the paths that were left out.
+pub fn copy_project(
   relocation: Relocation,
-  // Both are absolute, with links resolved. They differ for a linked worktree, which has a folder
-  // for its branch and index, and shares the rest.
-  own: Text,
-  common: Text,
-  pub readonly place: Text,  // where its copy goes, below the project's top
-}
-
-// The repository that the .git at the project's top leads to, if any.
-pub fn find(relocation: Relocation) -> Repository? {
-  pointer = contents("{relocation.project}/.git") else "gitdir: .git"
-  named = git.named_path(try pointer.strip_prefix("gitdir: "))
-  own = try resolve(relocation.project, named)
-  common = try resolve(own, git.named_path(contents("{own}/commondir") else "."))
-  if not (has(own, "HEAD") and has(common, "objects") and has(common, "refs")) { return none }
-
-  // One that's in the project stays where it is, if the copy's .git will lead there.
-  stays = own == common and relocation.leads_to_copy("", named)
-  place: Text = if stays and relocation.inner_path(own) is some(inner) { inner } else { ".git" }
-  Repository { relocation, own, common, place }
-}
-
-// Returns none if the path leads nowhere, for git as for the hunter.
-fn resolve(folder: Str, path: Str) -> Text? {
-  whole = system.any_path(if path.starts_with("/") { copy path } else { "{folder}/{path}" })
-  io.real_path(whole) catch io.Error { reason: :missing | :not_folder | :invalid | :denied, .. } {
-    return none
-  }
-}
-
-fn metadata(path: Str) -> unix.Metadata? {
-  file_details.metadata(
-    system.any_path(path),
-    follow: false,
-  ) catch io.Error { reason: :denied, .. } {
-    none
-  }
-}
-
-fn has(folder: Str, name: Str) -> Bool { metadata("{folder}/{name}") is not none }
-
-// Returns none unless the path leads to a file.
-fn contents(path: Str) -> Text? {
-  real = try resolve("", path)
-  if metadata(real)?.kind is not some(:file) { return none }
-  system.decode_file_name(io.read(system.any_path(real)))
-}
-
-// Copies it to its place in `to`, the project's copy, which is in the scratch folder `store`.
-pub fn Repository.copy_to(self, to: io.Folder, store: Text, edit copier: Copier) {
-  // Two sets of reftables can't be merged as files can, so that copy stays a linked worktree.
-  is_split = @is_linked() and has(@own, "reftable")
-  common_place: Text = if is_split { "{@place}/shared" } else { copy @place }
-  var items = Map<Text, Item>()
-  Part { repository: self, source: @common, place: common_place }.list(store, edit items)
-  if @is_linked() {
-    Part { repository: self, source: @own, place: @place }.list(store, edit items)
+  from: io.Folder,
+  to: io.Folder,
+  store: Text,
+) -> List<Text> {
+  files = GitFiles.find(relocation, from)
+  listing = Listing.of(files, store)
+  var copier = Copier(relocation, listing.skipped)
+  for place, item in listing.items { item.copy_to(to, place, edit copier) }
+  if files.moved is some(top) and top.is_split {
+    to.save(".git/commondir", "shared\n", durable: false)
   }
 
-  for place, item in items { item.copy_to(to, place, edit copier) }
-  if is_split { to.save("{@place}/commondir", "shared\n", durable: false) }
-  for place, item in items {
+  copier.copy_tree(from, to, "")
+  for place, item in listing.items {
     folders.check_canceled(to)
     copying.copy_metadata(item.found, to, place)
   }
+
+  copier.left_out
 }
 
-fn Repository.is_linked(self) -> Bool { @own != @common }
+// Git's part of the copy, by place, and the places that the rest of the copying has to pass over.
+data Listing { items: Map<Text, Item> = Map(), skipped: Set<Text> = Set() }
+
+fn Listing.of(files: GitFiles, store: Text) -> Listing {
+  var listing = Listing {}
+  if files.moved is some(top) {
+    listing.skipped.add(".git")
+    role: Role = if top.is_linked() { :common } else { :whole }
+    Part { files, source: top.common, place: top.common_place(), role }.list([store], edit listing)
+    if top.is_linked() {
+      Part { files, source: top.own, place: ".git", role: :own }.list([store], edit listing)
+    }
+  }
+
+  for place in files.git_folders {
+    if listing.has_settled(place) { continue }
+    Part { files, source: files.real(place), place }.list([store], edit listing)
+  }
+
+  for folder, named in files.pointers { listing.add_pointer(files, folder, named) }
+  listing
+}
+
+fn Listing.has_settled(self, place: Str) -> Bool {
+  @items.has(place)
+    or @skipped.has(place)
+    or changes.folders_above(place).any(folder => @skipped.has(folder))
+}
+
+// A .git file that leads out of the project is copied like any other.
+fn Listing.add_pointer(edit self, files: GitFiles, folder: Str, named: Str) {
+  place = "{folder}/.git"
+  path = files.path_for_copy(files.real(folder), folder, named) else return
+  if @has_settled(place) { return }
+
+  source = real_paths.follow("", files.real(place))
+  found = metadata(source) else fail io.error(system.any_path(source), :missing)
+  if path == named and source == files.real(place) { return }
+  @items[place] = Item { source, found, form: :rewritten("gitdir: {path}\n") }
+  @skipped.add(place)
+}
 
 // One name in the copy, and the real file, folder or link that it's made from.
 data Item { source: Text, found: unix.Metadata, form: Form }
@@ -87,56 +87,77 @@ type Form = folder | file | link_to(Text) | rewritten(Text)
 fn Item.copy_to(self, to: io.Folder, place: Str, edit copier: Copier) {
   folders.check_canceled(to)
   match @form {
-    :folder => to.make_folders(place, mode: folders.owner_edits, durable: false)
+    :folder => if not place.is_empty() {
+      to.make_folders(place, mode: folders.owner_edits, durable: false)
+    }
     :link_to(target) => copying.make_link(to, place, target)
-    :rewritten(text) => to.save(place, system.raw_name_bytes(text), durable: false)
+    :rewritten(text) => {
+      to.make_folders(place.cut_last('/').0, mode: folders.owner_edits, durable: false)
+      to.save(place, system.raw_name_bytes(text), durable: false)
+    }
     :file => copier.copy_file(io.open(system.any_path(@source)), to, place, @found)
   }
 }
 
-// The repository's own folder or its common one. A `path` in its methods is below its top.
-type Part { repository: Repository, source: Text, place: Text }
+// One of git's folders. A `path` in its methods is below its top.
+type Part { files: read GitFiles, source: Text, place: Text, role: Role = :whole }
 
-fn Part.place_of(self, path: Str) -> Text { "{@place}/{path}".trim_suffix("/") }
+// If the project is a linked worktree, its own folder and the common one are merged.
+type Role = whole | own | common
 
-fn Part.list(self, store: Text, edit items: Map<Text, Item>) {
-  @list_below(@source, "", [store], edit items)
-}
+fn Part.place_of(self, path: Str) -> Text { folders.join(@place, path).trim_suffix("/") }
 
 // `open` has the folders that are being listed or filled, so that none is copied into itself.
-fn Part.list_below(self, source: Str, path: Str, open: [Text], edit items: Map<Text, Item>)
+fn Part.list(self, open: [Text], edit listing: Listing) fails io.Error {
+  @list_below(@source, "", open, edit listing)
+}
+
+fn Part.list_below(self, source: Str, path: Str, open: [Text], edit listing: Listing)
     fails io.Error {
-  item = @item(source, path) else return
+  place = @place_of(path)
+  wanted = if @is_wanted(source, path) { @item(source, path) } else { none }
+
+  // A folder that stays put may have a worktree in it, which is copied with the rest.
+  stays_put = wanted is some(kept) and kept.form is :folder and kept.source == @files.real(place)
+  if not stays_put { listing.skipped.add(place) }
+
+  item = wanted else return
   if item.form is not :folder {
-    items[@place_of(path)] = item
+    listing.items[place] = item
     return
   }
 
-  // Worktrees are often kept in a bare repository's folder.
-  is_circular = open.any(folder => "{folder}/".starts_with("{item.source.trim_suffix("/")}/"))
-  if not path.is_empty() and (is_circular or has(item.source, ".git")) { return }
+  if not path.is_empty() {
+    // Worktrees are often kept in a bare repository's folder.
+    is_circular = open.any(folder => "{folder}/".starts_with("{item.source.trim_suffix("/")}/"))
+    if is_circular or has(item.source, ".git") { return }
 
-  items[@place_of(path)] = item
-  for name in io.list_names(system.any_path(item.source)) {
-    below = folders.join(path, name)
-    if @is_wanted(below) {
-      @list_below("{item.source}/{name}", below, open + [item.source], edit items)
+    if is_record(path) or git_files.is_git_folder(item.source) {
+      return Part { files: @files, source: item.source, place }.list(open, edit listing)
     }
+  }
+
+  listing.items[place] = item
+  for name in io.list_names(system.any_path(item.source)) {
+    if name == ".git" { continue }  // It's another repository's, and is listed by itself.
+    below = folders.join(path, name)
+    @list_below("{item.source}/{name}", below, open + [item.source], edit listing)
   }
 }
 
-fn Part.is_wanted(self, path: Str) -> Bool {
-  // Git follows the record of another worktree to repair or remove it.
-  if path.cut_last('/') is ("worktrees", some(_)) {
-    named = git.named_path(contents("{@source}/{path}/gitdir") else return false)
-    relocation = @repository.relocation
-    return relocation.inner_path(@source) == @place[..]
-      and relocation.leads_to_copy(@place_of(path), named)
+// Whether it's the folder that a repository keeps for one of its linked worktrees.
+fn is_record(path: Str) -> Bool { path.cut_last('/') is ("worktrees", some(_)) }
+
+fn Part.is_wanted(self, source: Str, path: Str) -> Bool {
+  if is_record(path) {
+    return @files.worktree_for_copy(real_paths.follow("", source), @place_of(path)) is not none
   }
 
-  if not @repository.is_linked() { return true }
-  if @source == @repository.common { return git.is_shared(path) }
-  path != "commondir" and path != "gitdir" and path != "locked"
+  match @role {
+    :whole => true
+    :common => git.is_shared(path)
+    :own => path is not "commondir" | "gitdir" | "locked"
+  }
 }
 
 // Git writes through links, so most are replaced by what they lead to, which may be nothing.
@@ -157,24 +178,40 @@ fn Part.item(self, source: Str, path: Str) -> Item? fails io.Error {
 
 // Returns none unless the file needs to change.
 fn Part.rewritten(self, source: Str, path: Str) -> Text? {
-  is_config = path == "config" or path == "config.worktree"
-  if not is_config and path != "objects/info/alternates" { return none }
+  if path is not "config" | "config.worktree" | "objects/info/alternates" | "gitdir" | "commondir" {
+    return none
+  }
 
   was = try contents(source)
-  now = if is_config {
-    git.config_for_copy(was, @repository.is_linked())
-  } else {
-    git.alternates_for_copy(was, line => @repository.relocation.word("{@source}/objects/{line}"))
+  now = match path {
+    "gitdir" => "{try @files.worktree_for_copy(@source, @place)}\n"
+    "commondir" => "{try @common_folder(git.named_path(was))}\n"
+    "objects/info/alternates" => git.alternates_for_copy(was, line => @alternate(line))
+    else => git.config_for_copy(was, @role is not :whole, tree => {
+      @files.path_for_copy(@source, @place, tree) == tree
+    })
   }
 
   if now == was { none } else { now }
+}
+
+// A worktree's record is two levels down in its repository, wherever the copy of that is.
+fn Part.common_folder(self, named: Str) -> Text? {
+  is_above = destination(@source, named) == destination(@source, "../..")
+  if is_above { "../.." } else { @files.path_for_copy(@source, @place, named) }
+}
+
+fn Part.alternate(self, line: Str) -> Text {
+  objects = real_paths.follow(@source, "objects")
+  @files.path_for_copy(objects, @place_of("objects"), line)
+    else @files.relocation.word(if line.starts_with("/") { line } else { "{objects}/{line}" })
 }
 
 // A link stays one if it's a symbolic ref, if it leads to the project's copy or to a file that
 // --home copied, or if it's a hook, which may look for files beside its target. A folder
 // that --home copied could have links to the real repository in it.
 fn Part.link_target(self, source: Str, path: Str) -> Text? {
-  relocation = @repository.relocation
+  relocation = @files.relocation
   target = system.decode_file_name(file_details.link_target(system.any_path(source)))
   if target.starts_with("refs/") { return target }
 

@@ -90,7 +90,12 @@ fn ScratchLab.new(
     master.make_folders(layout.folder(area), mode: folders.owner_edits, durable: false)
   }
 
-  copy_project(project, relocation, master.subfolder(layout.folder(:project)), io.real_path(store))
+  from = io.Folder.open_to_read(project)
+  to = master.subfolder(layout.folder(:project))
+  for path in repository.copy_project(relocation, from, to, io.real_path(store)) {
+    log_left_out(path)
+  }
+
   for path in copying.copy_home(relocation, master.subfolder(layout.folder(:home))) {
     log_left_out("{Area.home.shown}/{path}")
   }
@@ -105,15 +110,6 @@ fn ScratchLab.new(
     variables,
     is_quiet,
   }
-}
-
-// `store` is the real path of the scratch folder that `to` is in.
-fn copy_project(project: Path, relocation: Relocation, to: io.Folder, store: Text) {
-  found = repository.find(relocation)
-  var copier = Copier(relocation, skipped: if found is some(real) { [real.place] } else { [] })
-  if found is some(real) { real.copy_to(to, store, edit copier) }
-  copier.copy_tree(io.Folder.open_to_read(project), to, "")
-  for path in copier.left_out { log_left_out(path) }
 }
 
 fn log_left_out(path: Str) {
