@@ -27,6 +27,7 @@ None.
 14. No test is started once the time is up.
 15. Git, run in the copy of a repository that's in my project, never changes the real one or any of
     its worktrees.
+16. Pointing a word or a variable at the copy changes only its paths into what was copied.
 
 ## Other rules that a user would notice
 - Blank lines in the order are skipped. A name may be listed twice, and `--victim` means its last
@@ -45,10 +46,12 @@ None.
 - The copy has the name of the project's folder, with links resolved. Nothing else is beside it.
 - The copy keeps modes, times, named pipes and both kinds of link. It drops owners, extended
   attributes, files' set-ID bits, sockets and devices. Long runs of zeros become holes.
-- A link that leads into the project, or into what `--home` copied, is pointed at the copy. So is a
-  full path in the command, if it's a whole word or follows a `=`, and in a variable, if it's the
-  whole value or lies between colons. A full path that climbs out again by `..` stays as it is. A
-  link in the project that leads elsewhere still does, and what's written through it isn't tracked.
+- A link that leads into the project, or into what `--home` copied, is pointed at the copy. A full
+  path that climbs out again by `..` stays as it is. A link in the project that leads elsewhere
+  still does, and what's written through it isn't tracked.
+- In a list, a colon followed by a full path ends a URL, as in `http://host:80:/app` or
+  `http://host/v1:/app`. Straight after a host's name it doesn't, as in `ssh://host:/app`.
+- A value that begins like `//app:8000` or Bazel's `//app:test` doesn't name the folder `/app`.
 - `--home` refuses my home itself, and a PATH that passes through the project. The folders on the
   way to a PATH keep their modes and times. Two PATHs that lead to one thing get a copy each.
 - If one PATH passes through a link that's inside another, that link becomes a folder. It holds the

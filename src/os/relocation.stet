@@ -1,6 +1,7 @@
 // Points paths that lead into the real project, or into what --home copies, at the scratch copies,
 // so that a test doesn't write to the real ones through a link, an argument or a variable.
 import /src/areas { part_after }
+import /src/values
 import ./home { Fill, Spot }
 import ./real_paths
 
@@ -12,32 +13,44 @@ pub data Relocation {
   scratch_home: Text = "",  // where the spots go
 }
 
-// What has the path in it. A .. after a name that isn't there may be part of a test's name, or
-// climb from a folder that the setup will make.
+// What has the path in it. A .. after a name that isn't there may climb from a folder that the
+// setup will make.
 table Holder   | climbs_from_nothing: Bool {
-  word         | false
+  whole_path   | false
   project_link | false
-  variable     | true
+  value        | true
   home_link    | true
 }
 
-// Returns a command's word as it should be for the copy. A path may be all of it, or follow a =.
+// Returns a command's word as it should be for the copy. It's a value, and so is what follows a =.
 pub fn Relocation.word(self, word: Str) -> Text {
-  if word.starts_with("/") { return @redirect("", word, :word) }
-  at = word.find_bytes("=/") else return copy word
-  "{word[..=at]}{@redirect("", word[at + 1..], :word)}"
+  at = values.path_after_equals(word) else return @value(word)
+  moved = "{@value(word[..at - 1])}={@value(word[at..])}"
+  if moved == word { @value(word) } else { moved }  // The = may be in a folder's name.
 }
 
-// Returns a variable's value as it should be for the copy. It may be a list like PATH, or one path
-// that has a colon in it.
+// Returns a variable's value as it should be for the copy.
 pub fn Relocation.value(self, value: Str) -> Text {
-  as_list = value.split(':').map(part => @part_of_value(part)).join(":")
-  if as_list == value and value.has(':') { @part_of_value(value) } else { as_list }
+  spans = values.full_paths(value)
+  var moved = "", done = 0
+  for span in spans {
+    moved.add(value[done..span.start])
+    moved.add(@redirect("", value[span.start..span.end], :value))
+    done = span.end
+  }
+
+  moved.add(value[done..])
+  if moved != value { return moved }
+
+  // It may instead be one path, which has a colon in it before it reaches what's copied.
+  first = spans.first() else return moved
+  beginning = value[first.start..first.end]
+  if @whole_path(beginning) != beginning { return moved }
+  "{value[..first.start]}{@whole_path(value[first.start..])}"
 }
 
-fn Relocation.part_of_value(self, part: Str) -> Text {
-  if part.starts_with("/") { @redirect("", part, :variable) } else { copy part }
-}
+// Takes a full path, in which a colon is like any other character.
+pub fn Relocation.whole_path(self, path: Str) -> Text { @redirect("", path, :whole_path) }
 
 // Returns the target for the copy of a link that's in `folder`, a path below the project's top.
 pub fn Relocation.link_target(self, folder: Str, target: Str) -> Text {

@@ -85,6 +85,60 @@ test "in a word as in a variable, just the paths into what's copied are changed"
   expected = items.map(item => item.text(true)).join(":")
   expect moved.value(value) == expected
 
-  start = each("", "--to=", "--env=NAME=", "-Xlog:file=")
+  start = each("", "--to=", "--env=NAME=", "-Xlog:file=", "/p:Out=")
   expect moved.word(start + value) == start + expected
+}
+
+test "a URL is told from a list, even among other text" {
+  (value, expected) = each(
+    ("/usr/bin/curl http://app:8000", "/usr/bin/curl http://app:8000"),
+    ("http://a:1,http://app:2", "http://a:1,http://app:2"),
+    ("http://proxy/file:///app", "http://proxy/file:///app"),
+    ("ssh://[2001:470::1]:/app", "ssh://[2001:470::1]:/app"),
+    ("//app:8000/v1", "//app:8000/v1"),
+    ("//app://app/src", "/copy:/copy/src"),
+    ("/usr/lib://app/src", "/usr/lib:/copy/src"),
+    ("http://app:8000:/app", "http://app:8000:/copy"),
+    ("http://app:file:///app", "http://app:file:///copy"),
+    ("unix:/app/socket", "unix:/copy/socket"),
+    ("-v --db=oracle+cx_oracle:////app/db", "-v --db=oracle+cx_oracle:////copy/db"),
+    ("curl http://app && PATH=bin:/app/bin", "curl http://app && PATH=bin:/copy/bin"),
+    ("file:///", "file:///"),
+    ("/app/not/../../usr:/usr", "/app/not/../../usr:/usr"),
+    ("/usr:../../app", "/usr:../../app"),
+  )
+
+  moved = relocation()
+  expect moved.value(value) == expected and moved.word(value) == expected
+}
+
+test "a = in a URL isn't an option's" {
+  word = "curl http://app/?from=/app --output-dir=/app"
+  expect relocation().word(word) == "curl http://app/?from=/app --output-dir=/copy"
+}
+
+test "the project's own name may have a separator in it" {
+  project = each("/a:b", "/a#b", "/a=/b")
+  moved = Relocation { project, scratch: "/copy" }
+  start = each("", "--to=", "file://", "--to=sqlite:///")
+  expect moved.word("{start}{project}/db?a=b") == "{start}/copy/db?a=b"
+}
+
+test "text that doesn't name the project is never changed" (pieces: List<Piece>) {
+  text = pieces.map(piece => piece.text).join("")
+  moved = relocation()
+  expect moved.value(text) == text and moved.word(text) == text
+}
+
+table Piece | text: Str {
+  slash     | "/"
+  slashes   | "://"
+  colon     | ":"
+  equals    | "="
+  query     | "?"
+  space     | " "
+  up        | ".."
+  name      | "usr"
+  number    | "8"
+  accent    | "é"
 }

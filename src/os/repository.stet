@@ -204,7 +204,7 @@ fn Part.common_folder(self, named: Str) -> Text? {
 fn Part.alternate(self, line: Str) -> Text {
   objects = real_paths.follow(@source, "objects")
   @files.path_for_copy(objects, @place_of("objects"), line)
-    else @files.relocation.word(if line.starts_with("/") { line } else { "{objects}/{line}" })
+    else @files.relocation.whole_path(if line.starts_with("/") { line } else { "{objects}/{line}" })
 }
 
 // A link stays one if it's a symbolic ref, if it leads to the project's copy or to a file that
@@ -225,6 +225,6 @@ fn Part.link_target(self, source: Str, path: Str) -> Text? {
   if relocation.inner_path(source) == place[..] {
     relocation.link_target(place.cut_last('/').0, target)
   } else {
-    relocation.word(if target.starts_with("/") { target } else { "{folder}/{target}" })
+    relocation.whole_path(if target.starts_with("/") { target } else { "{folder}/{target}" })
   }
 }
