@@ -1,0 +1,73 @@
+// Hunts in which the leftovers' names differ from one trial to the next.
+import ./causes { Explanation }
+import ./leftovers { Leftover, Selection }
+import ./samples { daemon, new_file, whole_hunt }
+import ./trials { Lab, Outcome, Ran, Replay }
+
+// Each of these has a beginning or an end in common with another, or nothing at all.
+table Name  | text: Str {
+  red       | "red"
+  green     | "green"
+  cache     | "__pycache__"
+  temporary | "tmp1_"
+  job       | "job-1.lock"
+  other_job | "job-2.log"
+  log       | "red.log"
+}
+
+table Place | folder: Str {
+  tmp       | "tmp/"
+  locks     | "project/app/locks/"
+  logs      | "project/app/logs/"
+  inner     | "project/app/logs/old/"
+  process   | "/bin/"
+}
+
+type Names = List<Name> where 1 <= it.size <= 4
+
+// A leftover that takes these names in turn.
+data Left { place: Place, names: Names }
+
+fn Left.in_trial(self, trial: Int) -> Leftover {
+  path = "{@place.folder}{@names[trial % @names.size].text}"
+  if @place is :process { daemon(path) } else { new_file(path) }
+}
+
+fn Left.varies(self) -> Bool { @names.any(name => name != @names[0]) }
+
+type VaryingLab { cause: Left, harmless: List<Left>, trial_count: Int = 0 }
+
+VaryingLab is Lab {
+  fn run(edit self, tests: [Int], _pauses: [Duration], selection: Selection?) -> Replay {
+    if tests.is_empty() { return Replay { outcome: :passed, output: "", earlier: [] } }
+
+    @trial_count += 1
+    cause = @cause.in_trial(@trial_count)
+    left = Set.of(@harmless.map(other => other.in_trial(@trial_count)) + [cause]).keys()
+    survey = (selection else Selection.nothing()).apply(left)
+    outcome: Outcome = if survey.kept.has(cause) { :exited(1) } else { :passed }
+    Replay { outcome, output: "", earlier: [Ran { outcome: :passed }], survey }
+  }
+}
+
+fn explanation_in(lab: VaryingLab) -> Explanation {
+  :polluted(pollution) = whole_hunt(lab, 1, 5) else panic("expected a culprit")
+  pollution.diagnosis.explanation
+}
+
+// README.md's limit is for another name that varies in the same folder. One that the cause
+// sometimes has is the same file then.
+fn is_apart(other: Left, cause: Left) -> Bool {
+  other.place != cause.place or not (other.varies() or cause.names.has(other.names[0]))
+}
+
+test "whatever else is left, a cause whose name varies is named, and nothing else is" (
+  cause: Left,
+  others: List<Left>,
+) {
+  lab = VaryingLab { cause, harmless: others.filter(other => is_apart(other, cause)) }
+  :cures([cure]) = explanation_in(lab) else panic("expected one cause")
+  [finding] = cure.findings else panic("expected one leftover")
+  expect finding.examples.size == 1
+  expect List.filled_by(cause.names.size, trial => cause.in_trial(trial)).has(finding.examples[0])
+}
