@@ -19,10 +19,18 @@ pub fn Key.without_test(self) -> Key {
   Key { pattern: @pattern, origin: @origin.map(origin => Origin { kind: origin.kind, test: none }) }
 }
 
-// The names, and the beginnings and ends of names, that have appeared in every trial so far.
-pub type Vocabulary { parts: Set<Part> }
+// What has been the same in every trial so far. A name is only compared with those in its own
+// folder, and a name that's fixed says nothing about the others.
+pub type Vocabulary {
+  fixed: Set<Text>,  // paths and commands, and the folders on the way to them
+  // What the other names have had, by the deepest fixed folder above them.
+  parts: Map<Text, Set<Part>> = Map(),
+}
 
-type Part = whole(Text) | beginning(Text) | end(Text)
+// `depth` counts the slashes before the name.
+data Part { depth: Int, piece: Piece }
+
+type Piece = whole(Text) | beginning(Text) | end(Text)
 
 const separators = ascii_set("._-=: ")
 
@@ -61,28 +69,78 @@ pub fn folders_holding(inner: [Leftover], leftovers: [Leftover]) -> List<Leftove
 }
 
 pub fn Vocabulary.of(leftovers: [Leftover]) -> Vocabulary {
-  var parts = Set<Part>()
+  var fixed = Set<Text>()
   for leftover in leftovers {
-    for name in leftover.label().split('/') {
-      if parts.has(:whole(name)) { continue }
-      parts.add(:whole(name))
-      for at, byte in name.bytes {
-        if not separators.has(byte) { continue }
-        parts.add(:beginning(name[..=at]))
-        parts.add(:end(name[at..]))
-      }
+    var path = leftover.label()
+    while not fixed.has(path) {
+      fixed.add(path)
+      path = path.cut_last('/').0
     }
   }
 
-  Vocabulary { parts }
+  Vocabulary { fixed }
 }
 
 // Forgets what this trial's leftovers don't have. Returns whether that's anything, in which case
-// keys may have changed. It can only shrink, so that doesn't go on forever.
+// keys may have changed. It only gains parts when it loses a fixed name, so that doesn't go on
+// forever.
 pub fn Vocabulary.narrow(edit self, leftovers: [Leftover]) -> Bool {
-  size_before = @parts.size
-  @parts = @parts.intersection(Vocabulary.of(leftovers).parts)
-  @parts.size < size_before
+  seen = Vocabulary.of(leftovers).fixed
+  lost = @fixed.difference(seen)
+  @fixed = @fixed.intersection(seen)
+
+  // What has turned out to vary had its parts in all the earlier trials.
+  var earlier = @parts_of(lost.map(path => path[..]))
+  for folder, parts in @parts {
+    earlier.get_or_insert(@fixed_folder(folder), Set()).add_all(parts)
+  }
+
+  var has_changed = not lost.is_empty()
+  latest = @parts_of(leftovers.map(leftover => leftover.label()))
+  @parts = Map()
+  for folder, parts in earlier {
+    common = parts.intersection(latest.get(folder) else Set())
+    if common.size < parts.size { has_changed = true }
+    if not common.is_empty() { @parts[folder] = common }
+  }
+
+  has_changed
+}
+
+// The start of a label, up to the slash after its deepest fixed folder.
+fn Vocabulary.fixed_folder(self, label: Str) -> Text {
+  var size = 0
+  for at, byte in label.bytes {
+    if byte != '/' { continue }
+    if not @fixed.has(label[..at]) { break }
+    size = at + 1
+  }
+
+  copy label[..size]
+}
+
+// The parts of the names in these labels that aren't fixed, by the deepest fixed folder.
+fn Vocabulary.parts_of(self, labels: [Str]) -> Map<Text, Set<Part>> {
+  var by_folder = Map<Text, Set<Part>>()
+  for label in labels {
+    if @fixed.has(label) { continue }
+    folder = @fixed_folder(label)
+    edit parts = by_folder.get_or_insert(folder, Set())
+    for depth, name in label[folder.size..].split('/').list() {
+      for piece in pieces_of(name) { parts.add(Part { depth: folder.count("/") + depth, piece }) }
+    }
+  }
+
+  by_folder
+}
+
+fn pieces_of(name: Str) -> List<Piece> {
+  var pieces: List<Piece> = [:whole(name)]
+  for at, byte in name.bytes {
+    if separators.has(byte) { pieces += [:beginning(name[..=at]), :end(name[at..])] }
+  }
+
+  pieces
 }
 
 pub fn Vocabulary.key(self, leftover: Leftover) -> Key {
@@ -92,7 +150,7 @@ pub fn Vocabulary.key(self, leftover: Leftover) -> Key {
   }
 
   label = leftover.label()
-  pattern = label.split('/').map(name => @pattern(name)).join("/")
+  pattern = @pattern(label)
   kind: Text = match leftover.thing {
     :file(_) if pattern == label => return Key { pattern, origin: none }
     :file(change) => if change.after is some(node) { node.kind() } else { "deletion" }
@@ -102,16 +160,30 @@ pub fn Vocabulary.key(self, leftover: Leftover) -> Key {
   Key { pattern, origin: Origin { kind, test: leftover.tests.first() } }
 }
 
+fn Vocabulary.pattern(self, label: Str) -> Text {
+  if @fixed.has(label) { return copy label }
+  folder = @fixed_folder(label)
+  var patterns = List<Text>()
+  for below, name in label[folder.size..].split('/').list() {
+    depth = folder.count("/") + below
+    patterns.push(name_pattern(name, piece => {
+      @parts.get(folder) is some(parts) and parts.has(Part { depth, piece })
+    }))
+  }
+
+  folder + patterns.join("/")
+}
+
 // Keeps the longest beginning and end that don't vary.
-fn Vocabulary.pattern(self, name: Str) -> Text {
-  if @parts.has(:whole(name)) { return copy name }
+fn name_pattern(name: Str, is_steady: fn(take Piece) -> Bool) -> Text {
+  if is_steady(:whole(name)) { return copy name }
   var start = 0, stop = name.size
   for at, byte in name.bytes {
-    if separators.has(byte) and @parts.has(:beginning(name[..=at])) { start = at + 1 }
+    if separators.has(byte) and is_steady(:beginning(name[..=at])) { start = at + 1 }
   }
 
   for at in reverse start..name.size {
-    if separators.has(name[at]) and @parts.has(:end(name[at..])) { stop = at }
+    if separators.has(name[at]) and is_steady(:end(name[at..])) { stop = at }
   }
 
   "{name[..start]}*{name[stop..]}"

@@ -78,3 +78,16 @@ test "a folder holds just what lies below it" (chosen: List<Sample>) {
     expect inner.is_in_any(new_folders(few)) == few.any(outer => outer.contains(inner))
   }
 }
+
+test "what's in a folder is still recognized once that turns out to vary" {
+  var vocabulary = learned_from([new_file("tmp/7/job-1.pid")], [new_file("tmp/7/job-2.pid")])
+  expect vocabulary.key(new_file("tmp/7/job-3.pid")).pattern == "tmp/7/job-*.pid"
+  expect vocabulary.narrow([new_file("tmp/8/job-4.pid")])
+  expect vocabulary.key(new_file("tmp/9/job-5.pid")).pattern == "tmp/*/job-*.pid"
+  expect not vocabulary.narrow([new_file("tmp/9/job-5.pid")])
+}
+
+test "a name says nothing about the folder that it's in" {
+  vocabulary = learned_from([new_file("tmp/a/__pycache__")], [new_file("tmp/b/__pycache__")])
+  expect vocabulary.key(new_file("tmp/c_/__pycache__")).pattern == "tmp/*/__pycache__"
+}
