@@ -23,3 +23,25 @@ for _ in $(seq 40); do
   expect_exit 0 "$PROGRAM" app order -- sh {}
   expect_one_cause '$TMPDIR/tmp'
 done
+
+# The victim passes once all that's left has really been removed.
+expect_missed() {
+  expect_exit 1 "$PROGRAM" --repeats 2 --settle 50ms app order -- sh {}
+  says "NO CAUSE FOUND: removing leftovers gave different results from run to run."
+}
+
+count_runs="echo >> '$here/outside/runs'; runs=\$(wc -l < '$here/outside/runs')"
+
+begin "a daemon whose command has more slashes each time"
+touch app/db.lock
+echo 'sleep 50' > app/server
+add a "$count_runs; exec 9< db.lock; flock 9; sh server --token \$(seq -s / \$runs) &"
+add v 'flock -n db.lock true'
+expect_missed
+
+begin "a worker that writes more files while they're being compared"
+mkdir app/spool
+truncate -s 20M app/vendor
+add a '(for _ in $(seq 20000); do mktemp spool/job.XXXXXX; done) &'
+add v 'test -z "$(ls spool)"'
+expect_missed
