@@ -35,17 +35,24 @@ fn Left.in_trial(self, trial: Int) -> Leftover {
 
 fn Left.varies(self) -> Bool { @names.any(name => name != @names[0]) }
 
-type VaryingLab { cause: Left, harmless: List<Left>, trial_count: Int = 0 }
+type VaryingLab {
+  cause: Left,
+  moves: List<Place> = [],  // The cause takes these places in turn, after its own.
+  harmless: List<Left>,
+  is_untracked: Bool = false,  // The victim fails even without the cause.
+  trial_count: Int = 0,
+}
 
 VaryingLab is Lab {
   fn run(edit self, tests: [Int], _pauses: [Duration], selection: Selection?) -> Replay {
     if tests.is_empty() { return Replay { outcome: :passed, output: "", earlier: [] } }
 
     @trial_count += 1
-    cause = @cause.in_trial(@trial_count)
+    places = [@cause.place].list() + @moves
+    cause = Left { ..@cause, place: places[@trial_count % places.size] }.in_trial(@trial_count)
     left = Set.of(@harmless.map(other => other.in_trial(@trial_count)) + [cause]).keys()
     survey = (selection else Selection.nothing()).apply(left)
-    outcome: Outcome = if survey.kept.has(cause) { :exited(1) } else { :passed }
+    outcome: Outcome = if @is_untracked or survey.kept.has(cause) { :exited(1) } else { :passed }
     Replay { outcome, output: "", earlier: [Ran { outcome: :passed }], survey }
   }
 }
@@ -70,4 +77,16 @@ test "whatever else is left, a cause whose name varies is named, and nothing els
   [finding] = cure.findings else panic("expected one leftover")
   expect finding.examples.size == 1
   expect List.filled_by(cause.names.size, trial => cause.in_trial(trial)).has(finding.examples[0])
+}
+
+type Places = List<Place> where it.size <= 3
+
+test "the failure is put down to something untracked just if no leftover is to blame" (
+  cause: Left,
+  moves: Places,
+  harmless: List<Left>,
+  is_untracked: Bool,
+) {
+  lab = VaryingLab { cause, moves, harmless, is_untracked }
+  expect (explanation_in(lab) is :untracked) == is_untracked
 }
