@@ -28,6 +28,7 @@ None.
 15. Git, run in the copy of a repository that's in my project, never changes the real one or any of
     its worktrees.
 16. Pointing a word or a variable at the copy changes only its paths into what was copied.
+17. The report says that my test still failed with every leftover removed only if that's so.
 
 ## Other rules that a user would notice
 - Blank lines in the order are skipped. A name may be listed twice, and `--victim` means its last
@@ -96,6 +97,8 @@ None.
   files, the whole order has to fail more than four times `--repeats`. Then only processes are
   tried, and the report says so.
 - One test's leftovers whose names differ only in a part that varies between runs are tried as one.
+- Before it says that the victim failed with every leftover removed, the hunter runs one more trial.
+  That kills every process, compares the files again, and removes all changes, whatever their names.
 - Where more than ten leftovers in a new folder would have to be removed, those in its subfolders
   count too, and so does each of those that are tried as one. If the victim still fails without the
   folder, they're named themselves. If a few others in it would do instead, they're another cause.

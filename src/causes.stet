@@ -14,6 +14,7 @@ pub data Cure { findings: List<Finding> }
 pub type Explanation =
   | cures(List<Cure>)  // Any one will do, so the failure takes something from each.
   | untracked          // It fails even with every leftover removed.
+  | missed             // It passes then, but not if only those that were recognized are removed.
   | unsteady           // The trials disagreed.
   | brief              // It passes if it's held up for as long as finding the cause takes.
 
@@ -171,7 +172,17 @@ fn Study.explain<L: Lab>(
     suspects.retain(key => not cleared_keys.has(key))
   }
 
-  if cures.is_empty() { :untracked } else { :cures(cures) }
+  if not cures.is_empty() { return :cures(cures) }
+  if @fails_with_nothing_left(edit bench) { :untracked } else { :missed }
+}
+
+// Removing every key isn't enough to go by, since a leftover may get a new one in each trial.
+fn Study.fails_with_nothing_left<L: Lab>(self, edit bench: Bench<L>) -> Bool {
+  claim bench.repeats == old bench.repeats
+
+  replay = bench.replay(@guilty.tests, @pauses, Selection { ..@selection([]), is_total: true })
+  if replay.survey.removed.is_empty() { record(edit bench, @plan([]), replay) }
+  replay.outcome is not :passed
 }
 
 fn Study.is_cured_by<L: Lab>(edit self, edit bench: Bench<L>, keys: [Key]) -> Bool {
@@ -244,15 +255,12 @@ fn Study.trial<L: Lab>(edit self, edit bench: Bench<L>, plan: Plan, watched: [Ke
 
 fn Study.plan(self, keys: [Key]) -> Plan { Plan { ..@guilty, remove: copy keys } }
 
-fn Study.run<L: Lab>(edit self, edit bench: Bench<L>, keys: [Key]) -> Replay {
-  selection = Selection {
-    vocabulary: @vocabulary,
-    keys: Set.of(keys),
-    scope: @scope,
-    least_length: @holdup,
-  }
+fn Study.selection(self, keys: [Key]) -> Selection {
+  Selection { vocabulary: @vocabulary, keys: Set.of(keys), scope: @scope, least_length: @holdup }
+}
 
-  replay = bench.replay(@guilty.tests, @pauses, selection)
+fn Study.run<L: Lab>(edit self, edit bench: Bench<L>, keys: [Key]) -> Replay {
+  replay = bench.replay(@guilty.tests, @pauses, @selection(keys))
   @holdup = max(@holdup, replay.removal_length)
   if @vocabulary.narrow(replay.survey.kept + replay.survey.removed) {
     bench.forget_removals()

@@ -157,7 +157,7 @@ fn investigate_at_steady_pace<L: Lab>(
       continue
     }
 
-    if pollution.diagnosis.explanation is :cures(_) | :untracked { return pollution }
+    if pollution.diagnosis.explanation is :cures(_) | :untracked | :missed { return pollution }
     unexplained = pollution
   }
 

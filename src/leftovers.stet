@@ -212,6 +212,7 @@ pub fn Vocabulary.having(self, keys: [Key], leftovers: [Leftover]) -> List<Lefto
 pub data Selection {
   vocabulary: Vocabulary,
   keys: Set<Key>,
+  is_total: Bool = false,  // Remove all that's left, whatever its key.
   scope: Scope = :everything,
   least_length: Duration = 0s,  // If removing them is quicker, the victim waits for the rest.
 }
@@ -229,7 +230,10 @@ pub data Survey { kept: List<Leftover> = [], removed: List<Leftover> = [] }
 pub fn Selection.apply(self, leftovers: [Leftover]) -> Survey {
   // Nothing that's chosen is left for the victim, and nothing goes unlisted.
   claim every leftover in result.kept { not @keys.has(@vocabulary.key(leftover)) }
+  claim if @is_total { result.kept.is_empty() }
   claim is_permutation(result.kept + result.removed, leftovers)
+
+  if @is_total { return Survey { removed: copy leftovers } }
 
   is_chosen = leftovers.map(leftover => @keys.has(@vocabulary.key(leftover)))
   var removed_folders = Set<Text>(), survey = Survey {}

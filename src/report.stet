@@ -136,7 +136,8 @@ fn Report.add_diagnosis(edit self, diagnosis: Diagnosis) {
       @line("NO CAUSE FOUND: it still failed with every leftover removed. Look for something that")
       @line("isn't tracked, such as a file's time, or state outside the scratch folders.")
     }
-    :unsteady => @line("NO CAUSE FOUND: removing leftovers gave different results from run to run.")
+    :missed | :unsteady =>
+      @line("NO CAUSE FOUND: removing leftovers gave different results from run to run.")
     :brief => {
       @line("NO CAUSE FOUND: it passed when it was held up to compare or remove files. Look for a")
       @line("process whose harm is soon over, such as one that removes its own file as it stops.")

@@ -241,6 +241,8 @@ fn ScratchLab.replay(self, tests: [Int], pauses: [Duration], selection: Selectio
       }
     }
 
+    if chosen.is_total and tests.last() is some(test) { tracker.stop_processes(@stage, test) }
+
     removal_began = Clock.monotonic()
     survey = tracker.remove(chosen, @master, @stage)
     removal_length = Clock.monotonic() - removal_began

@@ -33,6 +33,12 @@ pub fn Tracker.record(edit self, stage: io.Folder, test: Int, session: Int?) {
   }
 }
 
+// Kills every process, and then looks for what they've changed since the files were last compared.
+pub fn Tracker.stop_processes(edit self, stage: io.Folder, test: Int) {
+  children.kill_orphans(_ => false)
+  if @scope is :everything { @compare_files(stage, test) }
+}
+
 fn Tracker.compare_files(edit self, stage: io.Folder, test: Int) {
   snapshot = Snapshot.of(stage)
   for path in changes.changed_paths(@latest.tree, snapshot.tree) {
