@@ -1,0 +1,60 @@
+#!/bin/sh
+# Daemons that change files without pause, even while those are being removed. Each stops by itself,
+# in case the hunter fails.
+set -eu
+. "$(dirname "$0")/helpers.sh"
+
+fill_spool='mkdir spool; for i in $(seq 0 49); do : > spool/job$i; done'
+
+# Takes what the daemon does over and over, and what it does first.
+write_daemon() {
+  echo "${2-}
+i=0; while [ \$i -lt 2000000 ]; do i=\$((i+1)); $1; done" > app/work
+}
+
+hunt_quickly() {
+  expect_exit 0 "$PROGRAM" -q --repeats 2 --settle 50ms app order -- sh
+}
+
+begin "a busy daemon that holds a lock"
+echo > app/db.lock
+write_daemon 'true > spool/job$((i%50))'
+add serve "$fill_spool
+exec 9< db.lock; flock 9; sh work 2> /dev/null &"
+add check 'flock -n db.lock true'
+hunt_quickly
+expect_whole_report <<'END'
+POLLUTED: check passes alone, and fails after this test:
+  serve (#1)
+    failed 2 of 2 runs with it, passed 2 of 2 without it
+
+CAUSE:
+  process `sh work`, holding a lock on ./db.lock
+    left by serve (#1)
+    failed 2 of 2 runs with it, passed 2 of 2 without it
+
+51 other leftovers needn't be removed for it to pass.
+
+When it failed, it exited with 1.
+END
+
+begin "a busy daemon's folder"
+write_daemon 'true > spool/job$((i%50))'
+add serve "$fill_spool
+sh work 2> /dev/null &"
+add check 'test ! -e spool'
+hunt_quickly
+expect_whole_report <<'END'
+POLLUTED: check passes alone, and fails after this test:
+  serve (#1)
+    failed 2 of 2 runs with it, passed 2 of 2 without it
+
+CAUSE:
+  ./spool: new folder
+    left by serve (#1)
+    failed 2 of 2 runs with it, passed 2 of 2 without it
+
+1 other leftover needn't be removed for it to pass.
+
+When it failed, it exited with 1.
+END
