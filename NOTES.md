@@ -93,6 +93,9 @@ None.
   deleted folder, or a process with its descendants. Removing a new folder removes its contents.
 - Leftovers are removed just before the victim runs. A process is killed with SIGKILL. The victim
   always waits as long as the slowest removal so far, so nothing is blamed for being slow to remove.
+- While a process is running, a new folder is removed by moving it out of the four folders, so one
+  that's working inside it carries on. If a process dies for want of that folder, the folder may be
+  named as a second cause. What a process changes again while it's being undone is left as it is.
 - If a guilty test leaves a process, and the victim passes once it's held up to compare or remove
   files, the whole order has to fail more than four times `--repeats`. Then only processes are
   tried, and the report says so.

@@ -1,6 +1,7 @@
 // Works in scratch folders whatever modes the tests have left there. Nothing here follows a link.
 import file_details
 import io
+import system
 import tasks
 import /src/changes
 
@@ -17,6 +18,11 @@ pub fn check_canceled(folder: io.Folder) {
   if not tasks.yield_now() { fail folder.error("", :canceled) }
 }
 
+// Whether a call failed because its path has been made, removed or replaced since it was looked at.
+pub fn has_changed(reason: system.FsError) -> Bool {
+  reason is :missing | :exists | :not_empty | :not_folder | :is_folder | :not_file | :link
+}
+
 // Calls `work` while the owner has `rights` to `path`, and then puts its mode back.
 pub fn with_rights<T: Owned, E>(
   folder: io.Folder,
@@ -28,7 +34,11 @@ pub fn with_rights<T: Owned, E>(
   if (found.mode & rights) == rights { return work() }
 
   set_mode(folder, path, found.mode | rights)
-  result = work()
+  result = work() catch e {
+    set_mode(folder, path, found.mode)
+    fail e
+  }
+
   set_mode(folder, path, found.mode)
   result
 }
@@ -49,7 +59,15 @@ pub fn with_way_open(top: io.Folder, path: Str, work: fn() fails io.Error) {
     closed.push((folder, found.mode))
   }
 
-  work()
+  work() catch e {
+    close_again(top, closed)
+    fail e
+  }
+
+  close_again(top, closed)
+}
+
+fn close_again(top: io.Folder, closed: [(Text, Int)]) {
   for (folder, mode) in reverse closed { set_mode(top, folder, mode) }
 }
 

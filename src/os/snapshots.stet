@@ -34,12 +34,9 @@ fn Snapshot.hash_shared_names(edit self) {
 fn Snapshot.add_folder(edit self, folder: io.Folder, path: Str) fails io.Error {
   for name in folder.list_names() {
     folders.check_canceled(folder)
-
-    // These all mean that what was just listed has been removed, and perhaps replaced.
-    @add(folder, name, folders.join(path, name)) catch io.Error {
-      reason: :missing | :not_folder | :is_folder | :not_file | :link,
-      ..,
-    } {}
+    @add(folder, name, folders.join(path, name)) catch e {
+      if not folders.has_changed(e.reason) { fail e }
+    }
   }
 }
 

@@ -60,7 +60,7 @@ pub fn Tracker.remove(self, selection: Selection, master: io.Folder, stage: io.F
     if leftover.thing is :file(change) { some(change) } else { none }
   })
 
-  undoing.undo_all(undone, master, stage)
+  undoing.undo_all(undone, master, stage, is_busy: children.may_have_orphans())
   survey
 }
 

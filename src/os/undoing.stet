@@ -5,7 +5,11 @@ import /src/changes { Change, Node }
 import ./copying { Copier }
 import ./folders
 
-pub fn undo_all(undone: [Change], master: io.Folder, stage: io.Folder) {
+// At the stage's top. It goes when the trial is cleaned up, once no process is left to write in it.
+const aside = "removed-leftovers"
+
+// `is_busy` says that a process is running, which may change any of these paths meanwhile.
+pub fn undo_all(undone: [Change], master: io.Folder, stage: io.Folder, is_busy: Bool = false) {
   // With one copier, two names of a file that are both restored are linked again.
   var copier = Copier()
   new_folders = Set.of(undone.filter(change => change.made_folder()).map(change => change.path))
@@ -15,18 +19,39 @@ pub fn undo_all(undone: [Change], master: io.Folder, stage: io.Folder) {
 
     folders.check_canceled(stage)
     folders.with_way_open(master, change.path, () => {
-      folders.with_way_open(stage, change.path, () => undo(change, master, stage, edit copier))
+      folders.with_way_open(stage, change.path, () => {
+        undo(change, master, stage, is_busy, edit copier)
+      }) catch e {
+        // The process has changed the path again, as it could have just after it was put back.
+        if not (is_busy and folders.has_changed(e.reason)) { fail e }
+      }
     })
   }
 }
 
-fn undo(change: Change, master: io.Folder, stage: io.Folder, edit copier: Copier) {
+fn undo(change: Change, master: io.Folder, stage: io.Folder, is_busy: Bool, edit copier: Copier) {
   if change.before is some(was) and change.after is some(now) {
     if restore_in_place(change.path, was, now, master, stage) { return }
   }
 
-  folders.remove(stage, change.path)
+  if is_busy and change.made_folder() {
+    set_aside(stage, change.path)
+  } else {
+    folders.remove(stage, change.path)
+  }
+
   if change.before is not none { copier.copy_tree(master, stage, change.path) }
+}
+
+// A folder can't be emptied while a process is filling it, but it can be moved in one step. It
+// stays as deep as it was, so that a .. from inside it doesn't climb out of the stage.
+fn set_aside(stage: io.Folder, path: Str) {
+  place = "{aside}/{path}"
+  stage.make_folders(place.cut_last('/').0, mode: folders.owner_edits, durable: false)
+  stage.rename(path, place, durable: false) catch io.Error { reason: :denied, .. } {
+    folders.set_mode(stage, path, folders.owner_edits)
+    stage.rename(path, place, durable: false)
+  }
 }
 
 // Replacing a file would also free a lock on it, and the file would take the lock's blame. Returns

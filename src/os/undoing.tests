@@ -100,3 +100,33 @@ test "not even a mode is put back once the time is up" {
   ) fails io.Error { reason: :canceled, .. }
   expect Snapshot.of(stage).tree == messy
 }
+
+test "undoing beside a process gives a clean copy too, apart from what's set aside" (
+  steps: List<(Mess, Place)>,
+) {
+  (master, stage) = master_and_stage()
+  clean = Snapshot.of(stage).tree
+  for (mess, place) in steps {
+    make_mess(stage, mess, place.path) catch _ {}
+  }
+
+  undo_all(changes.between(clean, Snapshot.of(stage).tree), master, stage, is_busy: true)
+  folders.remove(stage, aside)
+  expect changes.between(clean, Snapshot.of(stage).tree) == []
+}
+
+test "a change that a process has overtaken is passed over, and no folder is left open" {
+  (master, stage) = master_and_stage()
+  folders.set_mode(master, "d", 0o500)
+  folders.set_mode(stage, "d", 0o500)
+  (clean, pristine) = (Snapshot.of(stage).tree, Snapshot.of(master).tree)
+  folders.with_way_open(stage, "d/e", () => make_mess(stage, :chmod, "d/e"))
+  make_mess(stage, :write, "a")
+  undone = changes.between(clean, Snapshot.of(stage).tree)
+  folders.with_way_open(stage, "d/e", () => folders.remove(stage, "d/e"))
+
+  expect undo_all(undone, master, stage) fails io.Error { reason: :missing, .. }
+  undo_all(undone, master, stage, is_busy: true)
+  expect stage.read_text("a") == "first" and Snapshot.of(stage).tree["d"] == clean["d"]
+  expect Snapshot.of(master).tree == pristine
+}
