@@ -48,8 +48,57 @@ begin "files that are each enough"
 add polluter 'touch a.lock b.lock noise'
 add victim '! ls ./*.lock'
 hunt 0
-says "CAUSE: each of these 2 is enough:"
+says "CAUSE: it passes once these 2 are removed:"
 never_says noise
+
+begin "three files, of which any two fail it"
+add export 'touch A B C'
+add check 'test $(ls A B C 2> /dev/null | wc -l) -lt 2'
+expect_exit 0 "$PROGRAM" -q --repeats 2 app order -- sh
+expect_whole_report <<'END'
+POLLUTED: check passes alone, and fails after this test:
+  export (#1)
+    failed 2 of 2 runs with it, passed 2 of 2 without it
+
+CAUSE: it passes once these 2 are removed:
+  ./C: new file
+    left by export (#1)
+    failed 2 of 2 runs with it, passed 2 of 2 without it
+  ./B: new file
+    left by export (#1)
+    failed 2 of 2 runs with it, passed 2 of 2 without it
+
+1 other leftover needn't be removed for it to pass.
+
+When it failed, it exited with 1.
+END
+
+begin "a file that fails it beside either of two others"
+add export 'touch A B C'
+add check 'test ! -e C || { test ! -e A && test ! -e B; }'
+expect_exit 0 "$PROGRAM" -q --repeats 2 app order -- sh
+expect_whole_report <<'END'
+POLLUTED: check passes alone, and fails after this test:
+  export (#1)
+    failed 2 of 2 runs with it, passed 2 of 2 without it
+
+CAUSE 1 of 2:
+  ./C: new file
+    left by export (#1)
+    failed 2 of 2 runs with it, passed 2 of 2 without it
+
+CAUSE 2 of 2: it passes once these 2 are removed:
+  ./B: new file
+    left by export (#1)
+    failed 2 of 2 runs with it, passed 2 of 2 without it
+  ./A: new file
+    left by export (#1)
+    failed 2 of 2 runs with it, passed 2 of 2 without it
+
+The failure takes these causes together, so removing any one ends it.
+
+When it failed, it exited with 1.
+END
 
 begin "one test passes on what another left"
 add first 'touch seed'
