@@ -46,11 +46,16 @@ CrowdedLab is Lab {
 // What each CAUSE names, and how many other leftovers the report counts.
 data Summary { causes: List<List<Text>>, others: Int }
 
-fn summary_of(lab: CrowdedLab) -> Summary {
+fn report_on(lab: CrowdedLab) -> Text {
   order = Order { earlier: ["export"], victim: "check" }
   layout = Layout { stage: "/stage", project_name: "app" }
+  report.write(whole_hunt(lab, 1, 5), order, 5, layout)
+}
+
+fn summary_of(lab: CrowdedLab) -> Summary {
+  text = report_on(lab)
   var causes = List<List<Text>>(), others = 0
-  for line in report.write(whole_hunt(lab, 1, 5), order, 5, layout).lines() {
+  for line in text.lines() {
     if line.starts_with("CAUSE") { causes.push([]) }
     if line.strip_prefix("  $HOME/") is some(rest) {
       causes[causes.size - 1].push(
@@ -180,4 +185,33 @@ test "what's in a folder that matters itself isn't counted among the others" {
   left = files("out/", each(0, 3, 30)) + ["out/", "outer"]
   lab = CrowdedLab { left, harmful: Set.of(["out/"]) }
   expect summary_of(lab) == Summary { causes: [["out/"]], others: 1 }
+}
+
+type Few = Int where 0 <= it <= 4
+
+test "a heading only promises that removing what's under it cures the test, and it does" (
+  tolerated: Few,
+  excess: Few,
+  has_trigger: Bool,
+) {
+  all = files("", tolerated + excess + 1)
+  trigger: Text? = if has_trigger { "trigger" } else { none }
+  lab = CrowdedLab { left: all + ["trigger"], harmful: Set.of(all), tolerated, trigger }
+  text = report_on(lab)
+  causes = text.split_text("\n\n").filter(paragraph => paragraph.starts_with("CAUSE"))
+  expect not causes.is_empty()
+  for cause in causes {
+    lines = cause.lines()
+    listed = lines.filter_map(line => (try line.strip_prefix("  $HOME/")).cut(':').0)
+    promise: Text = if listed.size == 1 {
+      ""
+    } else {
+      " it passes once these {listed.size} are removed:"
+    }
+
+    expect lines[0].cut(':').1 == promise[..]
+
+    var cured = CrowdedLab { ..lab, left: lab.left.filter(path => not listed.has(path)) }
+    expect cured.run([0], [0s], none).outcome is :passed
+  }
 }
