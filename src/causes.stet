@@ -8,7 +8,7 @@ import ./leftovers {
 import ./makers { Makers }
 import ./trials { Lab, Plan, Replay }
 
-// The victim passes once all of these are removed. There are several if each is enough to fail it.
+// The victim passes once all of these are removed, and fails if any one is put back.
 pub data Cure { findings: List<Finding> }
 
 pub type Explanation =

@@ -155,7 +155,8 @@ fn Report.add_cures(edit self, cures: [Cure], diagnosis: Diagnosis) {
     if at > 0 { @line() }
     heading: Text = if cures.size == 1 { "CAUSE" } else { "CAUSE {at + 1} of {cures.size}" }
     count = cure.findings.size
-    @line(if count == 1 { "{heading}:" } else { "{heading}: each of these {count} is enough:" })
+    promise: Text = if count == 1 { "" } else { " it passes once these {count} are removed:" }
+    @line("{heading}:{promise}")
     for finding in cure.findings { @add_finding(finding, diagnosis.makers, locked) }
   }
 }
