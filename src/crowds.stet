@@ -45,6 +45,10 @@ pub fn propose<E>(
   progress.finish_if_cured(is_cure)
   while not progress.undecided.is_empty() {
     invariant search.is_known_enough(progress.undecided + progress.needed, suspects)
+    invariant every key in progress.undecided { suspects.has(key) }
+    invariant every key in progress.needed {
+      suspects.has(key) or is_new_folder(key, leftovers, vocabulary)
+    }
 
     at = search.last_needed(progress.undecided, progress.needed, is_cure)
     found = progress.undecided[at]
