@@ -80,6 +80,11 @@ type Study {
   scope: Scope,
   pauses: List<Duration>,
   vocabulary: Vocabulary,
+  keys: Set<Key> = Set(),  // those of the leftovers that are being searched
+  // The vocabulary as later trials have narrowed it. Adopting it starts the search again, so that
+  // waits until a leftover isn't recognized, a cause's own name varies, or the trials disagree.
+  latest: Vocabulary,
+  is_stale: Bool = false,
   // The longest that a removal has taken. Each trial waits that long, or else a leftover could be
   // blamed for being slow to remove.
   holdup: Duration = 0s,
@@ -101,11 +106,11 @@ pub fn diagnose<L: Lab>(
   claim bench.repeats == old bench.repeats and are_shown(so_far, guilty.tests, bench.repeats)
   claim if succeeds { result.explanation.is_shown(guilty.tests, bench.repeats) }
 
-  bench.forget_removals()
   first = bench.replay(guilty.tests, bench.timeline.pauses(guilty), Selection.nothing(scope))
   record(edit bench, guilty, first)
   pauses = bench.timeline.pauses(guilty)
-  var study = Study { guilty, scope, pauses, vocabulary: Vocabulary.of(first.survey.kept) }
+  vocabulary = Vocabulary.of(first.survey.kept)
+  var study = Study { guilty, scope, pauses, vocabulary, latest: vocabulary }
   loop {
     return study.diagnose(edit bench, edit so_far) catch KeysChanged(_) { continue }
   }
@@ -116,7 +121,7 @@ fn Study.diagnose<L: Lab>(edit self, edit bench: Bench<L>, edit so_far: Diagnosi
   claim bench.repeats == old bench.repeats and are_shown(so_far, @guilty.tests, bench.repeats)
   claim if succeeds { result.explanation.is_shown(@guilty.tests, bench.repeats) }
 
-  leftovers = @run(edit bench, []).survey.kept
+  leftovers = @start(edit bench)
 
   // This comes first, so that a cause can be reported as soon as it's found.
   makers = makers.trace(edit bench, @guilty, @vocabulary)
@@ -126,7 +131,23 @@ fn Study.diagnose<L: Lab>(edit self, edit bench: Bench<L>, edit so_far: Diagnosi
     :unsteady
   }
 
-  Diagnosis { explanation, scope: @scope, leftovers, makers }
+  diagnosis = Diagnosis { explanation, scope: @scope, leftovers, makers }
+  is_outdated = explanation is :missed | :unsteady
+    or diagnosis.named().any(cause => @latest.key(cause) != @vocabulary.key(cause))
+  if @is_stale and is_outdated { fail KeysChanged {} }
+  diagnosis
+}
+
+// Returns the leftovers to search, and gives them their keys.
+fn Study.start<L: Lab>(edit self, edit bench: Bench<L>) -> List<Leftover> {
+  claim bench.repeats == old bench.repeats
+
+  bench.forget_removals()
+  replay = @replay(edit bench, [])
+  record(edit bench, @plan([]), replay)
+  (@vocabulary, @is_stale) = (@latest, false)
+  @keys = Set.of(@vocabulary.keys(replay.survey.kept))
+  replay.survey.kept
 }
 
 // Taking a few leftovers away stays close to the failure that the programmer saw. Keeping only a
@@ -259,11 +280,17 @@ fn Study.selection(self, keys: [Key]) -> Selection {
   Selection { vocabulary: @vocabulary, keys: Set.of(keys), scope: @scope, least_length: @holdup }
 }
 
-fn Study.run<L: Lab>(edit self, edit bench: Bench<L>, keys: [Key]) -> Replay {
+fn Study.replay<L: Lab>(edit self, edit bench: Bench<L>, keys: [Key]) -> Replay {
   replay = bench.replay(@guilty.tests, @pauses, @selection(keys))
   @holdup = max(@holdup, replay.removal_length)
-  if @vocabulary.narrow(replay.survey.kept + replay.survey.removed) {
-    bench.forget_removals()
+  if @latest.narrow(replay.survey.kept + replay.survey.removed) { @is_stale = true }
+  replay
+}
+
+fn Study.run<L: Lab>(edit self, edit bench: Bench<L>, keys: [Key]) -> Replay {
+  replay = @replay(edit bench, keys)
+  left = replay.survey.kept + replay.survey.removed
+  if @is_stale and left.any(leftover => not @keys.has(@vocabulary.key(leftover))) {
     if keys.is_empty() { record(edit bench, @plan([]), replay) }
     fail KeysChanged {}
   }

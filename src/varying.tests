@@ -90,3 +90,42 @@ test "the failure is put down to something untracked just if no leftover is to b
   lab = VaryingLab { cause, moves, harmless, is_untracked }
   expect (explanation_in(lab) is :untracked) == is_untracked
 }
+
+// Each trial leaves all of these but one, which is a different one each time.
+type GappedLab { names: List<Text>, harmful: List<Text>, trial_count: Int = 0 }
+
+port Journal {
+  ran()
+}
+
+GappedLab is Lab {
+  fn run(edit self, tests: [Int], _pauses: [Duration], selection: Selection?) -> Replay {
+    Journal.ran()
+    if tests.is_empty() { return Replay { outcome: :passed, output: "", earlier: [] } }
+
+    @trial_count += 1
+    gap = @names[@trial_count % @names.size]
+    left = @names.filter(name => name != gap).map(name => new_file(name)) + [new_file("x")]
+    survey = (selection else Selection.nothing()).apply(left)
+    is_harmed = @harmful.any(name => survey.kept.has(new_file(name)))
+    outcome: Outcome = if is_harmed { :exited(1) } else { :passed }
+    Replay { outcome, output: "", earlier: [Ran { outcome: :passed }], survey }
+  }
+}
+
+fn patterns_in(lab: GappedLab) -> List<Text> {
+  :polluted(pollution) = whole_hunt(lab, 1, 5) else panic("expected a culprit")
+  :cures(cures) = pollution.diagnosis.explanation else return []
+  cures.flat_map(cure => cure.findings.map(finding => finding.cause.key.pattern))
+}
+
+test "a cache that lacks another folder each time doesn't keep starting the search again" {
+  names = List.filled_by(256, at => "cache/{at / 16}/{at % 16}/")
+  expect patterns_in(GappedLab { names, harmful: ["x"] }) == ["x"]
+  expect Journal.ran.calls.size < 100
+}
+
+test "harmful files that are each sometimes missing are tried as one" {
+  names = List.filled_by(each(2..=5), at => "locks/job-{at}")
+  expect patterns_in(GappedLab { names, harmful: names }) == ["locks/job-*"]
+}
