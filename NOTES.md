@@ -1,7 +1,9 @@
 # Notes
 
 ## Open questions about the spec
-None.
+- Should a push follow the copy, if its remote is a full path to another repository in the project?
+  For now it reaches the real one, as README.md says of any push, since a remote's URL is a path
+  inside a file.
 
 ## Rules that must always hold
 1. A test or a leftover is blamed only if my test failed every time with it and passed every time
@@ -26,7 +28,7 @@ None.
     `--max-time`.
 14. No test is started once the time is up.
 15. Git, run in the copy of a repository that's in my project, never changes the real one or any of
-    its worktrees.
+    its worktrees. README.md gives the limit for a push.
 16. Pointing a word or a variable at the copy changes only its paths into what was copied.
 17. The report says that my test still failed with every leftover removed only if that's so.
 
