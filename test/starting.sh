@@ -1,0 +1,31 @@
+#!/bin/sh
+# Processes that are still starting when their test ends, with no --settle to give them time.
+set -eu
+. "$(dirname "$0")/helpers.sh"
+
+# Takes the code that starts `sleep 50`, and then any words to run the hunter with.
+expect_named() {
+  echo rows > app/db
+  add serve "exec 9< db; flock 9; $1"
+  add check 'flock -n db true'
+  shift
+  expect_exit 0 "$@" "$PROGRAM" -q --repeats 2 --settle 0s app order -- nice -n 19 sh
+  expect_whole_report <<'END'
+POLLUTED: check passes alone, and fails after this test:
+  serve (#1)
+    failed 2 of 2 runs with it, passed 2 of 2 without it
+
+CAUSE:
+  process `sleep 50`, holding a lock on ./db
+    left by serve (#1)
+    failed 2 of 2 runs with it, passed 2 of 2 without it
+
+When it failed, it exited with 1.
+END
+}
+
+# A few milliseconds of work.
+work='i=0; while [ $i -lt 1500 ]; do i=$((i + 1)); done'
+
+begin "a process that takes a moment to run its program"
+expect_named "($work; exec sleep 50) &"
