@@ -79,6 +79,9 @@
   look for one above the scratch folders.
 - Files and processes are compared after each test when the guilty tests are replayed. Trials that
   only bisect the order skip that, as it couldn't change their result.
+- Before it compares them, the hunter lets a process that's still starting come to rest or do 20 ms
+  of work, even with `--settle 0s`, so that it's named by the program that it runs. That wait lasts
+  half a second at most.
 - If a guilty test leaves a process, the whole order is run `--repeats` more times, and one pass
   makes the failure random. If shorter trials disagree, it has to fail more than four times
   `--repeats` in all, and they're then tried with longer pauses, with none, or with the

@@ -4,7 +4,15 @@
 pub data Identity { pid: Int, start: Int }
 
 // From /proc/PID/stat.
-pub data Status { identity: Identity, name: Text, parent: Int, session: Int, has_exited: Bool }
+pub data Status {
+  identity: Identity,
+  name: Text,
+  parent: Int,
+  session: Int,
+  has_exited: Bool,
+  is_active: Bool = false,        // It's running, or only waits for a processor or a disk.
+  processor_time: Duration = 0s,  // with that of the children that it has reaped
+}
 
 // From /proc/PID/fdinfo/N, which lists flock, POSIX and open-file locks alike.
 pub data FileLock { mount: Int, inode: Int }
@@ -21,6 +29,12 @@ pub data Process {
 // they usually share their locks and sockets.
 pub data Family { head: Process, descendants: List<Process> }
 
+// The unit of the times in /proc/PID/stat.
+const tick = 10ms
+
+// Ample for a shell to fork and run a program, even through wrappers such as `env` and `nohup`.
+const startup_work = 20ms
+
 pub fn Family.members(self) -> List<Process> { [@head].list() + @descendants }
 
 pub fn parse_status(text: Str) -> Status? {
@@ -32,13 +46,24 @@ pub fn parse_status(text: Str) -> Status? {
 
   // A process whose first thread has exited looks like a zombie while its other threads run on.
   threads = try fields[17].to_int()
+
+  // Its own time in user and kernel code, and then its children's. Capping each rules out overflow.
+  ticks = fields[11..15].sum(field => Int(u32.of(field.to_int() else 0) else u32.max_value()))
   Status {
     identity: Identity { pid: try pid.trim().to_int(), start: try fields[19].to_int() },
     name,
     parent: try fields[1].to_int(),
     session: try fields[3].to_int(),
     has_exited: (fields[0] == "Z" or fields[0] == "X") and threads <= 1,
+    is_active: fields[0] == "R" or fields[0] == "D",
+    processor_time: tick * ticks,
   }
+}
+
+// Whether a process and its descendants have yet to come to rest, or to get on with their work.
+// This goes by the work that they've done, since a busy machine may not have run them at all.
+pub fn is_starting(tree: [Status]) -> Bool {
+  tree.any(status => status.is_active) and tree.sum(status => status.processor_time) < startup_work
 }
 
 // The file that a descriptor holds a lock on, if it does.

@@ -18,6 +18,26 @@ test "a zombie with running threads hasn't exited" {
   expect parse_status(stat_line("a", "Z", 2))?.has_exited == false
 }
 
+test "a process's time includes that of its reaped children" {
+  line = stat_line("a", "R", 1).replace(" 0 0 0 0 20 ", " 1 20 300 4000 20 ")
+  expect parse_status(line)?.processor_time == 43_210ms
+}
+
+fn after(state: Str, processor_time: Duration) -> Status {
+  status = parse_status(stat_line("a", state, 1)) else panic("the line is whole")
+  Status { ..status, processor_time }
+}
+
+test "processes are starting until they all rest, or have done 20 ms of work between them" {
+  active = each("R", "D")
+  resting = each("S", "T")
+  expect is_starting([after(active, 0s)])
+  expect is_starting([after(resting, 10ms), after(active, 0s)])
+  expect not is_starting([after(resting, 0s), after(resting, 0s)])
+  expect not is_starting([after(active, 20ms)])
+  expect not is_starting([after(resting, 20ms), after(active, 0s)])
+}
+
 test "damaged text doesn't panic" (text: Text, size: u8) {
   _ = parse_status(stat_line("a", "S", 1).first_bytes(size) + text)
   _ = parse_lock("mnt_id:\t32\nlock:{text}")

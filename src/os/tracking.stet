@@ -1,5 +1,6 @@
 // Follows one trial's files and processes from test to test, and removes chosen leftovers.
 import io
+import tasks
 import unix
 import /src/changes { Change, Tree }
 import /src/leftovers { Leftover, Scope, Selection, Survey }
@@ -8,6 +9,9 @@ import ./children
 import ./procfs
 import ./snapshots { Snapshot }
 import ./undoing
+
+// Processes may keep starting others, or wait for a disk that doesn't answer.
+const startup_patience = 500ms
 
 pub type Tracker {
   scope: Scope,
@@ -25,11 +29,24 @@ pub fn Tracker.new(stage: io.Folder, scope: Scope) -> Tracker {
 }
 
 pub fn Tracker.record(edit self, stage: io.Folder, test: Int, session: Int?) {
+  wait_for_startups()
   if @scope is :everything { @compare_files(stage, test) }
   if session is some(id) { @sessions.add(id) }
   @trees = procfs.trees()
   for tree in @trees {
     for status in tree { _ = @started_by.get_or_insert(status.identity, test) }
+  }
+}
+
+// A process that has only just been forked still has its parent's command, and has none in the
+// middle of an exec. /proc isn't read in an instant, so one look could miss a process as it takes
+// over from another.
+fn wait_for_startups() {
+  deadline = Clock.monotonic() + startup_patience
+  var calm_looks = 0
+  while Clock.monotonic() < deadline and children.may_have_orphans() {
+    calm_looks = if procfs.trees().any(processes.is_starting) { 0 } else { calm_looks + 1 }
+    if calm_looks == 2 or tasks.sleep(1ms) is not :woke { return }
   }
 }
 
