@@ -1,36 +1,24 @@
 # Notes
 
-## Open questions about the spec
-- Should a push follow the copy, if its remote is a full path to another repository in the project?
-  For now it reaches the real one, as README.md says of any push, since a remote's URL is a path
-  inside a file.
-
 ## Rules that must always hold
-1. A test or a leftover is blamed only if my test failed every time with it and passed every time
-   without it, `--repeats` times each, with everything else the same.
-2. A random failure is called random, and a failure that takes several tests names them all.
+1. A test, a leftover or a folder is blamed only if my test failed every time with it and passed
+   every time without it, `--repeats` times each, with everything else the same. So, within
+   README.md's limits on late processes, a test that only lets time pass for another's process is
+   never blamed, nor said to have left anything.
+2. A failure that takes several tests names them all. A random failure is called random, and within
+   those same limits, one that a late process causes every time after the whole order isn't.
 3. The hunter never signals a process that its own runs didn't start, even if an ID is reused.
-4. Every trial starts clean: no file or process from one trial is there in the next.
+4. Every trial starts clean, from just what was copied and what the setup left, and that is never
+   blamed. No file or process from one trial is there in the next, nor anything that git did in it.
 5. The hunter never changes my project, my home folder or anything else outside its scratch folders.
+   Nor does a test that writes to what `--home` copied, even through its links. Git, run in the copy,
+   never changes the repository that my project belongs to, one that's in my project, or their
+   worktrees. README.md gives the limits, for a path that goes on from where a link leads, a `.git`
+   below the top and a push.
 6. When the hunt ends, even by Ctrl-C or SIGTERM, none of its processes or scratch folders remain.
-7. Within README.md's limits on late processes, a test that only lets time pass for another's
-   process is never blamed, nor said to have left anything.
-8. Within those limits, such a failure that happens every time after the whole order isn't called
-   random, and one that is random still is.
-9. Git, run by a test in the copy, never changes the repository that my project belongs to, and no
-   trial sees what git did in another. README.md gives the limit for a `.git` below the top.
-10. A folder is named only if my test failed every time with it and passed every time without it.
-11. Every trial starts from just what the setup left, whatever earlier trials did, and that is never
-    blamed.
-12. Writing to what `--home` copied, even through its links, never changes my real home or project.
-    README.md gives the limit for a path that goes on from where such a link leads.
-13. A hunt that finishes in time has the report and exit code that it would have without
-    `--max-time`.
-14. No test is started once the time is up.
-15. Git, run in the copy of a repository that's in my project, never changes the real one or any of
-    its worktrees. README.md gives the limit for a push.
-16. Pointing a word or a variable at the copy changes only its paths into what was copied.
-17. The report says that my test still failed with every leftover removed only if that's so.
+7. No test is started once the time is up.
+8. Pointing a word or a variable at the copy changes only its paths into what was copied.
+9. The report says that my test still failed with every leftover removed only if that's so.
 
 ## Other rules that a user would notice
 - Blank lines in the order are skipped. A name may be listed twice, and `--victim` means its last
