@@ -23,20 +23,7 @@ add serve "$fill_spool
 exec 9< db.lock; flock 9; sh work 2> /dev/null &"
 add check 'flock -n db.lock true'
 hunt_quickly
-expect_whole_report <<'END'
-POLLUTED: check passes alone, and fails after this test:
-  serve (#1)
-    failed 2 of 2 runs with it, passed 2 of 2 without it
-
-CAUSE:
-  process `sh work`, holding a lock on ./db.lock
-    left by serve (#1)
-    failed 2 of 2 runs with it, passed 2 of 2 without it
-
-51 other leftovers needn't be removed for it to pass.
-
-When it failed, it exited with 1.
-END
+expect_only_cause 2 "serve (#1)" 'process `sh work`, holding a lock on ./db.lock' "51 other leftovers"
 
 begin "a busy daemon's folder"
 write_daemon 'true > spool/job$((i%50))'
@@ -44,17 +31,4 @@ add serve "$fill_spool
 sh work 2> /dev/null &"
 add check 'test ! -e spool'
 hunt_quickly
-expect_whole_report <<'END'
-POLLUTED: check passes alone, and fails after this test:
-  serve (#1)
-    failed 2 of 2 runs with it, passed 2 of 2 without it
-
-CAUSE:
-  ./spool: new folder
-    left by serve (#1)
-    failed 2 of 2 runs with it, passed 2 of 2 without it
-
-1 other leftover needn't be removed for it to pass.
-
-When it failed, it exited with 1.
-END
+expect_only_cause 2 "serve (#1)" './spool: new folder' "1 other leftover"

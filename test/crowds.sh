@@ -4,29 +4,16 @@ set -eu
 . "$(dirname "$0")/helpers.sh"
 
 # Takes what the victim checks, the cause, and the count of other leftovers.
-expect_cause() {
+hunt_in_crowd() {
   begin "a folder of 100 files, and a victim that runs: $1"
   add export 'mkdir -p out/pages; for i in $(seq 100); do : > out/pages/f$i; done'
   add check "$1"
   expect_exit 0 "$PROGRAM" -q --repeats 2 app order -- sh
-  expect_whole_report <<END
-POLLUTED: check passes alone, and fails after this test:
-  export (#1)
-    failed 2 of 2 runs with it, passed 2 of 2 without it
-
-CAUSE:
-  $2
-    left by export (#1)
-    failed 2 of 2 runs with it, passed 2 of 2 without it
-
-$3 needn't be removed for it to pass.
-
-When it failed, it exited with 1.
-END
+  expect_only_cause 2 "export (#1)" "$2" "$3"
 }
 
-expect_cause 'test ! -e out/pages/f42' './out/pages/f42: new file' '101 other leftovers'
-expect_cause 'test -z "$(ls out/pages 2> /dev/null)"' './out/pages: new folder' '1 other leftover'
+hunt_in_crowd 'test ! -e out/pages/f42' './out/pages/f42: new file' '101 other leftovers'
+hunt_in_crowd 'test -z "$(ls out/pages 2> /dev/null)"' './out/pages: new folder' '1 other leftover'
 
 begin "a folder of 1,000 files"
 add export 'mkdir out; cd out; seq 1000 | xargs touch'

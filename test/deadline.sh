@@ -28,28 +28,13 @@ begin_export() {
   add check 'test ! -e report.txt'
 }
 
-expect_usual_report() {
-  expect_whole_report <<'END'
-POLLUTED: check passes alone, and fails after this test:
-  export (#2)
-    failed 2 of 2 runs with it, passed 2 of 2 without it
-
-CAUSE:
-  ./report.txt: new file
-    left by export (#2)
-    failed 2 of 2 runs with it, passed 2 of 2 without it
-
-When it failed, it exited with 1.
-END
-}
-
 begin_export "a hunt that finishes in time" true
 hunt 0 --repeats 2 --max-time 10m
-expect_usual_report
+expect_only_cause 2 "export (#2)" './report.txt: new file'
 
 begin_export "--timeout still applies" 'exec sleep 30'
 hunt 0 --repeats 2 --max-time 10m --timeout 500ms
-expect_usual_report
+expect_only_cause 2 "export (#2)" './report.txt: new file'
 
 begin_export "a setup that fails in time" true
 hunt 2 --max-time 10m --setup 'echo no compiler; exit 7'

@@ -5,7 +5,7 @@ set -eu
 
 # Takes what the polluter does, what the victim checks, and what the report has to say. The polluter
 # leaves other files too.
-expect_cause() {
+hunt_among_noise() {
   begin "$1"
   mkdir -p app/data/deep
   echo one > app/data/deep/value
@@ -23,18 +23,18 @@ expect_cause() {
   never_says noise
 }
 
-expect_cause 'mkdir -p ~/.config/app; touch ~/.config/app/rc' 'test ! -e ~/.config/app/rc' \
+hunt_among_noise 'mkdir -p ~/.config/app; touch ~/.config/app/rc' 'test ! -e ~/.config/app/rc' \
   '$HOME/.config/app/rc: new file'
-expect_cause 'mkdir build; touch build/a build/b' 'mkdir build' './build: new folder'
-expect_cause 'echo two > config; touch -r twin config' 'grep one config' './config: contents changed'
-expect_cause 'chmod 755 config' 'test ! -x config' './config: mode changed from 644 to 755'
-expect_cause 'ln -sf data current' 'test -f current' './current: link changed from config to data'
-expect_cause 'ln -f config twin' 'echo two > config; grep one twin' './twin: hard links changed from 1 to 2'
-expect_cause 'rm -r data' 'cat data/deep/value' './data: deleted folder'
-expect_cause 'rm config; mkdir config' 'cat config' './config: file replaced by a folder'
-expect_cause 'mkfifo "$XDG_RUNTIME_DIR/p"' 'test ! -e "$XDG_RUNTIME_DIR/p"' '$XDG_RUNTIME_DIR/p: new named pipe'
-expect_cause 'touch ../beside' 'test ! -e ../beside' '../beside: new file'
-expect_cause 'touch "$(printf "a\033b\377")"' '! ls a?b?' './a�b�: new file'
+hunt_among_noise 'mkdir build; touch build/a build/b' 'mkdir build' './build: new folder'
+hunt_among_noise 'echo two > config; touch -r twin config' 'grep one config' './config: contents changed'
+hunt_among_noise 'chmod 755 config' 'test ! -x config' './config: mode changed from 644 to 755'
+hunt_among_noise 'ln -sf data current' 'test -f current' './current: link changed from config to data'
+hunt_among_noise 'ln -f config twin' 'echo two > config; grep one twin' './twin: hard links changed from 1 to 2'
+hunt_among_noise 'rm -r data' 'cat data/deep/value' './data: deleted folder'
+hunt_among_noise 'rm config; mkdir config' 'cat config' './config: file replaced by a folder'
+hunt_among_noise 'mkfifo "$XDG_RUNTIME_DIR/p"' 'test ! -e "$XDG_RUNTIME_DIR/p"' '$XDG_RUNTIME_DIR/p: new named pipe'
+hunt_among_noise 'touch ../beside' 'test ! -e ../beside' '../beside: new file'
+hunt_among_noise 'touch "$(printf "a\033b\377")"' '! ls a?b?' './a�b�: new file'
 
 begin "a name that's random"
 add polluter 'mktemp; mktemp -t cache-XXXXXX; d=$(mktemp -d); touch "$d/ok" "$d/job-$$.lock"'

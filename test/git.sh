@@ -34,18 +34,7 @@ expect_setting_blamed() {
 test "$(git rev-parse --show-toplevel)" = "$(pwd -P)"
 ! git config test.mode > /dev/null'
   hunt_beside_repository
-  expect_whole_report <<'END'
-POLLUTED: check passes alone, and fails after this test:
-  setup (#2)
-    failed 2 of 2 runs with it, passed 2 of 2 without it
-
-CAUSE:
-  ./.git/config: contents changed
-    left by setup (#2)
-    failed 2 of 2 runs with it, passed 2 of 2 without it
-
-When it failed, it exited with 1.
-END
+  expect_only_cause 2 "setup (#2)" './.git/config: contents changed'
 }
 
 begin "a setting in a linked worktree, whose paths are relative"
@@ -95,15 +84,4 @@ add export 'git -C .worktrees/f config test.mode on'
 add check 'test "$(git -C .worktrees/f symbolic-ref --short HEAD)" = f
 ! git config test.mode > /dev/null'
 hunt_beside_repository
-expect_whole_report <<'END'
-POLLUTED: check passes alone, and fails after this test:
-  export (#1)
-    failed 2 of 2 runs with it, passed 2 of 2 without it
-
-CAUSE:
-  ./.git/config: contents changed
-    left by export (#1)
-    failed 2 of 2 runs with it, passed 2 of 2 without it
-
-When it failed, it exited with 1.
-END
+expect_only_cause 2 "export (#1)" './.git/config: contents changed'

@@ -67,6 +67,49 @@ expect_whole_report() {
   diff - out || die "expected another report"
 }
 
+# Prints how a report begins if one test and one leftover fail a victim that's called check. Takes
+# the repeats, that test and the leftover's line.
+one_cause() {
+  cat <<END
+POLLUTED: check passes alone, and fails after this test:
+  $2
+    failed $1 of $1 runs with it, passed $1 of $1 without it
+
+CAUSE:
+  $3
+    left by $2
+    failed $1 of $1 runs with it, passed $1 of $1 without it
+END
+}
+
+# Compares the whole report with such a one, for a victim that exits with 1 and prints nothing. Takes
+# the same, and then the count of other leftovers if there are any, such as "2 other leftovers".
+expect_only_cause() {
+  expect_whole_report <<END
+$(
+  one_cause "$1" "$2" "$3"
+  if [ $# = 4 ]; then printf '\n%s\n' "$4 needn't be removed for it to pass."; fi
+)
+
+When it failed, it exited with 1.
+END
+}
+
+expect_not_reproduced() {
+  expect_whole_report <<'END'
+NOT REPRODUCED: check passed every run, alone and after the whole order.
+The failure may be rare (try more --repeats), or need the tests to share one process.
+END
+}
+
+# For a report that differs from hunt to hunt. Takes a shell pattern for its first cause's line.
+expect_first_cause() {
+  case $(grep -m 1 -A 1 '^CAUSE' out | tail -n 1) in
+    "  "$1) ;;
+    *) die "expected the cause: $1" ;;
+  esac
+}
+
 # Skips the script if there's no git, and keeps the machine's own settings out of it.
 use_git() {
   if ! command -v git > /dev/null; then

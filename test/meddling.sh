@@ -10,7 +10,7 @@ if ! command -v perl > /dev/null; then
 fi
 
 # Takes what the daemon does over and over, and what the victim needs.
-begin_meddling() {
+hunt_beside_daemon() {
   begin "a daemon that runs: $1; and a victim that runs: $2"
   mkdir -p app/data/deep
   for file in db.lock state data/a data/deep/b; do echo first > "app/$file"; done
@@ -23,12 +23,7 @@ END
 exec 9< db.lock; flock 9; perl work 2> /dev/null &
 until grep -qa ^perl /proc/$!/cmdline; do :; done'
   add check "$2"
-}
-
-# Takes the report's first cause.
-expect_first_cause() {
   expect_exit 0 "$PROGRAM" --repeats 2 --settle 50ms app order -- sh
-  [ "$(grep -m 1 -A 1 '^CAUSE' out | tail -n 1)" = "  $1" ] || die "expected the cause: $1"
 }
 
 failures=0
@@ -41,10 +36,10 @@ for work in \
   'put("spool/new$n"); rename "spool/new$n", "spool/job$n"' \
   'mkdir "spool/job$n.d"; put("spool/job$n.d/a"); unlink "spool/job$n.d/a"; rmdir "spool/job$n.d"'; do
   (
-    begin_meddling "$work" 'flock -n db.lock true'
+    hunt_beside_daemon "$work" 'flock -n db.lock true'
     expect_first_cause "$daemon"
     says "CAUSE:"
-    begin_meddling "$work" 'test ! -e spool'
+    hunt_beside_daemon "$work" 'test ! -e spool'
     expect_first_cause './spool: new folder'
     says "CAUSE:"
   ) || failures=$((failures + 1))
@@ -59,7 +54,7 @@ for work in \
   'unlink "data/a", "data/deep/b"; rmdir "data/deep"; rmdir "data"' \
   'put("spool/job$n") or die'; do
   (
-    begin_meddling "$work" 'flock -n db.lock true'
+    hunt_beside_daemon "$work" 'flock -n db.lock true'
     expect_first_cause "$daemon"
   ) || failures=$((failures + 1))
 done

@@ -10,18 +10,7 @@ echo 'test "$(basename "$(pwd -P)")" = home && test ! -e ~/check && test ! -e re
   > outside/home/check
 printf 'export\ncheck\n' > order
 expect_exit 0 "$PROGRAM" -q --repeats 2 outside/home/. order -- sh
-expect_whole_report <<'END'
-POLLUTED: check passes alone, and fails after this test:
-  export (#1)
-    failed 2 of 2 runs with it, passed 2 of 2 without it
-
-CAUSE:
-  ./report.txt: new file
-    left by export (#1)
-    failed 2 of 2 runs with it, passed 2 of 2 without it
-
-When it failed, it exited with 1.
-END
+expect_only_cause 2 "export (#1)" './report.txt: new file'
 
 # Takes the folder's name, a folder to start in, and how PROJECT is written there.
 expect_name_kept() {

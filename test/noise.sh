@@ -26,15 +26,8 @@ $1"
 }
 
 hunt_noisy 'yes retrying | head -n 2000000; measure; seq 8; sleep 200 & exit 3'
-expect_whole_report <<'END'
-POLLUTED: check passes alone, and fails after this test:
-  export (#1)
-    failed 2 of 2 runs with it, passed 2 of 2 without it
-
-CAUSE:
-  ./report.txt: new file
-    left by export (#1)
-    failed 2 of 2 runs with it, passed 2 of 2 without it
+expect_whole_report <<END
+$(one_cause 2 "export (#1)" './report.txt: new file')
 
 When it failed, it exited with 3, and its output ended:
   | 1

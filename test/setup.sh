@@ -3,34 +3,18 @@
 set -eu
 . "$(dirname "$0")/helpers.sh"
 
-# Takes the guilty test and its leftover. No other leftover may be named or counted.
-expect_only_cause() {
-  expect_whole_report <<END
-POLLUTED: check passes alone, and fails after this test:
-  $1
-    failed 3 of 3 runs with it, passed 3 of 3 without it
-
-CAUSE:
-  $2
-    left by $1
-    failed 3 of 3 runs with it, passed 3 of 3 without it
-
-When it failed, it exited with 1.
-END
-}
-
 begin "a setup that fills all four folders"
 add idle true
 add export 'touch build/report.txt'
 add check 'cat build/app ~/cache "$TMPDIR/seed" "$XDG_RUNTIME_DIR/key"; test ! -e build/report.txt'
 hunt 0 --setup 'mkdir build; touch build/app ~/cache "$TMPDIR/seed" "$XDG_RUNTIME_DIR/key"'
-expect_only_cause "export (#2)" "./build/report.txt: new file"
+expect_only_cause 3 "export (#2)" "./build/report.txt: new file"
 
 begin "a test deletes what the setup made"
 add reset 'rm ~/.apprc'
 add check 'test -e ~/.apprc'
 hunt 0 --setup 'echo one > ~/.apprc'
-expect_only_cause "reset (#1)" '$HOME/.apprc: deleted file'
+expect_only_cause 3 "reset (#1)" '$HOME/.apprc: deleted file'
 
 begin "a test undoes what the setup did"
 echo raw > app/config
@@ -38,7 +22,7 @@ echo old > app/stale
 add reset 'echo raw > config'
 add check 'grep -q ready config; test ! -e stale'
 hunt 0 --setup 'echo ready > config; rm stale'
-expect_only_cause "reset (#1)" "./config: contents changed"
+expect_only_cause 3 "reset (#1)" "./config: contents changed"
 
 begin "a slow setup, whose full paths and times are kept"
 add mark 'touch mine/mark'
@@ -46,7 +30,7 @@ add check 'test "$(cat where)" = "$(pwd -P)"; test where -ef ~/twin
 test "$(stat -c %.9Y where . "$TMPDIR" | uniq)" = 1000000000.123456789; test ! -e ~/mark'
 hunt 0 --timeout 1s --setup 'sleep 1.3; pwd -P > where; ln -s "$HOME" mine; ln where ~/twin
 touch -d @1000000000.123456789 where . "$TMPDIR"'
-expect_only_cause "mark (#1)" '$HOME/mark: new file'
+expect_only_cause 3 "mark (#1)" '$HOME/mark: new file'
 
 begin "the setup's processes are killed, and its output isn't shown"
 echo rows > app/db
@@ -54,10 +38,7 @@ add idle true
 add check "flock -n db true; flock -n '$here/outside/lock' true"
 hunt 1 -q --setup "echo starting; exec 9< db 8> '$here/outside/lock'; flock 9; flock 8
 setsid sleep 20 & timeout 20 sh -c 'while :; do mkdir busy; rmdir busy; done' &"
-expect_whole_report <<'END'
-NOT REPRODUCED: check passed every run, alone and after the whole order.
-The failure may be rare (try more --repeats), or need the tests to share one process.
-END
+expect_not_reproduced
 [ ! -s err ] || die "expected nothing on standard error"
 
 begin "it runs once, with a test's variables, though there are two hunts"

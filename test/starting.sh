@@ -10,18 +10,7 @@ expect_named() {
   add check 'flock -n db true'
   shift
   expect_exit 0 "$@" "$PROGRAM" -q --repeats 2 --settle 0s app order -- nice -n 19 sh
-  expect_whole_report <<'END'
-POLLUTED: check passes alone, and fails after this test:
-  serve (#1)
-    failed 2 of 2 runs with it, passed 2 of 2 without it
-
-CAUSE:
-  process `sleep 50`, holding a lock on ./db
-    left by serve (#1)
-    failed 2 of 2 runs with it, passed 2 of 2 without it
-
-When it failed, it exited with 1.
-END
+  expect_only_cause 2 "serve (#1)" 'process `sleep 50`, holding a lock on ./db'
 }
 
 # A few milliseconds of work.

@@ -67,15 +67,4 @@ test "$DIRS" = /usr/share::lib:/usr//lib/; test "$1" = --docs=file:///usr/share/
 test ! -e report.txt'
 expect_exit 0 "$PROGRAM" -q --repeats 2 app order -- env API=http://app:8000/v1 \
   DB=sqlite:////usr/share/test.db DIRS=/usr/share::lib:/usr//lib/ sh {} --docs=file:///usr/share/doc
-expect_whole_report <<'END'
-POLLUTED: check passes alone, and fails after this test:
-  export (#1)
-    failed 2 of 2 runs with it, passed 2 of 2 without it
-
-CAUSE:
-  ./report.txt: new file
-    left by export (#1)
-    failed 2 of 2 runs with it, passed 2 of 2 without it
-
-When it failed, it exited with 1.
-END
+expect_only_cause 2 "export (#1)" './report.txt: new file'

@@ -39,7 +39,7 @@ begin "the whole report"
 add polluter 'touch marker noise'
 add victim 'ls "$PWD/marker" || exit 0; exit 4'
 hunt 0
-diff - out <<'END'
+expect_whole_report <<'END'
 POLLUTED: victim passes alone, and fails after this test:
   polluter (#1)
     failed 3 of 3 runs with it, passed 3 of 3 without it
