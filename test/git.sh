@@ -2,13 +2,7 @@
 # What tests do with git is tracked, and stays out of the real repository.
 set -eu
 . "$(dirname "$0")/helpers.sh"
-use_git
-
-hunt_beside_repository() {
-  repository_state=$(folder_state outside)
-  expect_exit 0 "$PROGRAM" -q --repeats 2 app order -- sh
-  [ "$repository_state" = "$(folder_state outside)" ] || die "the real repository was changed"
-}
+. "$(dirname "$0")/git_helpers.sh"
 
 begin "a commit and a tag in a linked worktree"
 git init -q -b main outside/main
@@ -17,12 +11,12 @@ git -C outside/main worktree add -q -b feat ../../app
 add commit 'git commit --allow-empty -m second'
 add tag 'git tag v9'
 add check 'test -z "$(git tag)"'
-hunt_beside_repository
+hunt_beside_repository 0
 says "  tag (#2)"
 says "  ./.git/refs/tags/v9: new file"
 
-# Takes a folder to make a repository in, and a line for its settings.
-make_repository() {
+# Writes one by hand, all but its HEAD. Takes the folder, and a line for its settings.
+write_git_folder() {
   mkdir -p "$1/objects/info" "$1/refs"
   printf '[core]\n\trepositoryformatversion = 0\n\tbare = false\n\t%s\n' "$2" > "$1/config"
 }
@@ -33,12 +27,12 @@ expect_setting_blamed() {
   add check 'test "$(git symbolic-ref --short HEAD)" = feat
 test "$(git rev-parse --show-toplevel)" = "$(pwd -P)"
 ! git config test.mode > /dev/null'
-  hunt_beside_repository
+  hunt_beside_repository 0
   expect_only_cause 2 "setup (#2)" './.git/config: contents changed'
 }
 
 begin "a setting in a linked worktree, whose paths are relative"
-make_repository outside/.git ''
+write_git_folder outside/.git ''
 mkdir -p outside/.git/worktrees/app
 echo 'ref: refs/heads/main' > outside/.git/HEAD
 echo 'ref: refs/heads/feat' > outside/.git/worktrees/app/HEAD
@@ -48,7 +42,7 @@ echo 'gitdir: ../outside/.git/worktrees/app' > app/.git
 expect_setting_blamed
 
 begin "a setting in a separate git folder"
-make_repository outside 'worktree = ../app'
+write_git_folder outside 'worktree = ../app'
 echo 'ref: refs/heads/feat' > outside/HEAD
 echo 'gitdir: ../outside' > app/.git
 expect_setting_blamed
@@ -73,7 +67,7 @@ hunt_after_inner_commit 'test "$(git -C .worktrees/f rev-list --count HEAD)" = 1
 says "  ./.git/refs/heads/f: contents changed"
 
 begin "a setting in a worktree inside the project, whose paths are relative"
-make_repository app/.git ''
+write_git_folder app/.git ''
 mkdir -p app/.git/worktrees/f app/.worktrees/f
 echo 'ref: refs/heads/main' > app/.git/HEAD
 echo 'ref: refs/heads/f' > app/.git/worktrees/f/HEAD
@@ -83,5 +77,5 @@ echo 'gitdir: ../../.git/worktrees/f' > app/.worktrees/f/.git
 add export 'git -C .worktrees/f config test.mode on'
 add check 'test "$(git -C .worktrees/f symbolic-ref --short HEAD)" = f
 ! git config test.mode > /dev/null'
-hunt_beside_repository
+hunt_beside_repository 0
 expect_only_cause 2 "export (#1)" './.git/config: contents changed'

@@ -62,6 +62,13 @@ hunt() {
   expect_exit "$expected_code" "$PROGRAM" --repeats 3 "$@" app order -- sh {}
 }
 
+# Runs one of these hunts, which has to leave the folder `outside` as it was too.
+sparing_outside() {
+  outside_state=$(folder_state outside)
+  "$@"
+  [ "$outside_state" = "$(folder_state outside)" ] || die "a real file outside the project changed"
+}
+
 # Compares the whole report with its input.
 expect_whole_report() {
   diff - out || die "expected another report"
@@ -108,17 +115,6 @@ expect_first_cause() {
     "  "$1) ;;
     *) die "expected the cause: $1" ;;
   esac
-}
-
-# Skips the script if there's no git, and keeps the machine's own settings out of it.
-use_git() {
-  if ! command -v git > /dev/null; then
-    echo "git isn't installed" > "$SKIP_FILE"
-    exit 0
-  fi
-  unset $(git rev-parse --local-env-vars)
-  export GIT_CONFIG_NOSYSTEM=1 GIT_AUTHOR_NAME=me GIT_AUTHOR_EMAIL=me@example.com \
-    GIT_COMMITTER_NAME=me GIT_COMMITTER_EMAIL=me@example.com
 }
 
 # The file `strangers` lists processes that aren't the hunter's.

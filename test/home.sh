@@ -14,11 +14,7 @@ begin_at_home() {
 }
 
 # Like `hunt`, but the home and the other disk have to stay as they were too.
-hunt_at_home() {
-  home_state=$(folder_state outside)
-  hunt "$@"
-  [ "$home_state" = "$(folder_state outside)" ] || die "the real home was changed"
-}
+hunt_at_home() { sparing_outside hunt "$@"; }
 
 begin_at_home "a test changes a copy, which the setup saw first"
 add polluter 'echo three > ~/.tool/value'

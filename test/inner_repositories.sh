@@ -3,7 +3,7 @@
 # same in each of their copies, and nothing that it does there reaches a real one or the next trial.
 set -eu
 . "$(dirname "$0")/helpers.sh"
-use_git
+. "$(dirname "$0")/git_helpers.sh"
 
 # It looks in each of the project's working folders, which the file `trees` lists.
 cat > look <<END
@@ -44,17 +44,9 @@ for tree in \$(cat "$here/trees"); do
 done
 END
 
-repository() {
-  git init -q -b main "$@"
-  echo one > "$1/file"
-  touch "$1/empty"
-  git -C "$1" add .
-  git -C "$1" commit -q -m first
-}
-
 # Makes a repository of some kind. Sets `main` to a folder in which git finds it, and `trees` to its
 # working folders, from the project's top.
-make_repository() {
+repository_of_kind() {
   main=sub trees=sub
   repository outside/origin
   case $1 in
@@ -131,7 +123,7 @@ for kind in top top_apart top_linked top_bare bare nested apart submodule submod
   made_of_links borrowing; do
   for worktrees in outside 'inside relative by_link moved_in' by_full_paths in_git_folder; do
     begin "a repository that's $kind, with worktrees that are $worktrees"
-    make_repository $kind
+    repository_of_kind $kind
     for worktree in $worktrees; do add_worktree "$worktree"; done
     [ -n "$trees" ] || add_worktree inside
     echo $trees | tr ' ' '\n' > trees
@@ -140,14 +132,7 @@ for kind in top top_apart top_linked top_bare bare nested apart submodule submod
       git -C "app/$tree" add file
     done
 
-    (cd app && sh "$here/look") > expected 2> err || die "git doesn't work in the project itself"
-    real_state=$(folder_state outside)
-    echo "$here/vandal" > order
-    (
-      expect_exit 1 "$PROGRAM" --repeats 2 app order -- sh
-      says "NOT REPRODUCED"
-      [ "$real_state" = "$(folder_state outside)" ] || die "a real worktree was changed"
-    ) || failures=$((failures + 1))
+    (hunt_as_vandal) || failures=$((failures + 1))
   done
 done
 

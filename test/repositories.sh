@@ -3,7 +3,7 @@
 # nothing that it does there reaches the real one or the next trial.
 set -eu
 . "$(dirname "$0")/helpers.sh"
-use_git
+. "$(dirname "$0")/git_helpers.sh"
 
 cat > look <<'END'
 set -e
@@ -39,26 +39,9 @@ git gc --prune=now
 git clean -fdx
 END
 
-# Makes a repository in a folder, with any options for git init.
-repository() {
-  git init -q -b main "$@"
-  echo one > "$1/file"
-  git -C "$1" add file
-  git -C "$1" commit -q -m first
-  git -C "$1" tag v1
-}
-
 worktree() {
   repository outside/main
   git -C outside/main worktree add -q "$@" ../../app
-}
-
-hunt_as_vandal() {
-  real_state=$(folder_state outside)
-  echo "$here/vandal" > order
-  expect_exit 1 env "$@" "$PROGRAM" --repeats 2 app order -- sh
-  says "NOT REPRODUCED"
-  [ "$real_state" = "$(folder_state outside)" ] || die "the real repository was changed"
 }
 
 # Takes any variables for the hunter.
@@ -68,7 +51,6 @@ expect_own_repository() {
   echo staged >> app/file
   git -C app add file
   touch app/untracked
-  (cd app && sh "$here/look") > expected 2> err || die "git doesn't work in the project itself"
   hunt_as_vandal "$@"
 }
 
