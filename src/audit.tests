@@ -7,7 +7,7 @@ import ./hunt { Pollution, Verdict }
 import ./leftovers { Leftover, Selection, Survey }
 import ./order { Order }
 import ./report
-import ./samples { daemon, new_file, progress_after, whole_hunt }
+import ./samples { daemon, new_file, pollution_of, progress_after, whole_hunt }
 import ./trials { Lab, Outcome, Ran, Replay }
 
 data Entry { tests: List<Int>, pauses: List<Duration>, replay: Replay }
@@ -210,7 +210,7 @@ test "a stopped hunt has each of the usual paragraphs as soon as its trials are 
 ) {
   lab = NotingLab { suite: Suite { guilty: more + [first], with_process, odd_trials: [] } }
   progress = progress_after(trial_count, lab, test_count, repeats) else return
-  :polluted(pollution) = whole_hunt(lab, test_count, repeats) else panic("expected culprits")
+  pollution = pollution_of(whole_hunt(lab, test_count, repeats))
   :cures(cures) = pollution.diagnosis.explanation else panic("expected causes")
   usual = report_on(:polluted(pollution), repeats).split_text("\n\n").map(part => copy part)
 

@@ -1,59 +1,48 @@
 // Hunts in which one test leaves many files in new folders.
 import ./areas { Layout }
-import ./leftovers { Selection }
+import ./leftovers { Leftover }
 import ./order { Order }
+import ./polluters { Journal, PollutedLab, Polluter }
 import ./report
 import ./samples { new_file, whole_hunt }
-import ./trials { Lab, Outcome, Ran, Replay }
 
 // Paths are below $HOME. One that ends in a slash is a folder, and # is a number that varies. The
 // victim fails if it finds more than `tolerated` of the `harmful` ones.
-type CrowdedLab {
+type Crowd {
   left: List<Text>,
   harmful: Set<Text>,
   tolerated: Int = 0,
   trigger: Text? = none,   // It only minds them if this is there too.
   required: Text? = none,  // It also fails if this has been removed.
-  trial_count: Int = 0,
 }
 
-port Journal {
-  ran()
+fn file_in_trial(path: Str, trial: Int) -> Leftover {
+  new_file("home/{path.replace("#", "{trial}")}")
 }
 
-CrowdedLab is Lab {
-  fn run(edit self, tests: [Int], _pauses: [Duration], selection: Selection?) -> Replay {
-    Journal.ran()
-    @trial_count += 1
-    if tests.is_empty() { return Replay { outcome: :passed, output: "", earlier: [] } }
+Crowd is Polluter {
+  fn leaves(self, trial: Int) -> List<Leftover> { @left.map(path => file_in_trial(path, trial)) }
 
-    left = @left.map(path => new_file("home/{path.replace("#", "{@trial_count}")}"))
-    survey = (selection else Selection.nothing()).apply(left)
-    kept = Set.of(survey.kept)
-    var found = Set<Text>()
-    for at, path in @left {
-      if kept.has(left[at]) { found.add(path) }
-    }
-
+  fn fails_victim(self, trial: Int, kept: Set<Leftover>) -> Bool {
+    found = Set.of(@left.filter(path => kept.has(file_in_trial(path, trial))))
     is_minded = if @trigger is some(path) { found.has(path) } else { true }
     is_harmed = found.intersection(@harmful).size > @tolerated
       or (@required is some(path) and not found.has(path))
-    outcome: Outcome = if is_minded and is_harmed { :exited(1) } else { :passed }
-    Replay { outcome, output: "", earlier: [Ran { outcome: :passed }], survey }
+    is_minded and is_harmed
   }
 }
 
 // What each CAUSE names, and how many other leftovers the report counts.
 data Summary { causes: List<List<Text>>, others: Int }
 
-fn report_on(lab: CrowdedLab) -> Text {
+fn report_on(crowd: Crowd) -> Text {
   order = Order { earlier: ["export"], victim: "check" }
   layout = Layout { stage: "/stage", project_name: "app" }
-  report.write(whole_hunt(lab, 1, 5), order, 5, layout)
+  report.write(whole_hunt(PollutedLab(crowd), 1, 5), order, 5, layout)
 }
 
-fn summary_of(lab: CrowdedLab) -> Summary {
-  text = report_on(lab)
+fn summary_of(crowd: Crowd) -> Summary {
+  text = report_on(crowd)
   var causes = List<List<Text>>(), others = 0
   for line in text.lines() {
     if line.starts_with("CAUSE") { causes.push([]) }
@@ -118,8 +107,7 @@ test "wherever the harmful files are, no more than ten in a new folder are named
   left = folders + harmful + harmless
   named = in_place_of(harmful, folders)
   others = left.count(path => not named.any(cause => path.starts_with(cause)))
-  expect summary_of(CrowdedLab { left, harmful: Set.of(harmful) })
-    == Summary { causes: [named], others }
+  expect summary_of(Crowd { left, harmful: Set.of(harmful) }) == Summary { causes: [named], others }
 }
 
 test "a thousand files take few trials, however the harmful ones are spread" {
@@ -127,38 +115,38 @@ test "a thousand files take few trials, however the harmful ones are spread" {
   (step, count) = each((1, 1000), (2, 500), (10, 100), (90, 11), (2, 11), (10, 11))
   all = files("out/", 1000)
   harmful = Set.of(List.filled_by(count, at => all[at * step]))
-  lab = CrowdedLab { left: all + ["out/"], harmful }
-  expect summary_of(lab) == Summary { causes: [["out/"]], others: 0 }
+  crowd = Crowd { left: all + ["out/"], harmful }
+  expect summary_of(crowd) == Summary { causes: [["out/"]], others: 0 }
   expect_few_trials()
 }
 
 test "so do several folders in which every other file is harmful" {
   folders: List<Text> = ["a/", "b/", "c/", "d/"]
   all = folders.flat_map(folder => files(folder, 125))
-  lab = CrowdedLab { left: folders + all + all.map(path => "{path}.log"), harmful: Set.of(all) }
-  expect summary_of(lab) == Summary { causes: [folders], others: 0 }
+  crowd = Crowd { left: folders + all + all.map(path => "{path}.log"), harmful: Set.of(all) }
+  expect summary_of(crowd) == Summary { causes: [folders], others: 0 }
   expect_few_trials()
 }
 
 test "a folder of many small folders is named, whether they or their files matter" {
   folders = files("out/", 100).map(path => "{path}/")
   inside = folders.map(folder => "{folder}index")
-  lab = CrowdedLab { left: folders + inside + ["out/"], harmful: Set.of(each(folders, inside)) }
-  expect summary_of(lab) == Summary { causes: [["out/"]], others: 0 }
+  crowd = Crowd { left: folders + inside + ["out/"], harmful: Set.of(each(folders, inside)) }
+  expect summary_of(crowd) == Summary { causes: [["out/"]], others: 0 }
   expect_few_trials()
 }
 
 test "a folder is named once, though any large part of its files would do" {
   all = files("out/", 100)
-  lab = CrowdedLab { left: all + ["out/"], harmful: Set.of(all), tolerated: each(1, 50, 89) }
-  expect summary_of(lab) == Summary { causes: [["out/"]], others: 0 }
+  crowd = Crowd { left: all + ["out/"], harmful: Set.of(all), tolerated: each(1, 50, 89) }
+  expect summary_of(crowd) == Summary { causes: [["out/"]], others: 0 }
   expect_few_trials()
 }
 
 test "files whose names vary are counted one by one" {
   count = each(10, 11)
   all = files("out/#x", count)
-  summary = summary_of(CrowdedLab { left: all + ["out/"], harmful: Set.of(all) })
+  summary = summary_of(Crowd { left: all + ["out/"], harmful: Set.of(all) })
   if count == 10 {
     expect summary.causes.map(cause => cause.size) == [10] and summary.others == 1
   } else {
@@ -168,23 +156,23 @@ test "files whose names vary are counted one by one" {
 
 test "one file that would do is named as well as its folder" {
   (all, trigger) = (files("out/", 30), each("out/!first", "out/last"))
-  lab = CrowdedLab { left: all + ["out/", trigger], harmful: Set.of(all), trigger }
-  expect summary_of(lab) == Summary { causes: [["out/"], [trigger]], others: 0 }
+  crowd = Crowd { left: all + ["out/", trigger], harmful: Set.of(all), trigger }
+  expect summary_of(crowd) == Summary { causes: [["out/"], [trigger]], others: 0 }
 }
 
 test "a folder isn't named if the victim fails without it" {
   folder = each("out/", "out/pages/")
   all = files(folder, 12)
   left = all + ["out/", "out/pages/", "marker"]
-  lab = CrowdedLab { left, harmful: Set.of(all), trigger: "marker", required: "out/" }
+  crowd = Crowd { left, harmful: Set.of(all), trigger: "marker", required: "out/" }
   named: List<Text> = if folder == "out/" { all } else { [folder] }
-  expect summary_of(lab).causes == [["marker"], named]
+  expect summary_of(crowd).causes == [["marker"], named]
 }
 
 test "what's in a folder that matters itself isn't counted among the others" {
   left = files("out/", each(0, 3, 30)) + ["out/", "outer"]
-  lab = CrowdedLab { left, harmful: Set.of(["out/"]) }
-  expect summary_of(lab) == Summary { causes: [["out/"]], others: 1 }
+  crowd = Crowd { left, harmful: Set.of(["out/"]) }
+  expect summary_of(crowd) == Summary { causes: [["out/"]], others: 1 }
 }
 
 type Few = Int where 0 <= it <= 4
@@ -196,8 +184,8 @@ test "a heading only promises that removing what's under it cures the test, and 
 ) {
   all = files("", tolerated + excess + 1)
   trigger: Text? = if has_trigger { "trigger" } else { none }
-  lab = CrowdedLab { left: all + ["trigger"], harmful: Set.of(all), tolerated, trigger }
-  text = report_on(lab)
+  crowd = Crowd { left: all + ["trigger"], harmful: Set.of(all), tolerated, trigger }
+  text = report_on(crowd)
   causes = text.split_text("\n\n").filter(paragraph => paragraph.starts_with("CAUSE"))
   expect not causes.is_empty()
   for cause in causes {
@@ -211,7 +199,7 @@ test "a heading only promises that removing what's under it cures the test, and 
 
     expect lines[0].cut(':').1 == promise[..]
 
-    var cured = CrowdedLab { ..lab, left: lab.left.filter(path => not listed.has(path)) }
-    expect cured.run([0], [0s], none).outcome is :passed
+    cured = Crowd { ..crowd, left: crowd.left.filter(path => not listed.has(path)) }
+    expect not cured.fails_victim(1, Set.of(cured.leaves(1)))
   }
 }

@@ -2,7 +2,7 @@
 // time. Times are milliseconds.
 import ./causes { Diagnosis }
 import ./leftovers { Leftover, Selection, Survey }
-import ./samples { daemon, new_file, progress_after, whole_hunt }
+import ./samples { daemon, new_file, pollution_of, progress_after, whole_hunt }
 import ./trials { Lab, Outcome, Ran, Replay }
 
 type Length = Int where 0 <= it <= 3000
@@ -47,8 +47,7 @@ BusyLab is Lab {
 }
 
 fn named_in(lab: BusyLab) -> List<Leftover> {
-  :polluted(pollution) = whole_hunt(lab, 1, 2) else panic("expected a culprit")
-  pollution.diagnosis.named()
+  pollution_of(whole_hunt(lab, 1, 2)).diagnosis.named()
 }
 
 test "however long files take to compare, the process is the cause" (

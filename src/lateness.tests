@@ -1,7 +1,7 @@
 // Hunts on a simulated clock, in suites whose leftover processes act late. Times are milliseconds.
 import ./hunt { Progress, Verdict }
 import ./leftovers { Leftover, Scope, Selection, Survey }
-import ./samples { daemon, new_file, progress_after, whole_hunt }
+import ./samples { daemon, new_file, pollution_of, progress_after, whole_hunt }
 import ./trials { Lab, Outcome, Ran, Replay }
 
 type Delay = Int where 0 <= it <= 5000  // README.md's limit
@@ -144,7 +144,7 @@ fn expect_right_verdict(verdict: Verdict, lab: TimedLab) {
     return
   }
 
-  :polluted(pollution) = verdict else panic("expected culprits")
+  pollution = pollution_of(verdict)
   expect pollution.culprits.map(culprit => culprit.test) == lab.makers()
   expect pollution.diagnosis.explanation is :cures(_) and not pollution.fails_without_culprits
   named = pollution.diagnosis.makers.corrected(pollution.diagnosis.named())
@@ -248,8 +248,7 @@ test "a test that waits for a brief file isn't blamed, though the first wait was
 
 test "a file that's gone before it can be seen isn't a random failure" {
   tests: List<Test> = [:worker(Worker { delay: 0, lifetime: 300, stays: false })]
-  :polluted(pollution) =
-    TimedLab { tests, survey_length: 500 }.verdict() else panic("expected a culprit")
+  pollution = pollution_of(TimedLab { tests, survey_length: 500 }.verdict())
   expect pollution.diagnosis.explanation is :brief
 }
 

@@ -1,7 +1,7 @@
 // Leftovers and hunts for tests.
 import ./bench { Repeats }
 import ./changes { Change, FileContent, Node }
-import ./hunt { Progress, Verdict }
+import ./hunt { Pollution, Progress, Verdict }
 import ./leftovers { Leftover, Selection }
 import ./processes { Family, Identity, Process }
 import ./trials { Lab, Replay, Trouble }
@@ -22,6 +22,11 @@ pub fn daemon(command: Str, test: Int = 0) -> Leftover {
 pub fn whole_hunt<L: Lab>(take lab: L, earlier_count: Size, repeats: Repeats) -> Verdict {
   var progress = Progress {}
   hunt.hunt(lab, earlier_count, repeats, edit progress)
+}
+
+pub fn pollution_of(verdict: Verdict) -> Pollution {
+  :polluted(pollution) = verdict else panic("expected culprits")
+  pollution
 }
 
 type RationedLab<L: Lab> { lab: L, trials_left: Int }
