@@ -101,45 +101,6 @@ test "a link's copy leads to the copy of where it led, or to the same place outs
   expect destination("/copy/link") == destination("/app/link")?.replace("/app", "/copy")
 }
 
-test "a command's word is only changed where it names the project" {
-  (word, expected) = each(
-    ("--root=/app/src", "--root=/copy/src"),
-    ("--env=ROOT=/app", "--env=ROOT=/copy"),
-    ("/app/src/run::check[../../../a=b]", "/copy/src/run::check[../../../a=b]"),
-    ("--root=/apple", "--root=/apple"),
-    ("//app:test", "//app:test"),
-    ("a=", "a="),
-    ("/", "/"),
-  )
-
-  _ = project()
-  expect Relocation { project: "/app", scratch: "/copy" }.word(word) == expected
-}
-
-test "a variable is only changed where a full path leads into the project" {
-  (value, expected) = each(
-    ("/app", "/copy"),
-    ("/app/", "/copy/"),
-    (":/app/src::/app2:app:/app/not//yet/:", ":/copy/src::/app2:app:/copy/not//yet/:"),
-    ("/shortcut/lib", "/copy/build/lib"),
-    ("/a:b/run", "/copy/src/run"),
-    ("/app/build/../src", "/copy/build/../src"),
-    ("/app/build/../../app2", "/app/build/../../app2"),
-    ("/app/../app2", "/app/../app2"),
-    ("/circle/app", "/circle/app"),
-    ("--root=/app", "--root=/app"),
-    ("/x/app", "/x/app"),
-    ("/", "/"),
-    ("", ""),
-  )
-
-  _ = project()
-  file_details.make_symlink("/app/build", "/shortcut")
-  file_details.make_symlink("/app/src", "/a:b")
-  file_details.make_symlink("/circle", "/circle")
-  expect Relocation { project: "/app", scratch: "/copy" }.value(value) == expected
-}
-
 // The fake disk refuses a hole that's larger than its free space, so this counts what's written.
 fn bytes_written() -> Int { Disk.write_at.calls.sum(call => call.args.data.size) }
 

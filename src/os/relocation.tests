@@ -1,4 +1,6 @@
-// Builds values from pieces whose copies are known, for a project at /app.
+// Points words and values at the copy of a project at /app. The drawn ones are built from pieces
+// whose copies are known.
+import file_details
 import io
 import system { FakeDisk }
 
@@ -16,6 +18,47 @@ fn relocation() -> Relocation {
     ],
     scratch_home: "/home",
   }
+}
+
+test "a command's word is only changed where it names the project" {
+  (word, expected) = each(
+    ("--root=/app/src", "--root=/copy/src"),
+    ("--env=ROOT=/app", "--env=ROOT=/copy"),
+    ("/app/src/run::check[../../../a=b]", "/copy/src/run::check[../../../a=b]"),
+    ("--root=/apple", "--root=/apple"),
+    ("//app:test", "//app:test"),
+    ("a=", "a="),
+    ("/", "/"),
+  )
+
+  moved = relocation()
+  io.save("/app/src/run", "one")
+  expect moved.word(word) == expected
+}
+
+test "a variable is only changed where a full path leads into the project" {
+  (value, expected) = each(
+    ("/app", "/copy"),
+    ("/app/", "/copy/"),
+    (":/app/src::/app2:app:/app/not//yet/:", ":/copy/src::/app2:app:/copy/not//yet/:"),
+    ("/shortcut/lib", "/copy/build/lib"),
+    ("/a:b/run", "/copy/src/run"),
+    ("/app/build/../src", "/copy/build/../src"),
+    ("/app/build/../../app2", "/app/build/../../app2"),
+    ("/app/../app2", "/app/../app2"),
+    ("/circle/app", "/circle/app"),
+    ("--root=/app", "--root=/app"),
+    ("/x/app", "/x/app"),
+    ("/", "/"),
+    ("", ""),
+  )
+
+  moved = relocation()
+  io.save("/app/src/run", "one")
+  file_details.make_symlink("/app/build", "/shortcut")
+  file_details.make_symlink("/app/src", "/a:b")
+  file_details.make_symlink("/circle", "/circle")
+  expect moved.value(value) == expected
 }
 
 table Target | real: Str            | copied: Str {
