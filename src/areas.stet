@@ -1,4 +1,5 @@
 // The folders that each trial has, and how a report writes them.
+import ./paths
 
 pub table Area | shown: Str {
   project      | "."
@@ -21,16 +22,11 @@ pub fn Layout.full_path(self, area: Area) -> Text { "{@stage}/{@folder(area)}" }
 // Takes a path below a trial's top, such as home/.config.
 pub fn Layout.shown_path(self, path: Str) -> Text {
   for area in Area.all {
-    if part_after(@folder(area), path) is some(rest) { return "{area.shown}{rest}" }
+    if paths.place_in(@folder(area), path) is some(place) { return paths.join(area.shown, place) }
   }
 
-  if part_after(Area.project.name, path) is some(rest) { "..{rest}" } else { "../../{path}" }
-}
-
-// Returns none unless the path is the folder or lies in it.
-pub fn part_after(folder: Str, path: Str) -> Text? {
-  rest = try path.strip_prefix(folder)
-  if rest.is_empty() or rest.starts_with("/") { copy rest } else { none }
+  beside = paths.place_in(Area.project.name, path) else return "../../{path}"
+  paths.join("..", beside)
 }
 
 // Shortens the absolute paths in a command or a test's output, as their folder will soon be gone.

@@ -30,18 +30,6 @@ pub fn Node.kind(self) -> Str {
 
 pub fn is_folder(node: Node?) -> Bool { node?.content == Content.folder }
 
-// From the top down.
-pub fn folders_above(path: Str) -> List<Str> {
-  var found = List<Str>()
-  for at, byte in path.bytes {
-    if byte == '/' { found.push(path[..at]) }
-  }
-
-  found
-}
-
-expect folders_above("a/b/c") == ["a", "a/b"] and folders_above("a").is_empty()
-
 pub fn changed_paths(before: Tree, after: Tree) -> List<Text> {
   var paths = List<Text>()
   for path, node in after {

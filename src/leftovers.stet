@@ -1,6 +1,7 @@
 // What tests leave behind, and how to recognize the same leftover in the next trial. Its path or
 // command may have a random name, a process ID or the time in it.
 import ./changes { Change }
+import ./paths
 import ./processes { Family }
 
 pub type Thing = file(Change) | processes(Family)
@@ -46,7 +47,7 @@ pub fn Leftover.new_folder(self) -> Str? {
 }
 
 pub fn Leftover.folders_above(self) -> List<Str> {
-  if @thing is :file(change) { changes.folders_above(change.path) } else { [] }
+  if @thing is :file(change) { paths.folders_above(change.path) } else { [] }
 }
 
 pub fn Leftover.is_in_any(self, folders: Set<Text>) -> Bool {

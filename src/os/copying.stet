@@ -3,6 +3,7 @@ import file_details
 import io
 import system
 import unix
+import /src/paths
 import ./folders
 import ./home { Spot }
 import ./real_paths
@@ -30,7 +31,8 @@ pub fn copy_home(relocation: Relocation, to: io.Folder) -> List<Text> {
 
   // What's in a folder goes first, since the folder then gets its mode and times.
   for spot in reverse relocation.spots {
-    path = spot.place.strip_prefix("/") else continue
+    path = spot.place
+    if path.is_empty() { continue }
     if path.cut_last('/') is (folder, some(_)) {
       to.make_folders(folder, mode: folders.owner_edits, durable: false)
     }
@@ -78,7 +80,7 @@ pub fn Copier.copy_contents(edit self, from: io.Folder, to: io.Folder) {
 fn Copier.copy_below(edit self, from: io.Folder, source: Str, to: io.Folder, path: Str)
     fails io.Error {
   for name in from.list_names(source) {
-    @copy_as(from, folders.join(source, name), to, folders.join(path, name))
+    @copy_as(from, paths.join(source, name), to, paths.join(path, name))
   }
 }
 
@@ -151,8 +153,7 @@ pub fn copy_bytes(from: io.File, to: io.File) {
 fn Copier.link_target(self, from: io.Folder, source: Str) -> Text {
   target = system.decode_file_name(file_details.link_target_in(from, source))
   moved = @relocation else return target
-  (before, name) = source.cut_last('/')
-  folder = if name is none { "" } else { before }
+  folder = paths.parent(source)
   if @home_folder is some(top) {
     moved.home_link_target("{top}/{folder}", target)
   } else {

@@ -16,7 +16,7 @@ fn project() -> io.Folder {
 
 fn copy_of(from: io.Folder) -> io.Folder {
   to = io.Folder.open_or_create("/copy")
-  var copier = Copier(Relocation { project: "/app", scratch: "/copy" })
+  var copier = Copier(Relocation { project: "/app", project_copy: "/copy" })
   copier.copy_tree(from, to, "")
   to
 }

@@ -3,15 +3,11 @@ import file_details
 import io
 import system
 import tasks
-import /src/changes
+import /src/paths
 
 const owner_reads = 0o400
 pub const owner_lists = 0o500
 pub const owner_edits = 0o700
-
-pub fn join(folder: Str, name: Str) -> Text {
-  if folder.is_empty() { copy name } else { "{folder}/{name}" }
-}
 
 // Fails if the hunt has been interrupted. Long work on files calls this, as it never waits.
 pub fn check_canceled(folder: io.Folder) {
@@ -52,7 +48,7 @@ pub fn open(folder: io.Folder, path: Str) -> io.File {
 // Calls `work` while the owner may edit each folder on the way to `path`.
 pub fn with_way_open(top: io.Folder, path: Str, work: fn() fails io.Error) {
   var closed = List<(Text, Int)>()
-  for folder in changes.folders_above(path) {
+  for folder in paths.folders_above(path) {
     found = file_details.metadata_in(top, folder) else break
     if (found.mode & owner_edits) == owner_edits { continue }
     set_mode(top, folder, found.mode | owner_edits)

@@ -1,13 +1,10 @@
 // Finds git's folders and .git files in the real project, and works out what the paths in them have
-// to be in its copy. A real path is absolute, with links resolved. A place is below the copy's top.
-import file_details
+// to be in its copy. A place is below the copy's top.
 import io
-import system
-import unix
-import /src/areas { part_after }
 import /src/git
+import /src/paths
 import ./folders
-import ./real_paths
+import ./real_paths { contents, follow, has, resolve }
 import ./relocation { Relocation }
 
 // The real paths of a repository. They differ for a linked worktree, which has a folder for its
@@ -54,40 +51,36 @@ fn GitFiles.search(edit self, project: io.Folder, place: Str) fails io.Error {
   if entries.any(entry => entry.name == "HEAD") and is_git_folder(real) { @git_folders.push(place) }
   for entry in entries {
     if entry.stat.kind is :folder {
-      @search(project, folders.join(place, entry.name))
+      @search(project, paths.join(place, entry.name))
     } else if entry.name == ".git" and not place.is_empty() and pointer_in(real) is some(named) {
       @pointers[place] = named
     }
   }
 }
 
-pub fn GitFiles.real(self, place: Str) -> Text { "{@relocation.project}/{place}".trim_suffix("/") }
+pub fn GitFiles.real(self, place: Str) -> Text { paths.join(@relocation.project, place) }
 
 // Takes a path that git follows from the real `folder`, whose copy is at `place`. Returns what it
 // has to be there, or none unless it leads into the project.
 pub fn GitFiles.path_for_copy(self, folder: Str, place: Str, named: Str) -> Text? {
-  real = destination(folder, named)
-  rest = try part_after(@relocation.project, real)
-  if @moved is some(top) and top.place_of(real) is some(moved) {
-    return "{@relocation.scratch}/{moved}"
-  }
+  real = follow(folder, named)
+  inner = try paths.place_in(@relocation.project, real)
+  if @moved is some(top) and top.place_of(real) is some(moved) { return @relocation.in_copy(moved) }
 
   is_right = folder == @real(place) and @relocation.leads_to_copy(place, named)
-  if is_right { copy named } else { "{@relocation.scratch}{rest}" }
+  if is_right { copy named } else { @relocation.in_copy(inner) }
 }
 
 // What the copy of a worktree's record has to name as that worktree's .git. Returns none unless
 // both are in the project, since git follows the record to repair or remove the worktree.
 pub fn GitFiles.worktree_for_copy(self, record: Str, place: Str) -> Text? {
-  if @relocation.inner_path(record) is none or @moved?.own == record { return none }
+  if @relocation.inner_place(record) is none or @moved?.own == record { return none }
   named = named_in("{record}/gitdir")
   if named is some(path) and @path_for_copy(record, place, path) is some(inner) { return inner }
 
   // A worktree that was moved or copied into the project by hand works, whatever its record says.
   for folder, pointer in @pointers {
-    if destination(@real(folder), pointer) == record {
-      return "{@relocation.scratch}/{folder}/.git"
-    }
+    if follow(@real(folder), pointer) == record { return @relocation.in_copy("{folder}/.git") }
   }
 
   none
@@ -101,8 +94,11 @@ pub fn Repository.common_place(self) -> Str {
 
 // Where a real path moves to, if it belongs to one of the repository's submodules or worktrees.
 fn Repository.place_of(self, real: Str) -> Text? {
-  if part_after("{@own}/modules", real) is some(rest) { return ".git/modules{rest}" }
-  "{@common_place()}/worktrees{try part_after("{@common}/worktrees", real)}"
+  if paths.place_in("{@own}/modules", real) is some(inner) {
+    return paths.join(".git/modules", inner)
+  }
+
+  paths.join("{@common_place()}/worktrees", try paths.place_in("{@common}/worktrees", real))
 }
 
 pub fn is_git_folder(real: Str) -> Bool {
@@ -115,34 +111,3 @@ fn pointer_in(folder: Str) -> Text? {
 }
 
 fn named_in(file: Str) -> Text? { copy git.named_path(try contents(file)) }
-
-// Where a path leads from a real folder, even if nothing is there.
-pub fn destination(folder: Str, path: Str) -> Text {
-  real_paths.follow(if path.starts_with("/") { "" } else { folder }, path)
-}
-
-// Returns none if the path leads nowhere, for git as for the hunter.
-pub fn resolve(folder: Str, path: Str) -> Text? {
-  whole = system.any_path(if path.starts_with("/") { copy path } else { "{folder}/{path}" })
-  io.real_path(whole) catch io.Error { reason: :missing | :not_folder | :invalid | :denied, .. } {
-    return none
-  }
-}
-
-pub fn metadata(path: Str) -> unix.Metadata? {
-  file_details.metadata(
-    system.any_path(path),
-    follow: false,
-  ) catch io.Error { reason: :denied, .. } {
-    none
-  }
-}
-
-pub fn has(folder: Str, name: Str) -> Bool { metadata("{folder}/{name}") is not none }
-
-// Returns none unless the path leads to a file.
-pub fn contents(path: Str) -> Text? {
-  real = try resolve("", path)
-  if metadata(real)?.kind is not some(:file) { return none }
-  system.decode_file_name(io.read(system.any_path(real)))
-}

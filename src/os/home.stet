@@ -2,13 +2,12 @@
 import file_details
 import io
 import system
-import /src/areas { part_after }
-import /src/changes
+import /src/paths
 import /src/trials { Trouble }
 import ./real_paths
 
-// A PATH, or a folder on the way to one. Its `place` is what follows HOME, such as /.cache/go, and
-// `real` is where that leads in the real home.
+// A PATH, or a folder on the way to one. Its `place` is below HOME, such as .cache/go, and `real`
+// is where that leads in the real home.
 pub data Spot { place: Text, real: Text, fill: Fill }
 
 // What a spot holds, apart from other spots.
@@ -19,20 +18,20 @@ pub type Fill =
 
 // Returns each folder before what's in it, so HOME is the first, and leaves out what's copied with
 // another anyway. `project` and `stage` are real paths.
-pub fn plan(paths: [Text], project: Str, stage: Str) -> List<Spot> {
-  first = paths.first() else return []
+pub fn plan(given: [Text], project: Str, stage: Str) -> List<Spot> {
+  first = given.first() else return []
   home = real_home() else fail refusal(first, "HOME doesn't name a folder")
   var wanted = Set<Text>(), places = Set<Text>()
-  for path in paths {
+  for path in given {
     place = place_of(path, home) else fail refusal(path, "it isn't below your home")
-    way = changes.folders_above(place).map(folder => copy folder) + [copy place]
-    if way.any(step => part_after(project, real_paths.follow(home, step)) is not none) {
+    way: List<Text> = [""] + paths.folders_above(place).map(folder => copy folder) + [copy place]
+    if way.any(step => paths.holds(project, real_paths.follow(home, step))) {
       fail refusal(path, "it's the project, or lies in it")
     }
 
     real = real_paths.follow(home, place)
-    if part_after(real, project) is not none { fail refusal(path, "it holds the project") }
-    if part_after(real, stage) is not none { fail refusal(path, "it holds the temporary folder") }
+    if paths.holds(real, project) { fail refusal(path, "it holds the project") }
+    if paths.holds(real, stage) { fail refusal(path, "it holds the temporary folder") }
     if not can_be_copied(path, home) { continue }
 
     wanted.add(place)
@@ -43,8 +42,8 @@ pub fn plan(paths: [Text], project: Str, stage: Str) -> List<Spot> {
   for place in places.keys().sorted() {
     real = real_paths.follow(home, place)
     var fill = Fill.nothing
-    if spots.last_where(spot => part_after(spot.place, place) is not none) is some(outer) {
-      is_link = real != "{outer.real}{place[outer.place.size..]}"
+    if spots.last_where(spot => paths.holds(spot.place, place)) is some(outer) {
+      is_link = paths.place_in(outer.real, real) != paths.place_in(outer.place, place)
       if outer.fill is :copies and not is_link { continue }
       if outer.fill is not :nothing { fill = :links }
     }
@@ -64,21 +63,22 @@ fn real_home() -> Text? {
 
 // Once a path has reached the home, its names are kept as they're written, even those of links.
 pub fn place_of(path: Str, home: Str) -> Text? {
-  var here: Text = if path.starts_with("/") { "" } else { home }
-  var place = part_after(home, here)
+  var here = copy paths.start_of(home, path)
+  var place = paths.place_in(home, here)
   for name in path.split('/') {
     if real_paths.stays(name) { continue }
     here = real_paths.follow(here, name)
-    written = place.map(was => if name == ".." { copy was.cut_last('/').0 } else { "{was}/{name}" })
+    written =
+      place.map(was => if name == ".." { copy paths.parent(was) } else { paths.join(was, name) })
     leads_here = written is some(next) and real_paths.follow(home, next) == here
-    place = if leads_here { written } else { part_after(home, here) }
+    place = if leads_here { written } else { paths.place_in(home, here) }
   }
 
   if place == "" { none } else { place }
 }
 
 fn can_be_copied(path: Str, home: Str) -> Bool {
-  whole = system.any_path(if path.starts_with("/") { copy path } else { "{home}/{path}" })
+  whole = system.any_path(paths.from_folder(home, path))
   looked = file_details.metadata(whole, follow: true) catch e { fail refusal(path, "{e.reason}") }
   found = looked else fail refusal(path, "no such file or folder")
   if found.kind is :file | :folder | :pipe { return true }

@@ -3,7 +3,7 @@ import system { FakeDisk, FakeEnv }
 with Fs, Disk, FileInfo, FileControl = FakeDisk.new()
 with Env = FakeEnv { vars: Map.of_pairs([("HOME", "/alias/")]) }
 
-fn plan_for(paths: [Text]) -> List<Spot> {
+fn plan_for(given: [Text]) -> List<Spot> {
   for folder in ["/me/.config/tool", "/me/work/app/src", "/me/var/tmp/stage", "/me2", "/big/go"] {
     io.make_folders(system.any_path(folder))
   }
@@ -19,7 +19,7 @@ fn plan_for(paths: [Text]) -> List<Spot> {
     file_details.make_symlink(system.any_path(target), system.any_path(at))
   }
 
-  plan(paths, "/me/work/app", "/me/var/tmp/stage")
+  plan(given, "/me/work/app", "/me/var/tmp/stage")
 }
 
 test "however a PATH is written, it goes to the same place" {
@@ -35,15 +35,15 @@ test "however a PATH is written, it goes to the same place" {
 
   expect plan_for([path]) == [
     Spot { place: "", real: "/me", fill: :nothing },
-    Spot { place: "/.cache", real: "/big", fill: :nothing },
-    Spot { place: "/.cache/go", real: "/big/go", fill: :copies },
+    Spot { place: ".cache", real: "/big", fill: :nothing },
+    Spot { place: ".cache/go", real: "/big/go", fill: :copies },
   ]
 }
 
 test "PATHs may overlap, in any order" {
-  paths: List<Text> = [".config/cache/go", ".config", ".config/", ".config/tool"]
-  expect plan_for(each(paths, paths.reversed())).map(spot => "{spot.place} {spot.fill.name}")
-    == [" nothing", "/.config copies", "/.config/cache links", "/.config/cache/go copies"]
+  given: List<Text> = [".config/cache/go", ".config", ".config/", ".config/tool"]
+  expect plan_for(each(given, given.reversed())).map(spot => "{spot.place} {spot.fill.name}")
+    == [" nothing", ".config copies", ".config/cache links", ".config/cache/go copies"]
 }
 
 test "a PATH that can't be copied is named" {

@@ -40,9 +40,9 @@ fn copy_with(paths: [Text]) -> Relocation {
   spots = home.plan(paths, "/me/app", "/stage")
   moved = Relocation {
     project: "/me/app",
-    scratch: "/stage/project/app",
+    project_copy: "/stage/project/app",
     spots,
-    scratch_home: "/stage/home",
+    home_copy: "/stage/home",
   }
 
   var copier = Copier(moved)

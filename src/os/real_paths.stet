@@ -1,22 +1,25 @@
-// Finds where a path leads, even if nothing is there yet. A real path is absolute, with links
-// resolved, and the root is "" here, so that a slash and a name can follow any of them.
+// Looks at real files, and finds where a path leads. A real path is a full one with links resolved.
+// The root is "" here, so that a slash and a name can follow any of them.
 import file_details
+import io
 import system
+import unix
+import /src/paths
 
 // Linux gives up on a path after this many.
 const most_links = 40
 
-// Returns the real path that `path` leads to from the real `folder`. Any word of a command may come
-// here, so it's no error that a name can't be looked at.
+// Returns the real path that `path` leads to from the real `folder`, even if nothing is there. Any
+// word of a command may come here, so it's no error that a name can't be looked at.
 pub fn follow(folder: Str, path: Str) -> Text {
-  var here = copy folder, ahead = names_last_first(path), links = 0
+  var here = copy paths.start_of(folder, path), ahead = names_last_first(path), links = 0
   while ahead.pop() is some(name) {
     if stays(name) { continue }
     if name == ".." {
-      here.truncate(here.find_last('/') else 0)
+      here.truncate(paths.parent(here).size)
     } else if links < most_links and link_target("{here}/{name}") is some(target) {
       links += 1
-      if target.starts_with("/") { here.clear() }
+      if paths.is_full(target) { here.clear() }
       ahead += names_last_first(target)
     } else {
       here += "/{name}"
@@ -39,4 +42,30 @@ fn link_target(path: Str) -> Text? {
 pub fn is_folder(path: Str) -> Bool {
   found = file_details.metadata(system.any_path("{path}/"), follow: true) catch _ { none }
   found?.kind is some(:folder)
+}
+
+// Like `follow`, but returns none if the path leads nowhere that the hunter can reach.
+pub fn resolve(folder: Str, path: Str) -> Text? {
+  whole = system.any_path(paths.from_folder(folder, path))
+  io.real_path(whole) catch io.Error { reason: :missing | :not_folder | :invalid | :denied, .. } {
+    return none
+  }
+}
+
+pub fn metadata(path: Str) -> unix.Metadata? {
+  file_details.metadata(
+    system.any_path(path),
+    follow: false,
+  ) catch io.Error { reason: :denied, .. } {
+    none
+  }
+}
+
+pub fn has(folder: Str, name: Str) -> Bool { metadata("{folder}/{name}") is not none }
+
+// Returns none unless the path leads to a file.
+pub fn contents(path: Str) -> Text? {
+  real = try resolve("", path)
+  if metadata(real)?.kind is not some(:file) { return none }
+  system.decode_file_name(io.read(system.any_path(real)))
 }

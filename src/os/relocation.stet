@@ -1,16 +1,16 @@
 // Points paths that lead into the real project, or into what --home copies, at the scratch copies,
 // so that a test doesn't write to the real ones through a link, an argument or a variable.
-import /src/areas { part_after }
+import /src/paths
 import /src/values
 import ./home { Fill, Spot }
 import ./real_paths
 
-// The paths are absolute, with links resolved.
+// The paths are real ones.
 pub data Relocation {
   project: Text,
-  scratch: Text,
+  project_copy: Text,
   spots: List<Spot> = [],
-  scratch_home: Text = "",  // where the spots go
+  home_copy: Text = "",  // where the spots go
 }
 
 // What has the path in it. A .. after a name that isn't there may climb from a folder that the
@@ -65,22 +65,26 @@ pub fn Relocation.home_link_target(self, folder: Str, target: Str) -> Text {
 
 // Whether a path from `folder` leads into the project, and from the copy into the copy.
 pub fn Relocation.leads_to_copy(self, folder: Str, path: Str) -> Bool {
-  not path.starts_with("/")
+  not paths.is_full(path)
     and @link_target(folder, path) == path
-    and part_after(@project, real_paths.follow(@project, "{folder}/{path}")) is not none
+    and paths.holds(@project, real_paths.follow(@project, paths.join(folder, path)))
 }
 
-// Takes a full path with links resolved, and returns the part that's below the project's top.
-pub fn Relocation.inner_path(self, path: Str) -> Text? {
-  copy (try path.strip_prefix("{@project}/"))
+// The place of a real path in the project, or none if it's the top or lies outside.
+pub fn Relocation.inner_place(self, real: Str) -> Text? {
+  place = try paths.place_in(@project, real)
+  if place.is_empty() { none } else { place }
 }
+
+// The full path of a place in the project's copy.
+pub fn Relocation.in_copy(self, place: Str) -> Text { paths.join(@project_copy, place) }
 
 // Follows a path from `start`, and rewrites it up to the last place where it enters what's copied
 // or climbs out of that. The rest is kept, since each link in there has a copy of its own.
 fn Relocation.redirect(self, start: Str, path: Str, holder: Holder) -> Text {
-  is_full = path.starts_with("/")
+  is_full = paths.is_full(path)
   steps = path.split('/').map(name => copy name)
-  folder = if is_full { "" } else { start }
+  folder = paths.start_of(start, path)
   var here = real_paths.follow("", folder), names = List<Text>(), is_moved = false
   for at, name in steps {
     if name == ".." and not holder.climbs_from_nothing and not real_paths.is_folder(here) {
@@ -125,8 +129,8 @@ fn Relocation.has_other_parent(self, real: Str, holder: Holder) -> Bool {
 pub fn Relocation.is_copied(self, real: Str) -> Bool { not @copies_of(real).is_empty() }
 
 fn Relocation.copies_of(self, real: Str) -> List<Text> {
-  if part_after(@project, real) is some(rest) {
-    ["{@scratch}{rest}"]
+  if paths.place_in(@project, real) is some(place) {
+    [@in_copy(place)]
   } else {
     @in_spots(real, :copies)
   }
@@ -137,13 +141,13 @@ fn Relocation.same_place(self, real: Str) -> Text? { copy (try @in_spots(real, :
 
 // Whether a link in HOME that has come this far is still in HOME.
 fn Relocation.is_mirrored(self, real: Str) -> Bool {
-  part_after(@project, real) is none and (@is_copied(real) or @same_place(real) is not none)
+  not paths.holds(@project, real) and (@is_copied(real) or @same_place(real) is not none)
 }
 
 fn Relocation.in_spots(self, real: Str, fill: Fill) -> List<Text> {
   @spots.filter_map(spot => {
     if spot.fill == fill {
-      "{@scratch_home}{spot.place}{try part_after(spot.real, real)}"
+      paths.join(@home_copy, paths.join(spot.place, try paths.place_in(spot.real, real)))
     } else {
       none
     }
@@ -153,7 +157,7 @@ fn Relocation.in_spots(self, real: Str, fill: Fill) -> List<Text> {
 // Two PATHs may lead to one thing, and then a path goes to the copy that it names.
 fn Relocation.choose(self, copies: [Text], path: Str) -> Text {
   if copies.size > 1 and home.place_of(path, @spots[0].real) is some(place) {
-    named = "{@scratch_home}{place}"
+    named = paths.join(@home_copy, place)
     if copies.has(named) { return named }
   }
 

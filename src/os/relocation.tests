@@ -11,12 +11,12 @@ fn relocation() -> Relocation {
   for folder in ["app/src", "me/.cache", "usr"] { root.make_folders(folder) }
   Relocation {
     project: "/app",
-    scratch: "/copy",
+    project_copy: "/copy",
     spots: [
       Spot { place: "", real: "/me", fill: :nothing },
-      Spot { place: "/.cache", real: "/me/.cache", fill: :copies },
+      Spot { place: ".cache", real: "/me/.cache", fill: :copies },
     ],
-    scratch_home: "/home",
+    home_copy: "/home",
   }
 }
 
@@ -162,7 +162,7 @@ test "a = in a URL isn't an option's" {
 
 test "the project's own name may have a separator in it" {
   project = each("/a:b", "/a#b", "/a=/b")
-  moved = Relocation { project, scratch: "/copy" }
+  moved = Relocation { project, project_copy: "/copy" }
   start = each("", "--to=", "file://", "--to=sqlite:///")
   expect moved.word("{start}{project}/db?a=b") == "{start}/copy/db?a=b"
 }

@@ -4,12 +4,12 @@ import file_details
 import io
 import system
 import unix
-import /src/changes
 import /src/git
+import /src/paths
 import ./copying { Copier }
 import ./folders
-import ./git_files { GitFiles, contents, destination, has, metadata, resolve }
-import ./real_paths
+import ./git_files { GitFiles }
+import ./real_paths { contents, follow, has, metadata, resolve }
 import ./relocation { Relocation }
 
 // Copies the project to `to`, which is in the scratch folder whose real path is `store`. Returns
@@ -63,7 +63,7 @@ fn Listing.of(files: GitFiles, store: Text) -> Listing {
 fn Listing.has_settled(self, place: Str) -> Bool {
   @items.has(place)
     or @skipped.has(place)
-    or changes.folders_above(place).any(folder => @skipped.has(folder))
+    or paths.folders_above(place).any(folder => @skipped.has(folder))
 }
 
 // A .git file that leads out of the project is copied like any other.
@@ -72,7 +72,7 @@ fn Listing.add_pointer(edit self, files: GitFiles, folder: Str, named: Str) {
   path = files.path_for_copy(files.real(folder), folder, named) else return
   if @has_settled(place) { return }
 
-  source = real_paths.follow("", files.real(place))
+  source = follow("", files.real(place))
   found = metadata(source) else fail io.error(system.any_path(source), :missing)
   if path == named and source == files.real(place) { return }
   @items[place] = Item { source, found, form: :rewritten("gitdir: {path}\n") }
@@ -105,7 +105,7 @@ type Part { files: read GitFiles, source: Text, place: Text, role: Role = :whole
 // If the project is a linked worktree, its own folder and the common one are merged.
 type Role = whole | own | common
 
-fn Part.place_of(self, path: Str) -> Text { folders.join(@place, path).trim_suffix("/") }
+fn Part.place_of(self, path: Str) -> Text { paths.join(@place, path) }
 
 // `open` has the folders that are being listed or filled, so that none is copied into itself.
 fn Part.list(self, open: [Text], edit listing: Listing) fails io.Error {
@@ -129,7 +129,7 @@ fn Part.list_below(self, source: Str, path: Str, open: [Text], edit listing: Lis
 
   if not path.is_empty() {
     // Worktrees are often kept in a bare repository's folder.
-    is_circular = open.any(folder => "{folder}/".starts_with("{item.source.trim_suffix("/")}/"))
+    is_circular = open.any(folder => paths.holds(item.source, folder))
     if is_circular or has(item.source, ".git") { return }
 
     if is_record(path) or git_files.is_git_folder(item.source) {
@@ -140,7 +140,7 @@ fn Part.list_below(self, source: Str, path: Str, open: [Text], edit listing: Lis
   listing.items[place] = item
   for name in io.list_names(system.any_path(item.source)) {
     if name == ".git" { continue }  // It's another repository's, and is listed by itself.
-    below = folders.join(path, name)
+    below = paths.join(path, name)
     @list_below("{item.source}/{name}", below, open + [item.source], edit listing)
   }
 }
@@ -150,7 +150,7 @@ fn is_record(path: Str) -> Bool { path.cut_last('/') is ("worktrees", some(_)) }
 
 fn Part.is_wanted(self, source: Str, path: Str) -> Bool {
   if is_record(path) {
-    return @files.worktree_for_copy(real_paths.follow("", source), @place_of(path)) is not none
+    return @files.worktree_for_copy(follow("", source), @place_of(path)) is not none
   }
 
   match @role {
@@ -197,14 +197,14 @@ fn Part.rewritten(self, source: Str, path: Str) -> Text? {
 
 // A worktree's record is two levels down in its repository, wherever the copy of that is.
 fn Part.common_folder(self, named: Str) -> Text? {
-  is_above = destination(@source, named) == destination(@source, "../..")
+  is_above = follow(@source, named) == follow(@source, "../..")
   if is_above { "../.." } else { @files.path_for_copy(@source, @place, named) }
 }
 
 fn Part.alternate(self, line: Str) -> Text {
-  objects = real_paths.follow(@source, "objects")
+  objects = follow(@source, "objects")
   @files.path_for_copy(objects, @place_of("objects"), line)
-    else @files.relocation.whole_path(if line.starts_with("/") { line } else { "{objects}/{line}" })
+    else @files.relocation.whole_path(paths.from_folder(objects, line))
 }
 
 // A link stays one if it's a symbolic ref, if it leads to the project's copy or to a file that
@@ -216,15 +216,14 @@ fn Part.link_target(self, source: Str, path: Str) -> Text? {
   if target.starts_with("refs/") { return target }
 
   has_copy = resolve("", source) is some(real)
-    and (relocation.inner_path(real) is not none
+    and (relocation.inner_place(real) is not none
       or (relocation.is_copied(real) and metadata(real)?.kind is some(:file)))
   if not has_copy and not path.starts_with("hooks/") { return none }
 
-  folder = source.cut_last('/').0
   place = @place_of(path)
-  if relocation.inner_path(source) == place[..] {
+  if relocation.inner_place(source) == place[..] {
     relocation.link_target(place.cut_last('/').0, target)
   } else {
-    relocation.whole_path(if target.starts_with("/") { target } else { "{folder}/{target}" })
+    relocation.whole_path(paths.from_folder(paths.parent(source), target))
   }
 }

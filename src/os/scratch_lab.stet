@@ -8,6 +8,7 @@ import tasks
 import /src/areas { Area, Layout }
 import /src/leftovers { Selection, Survey }
 import /src/order { Order }
+import /src/paths
 import /src/report
 import /src/trials { Lab, Ran, Replay, Trouble }
 import ./children
@@ -49,7 +50,9 @@ pub fn with_lab<T: Owned>(
   work: fn(take ScratchLab) -> T fails Trouble,
 ) -> T fails Trouble {
   {
-    if is_within(io.temp_folder(), project) {
+    // The library's io.is_within needs the right to write in both.
+    temporary = io.real_path(io.temp_folder())
+    if paths.holds(io.real_path(project), temporary) {
       fail Trouble { message: "the temporary folder is inside the project: set TMPDIR to another" }
     }
 
@@ -61,11 +64,6 @@ pub fn with_lab<T: Owned>(
   } catch io.Error(e) {
     fail Trouble { message: "{e}" }
   }
-}
-
-// The library's own needs the right to write in both.
-fn is_within(inner: Path, outer: Path) -> Bool {
-  "{io.real_path(inner)}/".starts_with("{io.real_path(outer).trim_suffix("/")}/")
 }
 
 fn ScratchLab.new(
@@ -80,9 +78,9 @@ fn ScratchLab.new(
   layout = Layout { stage: io.real_path(stage), project_name }
   relocation = Relocation {
     project: real_project,
-    scratch: layout.full_path(:project),
+    project_copy: layout.full_path(:project),
     spots: home.plan(suite.home_paths, real_project, layout.stage),
-    scratch_home: layout.full_path(:home),
+    home_copy: layout.full_path(:home),
   }
 
   master = io.Folder.open_or_create("{store}/master")
@@ -290,7 +288,7 @@ fn ScratchLab.run_command(
 ) -> children.Ended {
   children.run_test(children.TestRun {
     words,
-    folder: system.any_path(@relocation.scratch),
+    folder: system.any_path(@relocation.project_copy),
     variables: @variables,
     keeps_output,
     timeout,

@@ -6,6 +6,7 @@ import system
 import unix
 import xxh
 import /src/changes { Content, FileContent, Node, Tree }
+import /src/paths
 import ./folders
 
 pub type Snapshot {
@@ -22,9 +23,9 @@ pub fn Snapshot.of(top: io.Folder) -> Snapshot {
 
 // A count alone would miss a name that has been moved from one pair of hard links to another.
 fn Snapshot.hash_shared_names(edit self) {
-  for _, paths in @paths_by_inode {
-    names_hash = xxh.xxh64(paths.join("\0"))
-    for path in paths {
+  for _, names in @paths_by_inode {
+    names_hash = xxh.xxh64(names.join("\0"))
+    for path in names {
       edit node = @tree.get(path) else continue
       if edit node.content is :file(file) and file.names > 1 { file.names_hash = names_hash }
     }
@@ -34,7 +35,7 @@ fn Snapshot.hash_shared_names(edit self) {
 fn Snapshot.add_folder(edit self, folder: io.Folder, path: Str) fails io.Error {
   for name in folder.list_names() {
     folders.check_canceled(folder)
-    @add(folder, name, folders.join(path, name)) catch e {
+    @add(folder, name, paths.join(path, name)) catch e {
       if not folders.has_changed(e.reason) { fail e }
     }
   }

@@ -2,6 +2,7 @@
 import file_details
 import io
 import /src/changes { Change, Node }
+import /src/paths
 import ./copying { Copier }
 import ./folders
 
@@ -15,7 +16,7 @@ pub fn undo_all(undone: [Change], master: io.Folder, stage: io.Folder, is_busy: 
   new_folders = Set.of(undone.filter(change => change.made_folder()).map(change => change.path))
   for change in undone {
     // Its folder will take it along, which is much quicker.
-    if changes.folders_above(change.path).any(folder => new_folders.has(folder)) { continue }
+    if paths.folders_above(change.path).any(folder => new_folders.has(folder)) { continue }
 
     folders.check_canceled(stage)
     folders.with_way_open(master, change.path, () => {
