@@ -1,8 +1,20 @@
 // Finds the full paths in a variable's value, which may be a list of paths and URLs between colons.
+import ./paths
 
 pub data Span { start: Int, end: Int }
 
-// What a colon comes after. A URL may have colons of its own.
+// What lies between two colons. A URL has colons of its own, so it takes several parts.
+type Part { text: Str, start: Int, form: Form }
+
+type Form =
+  | full_path   // /app/lib
+  | local_url   // ///app/db?timeout=5, after file:
+  | remote_url  // //app/v1, after http:
+  | more_host   // 8000/v1, after http://app:
+  | inner_url   // ///app, after http://proxy/file:
+  | other       // lib, or a scheme
+
+// What a colon comes after.
 type Context =
   | list
   | host  // a URL's user, host or port
@@ -14,31 +26,70 @@ const scheme_bytes =
 const path_ends = ascii_set("?#")
 const host_ends = ascii_set("/?#")
 
-// In order. A path in a URL begins at the last of the slashes that follow the scheme.
-pub fn full_paths(value: Str) -> List<Span> {
-  var spans = List<Span>(), context = Context.list, previous = "", start = 0
-  for part in value.split(':') {
-    slashes = part.skip(0, "/")
-    is_url = slashes >= 2 and begins_url(previous, context)
-    if is_url and slashes > 2 {
-      query = part.find_in(path_ends)
-      spans.push(Span { start: start + slashes - 1, end: start + (query else part.size) })
-      context = if query is none { :list } else { :tail }
-    } else if is_url or (start == 0 and is_host_and_port(value)) {
-      context = context_after_host(part[2..])
-    } else if context is :host and not (slashes > 0 and is_port(previous)) {
-      context = context_after_host(part)
-    } else if context is not :tail or slashes < 2 {
-      if slashes > 0 { spans.push(Span { start, end: start + part.size }) }
-      context = :list
+// In order.
+pub fn full_paths(value: Str) -> List<Span> { parts_of(value).filter_map(part => part.path()) }
+
+fn parts_of(value: Str) -> List<Part> {
+  var parts = List<Part>()
+  for text in value.split(':') {
+    part = if parts.last() is some(previous) {
+      Part { text, start: previous.end() + 1, form: previous.form_of_next(text) }
+    } else {
+      Part {
+        text,
+        start: 0,
+        form: if is_host_and_port(value) { :remote_url } else { in_list(text) },
+      }
     }
 
-    if part.has(' ') { context = :list }
-    previous = part
-    start += part.size + 1
+    parts.push(part)
   }
 
-  spans
+  parts
+}
+
+fn Part.end(self) -> Int { @start + @text.size }
+
+// A URL's path begins at the last of the slashes that follow the scheme.
+fn Part.path(self) -> Span? {
+  match @form {
+    :full_path => Span { start: @start, end: @end() }
+    :local_url => Span {
+      start: @start + @text.skip(0, "/") - 1,
+      end: @start + (@text.find_in(path_ends) else @text.size),
+    }
+    :remote_url | :more_host | :inner_url | :other => none
+  }
+}
+
+fn Part.form_of_next(self, next: Str) -> Form {
+  slashes = next.skip(0, "/")
+  context = @context_after()
+  if slashes >= 2 and begins_url(@text, context) {
+    return if slashes == 2 { :remote_url } else { :local_url }
+  }
+
+  match context {
+    // A full path after a port is the list's next item, but after a host's name it's on that host.
+    :host => if slashes > 0 and is_port(@text) { :full_path } else { :more_host }
+    :tail => if slashes >= 2 { :inner_url } else { in_list(next) }
+    :list => in_list(next)
+  }
+}
+
+fn in_list(text: Str) -> Form {
+  if paths.is_full(text) { :full_path } else { :other }
+}
+
+fn Part.context_after(self) -> Context {
+  if @text.has(' ') { return :list }  // A space ends any URL.
+  match @form {
+    :full_path | :other => :list
+    :local_url => if @text.find_in(path_ends) is none { :list } else { :tail }
+    :remote_url => context_after_host(@text[2..])
+    :more_host => context_after_host(@text)
+    :inner_url => :tail
+  }
 }
 
 // Whether this ends with a URL's scheme, given that :// follows it. Other text may come first, as

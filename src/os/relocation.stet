@@ -13,13 +13,16 @@ pub data Relocation {
   home_copy: Text = "",  // where the spots go
 }
 
-// What has the path in it. A .. after a name that isn't there may climb from a folder that the
-// setup will make.
-table Holder   | climbs_from_nothing: Bool {
-  whole_path   | false
-  project_link | false
-  value        | true
-  home_link    | true
+// The forms of path that are pointed at the copy, and how they differ.
+// - `climbs_from_nothing`: a .. after a name that isn't there is followed, since the setup may make
+//   that folder. Otherwise the rest of the path is kept as it is.
+// - `avoids_home`: where it leads to a part of the home that isn't copied, it goes to the same
+//   place in HOME. Otherwise it still reaches the real one.
+table Form     | climbs_from_nothing: Bool | avoids_home: Bool {
+  whole_path   | false                     | false  // a full path that may have colons in it
+  project_link | false                     | false  // the target of a link in the project
+  listed_path  | true                      | false  // a full path between colons, or in a URL
+  home_link    | true                      | true   // the target of a link in what --home copies
 }
 
 // Returns a command's word as it should be for the copy. It's a value, and so is what follows a =.
@@ -35,7 +38,7 @@ pub fn Relocation.value(self, value: Str) -> Text {
   var moved = "", done = 0
   for span in spans {
     moved.add(value[done..span.start])
-    moved.add(@redirect("", value[span.start..span.end], :value))
+    moved.add(@redirect("", value[span.start..span.end], :listed_path))
     done = span.end
   }
 
@@ -79,51 +82,24 @@ pub fn Relocation.inner_place(self, real: Str) -> Text? {
 // The full path of a place in the project's copy.
 pub fn Relocation.in_copy(self, place: Str) -> Text { paths.join(@project_copy, place) }
 
-// Follows a path from `start`, and rewrites it up to the last place where it enters what's copied
-// or climbs out of that. The rest is kept, since each link in there has a copy of its own.
-fn Relocation.redirect(self, start: Str, path: Str, holder: Holder) -> Text {
-  is_full = paths.is_full(path)
-  steps = path.split('/').map(name => copy name)
-  folder = paths.start_of(start, path)
-  var here = real_paths.follow("", folder), names = List<Text>(), is_moved = false
-  for at, name in steps {
-    if name == ".." and not holder.climbs_from_nothing and not real_paths.is_folder(here) {
-      names.extend(steps[at..])
+// Follows a path that's written in `folder`, and rewrites it up to the last place where it enters
+// what's copied or climbs out of that. The rest is kept, since each link in there has a copy of its
+// own.
+fn Relocation.redirect(self, folder: Str, path: Str, form: Form) -> Text {
+  names = path.split('/').map(name => copy name)
+  var walk = Walk(self, folder, path, form)
+  for at, name in names {
+    if walk.is_stuck_at(name) {
+      walk.for_copy.extend(names[at..])
       break
     }
 
-    next = real_paths.follow(here, name)
-    leaves = name == ".." and @has_other_parent(here, holder)
-    copies = @copies_of(next)
-    entered: Text? = if copies.is_empty() {
-      is_in_home = (is_moved or not is_full) and @is_mirrored(here)
-      if holder is :home_link and (leaves or not is_in_home) { @same_place(next) } else { none }
-    } else if leaves or not @is_copied(here) {
-      @choose(copies, "{folder}/{steps[..=at].join("/")}")
-    } else {
-      none
-    }
-
-    if entered is some(place) {
-      (names, is_moved) = ([place], true)
-    } else if leaves {
-      (names, is_moved) = ([copy next], false)
-    } else {
-      names.push(name)
-    }
-
-    here = next
+    walk.step(name)
   }
 
-  if is_full and not is_moved { return copy path }
-  if names == [""] { "/" } else { names.join("/") }
-}
-
-// Whether a .. could lead somewhere else in a trial than it does from this real folder.
-fn Relocation.has_other_parent(self, real: Str, holder: Holder) -> Bool {
-  real == @project
-    or @spots.any(spot => spot.real == real)
-    or (holder is :home_link and not @is_copied(real))
+  // A full path that ends outside means the same in a trial, even if it went through the project.
+  if walk.is_full and not walk.is_in_scratch { return copy path }
+  if walk.for_copy == [""] { "/" } else { walk.for_copy.join("/") }
 }
 
 pub fn Relocation.is_copied(self, real: Str) -> Bool { not @copies_of(real).is_empty() }
@@ -138,11 +114,6 @@ fn Relocation.copies_of(self, real: Str) -> List<Text> {
 
 // Where a real path of the home would be in HOME, if it isn't copied.
 fn Relocation.same_place(self, real: Str) -> Text? { copy (try @in_spots(real, :nothing).first()) }
-
-// Whether a link in HOME that has come this far is still in HOME.
-fn Relocation.is_mirrored(self, real: Str) -> Bool {
-  not paths.holds(@project, real) and (@is_copied(real) or @same_place(real) is not none)
-}
 
 fn Relocation.in_spots(self, real: Str, fill: Fill) -> List<Text> {
   @spots.filter_map(spot => {
@@ -162,4 +133,68 @@ fn Relocation.choose(self, copies: [Text], path: Str) -> Text {
   }
 
   copies[0]
+}
+
+// A path that's being followed one name at a time.
+type Walk {
+  relocation: read Relocation,
+  form: Form,
+  is_full: Bool,
+  written: Text,                // the way so far, as a full path with no link resolved
+  here: Text,                   // the real path that it leads to
+  for_copy: List<Text> = [],    // the same way for a trial, to be joined by slashes
+  is_in_scratch: Bool = false,  // whether that begins with a scratch folder
+}
+
+fn Walk.new(relocation: Relocation, folder: Str, path: Str, form: Form) -> Walk {
+  start = paths.start_of(folder, path)
+  here = real_paths.follow("", start)
+  Walk { relocation, form, is_full: paths.is_full(path), written: copy start, here }
+}
+
+fn Walk.is_stuck_at(self, name: Str) -> Bool {
+  name == ".." and not @form.climbs_from_nothing and not real_paths.is_folder(@here)
+}
+
+// A name is kept if a trial can follow it too. If not, the way begins again from where it leads.
+fn Walk.step(edit self, name: Str) {
+  @written += "/{name}"
+  next = real_paths.follow(@here, name)
+  climbs_out = name == ".." and @has_other_parent()
+  if @entry_to_scratch(next, climbs_out) is some(entry) {
+    (@for_copy, @is_in_scratch) = ([entry], true)
+  } else if climbs_out {
+    (@for_copy, @is_in_scratch) = ([copy next], false)
+  } else {
+    @for_copy.push(name)
+  }
+
+  @here = next
+}
+
+// Whether a .. could lead somewhere else in a trial than it does from here.
+fn Walk.has_other_parent(self) -> Bool {
+  @here == @relocation.project
+    or @relocation.spots.any(spot => spot.real == @here)
+    or (@form.avoids_home and not @relocation.is_copied(@here))
+}
+
+// The scratch path that stands for the real `next`. Returns none if there's no such thing, or if a
+// trial gets there from here by itself.
+fn Walk.entry_to_scratch(self, next: Str, climbs_out: Bool) -> Text? {
+  copies = @relocation.copies_of(next)
+  if not copies.is_empty() {
+    enters_copy = climbs_out or not @relocation.is_copied(@here)
+    return if enters_copy { @relocation.choose(copies, @written) } else { none }
+  }
+
+  enters_home = @form.avoids_home and (climbs_out or not @is_in_home())
+  if enters_home { @relocation.same_place(next) } else { none }
+}
+
+// Whether a link in HOME that has come this far is still in HOME. A relative one begins there.
+fn Walk.is_in_home(self) -> Bool {
+  (@is_in_scratch or not @is_full)
+    and not paths.holds(@relocation.project, @here)
+    and (@relocation.is_copied(@here) or @relocation.same_place(@here) is not none)
 }
