@@ -10,24 +10,39 @@ import ./real_paths
 import ./relocation { Relocation }
 
 pub type Copier {
-  relocation: Relocation?,
-  skipped: Set<Text>,         // paths that are copied in another way
-  home_folder: Text? = none,  // the real folder that's being copied from, unless it's the project
+  skipped: Set<Text>,  // paths that are copied in another way
   // The first copy of each file that has several names, by the original's device and inode.
   first_copies: Map<(Int, Int), Text> = Map(),
   // Sockets and devices can't be copied.
   pub readonly left_out: List<Text> = [],
 }
 
-// With a relocation, it copies real files, and adjusts their links. Otherwise it copies scratch
-// ones as they are, even those that a setup has closed to their owner.
-pub fn Copier.new(take relocation: Relocation? = none, take skipped: Set<Text> = Set()) -> Copier {
-  Copier { relocation, skipped }
+// The three ways to copy. Real files are only read, and their links are pointed at the copy.
+type Origin =
+  | scratch  // Links stay as they are, and what a setup has closed to its owner is opened up.
+  | project(read Relocation)
+  | home(read Relocation, Str)  // with the real path of the folder that's copied from
+
+pub fn Copier.new(take skipped: Set<Text> = Set()) -> Copier { Copier { skipped } }
+
+// Copies `path`, and all that's below it, from one scratch folder to the same place in another,
+// which has to be free.
+pub fn Copier.copy_scratch(edit self, from: io.Folder, to: io.Folder, path: Str) {
+  @copy_as(:scratch, from, path, to, path)
+}
+
+// Fills one scratch folder from another.
+pub fn Copier.copy_scratch_contents(edit self, from: io.Folder, to: io.Folder) {
+  @copy_below(:scratch, from, "", to, "")
+}
+
+pub fn Copier.copy_project(edit self, relocation: Relocation, from: io.Folder, to: io.Folder) {
+  @copy_as(:project(relocation), from, "", to, "")
 }
 
 // Fills `to` with the relocation's spots, and returns the paths that were left out.
 pub fn copy_home(relocation: Relocation, to: io.Folder) -> List<Text> {
-  var copier = Copier(relocation)
+  var copier = Copier()
 
   // What's in a folder goes first, since the folder then gets its mode and times.
   for spot in reverse relocation.spots {
@@ -38,7 +53,7 @@ pub fn copy_home(relocation: Relocation, to: io.Folder) -> List<Text> {
     }
 
     if spot.fill is :copies {
-      copier.copy_from_home(spot.real, to, path)
+      copier.copy_from_home(relocation, spot.real, to, path)
     } else {
       finish_way(spot, relocation, to, path)
     }
@@ -49,10 +64,10 @@ pub fn copy_home(relocation: Relocation, to: io.Folder) -> List<Text> {
   copier.left_out
 }
 
-fn Copier.copy_from_home(edit self, real: Str, to: io.Folder, path: Str) {
+fn Copier.copy_from_home(edit self, relocation: Relocation, real: Str, to: io.Folder, path: Str) {
   (folder, name) = if real_paths.is_folder(real) { (real, none) } else { real.cut_last('/') }
-  @home_folder = copy folder
-  @copy_as(io.Folder.open_to_read(system.any_path("{folder}/")), name else "", to, path)
+  from = io.Folder.open_to_read(system.any_path("{folder}/"))
+  @copy_as(:home(relocation, folder), from, name else "", to, path)
 }
 
 fn finish_way(spot: Spot, relocation: Relocation, to: io.Folder, path: Str) {
@@ -68,28 +83,25 @@ fn finish_way(spot: Spot, relocation: Relocation, to: io.Folder, path: Str) {
   copy_metadata(found, to, path)
 }
 
-// Copies `path`, and all that's below it, to the same place in `to`, which has to be free.
-pub fn Copier.copy_tree(edit self, from: io.Folder, to: io.Folder, path: Str) {
-  @copy_as(from, path, to, path)
-}
-
-pub fn Copier.copy_contents(edit self, from: io.Folder, to: io.Folder) {
-  @copy_below(from, "", to, "")
-}
-
-fn Copier.copy_below(edit self, from: io.Folder, source: Str, to: io.Folder, path: Str)
-    fails io.Error {
+fn Copier.copy_below(
+  edit self,
+  origin: Origin,
+  from: io.Folder,
+  source: Str,
+  to: io.Folder,
+  path: Str,
+) fails io.Error {
   for name in from.list_names(source) {
-    @copy_as(from, paths.join(source, name), to, paths.join(path, name))
+    @copy_as(origin, from, paths.join(source, name), to, paths.join(path, name))
   }
 }
 
-fn Copier.copy_as(edit self, from: io.Folder, source: Str, to: io.Folder, path: Str)
+fn Copier.copy_as(edit self, origin: Origin, from: io.Folder, source: Str, to: io.Folder, path: Str)
     fails io.Error {
   if @skipped.has(path) { return }
   folders.check_canceled(from)
   found = file_details.metadata_in(from, source) else fail from.error(source, :missing)
-  is_real = @relocation is not none
+  is_real = origin is not :scratch
   match found.kind {
     :folder => {
       if not path.is_empty() {
@@ -97,19 +109,19 @@ fn Copier.copy_as(edit self, from: io.Folder, source: Str, to: io.Folder, path: 
       }
 
       if is_real or (found.mode & folders.owner_lists) == folders.owner_lists {
-        @copy_below(from, source, to, path)
+        @copy_below(origin, from, source, to, path)
       } else {
         folders.with_rights(
           from,
           source,
           folders.owner_lists,
-          () => @copy_below(from, source, to, path),
+          () => @copy_below(origin, from, source, to, path),
         )
       }
     }
     :file if is_real => @copy_file(from.open(source), to, path, found)
     :file => @copy_file(folders.open(from, source), to, path, found)
-    :link => make_link(to, path, @link_target(from, source))
+    :link => make_link(to, path, origin.link_target(from, source))
     :pipe => to.with_parent(path, (parent, name) => {
       made = FileControl.make_pipe_in(parent.handle, system.raw_name_bytes(name), 0o600)
       if made is :failed(reason) { fail reason }
@@ -150,14 +162,13 @@ pub fn copy_bytes(from: io.File, to: io.File) {
   to.resize(at)
 }
 
-fn Copier.link_target(self, from: io.Folder, source: Str) -> Text {
+fn Origin.link_target(self, from: io.Folder, source: Str) -> Text {
   target = system.decode_file_name(file_details.link_target_in(from, source))
-  moved = @relocation else return target
   folder = paths.parent(source)
-  if @home_folder is some(top) {
-    moved.home_link_target("{top}/{folder}", target)
-  } else {
-    moved.link_target(folder, target)
+  match self {
+    :scratch => target
+    :project(relocation) => relocation.link_target(folder, target)
+    :home(relocation, top) => relocation.home_link_target("{top}/{folder}", target)
   }
 }
 

@@ -16,8 +16,8 @@ fn project() -> io.Folder {
 
 fn copy_of(from: io.Folder) -> io.Folder {
   to = io.Folder.open_or_create("/copy")
-  var copier = Copier(Relocation { project: "/app", project_copy: "/copy" })
-  copier.copy_tree(from, to, "")
+  var copier = Copier()
+  copier.copy_project(Relocation { project: "/app", project_copy: "/copy" }, from, to)
   to
 }
 

@@ -45,12 +45,9 @@ fn copy_with(paths: [Text]) -> Relocation {
     home_copy: "/stage/home",
   }
 
-  var copier = Copier(moved)
-  copier.copy_tree(
-    io.Folder.open_to_read("/me/app"),
-    io.Folder.open_or_create("/stage/project/app"),
-    "",
-  )
+  var copier = Copier()
+  to = io.Folder.open_or_create("/stage/project/app")
+  copier.copy_project(moved, io.Folder.open_to_read("/me/app"), to)
   expect copying.copy_home(moved, io.Folder.open_or_create("/stage/home")).is_empty()
   moved
 }

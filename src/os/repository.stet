@@ -22,13 +22,13 @@ pub fn copy_project(
 ) -> List<Text> {
   files = GitFiles.find(relocation, from)
   listing = Listing.of(files, store)
-  var copier = Copier(relocation, listing.skipped)
+  var copier = Copier(listing.skipped)
   for place, item in listing.items { item.copy_to(to, place, edit copier) }
   if files.moved is some(top) and top.is_split {
     to.save(".git/commondir", "shared\n", durable: false)
   }
 
-  copier.copy_tree(from, to, "")
+  copier.copy_project(relocation, from, to)
   for place, item in listing.items {
     folders.check_canceled(to)
     copying.copy_metadata(item.found, to, place)

@@ -150,7 +150,7 @@ fn ScratchLab.run_setup(self, command: Text) {
 
 fn ScratchLab.fill_stage(self) {
   var copier = Copier()
-  copier.copy_contents(@master, @stage)
+  copier.copy_scratch_contents(@master, @stage)
 }
 
 // The files are copied and not moved, since one may have a hard link outside, and change through
@@ -158,7 +158,7 @@ fn ScratchLab.fill_stage(self) {
 fn ScratchLab.keep_stage(self) {
   folders.empty(@master)
   var copier = Copier()
-  copier.copy_contents(@stage, @master)
+  copier.copy_scratch_contents(@stage, @master)
   for path in copier.left_out { log_left_out(@layout.shown_path(path)) }
 }
 

@@ -41,7 +41,7 @@ fn undo(change: Change, master: io.Folder, stage: io.Folder, is_busy: Bool, edit
     folders.remove(stage, change.path)
   }
 
-  if change.before is not none { copier.copy_tree(master, stage, change.path) }
+  if change.before is not none { copier.copy_scratch(master, stage, change.path) }
 }
 
 // A folder can't be emptied while a process is filling it, but it can be moved in one step. It

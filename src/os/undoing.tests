@@ -12,7 +12,7 @@ fn master_and_stage() -> (io.Folder, io.Folder) {
 
   stage = io.Folder.open_or_create("/stage")
   var copier = Copier()
-  copier.copy_tree(master, stage, "")
+  copier.copy_scratch(master, stage, "")
   (master, stage)
 }
 
