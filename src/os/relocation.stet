@@ -1,5 +1,6 @@
 // Points paths that lead into the real project, or into what --home copies, at the scratch copies,
 // so that a test doesn't write to the real ones through a link, an argument or a variable.
+import /src/areas { Layout }
 import /src/paths
 import /src/values
 import ./home { Fill, Spot }
@@ -23,6 +24,17 @@ table Form     | climbs_from_nothing: Bool | avoids_home: Bool {
   project_link | false                     | false  // the target of a link in the project
   listed_path  | true                      | false  // a full path between colons, or in a URL
   home_link    | true                      | true   // the target of a link in what --home copies
+}
+
+// Takes the project's real path, and those that --home was given. Fails if one can't be copied.
+pub fn Relocation.new(take project: Text, home_paths: [Text], layout: Layout) -> Relocation {
+  spots = home.plan(home_paths, project, layout.stage)
+  Relocation {
+    project,
+    project_copy: layout.full_path(:project),
+    spots,
+    home_copy: layout.full_path(:home),
+  }
 }
 
 // Returns a command's word as it should be for the copy. It's a value, and so is what follows a =.

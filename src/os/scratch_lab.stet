@@ -5,7 +5,7 @@ import exec
 import io
 import system
 import tasks
-import /src/areas { Area, Layout }
+import /src/areas { Layout }
 import /src/leftovers { Selection, Survey }
 import /src/order { Order }
 import /src/paths
@@ -14,11 +14,11 @@ import /src/trials { Lab, Ran, Replay, Trouble }
 import ./children
 import ./copying { Copier }
 import ./folders
-import ./home
+import ./master
 import ./relocation { Relocation }
-import ./repository
 import ./scratch
 import ./tracking { Tracker }
+import ./variables
 
 const default_settle = 200ms
 
@@ -76,42 +76,16 @@ fn ScratchLab.new(
   real_project = io.real_path(project)
   project_name = real_project.cut_last('/').1 else panic("a real path begins with a slash")
   layout = Layout { stage: io.real_path(stage), project_name }
-  relocation = Relocation {
-    project: real_project,
-    project_copy: layout.full_path(:project),
-    spots: home.plan(suite.home_paths, real_project, layout.stage),
-    home_copy: layout.full_path(:home),
-  }
-
-  master = io.Folder.open_or_create("{store}/master")
-  for area in Area.all {
-    master.make_folders(layout.folder(area), mode: folders.owner_edits, durable: false)
-  }
-
-  from = io.Folder.open_to_read(project)
-  to = master.subfolder(layout.folder(:project))
-  for path in repository.copy_project(relocation, from, to, io.real_path(store)) {
-    log_left_out(path)
-  }
-
-  for path in copying.copy_home(relocation, master.subfolder(layout.folder(:home))) {
-    log_left_out("{Area.home.shown}/{path}")
-  }
-
-  variables = changed_variables(layout.stage, relocation)
+  relocation = Relocation(real_project, suite.home_paths, layout)
   ScratchLab {
     suite,
-    master,
+    master: master.prepare(project, store, layout, relocation),
     stage: io.Folder.open_to_edit(stage),
     layout,
     relocation,
-    variables,
+    variables: variables.changed(layout, relocation),
     is_quiet,
   }
-}
-
-fn log_left_out(path: Str) {
-  Log.line("{path} is a socket or a device, so it isn't copied")
 }
 
 fn ScratchLab.set_up(self, command: Text) {
@@ -136,7 +110,7 @@ fn ScratchLab.run_setup(self, command: Text) {
     last children.run_test returned ended and ended.outcome is :passed
   }
 
-  claim before ScratchLab.keep_stage(_) { last Exec.adopted returned :ok(pids) and pids.is_empty() }
+  claim before master.refill(_, _, _) { last Exec.adopted returned :ok(pids) and pids.is_empty() }
 
   @fill_stage()
   ended = @run_command(["sh", "-c", command], keeps_output: true, timeout: forever)
@@ -145,21 +119,12 @@ fn ScratchLab.run_setup(self, command: Text) {
   }
 
   children.kill_orphans(_ => false)
-  @keep_stage()
+  master.refill(@master, @stage, @layout)
 }
 
 fn ScratchLab.fill_stage(self) {
   var copier = Copier()
   copier.copy_scratch_contents(@master, @stage)
-}
-
-// The files are copied and not moved, since one may have a hard link outside, and change through
-// it.
-fn ScratchLab.keep_stage(self) {
-  folders.empty(@master)
-  var copier = Copier()
-  copier.copy_scratch_contents(@stage, @master)
-  for path in copier.left_out { log_left_out(@layout.shown_path(path)) }
 }
 
 pub ScratchLab is Lab {
@@ -302,41 +267,3 @@ fn command_for(command: [Text], name: Str) -> List<Text> {
 
 expect command_for(["go", "-run=^\{}$", "\{}"], "a b") == ["go", "-run=^a b$", "a b"]
 expect command_for(["sh", "run"], "\{}") == ["sh", "run", "\{}"]
-
-// A test inherits the rest.
-fn changed_variables(stage: Str, relocation: Relocation) -> List<exec.EnvVar> {
-  private = private_variables(stage)
-  private + Env.names().filter_map(name => {
-    // The library sets PWD for a child, and unsets its own.
-    if name == "PWD" or name.starts_with("STET_") { return none }
-    if private.any(variable => variable.name == name) { return none }
-    value = try Env.get_any(name)
-    moved = relocation.value(value)
-    if moved == value { none } else { exec.any_env(system.any_setting(name), moved) }
-  })
-}
-
-// Without their XDG variables, programs keep their files below HOME. Git sets its own for a hook or
-// `git bisect run`, to name the real repository, and without a ceiling it could find one above.
-fn private_variables(stage: Str) -> List<exec.EnvVar> {
-  [
-    exec.any_env("HOME", "{stage}/home"),
-    exec.any_env("TMPDIR", "{stage}/tmp"),
-    exec.any_env("TMP", "{stage}/tmp"),
-    exec.any_env("TEMP", "{stage}/tmp"),
-    exec.any_env("XDG_RUNTIME_DIR", "{stage}/run"),
-    exec.unset("XDG_CONFIG_HOME"),
-    exec.unset("XDG_CACHE_HOME"),
-    exec.unset("XDG_DATA_HOME"),
-    exec.unset("XDG_STATE_HOME"),
-    exec.unset("OLDPWD"),
-    exec.any_env("GIT_CEILING_DIRECTORIES", stage),
-    exec.unset("GIT_DIR"),
-    exec.unset("GIT_COMMON_DIR"),
-    exec.unset("GIT_WORK_TREE"),
-    exec.unset("GIT_INDEX_FILE"),
-    exec.unset("GIT_OBJECT_DIRECTORY"),
-    exec.unset("GIT_SHALLOW_FILE"),
-    exec.unset("GIT_CONFIG"),
-  ]
-}
