@@ -120,8 +120,8 @@ fn hunt_to_end(options: Options, edit names: Names?, edit progress: Progress) ->
   }
 
   (layout, verdict) = scratch_lab.with_lab(options.project.path(), suite, options.quiet, lab => {
-    names = Names { tests, layout: lab.layout }
-    (copy lab.layout, hunt.hunt(lab, tests.earlier.size, options.repeats, edit progress))
+    names = Names { tests, layout: lab.layout() }
+    (lab.layout(), hunt.hunt(lab, tests.earlier.size, options.repeats, edit progress))
   })
 
   has_cause = verdict is :polluted(pollution) and pollution.diagnosis.explanation is :cures(_)

@@ -1,7 +1,4 @@
-// Runs trials for real. The project is copied once, to a master that no test is told about, so the
-// programmer can go on editing it. Each trial gets a new copy of the master, always at one path.
-// A setup runs at that path too, and what it leaves becomes the master.
-import exec
+// Runs trials for real, each in a new copy of the master on the stage.
 import io
 import system
 import tasks
@@ -9,14 +6,13 @@ import /src/areas { Layout }
 import /src/leftovers { Selection, Survey }
 import /src/order { Order }
 import /src/paths
-import /src/report
 import /src/trials { Lab, Ran, Replay, Trouble }
 import ./children
-import ./copying { Copier }
-import ./folders
 import ./master
 import ./relocation { Relocation }
 import ./scratch
+import ./setup
+import ./stage { Stage }
 import ./tracking { Tracker }
 import ./variables
 
@@ -33,11 +29,8 @@ pub data Suite {
 
 pub type ScratchLab {
   suite: Suite,
-  master: io.Folder,
-  stage: io.Folder,  // where trials run
-  pub readonly layout: Layout,
+  stage: Stage,
   relocation: Relocation,
-  variables: List<exec.EnvVar>,
   is_quiet: Bool,
   trial_count: Int = 0,
 }
@@ -56,9 +49,9 @@ pub fn with_lab<T: Owned>(
       fail Trouble { message: "the temporary folder is inside the project: set TMPDIR to another" }
     }
 
-    scratch.with_folder(store => scratch.with_folder(stage => {
-      lab = ScratchLab(project, store, stage, suite, is_quiet)
-      if suite.setup is some(command) { lab.set_up(command) }
+    scratch.with_folder(store => scratch.with_folder(top => {
+      lab = ScratchLab(project, store, top, suite, is_quiet)
+      if suite.setup is some(command) { setup.run(lab.stage, command) }
       work(lab)
     }))
   } catch io.Error(e) {
@@ -66,84 +59,47 @@ pub fn with_lab<T: Owned>(
   }
 }
 
+// `store` is the scratch folder for the master, and `top` is the stage's.
 fn ScratchLab.new(
   project: Path,
   store: Path,
-  stage: Path,
+  top: Path,
   suite: Suite,
   is_quiet: Bool,
 ) -> ScratchLab {
   real_project = io.real_path(project)
   project_name = real_project.cut_last('/').1 else panic("a real path begins with a slash")
-  layout = Layout { stage: io.real_path(stage), project_name }
+  layout = Layout { stage: io.real_path(top), project_name }
   relocation = Relocation(real_project, suite.home_paths, layout)
-  ScratchLab {
-    suite,
+  stage = Stage {
     master: master.prepare(project, store, layout, relocation),
-    stage: io.Folder.open_to_edit(stage),
-    layout,
-    relocation,
+    folder: io.Folder.open_to_edit(top),
     variables: variables.changed(layout, relocation),
-    is_quiet,
+    layout,
   }
+
+  ScratchLab { suite, stage, relocation, is_quiet }
 }
 
-fn ScratchLab.set_up(self, command: Text) {
-  // However the setup ends, it's cleaned up, and the hunt only begins if both have worked.
-  claim after ScratchLab.run_setup failed _ { ScratchLab.clean_up called }
-  claim if succeeds {
-    ScratchLab.run_setup returned _
-      and after ScratchLab.run_setup returned _ { ScratchLab.clean_up returned _ }
-  }
-
-  @run_setup(command) catch e {
-    @clean_up()
-    fail e
-  }
-
-  @clean_up()
-}
-
-fn ScratchLab.run_setup(self, command: Text) {
-  // What it left is only kept if it passed, and once no process is left to change it.
-  claim if succeeds {
-    last children.run_test returned ended and ended.outcome is :passed
-  }
-
-  claim before master.refill(_, _, _) { last Exec.adopted returned :ok(pids) and pids.is_empty() }
-
-  @fill_stage()
-  ended = @run_command(["sh", "-c", command], keeps_output: true, timeout: forever)
-  if ended.outcome is not :passed {
-    fail report.failed_setup(ended.outcome, ended.output, @layout)
-  }
-
-  children.kill_orphans(_ => false)
-  master.refill(@master, @stage, @layout)
-}
-
-fn ScratchLab.fill_stage(self) {
-  var copier = Copier()
-  copier.copy_scratch_contents(@master, @stage)
-}
+pub fn ScratchLab.layout(self) -> Layout { @stage.layout }
 
 pub ScratchLab is Lab {
   fn run(edit self, tests: [Int], pauses: [Duration], selection: Selection?) -> Replay {
     // However a trial ends, it's cleaned up, and the hunt only goes on if that worked.
-    claim after ScratchLab.replay failed _ { ScratchLab.clean_up called }
+    claim after ScratchLab.replay failed _ { Stage.clean_up called }
     claim if succeeds {
-      after ScratchLab.replay returned _ { ScratchLab.clean_up returned _ }
+      after ScratchLab.replay returned _ { Stage.clean_up returned _ }
     }
 
     replay = @replay(tests, pauses, selection) catch e {
-      @clean_up()
+      @stage.clean_up()
       match e {
         Trouble(trouble) => fail trouble
         io.Error(error) => fail Trouble { message: "{error}" }
       }
     }
 
-    @clean_up()
+    @stage.clean_up()
     @trial_count += 1
     if not @is_quiet { log_trial(@trial_count, replay) }
     replay
@@ -170,25 +126,12 @@ fn log_trial(number: Int, replay: Replay) {
   Log.line(system.unquoted_line("trial {number}: {setup}, it {replay.outcome.describe()}"))
 }
 
-// Processes go first, or they could write to the folder as it's emptied.
-fn ScratchLab.clean_up(self) {
-  claim before folders.empty(_) { last Exec.adopted returned :ok(pids) and pids.is_empty() }
-  claim if succeeds {
-    any folders.empty(folder) returned _ { folder.name == @stage.name }
-  }
-
-  children.kill_orphans(_ => false)
-  folders.empty(@stage) catch e {
-    fail Trouble { message: "can't clean up after a trial: {e}", is_in_cleanup: true }
-  }
-}
-
 fn ScratchLab.replay(self, tests: [Int], pauses: [Duration], selection: Selection?) -> Replay {
   var earlier = List<Ran>(), survey = Survey {}, removal_length = 0s
-  @fill_stage()
+  @stage.fill()
 
   if selection is some(chosen) {
-    var tracker = Tracker(@stage, chosen.scope), process_leaver: Int? = none
+    var tracker = Tracker(@stage.folder, chosen.scope), process_leaver: Int? = none
     for at, test in tests {
       (ran, session) = @run_earlier_test(test)
       earlier.push(ran)
@@ -197,17 +140,19 @@ fn ScratchLab.replay(self, tests: [Int], pauses: [Duration], selection: Selectio
       // This is asked first, since a process could act and exit while the tracker looks.
       needs_pause = pauses[at] > 0s and children.may_have_orphans()
       pause_end = Clock.monotonic() + pauses[at]
-      tracker.record(@stage, test, session)
+      tracker.record(@stage.folder, test, session)
       if needs_pause {
         children.wait_for_orphans(pause_end)
-        tracker.record(@stage, process_leaver else test, none)
+        tracker.record(@stage.folder, process_leaver else test, none)
       }
     }
 
-    if chosen.is_total and tests.last() is some(test) { tracker.stop_processes(@stage, test) }
+    if chosen.is_total and tests.last() is some(test) {
+      tracker.stop_processes(@stage.folder, test)
+    }
 
     removal_began = Clock.monotonic()
-    survey = tracker.remove(chosen, @master, @stage)
+    survey = tracker.remove(chosen, @stage.master, @stage.folder)
     removal_length = Clock.monotonic() - removal_began
     if removal_length < chosen.least_length {
       _ = tasks.sleep(chosen.least_length - removal_length)
@@ -242,22 +187,7 @@ fn ScratchLab.run_earlier_test(self, test: Int) -> (Ran, Int?) {
 
 fn ScratchLab.run_test(self, name: Str, keeps_output: Bool) -> children.Ended {
   words = command_for(@suite.command, name).map(word => @relocation.word(word))
-  @run_command(words, keeps_output, @suite.timeout)
-}
-
-fn ScratchLab.run_command(
-  self,
-  take words: List<Text>,
-  keeps_output: Bool,
-  timeout: Duration,
-) -> children.Ended {
-  children.run_test(children.TestRun {
-    words,
-    folder: system.any_path(@relocation.project_copy),
-    variables: @variables,
-    keeps_output,
-    timeout,
-  })
+  @stage.run(words, keeps_output, @suite.timeout)
 }
 
 fn command_for(command: [Text], name: Str) -> List<Text> {
