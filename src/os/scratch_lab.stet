@@ -3,7 +3,7 @@ import io
 import system
 import tasks
 import /src/areas { Layout }
-import /src/leftovers { Selection, Survey }
+import /src/leftovers { Selection }
 import /src/order { Order }
 import /src/paths
 import /src/trials { Lab, Ran, Replay, Trouble }
@@ -13,7 +13,7 @@ import ./relocation { Relocation }
 import ./scratch
 import ./setup
 import ./stage { Stage }
-import ./tracking { Tracker }
+import ./tracking { Removal, Tracker }
 import ./variables
 
 const default_settle = 200ms
@@ -127,42 +127,10 @@ fn log_trial(number: Int, replay: Replay) {
 }
 
 fn ScratchLab.replay(self, tests: [Int], pauses: [Duration], selection: Selection?) -> Replay {
-  var earlier = List<Ran>(), survey = Survey {}, removal_length = 0s
   @stage.fill()
-
-  if selection is some(chosen) {
-    var tracker = Tracker(@stage.folder, chosen.scope), process_leaver: Int? = none
-    for at, test in tests {
-      (ran, session) = @run_earlier_test(test)
-      earlier.push(ran)
-      if ran.left_process { process_leaver = test }
-
-      // This is asked first, since a process could act and exit while the tracker looks.
-      needs_pause = pauses[at] > 0s and children.may_have_orphans()
-      pause_end = Clock.monotonic() + pauses[at]
-      tracker.record(@stage.folder, test, session)
-      if needs_pause {
-        children.wait_for_orphans(pause_end)
-        tracker.record(@stage.folder, process_leaver else test, none)
-      }
-    }
-
-    if chosen.is_total and tests.last() is some(test) {
-      tracker.stop_processes(@stage.folder, test)
-    }
-
-    removal_began = Clock.monotonic()
-    survey = tracker.remove(chosen, @stage.master, @stage.folder)
-    removal_length = Clock.monotonic() - removal_began
-    if removal_length < chosen.least_length {
-      _ = tasks.sleep(chosen.least_length - removal_length)
-    }
-  } else {
-    for at, test in tests {
-      earlier.push(@run_earlier_test(test).0)
-      children.wait_for_orphans(Clock.monotonic() + pauses[at])
-    }
-  }
+  var tracker: Tracker? = if selection is some(chosen) { Tracker(@stage, chosen) } else { none }
+  earlier = @run_earlier_tests(tests, pauses, edit tracker)
+  removal = if edit tracker is some(tracking) { tracking.remove(tests.last()) } else { Removal {} }
 
   began = Clock.monotonic()
   children.Ended { outcome, output, .. } = @run_test(@suite.order.victim, keeps_output: true)
@@ -171,7 +139,41 @@ fn ScratchLab.replay(self, tests: [Int], pauses: [Duration], selection: Selectio
     fail Trouble { message: "can't run {reason}" }
   }
 
-  Replay { outcome, output, earlier, survey, victim_length, removal_length }
+  Replay {
+    outcome,
+    output,
+    earlier,
+    survey: removal.survey,
+    victim_length,
+    removal_length: removal.length,
+  }
+}
+
+// Each is followed by its pause. What appears during one is put down to the latest test that has
+// left a process.
+fn ScratchLab.run_earlier_tests(
+  self,
+  tests: [Int],
+  pauses: [Duration],
+  edit tracker: Tracker?,
+) -> List<Ran> {
+  var earlier = List<Ran>(), process_leaver: Int? = none
+  for at, test in tests {
+    (ran, session) = @run_earlier_test(test)
+    earlier.push(ran)
+    if ran.left_process { process_leaver = test }
+
+    // This is asked first, since a process could act and exit while the tracker looks.
+    needs_pause = pauses[at] > 0s and children.may_have_orphans()
+    pause_end = Clock.monotonic() + pauses[at]
+    if edit tracker is some(tracking) { tracking.record(test, session) }
+    if not needs_pause { continue }
+
+    children.wait_for_orphans(pause_end)
+    if edit tracker is some(tracking) { tracking.record(process_leaver else test, none) }
+  }
+
+  earlier
 }
 
 // A process that a test has only just started needs a moment to take its locks and write its files.

@@ -1,20 +1,21 @@
 // Follows one trial's files and processes from test to test, and removes chosen leftovers.
-import io
 import tasks
 import unix
 import /src/changes { Change, Tree }
-import /src/leftovers { Leftover, Scope, Selection, Survey }
+import /src/leftovers { Leftover, Selection, Survey }
 import /src/processes { Family, FileLock, Identity, Process, Status }
 import ./children
 import ./procfs
 import ./snapshots { Snapshot }
+import ./stage { Stage }
 import ./undoing
 
 // Processes may keep starting others, or wait for a disk that doesn't answer.
 const startup_patience = 500ms
 
 pub type Tracker {
-  scope: Scope,
+  stage: read Stage,
+  selection: read Selection,
   clean: Tree,
   latest: Snapshot,
   changed_by: Map<Text, List<Int>> = Map(),
@@ -23,14 +24,19 @@ pub type Tracker {
   sessions: Set<Int> = Set(),
 }
 
-pub fn Tracker.new(stage: io.Folder, scope: Scope) -> Tracker {
-  snapshot = Snapshot.of(stage)
-  Tracker { scope, clean: copy snapshot.tree, latest: snapshot }
+// `length` leaves out any wait for the selection's least length.
+pub data Removal { survey: Survey = Survey {}, length: Duration = 0s }
+
+// The stage has just been filled.
+pub fn Tracker.new(stage: Stage, selection: Selection) -> Tracker {
+  snapshot = Snapshot.of(stage.folder)
+  Tracker { stage, selection, clean: copy snapshot.tree, latest: snapshot }
 }
 
-pub fn Tracker.record(edit self, stage: io.Folder, test: Int, session: Int?) {
+// Puts all that's new down to this test.
+pub fn Tracker.record(edit self, test: Int, session: Int?) {
   wait_for_startups()
-  if @scope is :everything { @compare_files(stage, test) }
+  @compare_files(test)
   if session is some(id) { @sessions.add(id) }
   @trees = procfs.trees()
   for tree in @trees {
@@ -50,14 +56,10 @@ fn wait_for_startups() {
   }
 }
 
-// Kills every process, and then looks for what they've changed since the files were last compared.
-pub fn Tracker.stop_processes(edit self, stage: io.Folder, test: Int) {
-  children.kill_orphans(_ => false)
-  if @scope is :everything { @compare_files(stage, test) }
-}
+fn Tracker.compare_files(edit self, test: Int) {
+  if @selection.scope is not :everything { return }
 
-fn Tracker.compare_files(edit self, stage: io.Folder, test: Int) {
-  snapshot = Snapshot.of(stage)
+  snapshot = Snapshot.of(@stage.folder)
   for path in changes.changed_paths(@latest.tree, snapshot.tree) {
     @changed_by.get_or_insert(path, []).push_unique(test)
   }
@@ -65,9 +67,24 @@ fn Tracker.compare_files(edit self, stage: io.Folder, test: Int) {
   @latest = snapshot
 }
 
+// Removes what's selected, and takes at least as long over it as the selection asks.
+pub fn Tracker.remove(edit self, last_test: Int?) -> Removal {
+  // For nothing to be left, that has to include what processes have changed since the last look.
+  if @selection.is_total and last_test is some(test) {
+    children.kill_orphans(_ => false)
+    @compare_files(test)
+  }
+
+  began = Clock.monotonic()
+  survey = @selection.apply(@leftovers())
+  @undo(survey)
+  length = Clock.monotonic() - began
+  if length < @selection.least_length { _ = tasks.sleep(@selection.least_length - length) }
+  Removal { survey, length }
+}
+
 // Processes go first, or they could redo a change that has just been undone.
-pub fn Tracker.remove(self, selection: Selection, master: io.Folder, stage: io.Folder) -> Survey {
-  survey = selection.apply(@leftovers(stage))
+fn Tracker.undo(self, survey: Survey) {
   if survey.removed.any(leftover => leftover.thing is :processes(_)) {
     spared = Set.of(survey.kept.flat_map(leftover => identities(leftover)))
     children.kill_orphans(pid => procfs.status(pid) is some(status) and spared.has(status.identity))
@@ -77,8 +94,7 @@ pub fn Tracker.remove(self, selection: Selection, master: io.Folder, stage: io.F
     if leftover.thing is :file(change) { some(change) } else { none }
   })
 
-  undoing.undo_all(undone, master, stage, is_busy: children.may_have_orphans())
-  survey
+  undoing.undo_all(undone, @stage.master, @stage.folder, is_busy: children.may_have_orphans())
 }
 
 fn identities(leftover: Leftover) -> List<Identity> {
@@ -86,8 +102,8 @@ fn identities(leftover: Leftover) -> List<Identity> {
   family.members().map(member => member.identity)
 }
 
-fn Tracker.leftovers(self, stage: io.Folder) -> List<Leftover> {
-  mount = if FileInfo.id_of(stage.handle) is :ok(id) { some(id.mount) } else { none }
+fn Tracker.leftovers(self) -> List<Leftover> {
+  mount = if FileInfo.id_of(@stage.folder.handle) is :ok(id) { some(id.mount) } else { none }
   var found = List<Leftover>()
   for tree in @trees {
     members = tree.map(status => @describe(status, mount))
