@@ -1,4 +1,7 @@
 // Runs trials in a lab and keeps count, so that a trial which ends both ways is always noticed.
+//
+// A counted trial goes into its plan's tally, and fails with `Unsteady` if that plan has now ended
+// both ways. An uncounted one leaves the tallies alone, though its caller may `count` it later.
 import ./evidence { Trial }
 import ./leftovers { Leftover, Selection }
 import ./timeline { Timeline }
@@ -15,7 +18,7 @@ pub type Bench<L: Lab> {
   lab: L,
   pub readonly repeats: Repeats,
   pub readonly timeline: Timeline,
-  pub readonly trial_count: Int = 0,
+  pub readonly trial_number: Int = 0,  // the latest trial's, whether or not it was counted
   tallies: Map<Plan, Tally> = Map(),
 }
   claim every method { @repeats == old @repeats }
@@ -33,17 +36,22 @@ fn counted_as(plan: Plan) -> Plan {
   if plan.tests.is_empty() { Plan { ..plan, pace: :as_ordered } } else { plan }
 }
 
-// Runs a trial without counting it. It's the selection that says what to remove.
-pub fn Bench.replay(edit self, tests: [Int], pauses: [Duration], selection: Selection?) -> Replay {
-  @trial_count += 1
+// It's the selection that says what to remove.
+pub fn Bench.run_uncounted(
+  edit self,
+  tests: [Int],
+  pauses: [Duration],
+  selection: Selection?,
+) -> Replay {
+  @trial_number += 1
   replay = @lab.run(tests, pauses, selection)
   @timeline.note(tests, replay)
   replay
 }
 
 // What a plan's first tests leave, when none starts until earlier processes have had their time.
-pub fn Bench.survey(edit self, plan: Plan, count: Int) -> List<Leftover> {
-  @trial_count += 1
+pub fn Bench.survey_uncounted(edit self, plan: Plan, count: Int) -> List<Leftover> {
+  @trial_number += 1
   @lab.run(
     plan.tests[..count],
     @timeline.pauses_apart(plan, count),
@@ -51,15 +59,14 @@ pub fn Bench.survey(edit self, plan: Plan, count: Int) -> List<Leftover> {
   ).survey.kept
 }
 
-fn Bench.count(edit self, plan: Plan, outcome: Outcome) {
+fn Bench.count_unchecked(edit self, plan: Plan, outcome: Outcome) {
   edit tally = @tallies.get_or_insert(counted_as(plan), Tally {})
   tally.runs += 1
   if outcome is not :passed { tally.failures += 1 }
 }
 
-// Counts a trial, and fails if its plan has now ended both ways.
-pub fn Bench.record(edit self, plan: Plan, outcome: Outcome) {
-  @count(plan, outcome)
+pub fn Bench.count(edit self, plan: Plan, outcome: Outcome) {
+  @count_unchecked(plan, outcome)
   tally = @tally(plan)
   if 0 < tally.failures < tally.runs { fail Unsteady { plan } }
 }
@@ -67,31 +74,30 @@ pub fn Bench.record(edit self, plan: Plan, outcome: Outcome) {
 // For when the keys of leftovers, or the trials that remove them, have changed.
 pub fn Bench.forget_removals(edit self) { @tallies.retain((plan, _) => plan.remove.is_empty()) }
 
-// Runs a trial and counts it, however earlier ones ended.
-pub fn Bench.sample(edit self, plan: Plan) {
+// Never fails with `Unsteady`, so it can measure how often a plan fails.
+pub fn Bench.run_counted_unchecked(edit self, plan: Plan) {
   require plan.remove.is_empty()
 
-  @count(plan, @replay(plan.tests, @timeline.pauses(plan), none).outcome)
+  @count_unchecked(plan, @run_uncounted(plan.tests, @timeline.pauses(plan), none).outcome)
 }
 
-// Runs a trial and records it.
-pub fn Bench.run(edit self, plan: Plan) -> Replay {
+pub fn Bench.run_counted(edit self, plan: Plan) -> Replay {
   require plan.remove.is_empty()
 
-  replay = @replay(plan.tests, @timeline.pauses(plan), none)
-  @record(plan, replay.outcome)
+  replay = @run_uncounted(plan.tests, @timeline.pauses(plan), none)
+  @count(plan, replay.outcome)
   replay
 }
 
 // A fresh trial, to be used as evidence.
-pub fn Bench.trial(edit self, plan: Plan, pauses: [Duration]) -> Trial {
+pub fn Bench.counted_trial(edit self, plan: Plan, pauses: [Duration]) -> Trial {
   require plan.remove.is_empty()
   claim if succeeds { result.plan == plan and result.pauses == pauses }
 
-  replay = @replay(plan.tests, pauses, none)
-  @record(plan, replay.outcome)
+  replay = @run_uncounted(plan.tests, pauses, none)
+  @count(plan, replay.outcome)
   Trial {
-    number: @trial_count,
+    number: @trial_number,
     plan,
     pauses: copy pauses,
     outcome: replay.outcome,
@@ -101,17 +107,17 @@ pub fn Bench.trial(edit self, plan: Plan, pauses: [Duration]) -> Trial {
 }
 
 // Runs a trial again without one of its tests, and with a pause for as long as that test took.
-pub fn Bench.trial_without(edit self, trial: Trial, test: Int) -> Trial {
+pub fn Bench.counted_trial_without(edit self, trial: Trial, test: Int) -> Trial {
   claim if succeeds { evidence.gives_same_time(test, trial, result) }
 
   at = trial.plan.tests.find(test) else panic("the suspect is one of the trial's tests")
   pauses = @timeline.pauses_without(trial.plan, trial.pauses, at, trial.lengths[at])
   @timeline.note_suspect(test, trial.lengths[at])
-  @trial(trial.plan.without_test(test), pauses)
+  @counted_trial(trial.plan.without_test(test), pauses)
 }
 
-// Whether the victim fails, for a search. It only runs a plan that hasn't been tried.
+// Whether the victim fails, for a search. It runs a counted trial, unless the plan has had one.
 pub fn Bench.is_failing(edit self, plan: Plan) -> Bool {
-  if @tally(plan).runs == 0 { _ = @run(plan) }
+  if @tally(plan).runs == 0 { _ = @run_counted(plan) }
   @tally(plan).failures > 0
 }

@@ -106,17 +106,17 @@ pub fn diagnose<L: Lab>(
   claim bench.repeats == old bench.repeats and are_shown(so_far, guilty.tests, bench.repeats)
   claim if succeeds { result.explanation.is_shown(guilty.tests, bench.repeats) }
 
-  first = bench.replay(guilty.tests, bench.timeline.pauses(guilty), Selection.nothing(scope))
-  record(edit bench, guilty, first)
+  first = bench.run_uncounted(guilty.tests, bench.timeline.pauses(guilty), Selection.nothing(scope))
+  count(edit bench, guilty, first)
   pauses = bench.timeline.pauses(guilty)
   vocabulary = Vocabulary.of(first.survey.kept)
   var study = Study { guilty, scope, pauses, vocabulary, latest: vocabulary }
   loop {
-    return study.diagnose(edit bench, edit so_far) catch KeysChanged(_) { continue }
+    return study.search(edit bench, edit so_far) catch KeysChanged(_) { continue }
   }
 }
 
-fn Study.diagnose<L: Lab>(edit self, edit bench: Bench<L>, edit so_far: Diagnosis?) -> Diagnosis {
+fn Study.search<L: Lab>(edit self, edit bench: Bench<L>, edit so_far: Diagnosis?) -> Diagnosis {
   proved require are_shown(so_far, @guilty.tests, bench.repeats)
   claim bench.repeats == old bench.repeats and are_shown(so_far, @guilty.tests, bench.repeats)
   claim if succeeds { result.explanation.is_shown(@guilty.tests, bench.repeats) }
@@ -143,8 +143,8 @@ fn Study.start<L: Lab>(edit self, edit bench: Bench<L>) -> List<Leftover> {
   claim bench.repeats == old bench.repeats
 
   bench.forget_removals()
-  replay = @replay(edit bench, [])
-  record(edit bench, @plan([]), replay)
+  replay = @run_uncounted(edit bench, [])
+  count(edit bench, @plan([]), replay)
   (@vocabulary, @is_stale) = (@latest, false)
   @keys = Set.of(@vocabulary.keys(replay.survey.kept))
   replay.survey.kept
@@ -201,14 +201,15 @@ fn Study.explain<L: Lab>(
 fn Study.fails_with_nothing_left<L: Lab>(self, edit bench: Bench<L>) -> Bool {
   claim bench.repeats == old bench.repeats
 
-  replay = bench.replay(@guilty.tests, @pauses, Selection { ..@selection([]), is_total: true })
-  if replay.survey.removed.is_empty() { record(edit bench, @plan([]), replay) }
+  replay =
+    bench.run_uncounted(@guilty.tests, @pauses, Selection { ..@selection([]), is_total: true })
+  if replay.survey.removed.is_empty() { count(edit bench, @plan([]), replay) }
   replay.outcome is not :passed
 }
 
 fn Study.is_cured_by<L: Lab>(edit self, edit bench: Bench<L>, keys: [Key]) -> Bool {
   plan = @plan(keys)
-  if bench.tally(plan).runs == 0 { _ = @run(edit bench, keys) }
+  if bench.tally(plan).runs == 0 { _ = @run_counted(edit bench, keys) }
   bench.tally(plan).failures == 0
 }
 
@@ -231,13 +232,13 @@ fn Study.confirm<L: Lab>(
   for round in 0..bench.repeats {
     invariant every pass in passes { pass.plan == cured }
 
-    passes.push(@trial(edit bench, cured, keys))
+    passes.push(@counted_trial(edit bench, cured, keys))
     for at, key in keys {
       invariant every i, trials in failures {
         trials.size == if i < at { round + 1 } else { round }
       }
 
-      failures[at].push(@trial(edit bench, cured.keeping(key), [key]))
+      failures[at].push(@counted_trial(edit bench, cured.keeping(key), [key]))
     }
   }
 
@@ -256,15 +257,20 @@ fn Study.confirm<L: Lab>(
 }
 
 // Notes what became of the `watched` leftovers.
-fn Study.trial<L: Lab>(edit self, edit bench: Bench<L>, plan: Plan, watched: [Key]) -> Trial {
+fn Study.counted_trial<L: Lab>(
+  edit self,
+  edit bench: Bench<L>,
+  plan: Plan,
+  watched: [Key],
+) -> Trial {
   claim bench.repeats == old bench.repeats
   claim if succeeds { result.plan == plan }
 
-  replay = @run(edit bench, plan.remove)
+  replay = @run_counted(edit bench, plan.remove)
   kept = Set.of(@vocabulary.keys(replay.survey.kept))
   removed = Set.of(@vocabulary.keys(replay.survey.removed))
   Trial {
-    number: bench.trial_count,
+    number: bench.trial_number,
     plan,
     pauses: @pauses,
     outcome: replay.outcome,
@@ -280,29 +286,29 @@ fn Study.selection(self, keys: [Key]) -> Selection {
   Selection { vocabulary: @vocabulary, keys: Set.of(keys), scope: @scope, least_length: @holdup }
 }
 
-fn Study.replay<L: Lab>(edit self, edit bench: Bench<L>, keys: [Key]) -> Replay {
-  replay = bench.replay(@guilty.tests, @pauses, @selection(keys))
+fn Study.run_uncounted<L: Lab>(edit self, edit bench: Bench<L>, keys: [Key]) -> Replay {
+  replay = bench.run_uncounted(@guilty.tests, @pauses, @selection(keys))
   @holdup = max(@holdup, replay.removal_length)
   if @latest.narrow(replay.survey.kept + replay.survey.removed) { @is_stale = true }
   replay
 }
 
-fn Study.run<L: Lab>(edit self, edit bench: Bench<L>, keys: [Key]) -> Replay {
-  replay = @replay(edit bench, keys)
+fn Study.run_counted<L: Lab>(edit self, edit bench: Bench<L>, keys: [Key]) -> Replay {
+  replay = @run_uncounted(edit bench, keys)
   left = replay.survey.kept + replay.survey.removed
   if @is_stale and left.any(leftover => not @keys.has(@vocabulary.key(leftover))) {
-    if keys.is_empty() { record(edit bench, @plan([]), replay) }
+    if keys.is_empty() { count(edit bench, @plan([]), replay) }
     fail KeysChanged {}
   }
 
-  record(edit bench, @plan(keys), replay)
+  count(edit bench, @plan(keys), replay)
   replay
 }
 
-fn record<L: Lab>(edit bench: Bench<L>, plan: Plan, replay: Replay) {
+fn count<L: Lab>(edit bench: Bench<L>, plan: Plan, replay: Replay) {
   claim bench.repeats == old bench.repeats
 
   is_surprise = plan.remove.is_empty() and replay.outcome is :passed
   if is_surprise and bench.timeline.leaves_process(plan.tests) { fail HeldUp {} }
-  bench.record(plan, replay.outcome)
+  bench.count(plan, replay.outcome)
 }

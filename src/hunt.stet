@@ -93,7 +93,7 @@ fn hunt_once<L: Lab>(edit bench: Bench<L>, all_tests: [Int], edit progress: Prog
 // Runs a plan until it has been run `repeats` times, and at least once more.
 fn repeat<L: Lab>(edit bench: Bench<L>, plan: Plan) -> Replay {
   loop {
-    replay = bench.run(plan)
+    replay = bench.run_counted(plan)
     if bench.tally(plan).runs >= bench.repeats { return replay }
   }
 }
@@ -134,7 +134,7 @@ fn investigate_at_steady_pace<L: Lab>(
   claim progress.is_shown(old bench.repeats)
   claim if succeeds { result.is_shown(old bench.repeats) }
 
-  for _ in 0..bench.repeats { _ = bench.run(whole) }
+  for _ in 0..bench.repeats { _ = bench.run_counted(whole) }
 
   var guilty = without_waiting_tests(edit bench, suspects)
   var race: Unsteady? = none, unexplained: Pollution? = none
@@ -167,14 +167,16 @@ fn investigate_at_steady_pace<L: Lab>(
 fn rule_out_chance<L: Lab>(edit bench: Bench<L>, whole: Plan) {
   claim bench.repeats == old bench.repeats
 
-  while bench.tally(whole).runs <= repeats_after_race * bench.repeats { _ = bench.run(whole) }
+  while bench.tally(whole).runs <= repeats_after_race * bench.repeats {
+    _ = bench.run_counted(whole)
+  }
 }
 
 // A test that waits for a process always gives it enough time, which its own pause may not. So each
 // suspect has to be needed at the slow pace too. One that leaves nothing by itself is the likeliest
 // to be waiting, and is worth waiting out the whole limit for.
 fn without_waiting_tests<L: Lab>(edit bench: Bench<L>, suspects: [Int]) -> List<Int> {
-  tidy = suspects[1..].filter(test => bench.survey(Plan { tests: [test] }, 1).is_empty())
+  tidy = suspects[1..].filter(test => bench.survey_uncounted(Plan { tests: [test] }, 1).is_empty())
   search.smallest(suspects, tests => {
     is_failing_at(edit bench, tests, :as_ordered)
       or is_failing_at(edit bench, tests, :slow)
@@ -198,8 +200,8 @@ fn investigate<L: Lab>(
 
   culprits = convict(edit bench, guilty)
   progress = Progress { culprits }
-  example = bench.run(guilty)
-  diagnosis = diagnose(edit bench, guilty, edit progress.diagnosis) catch HeldUp(_) {
+  example = bench.run_counted(guilty)
+  diagnosis = diagnose_at_best_pace(edit bench, guilty, edit progress.diagnosis) catch HeldUp(_) {
     progress = Progress {}
     rule_out_chance(edit bench, whole)
     progress = Progress { culprits }
@@ -214,7 +216,11 @@ fn investigate<L: Lab>(
 
 // A process may do its harm only while the victim runs, and then it's all that there is to remove.
 // At the slow pace it has acted by then, and the report can say what it did.
-fn diagnose<L: Lab>(edit bench: Bench<L>, guilty: Plan, edit so_far: Diagnosis?) -> Diagnosis {
+fn diagnose_at_best_pace<L: Lab>(
+  edit bench: Bench<L>,
+  guilty: Plan,
+  edit so_far: Diagnosis?,
+) -> Diagnosis {
   proved require causes.are_shown(so_far, guilty.tests, bench.repeats)
 
   first = causes.diagnose(edit bench, guilty, edit so_far)
@@ -264,7 +270,7 @@ fn convict<L: Lab>(edit bench: Bench<L>, guilty: Plan) -> List<Culprit> {
     invariant passes.size == guilty.tests.size
     invariant every i, test in guilty.tests { evidence.is_timed_alike(test, failures, passes[i]) }
 
-    failure = bench.trial(guilty, pauses)
+    failure = bench.counted_trial(guilty, pauses)
     for at, test in guilty.tests {
       invariant bench.repeats == old bench.repeats and passes.size == guilty.tests.size
       invariant every i, other in guilty.tests {
@@ -275,14 +281,14 @@ fn convict<L: Lab>(edit bench: Bench<L>, guilty: Plan) -> List<Culprit> {
         )
       }
 
-      passes[at].push(bench.trial_without(failure, test))
+      passes[at].push(bench.counted_trial_without(failure, test))
     }
 
     failures.push(failure)
   }
 
   // With several culprits, none of those trials ran the victim alone.
-  _ = bench.run(alone)
+  _ = bench.run_counted(alone)
   List.filled_by(guilty.tests.size, at => {
     Culprit.of(guilty.tests[at], failures, passes[at])
       else panic("the search ran each of these plans, and the bench saw them end the same way")
@@ -293,12 +299,12 @@ fn convict<L: Lab>(edit bench: Bench<L>, guilty: Plan) -> List<Culprit> {
 // something that a clean start doesn't reset.
 fn explain_unsteadiness<L: Lab>(edit bench: Bench<L>, plan: Plan) -> Verdict {
   failures_before = bench.tally(alone).failures
-  for _ in 0..bench.repeats { bench.sample(alone) }
+  for _ in 0..bench.repeats { bench.run_counted_unchecked(alone) }
   if bench.tally(alone).failures - failures_before == bench.repeats { return :escaped }
   :random(measure_randomness(edit bench, plan))
 }
 
 fn measure_randomness<L: Lab>(edit bench: Bench<L>, plan: Plan) -> Randomness {
-  for _ in 0..bench.repeats { bench.sample(plan) }
+  for _ in 0..bench.repeats { bench.run_counted_unchecked(plan) }
   Randomness { alone: bench.tally(alone), tests: plan.tests, after_tests: bench.tally(plan) }
 }

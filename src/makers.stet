@@ -16,7 +16,7 @@ pub fn trace<L: Lab>(edit bench: Bench<L>, guilty: Plan, take vocabulary: Vocabu
   if not bench.timeline.leaves_process(guilty.tests[..guilty.tests.size - 1]) { return makers }
 
   for count in 1..=guilty.tests.size {
-    for leftover in bench.survey(guilty, count) {
+    for leftover in bench.survey_uncounted(guilty, count) {
       edit tests = makers.by_key.get_or_insert(makers.vocabulary.key(leftover).without_test(), [])
       for test in leftover.tests { tests.push_unique(test) }
     }
