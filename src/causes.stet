@@ -3,7 +3,7 @@ import ./bench { Bench, Unsteady }
 import ./crowds
 import ./evidence { Cause, Finding, Trial }
 import ./leftovers {
-  Key, Leftover, Scope, Selection, Survey, Vocabulary, folders_holding, new_folders,
+  Key, Leftover, Scope, Selection, Targets, Vocabulary, folders_holding, new_folders,
 }
 import ./makers { Makers }
 import ./trials { Lab, Plan, Replay }
@@ -201,8 +201,7 @@ fn Study.explain<L: Lab>(
 fn Study.fails_with_nothing_left<L: Lab>(self, edit bench: Bench<L>) -> Bool {
   claim bench.repeats == old bench.repeats
 
-  replay =
-    bench.run_uncounted(@guilty.tests, @pauses, Selection { ..@selection([]), is_total: true })
+  replay = bench.run_uncounted(@guilty.tests, @pauses, @selection(:all_left))
   if replay.survey.removed.is_empty() { count(edit bench, @plan([]), replay) }
   replay.outcome is not :passed
 }
@@ -282,12 +281,13 @@ fn Study.counted_trial<L: Lab>(
 
 fn Study.plan(self, keys: [Key]) -> Plan { Plan { ..@guilty, remove: copy keys } }
 
-fn Study.selection(self, keys: [Key]) -> Selection {
-  Selection { vocabulary: @vocabulary, keys: Set.of(keys), scope: @scope, least_length: @holdup }
+fn Study.selection(self, take targets: Targets) -> Selection {
+  Selection { targets, scope: @scope, least_length: @holdup }
 }
 
 fn Study.run_uncounted<L: Lab>(edit self, edit bench: Bench<L>, keys: [Key]) -> Replay {
-  replay = bench.run_uncounted(@guilty.tests, @pauses, @selection(keys))
+  replay =
+    bench.run_uncounted(@guilty.tests, @pauses, @selection(:keyed(@vocabulary, Set.of(keys))))
   @holdup = max(@holdup, replay.removal_length)
   if @latest.narrow(replay.survey.kept + replay.survey.removed) { @is_stale = true }
   replay

@@ -211,32 +211,46 @@ pub fn Vocabulary.having(self, keys: [Key], leftovers: [Leftover]) -> List<Lefto
 
 // What to remove before the victim runs.
 pub data Selection {
-  vocabulary: Vocabulary,
-  keys: Set<Key>,
-  is_total: Bool = false,  // Remove all that's left, whatever its key.
+  targets: Targets,
   scope: Scope = :everything,
   least_length: Duration = 0s,  // If removing them is quicker, the victim waits for the rest.
 }
+
+pub type Targets =
+  | nothing
+  | keyed(Vocabulary, Set<Key>)  // those that have one of these keys, and what's in their folders
+  | all_left                     // whatever its key
 
 // What to look at. Comparing files holds up the victim, in a large project for seconds.
 pub type Scope = everything | processes
 
 pub fn Selection.nothing(scope: Scope = :everything) -> Selection {
-  Selection { vocabulary: Vocabulary.of([]), keys: Set(), scope }
+  Selection { targets: :nothing, scope }
 }
 
 pub data Survey { kept: List<Leftover> = [], removed: List<Leftover> = [] }
 
-// What's in a folder is removed with it.
 pub fn Selection.apply(self, leftovers: [Leftover]) -> Survey {
   // Nothing that's chosen is left for the victim, and nothing goes unlisted.
-  claim every leftover in result.kept { not @keys.has(@vocabulary.key(leftover)) }
-  claim if @is_total { result.kept.is_empty() }
+  claim if @targets is :keyed(vocabulary, keys) {
+    every leftover in result.kept { not keys.has(vocabulary.key(leftover)) }
+  }
+
+  claim if @targets is :all_left { result.kept.is_empty() }
   claim is_permutation(result.kept + result.removed, leftovers)
 
-  if @is_total { return Survey { removed: copy leftovers } }
+  match @targets {
+    :nothing => Survey { kept: copy leftovers }
+    :keyed(vocabulary, keys) => remove_keyed(vocabulary, keys, leftovers)
+    :all_left => Survey { removed: copy leftovers }
+  }
+}
 
-  is_chosen = leftovers.map(leftover => @keys.has(@vocabulary.key(leftover)))
+fn remove_keyed(vocabulary: Vocabulary, keys: Set<Key>, leftovers: [Leftover]) -> Survey {
+  claim every leftover in result.kept { not keys.has(vocabulary.key(leftover)) }
+  claim is_permutation(result.kept + result.removed, leftovers)
+
+  is_chosen = leftovers.map(leftover => keys.has(vocabulary.key(leftover)))
   var removed_folders = Set<Text>(), survey = Survey {}
   for at, leftover in leftovers {
     if is_chosen[at] and leftover.new_folder() is some(folder) { removed_folders.add(folder) }

@@ -48,7 +48,7 @@ test "processes come first, and a folder after its contents" {
 test "a folder takes its contents with it, and nothing else" {
   all = [new_file("a/b/c"), new_file("a/b/"), new_file("a/"), new_file("a/bc"), daemon("a/b/run")]
   vocabulary = Vocabulary.of(all)
-  survey = Selection { vocabulary, keys: Set.of([vocabulary.key(all[1])]) }.apply(all)
+  survey = Selection { targets: :keyed(vocabulary, Set.of([vocabulary.key(all[1])])) }.apply(all)
   expect survey.removed == all[..2] and survey.kept == all[2..]
   expect all[1].contains(all[0]) and not all[1].contains(all[3])
 }

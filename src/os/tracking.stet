@@ -70,7 +70,7 @@ fn Tracker.compare_files(edit self, test: Int) {
 // Removes what's selected, and takes at least as long over it as the selection asks.
 pub fn Tracker.remove(edit self, last_test: Int?) -> Removal {
   // For nothing to be left, that has to include what processes have changed since the last look.
-  if @selection.is_total and last_test is some(test) {
+  if @selection.targets is :all_left and last_test is some(test) {
     children.kill_orphans(_ => false)
     @compare_files(test)
   }
