@@ -2,9 +2,8 @@
 import ./bench { Bench, Unsteady }
 import ./crowds
 import ./evidence { Cause, Finding, Trial }
-import ./leftovers {
-  Key, Leftover, Scope, Selection, Targets, Vocabulary, folders_holding, new_folders,
-}
+import ./keying { Keying }
+import ./leftovers { Key, Leftover, Scope, Selection, Targets, folders_holding, new_folders }
 import ./makers { Makers }
 import ./trials { Lab, Plan, Replay }
 
@@ -79,19 +78,14 @@ type Study {
   guilty: Plan,
   scope: Scope,
   pauses: List<Duration>,
-  vocabulary: Vocabulary,
-  keys: Set<Key> = Set(),  // those of the leftovers that are being searched
-  // The vocabulary as later trials have narrowed it. Adopting it starts the search again, so that
-  // waits until a leftover isn't recognized, a cause's own name varies, or the trials disagree.
-  latest: Vocabulary,
-  is_stale: Bool = false,
+  keying: Keying,
   // The longest that a removal has taken. Each trial waits that long, or else a leftover could be
   // blamed for being slow to remove.
   holdup: Duration = 0s,
 }
   claim every method { @guilty == old @guilty }
 
-// A name has turned out to vary, so the keys so far mean nothing.
+// A trial has outdated the search's keys, so it has been broken off.
 data KeysChanged {}
 
 // The victim is known to fail in the `guilty` plan, which removes nothing. Each time that it finds
@@ -109,10 +103,10 @@ pub fn diagnose<L: Lab>(
   first = bench.run_uncounted(guilty.tests, bench.timeline.pauses(guilty), Selection.nothing(scope))
   count(edit bench, guilty, first)
   pauses = bench.timeline.pauses(guilty)
-  vocabulary = Vocabulary.of(first.survey.kept)
-  var study = Study { guilty, scope, pauses, vocabulary, latest: vocabulary }
+  var study = Study { guilty, scope, pauses, keying: Keying(first.survey.kept) }
   loop {
-    return study.search(edit bench, edit so_far) catch KeysChanged(_) { continue }
+    found = study.search(edit bench, edit so_far) catch KeysChanged(_) { continue }
+    if not study.keying.is_outdated_by_result(found) { return found }
   }
 }
 
@@ -124,18 +118,14 @@ fn Study.search<L: Lab>(edit self, edit bench: Bench<L>, edit so_far: Diagnosis?
   leftovers = @start(edit bench)
 
   // This comes first, so that a cause can be reported as soon as it's found.
-  makers = makers.trace(edit bench, @guilty, @vocabulary)
+  makers = makers.trace(edit bench, @guilty, @keying.vocabulary)
   explanation = @explain(edit bench, leftovers, makers, edit so_far) catch Unsteady(unsteady) {
     // With nothing removed, it's the case against the tests themselves that has collapsed.
     if unsteady.plan.remove.is_empty() { fail unsteady }
     :unsteady
   }
 
-  diagnosis = Diagnosis { explanation, scope: @scope, leftovers, makers }
-  is_outdated = explanation is :missed | :unsteady
-    or diagnosis.named().any(cause => @latest.key(cause) != @vocabulary.key(cause))
-  if @is_stale and is_outdated { fail KeysChanged {} }
-  diagnosis
+  Diagnosis { explanation, scope: @scope, leftovers, makers }
 }
 
 // Returns the leftovers to search, and gives them their keys.
@@ -145,8 +135,7 @@ fn Study.start<L: Lab>(edit self, edit bench: Bench<L>) -> List<Leftover> {
   bench.forget_removals()
   replay = @run_uncounted(edit bench, [])
   count(edit bench, @plan([]), replay)
-  (@vocabulary, @is_stale) = (@latest, false)
-  @keys = Set.of(@vocabulary.keys(replay.survey.kept))
+  @keying.start_search(replay.survey.kept)
   replay.survey.kept
 }
 
@@ -163,7 +152,7 @@ fn Study.explain<L: Lab>(
   claim bench.repeats == old bench.repeats and are_shown(so_far, @guilty.tests, bench.repeats)
   claim if succeeds { result.is_shown(@guilty.tests, bench.repeats) }
 
-  vocabulary = copy @vocabulary
+  vocabulary = copy @keying.vocabulary
   var suspects = vocabulary.keys(leftovers), cures = List<Cure>()
   while @is_cured_by(edit bench, suspects) {
     proposal =
@@ -223,7 +212,7 @@ fn Study.confirm<L: Lab>(
   claim bench.repeats == old bench.repeats
   claim if succeeds and result is some(cure) { cure.is_shown(@guilty.tests, bench.repeats) }
   claim if succeeds and result is some(cure) {
-    every finding in cure.findings { identical(finding.vocabulary, @vocabulary) }
+    every finding in cure.findings { identical(finding.vocabulary, @keying.vocabulary) }
   }
 
   cured = @plan(keys)
@@ -249,7 +238,7 @@ fn Study.confirm<L: Lab>(
     }
 
     cause = try Cause.of(key, failures[at], passes)
-    findings.push(Finding.of(cause, leftovers, @vocabulary))
+    findings.push(Finding.of(cause, leftovers, @keying.vocabulary))
   }
 
   Cure { findings }
@@ -266,8 +255,8 @@ fn Study.counted_trial<L: Lab>(
   claim if succeeds { result.plan == plan }
 
   replay = @run_counted(edit bench, plan.remove)
-  kept = Set.of(@vocabulary.keys(replay.survey.kept))
-  removed = Set.of(@vocabulary.keys(replay.survey.removed))
+  kept = Set.of(@keying.vocabulary.keys(replay.survey.kept))
+  removed = Set.of(@keying.vocabulary.keys(replay.survey.removed))
   Trial {
     number: bench.trial_number,
     plan,
@@ -286,17 +275,20 @@ fn Study.selection(self, take targets: Targets) -> Selection {
 }
 
 fn Study.run_uncounted<L: Lab>(edit self, edit bench: Bench<L>, keys: [Key]) -> Replay {
-  replay =
-    bench.run_uncounted(@guilty.tests, @pauses, @selection(:keyed(@vocabulary, Set.of(keys))))
+  replay = bench.run_uncounted(
+    @guilty.tests,
+    @pauses,
+    @selection(:keyed(@keying.vocabulary, Set.of(keys))),
+  )
   @holdup = max(@holdup, replay.removal_length)
-  if @latest.narrow(replay.survey.kept + replay.survey.removed) { @is_stale = true }
+  @keying.learn_from(replay.survey)
   replay
 }
 
 fn Study.run_counted<L: Lab>(edit self, edit bench: Bench<L>, keys: [Key]) -> Replay {
   replay = @run_uncounted(edit bench, keys)
-  left = replay.survey.kept + replay.survey.removed
-  if @is_stale and left.any(leftover => not @keys.has(@vocabulary.key(leftover))) {
+  if @keying.is_outdated_by_trial(replay.survey) {
+    // With nothing to remove, the keys made no difference to it.
     if keys.is_empty() { count(edit bench, @plan([]), replay) }
     fail KeysChanged {}
   }
@@ -305,6 +297,7 @@ fn Study.run_counted<L: Lab>(edit self, edit bench: Bench<L>, keys: [Key]) -> Re
   replay
 }
 
+// Like the bench's own, but a pass with nothing removed may be put down to the holdup.
 fn count<L: Lab>(edit bench: Bench<L>, plan: Plan, replay: Replay) {
   claim bench.repeats == old bench.repeats
 
