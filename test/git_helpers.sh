@@ -20,8 +20,8 @@ repository() {
   git -C "$1" tag v1
 }
 
-# Takes the expected exit code, and then any variables for the hunter. No real repository or worktree
-# may change, whether it's in the project or outside it.
+# Takes the expected exit code, and then any variables for the hunter. No real repository or
+# worktree may change, whether it's in the project or outside it.
 hunt_beside_repository() {
   expected_code=$1
   shift

@@ -89,8 +89,8 @@ CAUSE:
 END
 }
 
-# Compares the whole report with such a one, for a victim that exits with 1 and prints nothing. Takes
-# the same, and then the count of other leftovers if there are any, such as "2 other leftovers".
+# Compares the whole report with such a one, for a victim that exits with 1 and prints nothing.
+# Takes the same, and then any count of other leftovers, such as "2 other leftovers".
 expect_only_cause() {
   expect_whole_report <<END
 $(
